@@ -1,0 +1,50 @@
+// A bat's own reserves, and what becomes of them at supper.
+import ./dice { DiceCount }
+
+pub const fatal_empty_nights = 3
+pub const store_limit = 2
+pub const feast_portions = 2
+
+pub type EmptyNights = Int where 0 <= it <= fatal_empty_nights
+
+pub data Body {
+  // Everything that the bat holds, whether it was stored, caught tonight or given to it.
+  food: Size = 0,
+  // These are counted in a row, so any meal clears them.
+  empty_nights: EmptyNights = 0,
+  has_feasted: Bool = false,
+}
+
+pub table Condition | strength: DiceCount {
+  feasted           | 5
+  fed               | 3
+  hungry            | 2
+  starving          | 1
+  dead              | 0
+}
+
+pub fn Body.is_alive(self) -> Bool { @empty_nights < fatal_empty_nights }
+
+pub fn Body.condition(self) -> Condition {
+  match @empty_nights {
+    0 => if @has_feasted { :feasted } else { :fed }
+    1 => :hungry
+    2 => :starving
+    else => :dead
+  }
+}
+
+pub type Appetite = modest | feast
+pub data Supper { eaten: Size, stored: Size, spoiled: Size }
+
+pub fn supper(food: Size, appetite: Appetite) -> Supper {
+  claim result.eaten + result.stored + result.spoiled == food
+
+  // Nobody sleeps hungry beside food, and nothing spoils while there's room for it.
+  claim (result.eaten == 0) == (food == 0)
+  claim result.stored <= 2 and (result.spoiled == 0 or result.stored == 2)
+
+  eaten = min(food, if appetite == :feast { feast_portions } else { 1 })
+  stored = min(food - eaten, store_limit)
+  Supper { eaten, stored, spoiled: food - eaten - stored }
+}
