@@ -1,0 +1,74 @@
+// What one bat remembers about another, and what it makes of that.
+
+// Begging on this many of the recent nights makes the next plea suspicious.
+pub const too_many_pleas = 3
+pub const recent_nights = 6
+
+// What a neighbor did on one night. All of it happens in the open roost, except for the catch.
+pub data Conduct {
+  seen_catch: Size? = none,
+  begged: Bool = false,
+  was_given_food: Bool = false,
+  gave_food: Bool = false,
+}
+
+pub fn Conduct.is_unanswered(self) -> Bool { @begged and not @was_given_food }
+
+pub data Dealings {
+  is_old_friend: Bool = false,
+  is_gone: Bool = false,
+  // A favor is a portion that answered one of my pleas, and a present is any other that I got.
+  favors: Size = 0,
+  presents: Size = 0,
+  // These are its pleas that I answered.
+  debts: Size = 0,
+  // These are the nights that I begged in vain, having seen it catch plenty and share none.
+  snubs: Size = 0,
+  doubts: Size = 0,
+  lies: Size = 0,
+  tonight: Conduct = Conduct {},
+  past: List<Conduct> = [],
+}
+
+// A favor earns more than a debt costs, so two bats who take turns both grow fonder.
+pub fn Dealings.trust(self) -> Int {
+  goodwill: Int = 3 * @favors + @presents + (if @is_old_friend { 3 } else { 0 })
+  grudge: Int = @debts + 2 * @snubs + 2 * @doubts + 5 * @lies
+  goodwill - grudge
+}
+
+pub fn Dealings.recent_pleas(self) -> Int {
+  @past[max(0, @past.size - recent_nights)..].count(night => night.begged)
+}
+
+// Hunger can't be seen, so this is the roost's best guess at a bat's empty nights.
+pub fn Dealings.nights_unanswered(self) -> Int {
+  @past.size - 1 - (@past.find_last_where(night => not night.is_unanswered()) else -1)
+}
+
+pub type Verdict = confirmed | plausible | suspicious | lie
+
+// What I'd think of a plea from this neighbor tonight. My own eyes outweigh its record.
+pub fn Dealings.verdict(self) -> Verdict {
+  // Nobody is called a liar by a bat that didn't watch it catch something.
+  claim (result == :lie) == ((@tonight.seen_catch else 0) > 0)
+  claim (result == :confirmed) == (@tonight.seen_catch == 0)
+
+  match @tonight.seen_catch {
+    some(0) => :confirmed
+    some(_) => :lie
+    none => if @recent_pleas() >= too_many_pleas { :suspicious } else { :plausible }
+  }
+}
+
+// Grudges are formed in one's sleep.
+pub fn Dealings.sleep_on(edit self, i_begged_in_vain: Bool) {
+  if @tonight.begged {
+    if @verdict() == :lie { @lies += 1 }
+    if @verdict() == :suspicious { @doubts += 1 }
+  }
+
+  had_plenty = (@tonight.seen_catch else 0) > 1
+  if i_begged_in_vain and had_plenty and not @tonight.gave_food { @snubs += 1 }
+  @past.push(replace(edit @tonight, Conduct {}))
+}
