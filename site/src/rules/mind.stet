@@ -1,0 +1,101 @@
+// How a bat makes up its mind. Each choice here is given one bat's Mind and its own Body, and this
+// file imports neither the hunts nor the larder, so a choice can't depend on anything else.
+import ./bats { Bat, bat_count }
+import ./body { Appetite, Body, feast_portions, store_limit }
+import ./dealings { Dealings, Verdict }
+import ./dice { Ground }
+
+// Warmth is added to the trust that a bat has in any beggar.
+pub table Nature | warmth: Int {
+  softhearted    | 2
+  fair           | 0
+  gambler        | 0
+  wary           | -1
+  scrounger      | -3
+}
+
+// `about[me]` is what a bat remembers of its own conduct.
+pub data Mind { me: Bat, nature: Nature, about: [Dealings; bat_count] = [Dealings {}; bat_count] }
+
+pub fn Mind.witnesses(self) -> List<Bat> {
+  bats.all.filter(other => other != @me and @about[other].tonight.seen_catch is not none)
+}
+
+// Most bats only gamble with a supper in store to fall back on.
+pub fn Mind.choose_ground(self, own: Body) -> Ground {
+  is_daring = own.food > 0 or (@nature == :gambler and own.empty_nights == 0)
+  if is_daring and @nature != :wary { :forest } else { :pasture }
+}
+
+// A scrounger also begs with food in hand, if few saw it hunt and its record will bear it.
+pub fn Mind.will_beg(self, own: Body) -> Bool {
+  claim if own.food == 0 { result }
+  claim if result and own.food > 0 { @nature == :scrounger }
+
+  if own.food == 0 { return true }
+  @nature == :scrounger
+    and own.food <= store_limit + 1
+    and @witnesses().size <= 1
+    and @about[@me].recent_pleas() < dealings.too_many_pleas
+}
+
+pub fn choose_appetite(own: Body) -> Appetite {
+  if own.food >= feast_portions + store_limit { :feast } else { :modest }
+}
+
+pub data Offer { to: Bat, eagerness: Int }
+
+pub fn Mind.choose_gift(self, own: Body) -> Offer? {
+  // No bat starves itself, feeds the dead, or feeds a beggar that it saw catch something tonight.
+  claim if result is some(offer) { own.food > 1 and offer.to != @me }
+  claim if result is some(offer) { not @about[offer.to].is_gone }
+  claim if result is some(offer) and @about[offer.to].tonight.begged {
+    (@about[offer.to].tonight.seen_catch else 0) == 0
+  }
+
+  // Giving would contradict its own plea.
+  if own.food <= 1 or @about[@me].tonight.begged { return none }
+
+  // Each bat looks round from its own perch, so that ties don't always go to the same neighbor.
+  var best: Offer? = none
+  for step in 1..bat_count {
+    to = (@me + step) % bat_count
+    eagerness = @eagerness_to_feed(@about[to], own.food - 1) else continue
+    if eagerness > (best?.eagerness else -1) { best = Offer { to, eagerness } }
+  }
+
+  best
+}
+
+// This puts every beggar ahead of every present.
+const plea_priority = 1000
+
+fn Mind.eagerness_to_feed(self, other: Dealings, spare: Int) -> Int? {
+  if other.is_gone or other.tonight.was_given_food { return none }
+  if not other.tonight.begged {
+    // Food that won't fit in the store makes a present for a friend.
+    return if spare > store_limit and other.trust() + @nature.warmth > 2 {
+      other.trust()
+    } else {
+      none
+    }
+  }
+
+  belief = try credence(other.verdict())
+  sympathy = other.trust() + @nature.warmth + belief + min(other.nights_unanswered(), 2)
+  if sympathy >= sympathy_needed(spare) { plea_priority + sympathy } else { none }
+}
+
+table credence(verdict: Verdict) -> Int? {
+  :confirmed  => 1
+  :plausible  => 0
+  :suspicious => -2
+  :lie        => none
+}
+
+// The less a bat has beyond its own supper, the dearer a friend has to be.
+table sympathy_needed(spare: Int) -> Int {
+  1    => 3
+  2    => 2
+  else => 0
+}
