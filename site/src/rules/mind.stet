@@ -21,6 +21,26 @@ pub fn Mind.witnesses(self) -> List<Bat> {
   bats.all.filter(other => other != @me and @about[other].tonight.seen_catch is not none)
 }
 
+pub fn Mind.notice_catches(edit self, seen: [Size?; bat_count]) {
+  claim every hunter: Bat { @about[hunter].tonight.seen_catch == seen[hunter] }
+
+  for hunter in 0..bat_count { @about[hunter].tonight.seen_catch = seen[hunter] }
+}
+
+pub fn Mind.notice_gift(edit self, from: Bat, to: Bat) {
+  answers_plea = @about[to].tonight.is_unanswered()
+  if to == @me and answers_plea { @about[from].favors += 1 }
+  if to == @me and not answers_plea { @about[from].presents += 1 }
+  if from == @me and answers_plea { @about[to].debts += 1 }
+  @about[from].tonight.gave_food = true
+  @about[to].tonight.was_given_food = true
+}
+
+pub fn Mind.sleep(edit self) {
+  begged_in_vain = @about[@me].tonight.is_unanswered()
+  for edit other in @about { other.sleep_on(begged_in_vain) }
+}
+
 // Most bats only gamble with a supper in store to fall back on.
 pub fn Mind.choose_ground(self, own: Body) -> Ground {
   is_daring = own.food > 0 or (@nature == :gambler and own.empty_nights == 0)

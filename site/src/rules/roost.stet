@@ -1,0 +1,114 @@
+// The eight bats together. This carries out their choices, and tells each mind what it could see.
+import ./bats { Bat, bat_count, you }
+import ./body { Appetite, Body }
+import ./hunt { Hunts }
+import ./larder { Larder, food_held }
+import ./mind { Mind, Nature, Offer, choose_appetite }
+import ./night { Gift, Night, Plea }
+
+pub type Roost {
+  pub readonly larder: Larder,
+  pub readonly minds: [Mind; bat_count],
+  pub readonly tonight: Night = Night {},
+  pub readonly past: List<Night> = [],
+}
+  // No bat knows what another rolled tonight unless it saw that hunt.
+  claim every watcher: Bat {
+    knows_only_what_it_saw(@minds[watcher], watcher, @tonight.hunts)
+  }
+
+spec fn knows_only_what_it_saw(own: Mind, watcher: Bat, hunts: Hunts) -> Bool {
+  every hunter: Bat {
+    own.about[hunter].tonight.seen_catch is none or hunt.saw(hunts, watcher, hunter)
+  }
+}
+
+pub fn Roost.new(natures: [Nature], old_friends: [(Bat, Bat)]) -> Roost {
+  var minds = [Mind { me: you, nature: :fair }; bat_count]
+  for me in 0..bat_count { minds[me] = Mind { me, nature: natures[me] } }
+
+  for (a, b) in old_friends {
+    minds[a].about[b].is_old_friend = true
+    minds[b].about[a].is_old_friend = true
+  }
+
+  Roost { larder: Larder(), minds }
+}
+
+pub fn Roost.body(self, bat: Bat) -> Body { @larder.bodies[bat] }
+
+pub fn Roost.living(self) -> List<Bat> { bats.all.filter(bat => @body(bat).is_alive()) }
+
+pub fn Roost.neighbors(self) -> List<Bat> { @living().filter(bat => bat != you) }
+
+pub fn Roost.come_home(edit self, hunts: Hunts) {
+  @tonight = Night { hunts }
+  for bat in 0..bat_count {
+    invariant every home in 0..bat { knows_only_what_it_saw(@minds[home], home, hunts) }
+
+    if hunts[bat] is some(own) { @larder.add_catch(bat, own.portions()) }
+    @minds[bat].notice_catches(hunt.sightings(hunts, bat))
+  }
+
+  for bat in @neighbors() {
+    if @minds[bat].will_beg(@body(bat)) { @beg(bat) }
+  }
+}
+
+pub fn Roost.beg(edit self, bat: Bat) {
+  @tonight.pleas.push(Plea { bat, is_honest: @body(bat).food == 0 })
+  for edit listener in @minds { listener.about[bat].tonight.begged = true }
+}
+
+pub fn Roost.give(edit self, from: Bat, to: Bat) {
+  @tonight.gifts.push(Gift { from, to, worth: night.worth_to(@body(to)) })
+  @larder.pass(from, to)
+  for edit onlooker in @minds { onlooker.notice_gift(from, to) }
+}
+
+// The neighbors make their gifts, the most eager first.
+pub fn Roost.share(edit self) {
+  claim food_held(@larder.bodies) == food_held(old @larder.bodies)
+
+  // Nothing is taken from you, and no neighbor is left without the supper that it had.
+  claim @body(you).food >= old @body(you).food
+  claim every bat: Bat { @body(bat).food > 0 or (old self).body(bat).food == 0 }
+
+  // They feed nobody twice, so there can't be more gifts than bats.
+  for _ in 0..bat_count {
+    (giver, offer) = @most_eager_offer() else break
+    @give(giver, offer.to)
+  }
+}
+
+fn Roost.most_eager_offer(self) -> (Bat, Offer)? {
+  claim if result is some((giver, offer)) {
+    giver != you and @minds[giver].choose_gift(@body(giver)) == offer
+  }
+
+  var best: (Bat, Offer)? = none
+  for giver in 0..bat_count {
+    if giver == you { continue }
+    offer = @minds[giver].choose_gift(@body(giver)) else continue
+    if best is some((_, rival)) and rival.eagerness >= offer.eagerness { continue }
+    best = (giver, offer)
+  }
+
+  best
+}
+
+pub fn Roost.sleep(edit self, your_appetite: Appetite) {
+  for bat in @living() {
+    @larder.sup(bat, if bat == you { your_appetite } else { choose_appetite(@body(bat)) })
+    if not @body(bat).is_alive() { @mourn(bat) }
+  }
+
+  for edit sleeper in @minds { sleeper.sleep() }
+
+  @past.push(replace(edit @tonight, Night {}))
+}
+
+fn Roost.mourn(edit self, bat: Bat) {
+  @tonight.deaths.push(bat)
+  for edit mourner in @minds { mourner.about[bat].is_gone = true }
+}

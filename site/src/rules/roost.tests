@@ -1,0 +1,80 @@
+import ./dice { Face }
+import ./hunt { Hunt }
+
+// Bat 1 is your old friend.
+fn new_roost() -> Roost { Roost([Nature.fair; bat_count], [(0, 1)]) }
+
+// Everyone hunts alone except your witnesses. A bat whose catch isn't listed gets one portion.
+fn hunts_of(catches: [Face], witnesses: [Bat] = []) -> Hunts {
+  var hunts: Hunts = [none; bat_count]
+  for bat in bats.all {
+    patch = if witnesses.has(bat) { you } else { bat }
+    hunts[bat] = Hunt { ground: :forest, patch, roll: [catches.get(bat) else 1] }
+  }
+
+  hunts
+}
+
+test "a friend answers your plea, and you both remember it" {
+  var roost = new_roost()
+  roost.come_home(hunts_of([0, 3, 3]))
+  roost.beg(you)
+  roost.share()
+  expect roost.tonight.gifts == [Gift { from: 1, to: you, worth: :supper }]
+  expect bats.all.map(bat => roost.body(bat).food) == [1, 2, 3, 1, 1, 1, 1, 1]
+  expect roost.minds[you].about[1].favors == 1 and roost.minds[1].about[you].debts == 1
+}
+
+test "a lie fools your friend, and only the witness holds it against you" {
+  var roost = new_roost()
+  roost.come_home(hunts_of([2, 3, 3], witnesses: [2]))
+  roost.beg(you)
+  roost.share()
+  expect roost.tonight.pleas == [Plea { bat: you, is_honest: false }]
+  expect roost.tonight.gifts == [Gift { from: 1, to: you, worth: :extra }]
+  roost.sleep(:modest)
+  expect roost.neighbors().filter(bat => roost.minds[bat].about[you].lies > 0) == [2]
+}
+
+test "only the first portion for a beggar is a favor" {
+  var roost = new_roost()
+  roost.come_home(hunts_of([3, 1, 0]))
+  roost.give(you, 2)
+  roost.give(you, 2)
+  expect roost.tonight.gifts.map(gift => gift.worth) == [:supper, :extra]
+  expect roost.minds[2].about[you].favors == 1 and roost.minds[2].about[you].presents == 1
+}
+
+test "on the third empty night, a gift is the difference between life and death" {
+  var roost = new_roost()
+  for _ in 0..2 {
+    roost.come_home(hunts_of([1, 1, 0, 0]))
+    roost.sleep(:modest)
+  }
+
+  roost.come_home(hunts_of([1, 1, 0, 0]))
+  roost.give(you, 2)
+  roost.sleep(:modest)
+  expect roost.past[2].gifts == [Gift { from: you, to: 2, worth: :life }]
+  expect roost.past[2].deaths == [3] and roost.minds[5].about[3].is_gone
+}
+
+test "your roll leaves no trace in a bat that didn't see it" (
+  catches: [Face; bat_count],
+  other_catch: Face,
+  witnesses: List<Bat>,
+) {
+  var changed = catches
+  changed[you] = other_catch
+  var one = new_roost(), another = new_roost()
+  one.come_home(hunts_of(catches, witnesses: witnesses))
+  another.come_home(hunts_of(changed, witnesses: witnesses))
+  one.beg(you)
+  another.beg(you)
+  one.sleep(:modest)
+  another.sleep(:modest)
+  for bat in one.neighbors() {
+    could_tell = witnesses.has(bat) and other_catch != catches[you]
+    expect (one.minds[bat] != another.minds[bat]) == could_tell
+  }
+}
