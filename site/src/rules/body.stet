@@ -2,7 +2,7 @@
 import ./dice { DiceCount }
 
 pub const fatal_empty_nights = 3
-pub const store_limit = 2
+pub const store_limit = 1
 pub const feast_portions = 2
 
 pub type EmptyNights = Int where 0 <= it <= fatal_empty_nights
@@ -42,7 +42,7 @@ pub fn supper(food: Size, appetite: Appetite) -> Supper {
 
   // Nobody sleeps hungry beside food, and nothing spoils while there's room for it.
   claim (result.eaten == 0) == (food == 0)
-  claim result.stored <= 2 and (result.spoiled == 0 or result.stored == 2)
+  claim result.stored <= 1 and (result.spoiled == 0 or result.stored == 1)
 
   eaten = min(food, if appetite == :feast { feast_portions } else { 1 })
   stored = min(food - eaten, store_limit)

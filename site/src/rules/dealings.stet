@@ -20,7 +20,9 @@ pub data Dealings {
   // A favor is a portion that answered one of my pleas, and a present is any other that I got.
   favors: Size = 0,
   presents: Size = 0,
-  // These are its pleas that I answered.
+  // These are the other beggars that I watched it feed.
+  kindnesses: Size = 0,
+  // These are the portions that I gave it.
   debts: Size = 0,
   // These are the nights that I begged in vain, having seen it catch plenty and share none.
   snubs: Size = 0,
@@ -32,8 +34,9 @@ pub data Dealings {
 
 // A favor earns more than a debt costs, so two bats who take turns both grow fonder.
 pub fn Dealings.trust(self) -> Int {
-  goodwill: Int = 3 * @favors + @presents + (if @is_old_friend { 3 } else { 0 })
-  grudge: Int = @debts + 2 * @snubs + 2 * @doubts + 5 * @lies
+  goodwill: Int =
+    5 * @favors + 2 * @presents + min(@kindnesses, 3) + (if @is_old_friend { 5 } else { 0 })
+  grudge: Int = @debts + 2 * @snubs + 2 * @doubts + 6 * @lies
   goodwill - grudge
 }
 

@@ -28,7 +28,7 @@ fn trust_after(tonight: Conduct, past: List<Conduct> = [], in_vain: Bool = false
 
 test "lies and doubts are remembered, but a witness clears a frequent beggar" {
   often: List<Conduct> = [answered, answered, answered]
-  expect trust_after(Conduct { begged: true, seen_catch: 1 }) == -5
+  expect trust_after(Conduct { begged: true, seen_catch: 1 }) == -6
   expect trust_after(refused, past: often) == -2
   expect trust_after(Conduct { begged: true, seen_catch: 0 }, past: often) == 0
 }

@@ -7,14 +7,14 @@ pub type Ground = pasture | forest
 pub type Weather = balmy | cloudy | moonlit | fog | storm
 
 // A face shows how many portions it's worth.
-pub type Face = Int where 0 <= it <= 3
+pub type Face = Int where 0 <= it <= 4
 pub type DiceCount = Int where 0 <= it <= most_dice
 
 pub table faces(ground: Ground, weather: Weather) -> [Face; 6] {
   :pasture | :balmy => [0, 0, 0, 1, 1, 1]
   :pasture | _      => [0, 0, 0, 0, 1, 1]
-  :forest  | :balmy => [0, 0, 0, 0, 2, 3]
-  :forest  | _      => [0, 0, 0, 0, 0, 3]
+  :forest  | :balmy => [0, 0, 0, 0, 2, 4]
+  :forest  | _      => [0, 0, 0, 0, 0, 4]
 }
 
 fn blank_faces(ground: Ground, weather: Weather) -> Int {

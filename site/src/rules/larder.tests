@@ -25,8 +25,8 @@ test "what is neither eaten nor stored spoils" {
   var larder = Larder()
   larder.add_catch(2, 6)
   larder.sup(2, :feast)
-  expect larder.bodies[2] == Body { food: 2, has_feasted: true }
-  expect (larder.caught, larder.eaten, larder.spoiled) == (6, 2, 2)
+  expect larder.bodies[2] == Body { food: 1, has_feasted: true }
+  expect (larder.caught, larder.eaten, larder.spoiled) == (6, 2, 3)
   larder.sup(2, :modest)
-  expect larder.bodies[2] == Body { food: 1 }
+  expect larder.bodies[2] == Body {}
 }

@@ -31,7 +31,8 @@ pub fn Mind.notice_gift(edit self, from: Bat, to: Bat) {
   answers_plea = @about[to].tonight.is_unanswered()
   if to == @me and answers_plea { @about[from].favors += 1 }
   if to == @me and not answers_plea { @about[from].presents += 1 }
-  if from == @me and answers_plea { @about[to].debts += 1 }
+  if from != @me and to != @me and answers_plea { @about[from].kindnesses += 1 }
+  if from == @me { @about[to].debts += 1 }
   @about[from].tonight.gave_food = true
   @about[to].tonight.was_given_food = true
 }
@@ -93,12 +94,9 @@ const plea_priority = 1000
 fn Mind.eagerness_to_feed(self, other: Dealings, spare: Int) -> Int? {
   if other.is_gone or other.tonight.was_given_food { return none }
   if not other.tonight.begged {
-    // Food that won't fit in the store makes a present for a friend.
-    return if spare > store_limit and other.trust() + @nature.warmth > 2 {
-      other.trust()
-    } else {
-      none
-    }
+    // Food that won't fit in the store goes to repay a friend.
+    is_owed = other.favors + other.presents > other.debts and other.trust() > 0
+    return if spare > store_limit and is_owed { other.trust() } else { none }
   }
 
   belief = try credence(other.verdict())
@@ -115,7 +113,7 @@ table credence(verdict: Verdict) -> Int? {
 
 // The less a bat has beyond its own supper, the dearer a friend has to be.
 table sympathy_needed(spare: Int) -> Int {
-  1    => 3
-  2    => 2
-  else => 0
+  1    => 5
+  2    => 4
+  else => 3
 }

@@ -10,9 +10,10 @@ fn mind_with(neighbors: [Dealings], nature: Nature = :fair) -> Mind {
 
 fn fed_by(mind: Mind, food: Size) -> Bat? { mind.choose_gift(Body { food })?.to }
 
-test "a stranger is fed only from plenty, and a friend from the last spare portion" {
-  stranger = mind_with([Dealings { tonight: begging }])
-  expect fed_by(stranger, 3) is none and fed_by(stranger, 4) == 0
+test "the dearer a beggar is, the less a bat needs to have before it gives" {
+  expect fed_by(mind_with([Dealings { tonight: begging }]), 9) is none
+  admired = mind_with([Dealings { tonight: begging, kindnesses: 7 }])
+  expect fed_by(admired, 3) is none and fed_by(admired, 4) == 0
   friend = mind_with([Dealings { tonight: begging, favors: 1 }])
   expect fed_by(friend, 1) is none and fed_by(friend, 2) == 0
 }
@@ -26,9 +27,9 @@ test "the most generous beggar is fed first, and ahead of a dearer friend who is
   expect fed_by(mind, 6) == 2
 }
 
-test "only food that can't be stored becomes a present, and only for a friend" {
-  mind = mind_with([Dealings {}, Dealings { is_old_friend: true }])
-  expect fed_by(mind, 3) is none and fed_by(mind, 4) == 1
+test "only food that can't be stored becomes a present, and only to repay a gift" {
+  mind = mind_with([Dealings { favors: 3, debts: 3 }, Dealings { favors: 1 }])
+  expect fed_by(mind, 2) is none and fed_by(mind, 3) == 1
   expect fed_by(mind_with([]), 9) is none
 }
 
@@ -37,8 +38,10 @@ test "an old lie outweighs one favor, but not two" {
   expect fed_by(mind_with([Dealings { tonight: begging, lies: 1, favors: 2 }]), 9) == 0
 }
 
-test "a stranger's third night of begging moves a bat that its first didn't" {
-  expect fed_by(mind_with([Dealings { tonight: begging, past: [begging, begging] }]), 3) == 0
+test "a stranger's third night of begging moves a softhearted bat that its first didn't" {
+  expect fed_by(mind_with([Dealings { tonight: begging }], nature: :softhearted), 3) is none
+  desperate = Dealings { tonight: begging, past: [begging, begging] }
+  expect fed_by(mind_with([desperate], nature: :softhearted), 3) == 0
 }
 
 test "a scrounger won't lie in front of a crowd" {

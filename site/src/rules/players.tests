@@ -1,0 +1,39 @@
+// Simple players, which the tests use to play whole seasons.
+import ./bats { Bat, you }
+import ./season { Move, Season }
+
+// A loner never gives or begs. A taker begs when it's hungry, and a liar begs every night.
+pub type Style = loner | taker | liar | sharer
+
+fn worthiest_beggar(game: Season) -> Bat? {
+  about = game.roost.minds[you].about
+  game.roost.neighbors()
+    .filter(bat => about[bat].tonight.is_unanswered() and about[bat].verdict() != :lie)
+    .max_by(bat => about[bat].nights_unanswered())
+}
+
+pub fn next_move(game: Season, style: Style) -> Move {
+  food = game.roost.body(you).food
+  if game.phase == :dusk {
+    return :hunt(if food > 0 { :forest } else { :pasture })
+  }
+
+  if game.phase == :supper {
+    return :sup(if food > 3 { :feast } else { :modest })
+  }
+
+  if style == :sharer and food > 1 and worthiest_beggar(game) is some(bat) { return :give(bat) }
+  would_beg = style == :liar or (food == 0 and style != :loner)
+  if would_beg and game.allows(:beg) { :beg } else { :settle }
+}
+
+pub fn play_out(seed: Int, style: Style) -> (Season, List<Move>) {
+  var game = Season(seed), moves = List<Move>()
+  while game.phase != :over {
+    move = next_move(game, style)
+    game.play(move)
+    moves.push(move)
+  }
+
+  (game, moves)
+}

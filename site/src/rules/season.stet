@@ -1,0 +1,123 @@
+// A whole game. It's settled by its seed and your moves, so it can be saved as those and replayed.
+import json { Json }
+import random { Rng }
+import ./bats { Bat, bat_count, you }
+import ./body { Appetite }
+import ./dice { Ground, Weather }
+import ./hunt { Hunts, Luck }
+import ./larder { food_held }
+import ./mind { Nature }
+import ./roost { Roost }
+
+pub const night_count = 18
+
+pub type Phase = dusk | sharing | supper | over
+
+// Sharing ends with `beg` or `settle`, and then the neighbors make their own gifts.
+pub type Move = hunt(Ground) | give(Bat) | beg | settle | sup(Appetite)
+pub Move is Json
+
+pub type Season {
+  pub readonly seed: Int,
+  pub readonly forecast: List<Weather>,
+  pub readonly roost: Roost,
+  pub readonly phase: Phase = :dusk,
+}
+
+pub fn Season.new(seed: Int) -> Season {
+  var rng = random.new(seed)
+  forecast = draw_forecast(edit rng)
+  natures = draw_natures(edit rng)
+  Season { seed, forecast, roost: Roost(natures, draw_old_friends(edit rng)) }
+}
+
+// The season opens gently, which leaves time to make friends before the storms.
+fn draw_forecast(edit rng: Rng) -> List<Weather> {
+  var early: List<Weather> = [:balmy, :cloudy, :cloudy, :moonlit, :fog]
+  var middle: List<Weather> = [:balmy, :cloudy, :cloudy, :moonlit, :fog, :storm]
+  var late: List<Weather> = [:cloudy, :moonlit, :fog, :storm, :storm, :storm]
+  rng.shuffle(edit early)
+  rng.shuffle(edit middle)
+  rng.shuffle(edit late)
+  early.insert(0, :balmy)
+  early + middle + late
+}
+
+// Your own nature is never consulted.
+fn draw_natures(edit rng: Rng) -> List<Nature> {
+  var natures: List<Nature> = [:softhearted, :fair, :fair, :fair, :gambler, :wary, :scrounger]
+  rng.shuffle(edit natures)
+  natures.insert(you, :fair)
+  natures
+}
+
+// You're the newcomer. Each of the others already has two friends.
+fn draw_old_friends(edit rng: Rng) -> List<(Bat, Bat)> {
+  var ring = bats.all.filter(bat => bat != you)
+  rng.shuffle(edit ring)
+  List.filled_by(ring.size, at => (ring[at], ring[(at + 1) % ring.size]))
+}
+
+pub fn replay(seed: Int, moves: [Move]) -> Season {
+  var season = Season(seed)
+  for move in moves { season.play(move) }
+  season
+}
+
+// This counts from 0. Once the season is over, it's the last night that was played.
+pub fn Season.night(self) -> Int {
+  @roost.past.size - (if @phase == :over { 1 } else { 0 })
+}
+
+pub fn Season.weather(self) -> Weather { @forecast[@night()] }
+
+pub fn Season.ground_of(self, neighbor: Bat) -> Ground {
+  @roost.minds[neighbor].choose_ground(@roost.body(neighbor))
+}
+
+pub fn Season.allows(self, move: Move) -> Bool {
+  match move {
+    :hunt(_) => @phase == :dusk
+    :give(to) => @phase == :sharing and @roost.larder.can_pass(you, to)
+    :beg => @phase == :sharing and @roost.tonight.gifts.is_empty()
+    :settle => @phase == :sharing
+    :sup(:modest) => @phase == :supper
+    :sup(:feast) => @phase == :supper and @roost.body(you).food >= body.feast_portions
+  }
+}
+
+// A move that isn't allowed does nothing.
+pub fn Season.play(edit self, move: Move) {
+  spec is_sharing = move is :give(_) | :beg | :settle
+  claim if is_sharing {
+    food_held(@roost.larder.bodies) == food_held(old @roost.larder.bodies)
+  }
+
+  if not @allows(move) { return }
+  match move {
+    :hunt(ground) => @go_hunting(ground)
+    :give(to) => @roost.give(you, to)
+    :beg | :settle => {
+      if move == :beg { @roost.beg(you) }
+      @roost.share()
+      @phase = :supper
+    }
+    :sup(appetite) => {
+      @roost.sleep(appetite)
+      goes_on = @roost.body(you).is_alive() and @roost.past.size < night_count
+      @phase = if goes_on { :dusk } else { :over }
+    }
+  }
+}
+
+fn Season.go_hunting(edit self, your_ground: Ground) {
+  var hunts: Hunts = [none; bat_count]
+  for bat in @roost.living() {
+    ground = if bat == you { your_ground } else { @ground_of(bat) }
+    luck = Luck { seed: @seed, night: @night(), bat }
+    hunts[bat] = hunt.fly(luck, ground, @weather(), @roost.body(bat).condition().strength)
+  }
+
+  @roost.come_home(hunts)
+  @phase = :sharing
+}

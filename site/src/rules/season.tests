@@ -1,0 +1,70 @@
+import ./players { Style, next_move, play_out }
+
+fn survivors_of_200(style: Style) -> Int {
+  List.filled_by(200, seed => play_out(seed, style).0).count(it => it.roost.body(you).is_alive())
+}
+
+test "sharing is the best way to survive, and lying every night is no better than honesty" {
+  set_time_limit(120s)
+  [loners, takers, liars, sharers] = Style.all.map(survivors_of_200) else panic("a style is new")
+  expect loners < 100 and loners <= takers and liars <= takers
+  expect takers + 40 <= sharers and 140 <= sharers <= 180
+}
+
+test "a season replays from its seed and its moves" (seed: Int, style: Style) {
+  (game, moves) = play_out(seed, style)
+  expect game.forecast.size == night_count
+  expect replay(seed, moves) == game
+}
+
+// This works out a bat's season from the record alone, without the larder.
+fn night_of_death(game: Season, bat: Bat, feasts: [Bool]) -> Int? {
+  var store = 0, empty = 0
+  for number, night in game.roost.past {
+    food = store
+      + (night.hunts[bat]?.portions() else 0)
+      + night.gifts.count(it => it.to == bat)
+      - night.gifts.count(it => it.from == bat)
+    empty = if food == 0 { empty + 1 } else { 0 }
+    if empty == 3 { return number }
+    store = if food > (if bat == you and feasts[number] { 2 } else { 1 }) { 1 } else { 0 }
+  }
+
+  none
+}
+
+test "whatever you try, bats die on just their third empty night, and then take no part" (
+  seed: Int,
+  attempts: List<Move>,
+) {
+  var game = Season(seed), feasts = List<Bool>(), untried = attempts
+  while game.phase != :over {
+    move = untried.pop() else next_move(game, :sharer)
+    if game.allows(move) and move is :sup(appetite) { feasts.push(appetite == :feast) }
+    game.play(move)
+  }
+
+  nights = game.roost.past
+  for bat in bats.all {
+    death = night_of_death(game, bat, feasts)
+    expect nights.find_where(night => night.deaths.has(bat)) == death
+    if bat == you { expect nights.size == (death else 17) + 1 }
+    for night in nights[(death else continue) + 1..] {
+      expect night.hunts[bat] is none and night.pleas.all(plea => plea.bat != bat)
+      expect night.gifts.all(gift => gift.from != bat and gift.to != bat)
+    }
+  }
+}
+
+test "you can't plead hunger once the roost has watched you give" {
+  game = List
+      .filled_by(20, seed => replay(seed, [:hunt(:pasture)]))
+      .first_where(it => it.roost.body(you).food > 0)
+    else panic("nobody was lucky")
+  expect game.allows(:beg)
+  expect not replay(game.seed, [:hunt(:pasture), :give(3)]).allows(:beg)
+}
+
+test "nothing happens after the season is over" (move: Move) {
+  expect not play_out(1, :sharer).0.allows(move)
+}
