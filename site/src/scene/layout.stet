@@ -1,0 +1,28 @@
+// Where things go on the stage, in the canvas's own units.
+import ../rules/bats { Bat }
+import ./point { Point }
+
+// A wide stage has one row of bats, and a narrow one has two.
+pub table Layout | width: F64 | height: F64 | bat_scale: F64 {
+  wide           | 960.0      | 700.0       | 1.0
+  narrow         | 520.0      | 580.0       | 0.8
+}
+
+// This is how far a full-sized bat's middle is from its feet.
+pub const leg_reach = 54.0
+
+// You hang in the middle.
+const places = [4, 0, 1, 2, 3, 5, 6, 7]
+const ceiling = [112.0, 74.0, 88.0, 58.0, 76.0, 60.0, 86.0, 108.0]
+
+// Where a bat's feet grip the rock.
+pub fn Layout.foothold(self, bat: Bat) -> Point {
+  place = places[bat]
+  match self {
+    :wide => Point(88.0 + 112.0 * F64(place), ceiling[place])
+    :narrow => Point(80.0 + 120.0 * F64(place % 4), if place < 4 { 34.0 } else { 240.0 })
+  }
+}
+
+// The middle of a hanging bat.
+pub fn Layout.perch(self, bat: Bat) -> Point { @foothold(bat) + Point(0.0, leg_reach * @bat_scale) }

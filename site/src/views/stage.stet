@@ -1,0 +1,42 @@
+// The canvas, and the loop that keeps it painted.
+import browser
+import ../device
+import ../paint/canvas
+import ../rules/season { Season }
+import ../scene/picture { Picture }
+import ../scene/staging
+
+pub view Stage() {
+  <div class="stage">
+    <canvas
+      role="img"
+      aria-label="Eight bats in the mouth of a cave, above a pasture and a forest"
+      style.aspect-ratio={device.stage.width / device.stage.height}
+      on.mount={await keep_painted(element)}
+    ></canvas>
+  </div>
+}
+
+fn keep_painted(element: HTMLCanvasElement) {
+  pen = element.get_context("2d") else return
+  var painted: (Picture, F64)? = none
+  loop {
+    now = await Window.next_frame()
+    clock = if device.prefers_stillness() { 0.0 } else { now / 1000.0 }
+    frame = staging.at_rest(Season(1), device.stage)
+    was_wiped = fit_to_screen(element)
+    if was_wiped or painted != (frame, clock) { canvas.paint(pen, frame, clock) }
+    painted = (frame, clock)
+  }
+}
+
+// Gives the canvas a pixel for each of the screen's, and returns whether that changed its size.
+fn fit_to_screen(element: HTMLCanvasElement) -> Bool {
+  across = F64(element.client_width) * min(window.device_pixel_ratio, 2.0)
+  width = across.to_int_clamped(1, 4096)
+  height = (F64(width) * device.stage.height / device.stage.width).to_int_clamped(1, 8192)
+  if element.width == width and element.height == height { return false }
+  element.width = width
+  element.height = height
+  true
+}
