@@ -16,7 +16,7 @@ pub data Body {
 }
 
 pub table Condition | strength: DiceCount {
-  feasted           | 5
+  feasted           | 4
   fed               | 3
   hungry            | 2
   starving          | 1

@@ -14,8 +14,15 @@ pub data Conduct {
 
 pub fn Conduct.is_unanswered(self) -> Bool { @begged and not @was_given_food }
 
+// How two bats stood before the season began.
+pub table Bond | trust: Int {
+  stranger     | 0
+  familiar     | 2
+  old_friend   | 5
+}
+
 pub data Dealings {
-  is_old_friend: Bool = false,
+  bond: Bond = :stranger,
   is_gone: Bool = false,
   // A favor is a portion that answered one of my pleas, and a present is any other that I got.
   favors: Size = 0,
@@ -34,8 +41,7 @@ pub data Dealings {
 
 // A favor earns more than a debt costs, so two bats who take turns both grow fonder.
 pub fn Dealings.trust(self) -> Int {
-  goodwill: Int =
-    5 * @favors + 2 * @presents + min(@kindnesses, 3) + (if @is_old_friend { 5 } else { 0 })
+  goodwill: Int = 5 * @favors + 2 * @presents + min(@kindnesses, 3) + @bond.trust
   grudge: Int = @debts + 2 * @snubs + 2 * @doubts + 6 * @lies
   goodwill - grudge
 }

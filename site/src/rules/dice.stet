@@ -1,6 +1,6 @@
 // The hunting dice, and what the weather does to them.
 
-pub const most_dice = 5
+pub const most_dice = 4
 
 // The pasture is hunted with the safe dice, and the forest with the risky ones.
 pub type Ground = pasture | forest

@@ -1,7 +1,7 @@
 // How a bat makes up its mind. Each choice here is given one bat's Mind and its own Body, and this
 // file imports neither the hunts nor the larder, so a choice can't depend on anything else.
 import ./bats { Bat, bat_count }
-import ./body { Appetite, Body, feast_portions, store_limit }
+import ./body { Appetite, Body, fatal_empty_nights, feast_portions, store_limit }
 import ./dealings { Dealings, Verdict }
 import ./dice { Ground }
 
@@ -55,8 +55,7 @@ pub fn Mind.will_beg(self, own: Body) -> Bool {
 
   if own.food == 0 { return true }
   @nature == :scrounger
-    and own.food <= store_limit + 1
-    and @witnesses().size <= 1
+    and @witnesses().size <= 2
     and @about[@me].recent_pleas() < dealings.too_many_pleas
 }
 
@@ -67,15 +66,19 @@ pub fn choose_appetite(own: Body) -> Appetite {
 pub data Offer { to: Bat, eagerness: Int }
 
 pub fn Mind.choose_gift(self, own: Body) -> Offer? {
-  // No bat starves itself, feeds the dead, or feeds a beggar that it saw catch something tonight.
-  claim if result is some(offer) { own.food > 1 and offer.to != @me }
-  claim if result is some(offer) { not @about[offer.to].is_gone }
+  // A bat that's already hungry never gives up its supper.
+  claim if result is not none { own.food > 1 or (own.food == 1 and own.empty_nights == 0) }
+
+  // No bat feeds itself, the dead, or a beggar that it saw catch something tonight.
+  claim if result is some(offer) { offer.to != @me and not @about[offer.to].is_gone }
   claim if result is some(offer) and @about[offer.to].tonight.begged {
     (@about[offer.to].tonight.seen_catch else 0) == 0
   }
 
+  if own.food == 0 or (own.food == 1 and own.empty_nights > 0) { return none }
+
   // Giving would contradict its own plea.
-  if own.food <= 1 or @about[@me].tonight.begged { return none }
+  if @about[@me].tonight.begged { return none }
 
   // Each bat looks round from its own perch, so that ties don't always go to the same neighbor.
   var best: Offer? = none
@@ -99,6 +102,9 @@ fn Mind.eagerness_to_feed(self, other: Dealings, spare: Int) -> Int? {
     return if spare > store_limit and is_owed { other.trust() } else { none }
   }
 
+  // A bat goes without supper only for a friend who would otherwise die tonight.
+  if spare == 0 and other.nights_unanswered() != fatal_empty_nights - 1 { return none }
+
   belief = try credence(other.verdict())
   sympathy = other.trust() + @nature.warmth + belief + min(other.nights_unanswered(), 2)
   if sympathy >= sympathy_needed(spare) { plea_priority + sympathy } else { none }
@@ -113,7 +119,9 @@ table credence(verdict: Verdict) -> Int? {
 
 // The less a bat has beyond its own supper, the dearer a friend has to be.
 table sympathy_needed(spare: Int) -> Int {
-  1    => 5
-  2    => 4
-  else => 3
+  0     => 6
+  1     => 5
+  2     => 4
+  3..=5 => 3
+  else  => 1
 }

@@ -44,10 +44,17 @@ test "a stranger's third night of begging moves a softhearted bat that its first
   expect fed_by(mind_with([desperate], nature: :softhearted), 3) == 0
 }
 
+test "a fed bat gives up its own supper for a dying friend, and a hungry one doesn't" {
+  mind = mind_with([Dealings { tonight: begging, past: [begging, begging], favors: 1 }])
+  expect fed_by(mind, 1) == 0
+  expect mind.choose_gift(Body { food: 1, empty_nights: 1 }) is none
+  expect fed_by(mind_with([Dealings { tonight: begging, past: [begging], favors: 9 }]), 1) is none
+}
+
 test "a scrounger won't lie in front of a crowd" {
   watching = Dealings { tonight: Conduct { seen_catch: 0 } }
-  expect mind_with([watching], nature: :scrounger).will_beg(Body { food: 1 })
-  expect not mind_with([watching, watching], nature: :scrounger).will_beg(Body { food: 1 })
+  expect mind_with([watching; 2], nature: :scrounger).will_beg(Body { food: 1 })
+  expect not mind_with([watching; 3], nature: :scrounger).will_beg(Body { food: 1 })
 }
 
 test "a hungry bat plays safe" (nature: Nature) {

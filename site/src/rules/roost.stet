@@ -27,9 +27,13 @@ pub fn Roost.new(natures: [Nature], old_friends: [(Bat, Bat)]) -> Roost {
   var minds = [Mind { me: you, nature: :fair }; bat_count]
   for me in 0..bat_count { minds[me] = Mind { me, nature: natures[me] } }
 
+  for a in bats.others {
+    for b in bats.others { minds[a].about[b].bond = :familiar }
+  }
+
   for (a, b) in old_friends {
-    minds[a].about[b].is_old_friend = true
-    minds[b].about[a].is_old_friend = true
+    minds[a].about[b].bond = :old_friend
+    minds[b].about[a].bond = :old_friend
   }
 
   Roost { larder: Larder(), minds }
@@ -70,9 +74,11 @@ pub fn Roost.give(edit self, from: Bat, to: Bat) {
 pub fn Roost.share(edit self) {
   claim food_held(@larder.bodies) == food_held(old @larder.bodies)
 
-  // Nothing is taken from you, and no neighbor is left without the supper that it had.
+  // Nothing is taken from you, and no hungry bat is left without the supper that it had.
   claim @body(you).food >= old @body(you).food
-  claim every bat: Bat { @body(bat).food > 0 or (old self).body(bat).food == 0 }
+  claim every bat: Bat {
+    if @body(bat).empty_nights > 0 and (old self).body(bat).food > 0 { @body(bat).food > 0 }
+  }
 
   // They feed nobody twice, so there can't be more gifts than bats.
   for _ in 0..bat_count {

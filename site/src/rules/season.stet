@@ -53,7 +53,7 @@ fn draw_natures(edit rng: Rng) -> List<Nature> {
 
 // You're the newcomer. Each of the others already has two friends.
 fn draw_old_friends(edit rng: Rng) -> List<(Bat, Bat)> {
-  var ring = bats.all.filter(bat => bat != you)
+  var ring = copy bats.others
   rng.shuffle(edit ring)
   List.filled_by(ring.size, at => (ring[at], ring[(at + 1) % ring.size]))
 }
