@@ -13,7 +13,7 @@
   --edge: #3d3360;
 }
 
-body { background: #0d0a18; }
+body, main.dark { background: #0d0a18; }
 
 /* The stage is as large as it can be while the whole of it stays in the window. */
 main {
@@ -39,6 +39,16 @@ main {
   align-items: start;
   gap: 1rem;
 }
+
+.column { display: grid; gap: 0.75rem; min-width: 0; }
+
+.sheet { display: grid; gap: 0.65rem; padding: 1rem; border-radius: 18px; background: var(--rock); }
+.sheet :is(h2, h3, p) { margin: 0; }
+.sheet h2 { font-size: 1.45rem; }
+.sheet p { color: #cbc3e0; line-height: 1.4; }
+
+button.feed { flex: none; border: 0; border-radius: 1em; background: #c72a45; color: white; }
+button.feed:hover { background: #dd3553; }
 
 @media (width < 960px) {
   main { padding: 0.5rem; }

@@ -15,3 +15,17 @@ pub table Character | label: Str | fur: Literal | wing: Literal | ear_length: F6
 pub fn character(bat: Bat) -> Character { Character.all[bat] }
 
 pub fn name(bat: Bat) -> Text { character(bat).label }
+
+// This is for the middle of a sentence.
+pub fn mention(bat: Bat) -> Text {
+  if bat == you { "you" } else { name(bat) }
+}
+
+// Gives "Fig", "Fig and Mora", or "Fig, Mora and Pico".
+pub fn names(group: [Bat]) -> Text {
+  last = group.last() else return "nobody"
+  if group.size == 1 { return name(last) }
+  "{group[..group.size - 1].map(name).join(", ")} and {name(last)}"
+}
+
+expect [names([]), names([1]), names([1, 2, 3])] == ["nobody", "Fig", "Fig, Mora and Pico"]

@@ -1,0 +1,84 @@
+// What the page tells you before each choice. It's all worked out from your own mind and body.
+import ./cast
+import ./rules/bats { Bat }
+import ./rules/body { Body, Supper }
+import ./rules/dealings { recent_nights, too_many_pleas }
+import ./rules/dice { Weather }
+import ./rules/mind { Mind }
+
+pub table weather_name(weather: Weather) -> Str {
+  :balmy   => "Balmy"
+  :cloudy  => "Cloudy"
+  :moonlit => "Moonlit"
+  :fog     => "Fog"
+  :storm   => "Storm"
+}
+
+pub table weather_effect(weather: Weather) -> Str {
+  :balmy   => "Every die has one more lucky face."
+  :cloudy  => "An ordinary night."
+  :moonlit => "Everyone on your ground will see your roll."
+  :fog     => "Nobody will see anyone else's roll."
+  :storm   => "Everyone loses a die, unless it's their last."
+}
+
+pub fn portions(count: Int) -> Text {
+  if count == 0 { "nothing" } else { count.with_noun("portion", "portions") }
+}
+
+pub fn witnesses(own: Mind) -> Text {
+  watchers = own.witnesses()
+  "{if watchers.is_empty() { "Nobody" } else { cast.names(watchers) }} saw your roll."
+}
+
+// What you have to go on when a neighbor begs.
+pub fn evidence(own: Mind, beggar: Bat) -> Text {
+  known = own.about[beggar]
+  seen = match known.verdict() {
+    :lie => return "A lie! You saw it catch {portions(known.tonight.seen_catch else 0)}."
+    :confirmed => "You saw it catch nothing."
+    :plausible => "You didn't see it hunt."
+    :suspicious => "Suspicious: {known.recent_pleas()} pleas in the last {recent_nights} nights."
+  }
+
+  seen + urgency(known.nights_unanswered())
+}
+
+table urgency(nights_unanswered: Int) -> Str {
+  0    => ""
+  1    => " It begged in vain last night."
+  2    => " It has begged in vain for two nights, and may not see dawn."
+  else => " It has begged in vain for too long to be alive."
+}
+
+// How a plea of yours would go down.
+pub fn on_begging(own: Mind, reserves: Body) -> Text {
+  record = own.about[own.me]
+  watchers = own.witnesses()
+  truth = if reserves.food == 0 {
+    if watchers.is_empty() {
+      "It's true, though nobody saw."
+    } else {
+      "It's true, as {cast.names(watchers)} saw."
+    }
+  } else if record.tonight.seen_catch == 0 or watchers.is_empty() {
+    "A lie, but nobody can prove it."
+  } else {
+    "A lie, and {cast.names(watchers)} will know."
+  }
+
+  if record.recent_pleas() < too_many_pleas { return truth }
+  "{truth} You've begged so often that any who didn't see will hold it against you."
+}
+
+pub fn on_supper(meal: Supper, reserves: Body) -> Text {
+  if meal.eaten == 0 { return on_empty_night(reserves.empty_nights) }
+  plan = "Eat {meal.eaten}, store {if meal.stored == 0 { "none" } else { "{meal.stored}" }}"
+  if meal.spoiled == 0 { "{plan}." } else { "{plan}, and let {meal.spoiled} spoil." }
+}
+
+pub table on_empty_night(empty_nights: Int) -> Str {
+  0    => "An empty night will leave you with two dice."
+  1    => "A second empty night will leave you with one die."
+  else => "A third empty night will kill you."
+}

@@ -1,0 +1,41 @@
+// The page tests share one season, whose nights were worked through by hand. In it, Mora is the
+// scrounger. A sharer survives, saved by Indigo on night 17, and a loner starves on night 15.
+import json
+import test_tabs { BrowserTab, open_blank_tab }
+import ./rules/players { Style, next_move }
+import ./rules/season { Move, Phase, Season }
+
+pub const seed = 255
+
+// Nights are numbered from 1 here, as they are on the page.
+pub fn moves_until(night: Int, phase: Phase, style: Style = :sharer) -> List<Move> {
+  var game = Season(seed), moves = List<Move>()
+  while game.night() + 1 != night or game.phase != phase {
+    if game.phase == :over { panic("the season never gets there") }
+    move = next_move(game, style)
+    game.play(move)
+    moves.push(move)
+  }
+
+  moves
+}
+
+pub fn season_at(night: Int, phase: Phase, style: Style = :sharer) -> Season {
+  season.replay(seed, moves_until(night, phase, style: style))
+}
+
+pub fn open_at(
+  night: Int,
+  phase: Phase,
+  style: Style = :sharer,
+  is_still: Bool = true,
+) -> BrowserTab {
+  tab = open_blank_tab()
+  tab.resize(1366, 800)
+  tab.set_reduced_motion(is_still)
+  tab.visit("/")
+  tab.set_frame_rate(10)
+  moves = json.encode(moves_until(night, phase, style: style))
+  tab.store(:local, "season", "\{\"seed\":{seed},\"moves\":{moves}}")
+  tab
+}

@@ -1,0 +1,16 @@
+.faces { display: flex; gap: 0.4rem; margin-block: 0.15rem; }
+
+.face {
+  display: grid;
+  place-content: center;
+  width: 2rem;
+  height: 2rem;
+  padding: 0.3rem;
+  border-radius: 7px;
+  font-size: 0.68rem;
+}
+
+.pasture .face { --drop: #c72a45; background: #f3ead6; box-shadow: 0 2px #b3a68c; }
+.forest .face { --drop: #ffe9c2; background: #a82d52; box-shadow: 0 2px #66193a; }
+.odds { color: white; }
+.company { color: inherit; }

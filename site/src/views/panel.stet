@@ -1,0 +1,31 @@
+// Your reserves, and the choice that's in front of you.
+import ../game
+import ../rules/bats { you }
+import ../rules/body { Body, fatal_empty_nights }
+import ./dusk { Dusk }
+import ./parts { Drops }
+import ./sharing { Sharing }
+import ./supper { Supper }
+
+pub view Panel() {
+  // The focus comes here when the button that had it goes.
+  <section class="sheet turn" tabindex="-1" aria-label="Your turn" aria-live="polite">
+    if game.now.phase != :over { <Reserves own={game.now.roost.body(you)}/> }
+    match game.now.phase {
+      :dusk => <Dusk now={game.now}/>
+      :sharing => <Sharing now={game.now}/>
+      :supper => <Supper now={game.now}/>
+      :over => <button type="button" on.click={game.start_new_season()}>"New season"</button>
+    }
+  </section>
+}
+
+view Reserves(own: Body) {
+  <dl class="reserves">
+    <div><dt>"Your food"</dt><dd>"{own.food}" <Drops count={own.food}/></dd></div>
+    <div class.peril={own.empty_nights > 0}>
+      <dt>"Empty nights"</dt>
+      <dd>"{own.empty_nights} of {fatal_empty_nights}"</dd>
+    </div>
+  </dl>
+}

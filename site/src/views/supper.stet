@@ -1,0 +1,35 @@
+// What the neighbors gave you, and the choice between eating and storing.
+import ../advice
+import ../cast
+import ../game
+import ../rules/bats { you }
+import ../rules/body { supper }
+import ../rules/season { Season, night_count }
+import ./parts { Choice }
+
+pub view Supper(now: Season) {
+  live reserves = now.roost.body(you)
+
+  <h2>{headline(now)}</h2>
+  <Choice id="modest" title={modest_title(@reserves.food)} on.click={game.play(:sup(:modest))}>
+    {advice.on_supper(supper(@reserves.food, :modest), @reserves)}
+  </Choice>
+  if now.allows(:sup(:feast)) {
+    <Choice id="feast" title="Feast" on.click={game.play(:sup(:feast))}>
+      {advice.on_supper(supper(@reserves.food, :feast), @reserves)}
+      if now.night() + 1 < night_count { " You'll roll an extra die tomorrow." }
+    </Choice>
+  }
+}
+
+fn headline(now: Season) -> Text {
+  givers = now.roost.tonight.gifts.filter(gift => gift.to == you).map(gift => gift.from)
+  if not givers.is_empty() { return "{cast.names(givers)} fed you" }
+  if now.roost.minds[you].about[you].tonight.begged { "Nobody came" } else { "Suppertime" }
+}
+
+table modest_title(food: Int) -> Str {
+  0    => "Sleep hungry"
+  1    => "Eat and sleep"
+  else => "Eat and store"
+}
