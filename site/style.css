@@ -47,6 +47,14 @@ main {
 .sheet h2 { font-size: 1.45rem; }
 .sheet p { color: #cbc3e0; line-height: 1.4; }
 
+.caption {
+  margin: 0;
+  color: #b0a6cc;
+  font: 500 0.7rem/1.6 var(--font-sans);
+  letter-spacing: 0.07em;
+  text-transform: uppercase;
+}
+
 button.feed { flex: none; border: 0; border-radius: 1em; background: #c72a45; color: white; }
 button.feed:hover { background: #dd3553; }
 

@@ -1,3 +1,5 @@
+import ./game
+import ./views/neighbor { Neighbor }
 import ./views/panel { Panel }
 import ./views/stage { Stage }
 
@@ -6,7 +8,10 @@ view Page() {
     <header class="masthead"><h1>"Supper Among Bats"</h1></header>
     <div class="board">
       <Stage/>
-      <div class="column"><Panel/></div>
+      <div class="column">
+        <Panel/>
+        if game.picked is some(bat) { <Neighbor key={bat} now={game.now} bat={bat}/> }
+      </div>
     </div>
   </main>
 }

@@ -1,6 +1,7 @@
 // The season that's being played. Only its seed and your moves are kept, and the rest follows.
 import json { Json }
 import storage
+import ./rules/bats { Bat }
 import ./rules/season { Move, replay }
 
 data Save { seed: Int, moves: List<Move> = [] }
@@ -27,4 +28,14 @@ pub fn take_back() {
   @save.set(Save { seed: @now.seed, moves: moves[..moves.size - 1] })
 }
 
-pub fn start_new_season() { @save.set(Save { seed: fresh_seed() }) }
+pub fn start_new_season() {
+  @picked = none
+  @save.set(Save { seed: fresh_seed() })
+}
+
+// The neighbor that you're looking at.
+pub var picked: Bat? = none
+
+pub fn toggle_pick(bat: Bat) {
+  @picked = if @picked == bat { none } else { bat }
+}

@@ -22,9 +22,9 @@ pub view Panel() {
 
 view Reserves(own: Body) {
   <dl class="reserves">
-    <div><dt>"Your food"</dt><dd>"{own.food}" <Drops count={own.food}/></dd></div>
+    <div><dt class="caption">"Your food"</dt><dd>"{own.food}" <Drops count={own.food}/></dd></div>
     <div class.peril={own.empty_nights > 0}>
-      <dt>"Empty nights"</dt>
+      <dt class="caption">"Empty nights"</dt>
       <dd>"{own.empty_nights} of {fatal_empty_nights}"</dd>
     </div>
   </dl>

@@ -1,10 +1,11 @@
 // The canvas, and the loop that keeps it painted.
 import browser
 import ../device
+import ../game
 import ../paint/canvas
-import ../rules/season { Season }
 import ../scene/picture { Picture }
 import ../scene/staging
+import ./perches { Perches }
 
 pub view Stage() {
   <div class="stage">
@@ -14,6 +15,7 @@ pub view Stage() {
       style.aspect-ratio={device.stage.width / device.stage.height}
       on.mount={await keep_painted(element)}
     ></canvas>
+    <Perches now={game.now}/>
   </div>
 }
 
@@ -23,7 +25,7 @@ fn keep_painted(element: HTMLCanvasElement) {
   loop {
     now = await Window.next_frame()
     clock = if device.prefers_stillness() { 0.0 } else { now / 1000.0 }
-    frame = staging.at_rest(Season(1), device.stage)
+    frame = staging.at_rest(game.now, device.stage)
     was_wiped = fit_to_screen(element)
     if was_wiped or painted != (frame, clock) { canvas.paint(pen, frame, clock) }
     painted = (frame, clock)

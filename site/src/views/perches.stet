@@ -1,0 +1,81 @@
+// Names, speech and buttons, laid over the bats on the canvas so that a keyboard can reach them.
+import icons { Icon }
+import ../cast
+import ../device
+import ../game
+import ../rules/bats { Bat, you }
+import ../rules/season { Season }
+import ../standing { Attitude }
+import ./parts { Drops, Name }
+
+pub view Perches(now: Season) {
+  for bat in bats.all {
+    grip = device.stage.foothold(bat)
+    <div
+      class="perch {device.stage.name}"
+      style.left="{100.0 * grip.x / device.stage.width}%"
+      style.top="{100.0 * grip.y / device.stage.height}%"
+    >
+      if bat == you {
+        <div class="tag">
+          <Name bat={bat}/><span class="hearts"><Drops count={now.roost.body(you).food}/></span>
+        </div>
+      } else {
+        <NeighborTag now={now} bat={bat}/>
+      }
+      if speech(now, bat) is some(words) { <span class="speech" key={words}>{words}</span> }
+      if now.allows(:give(bat)) and device.stage == :wide {
+        <button
+          type="button"
+          class="give"
+          aria-label="Give to {cast.name(bat)}"
+          on.click={game.play(:give(bat))}
+        >
+          <Drops count={1}/>"Give"
+        </button>
+      }
+    </div>
+  }
+}
+
+view NeighborTag(now: Season, bat: Bat) {
+  live is_alive = now.roost.body(bat).is_alive()
+  live attitude = standing.attitude(now.roost.minds[bat].about[you])
+
+  <button
+    type="button"
+    class="plain tag"
+    class.gone={not @is_alive}
+    aria-label="{cast.name(bat)} {if @is_alive { @attitude.label } else { "has starved" }}"
+    aria-pressed={game.picked == bat}
+    on.click={game.toggle_pick(bat)}
+  >
+    <Name bat={bat}/>
+    if @is_alive { <Hearts attitude={@attitude}/> }
+  </button>
+}
+
+view Hearts(attitude: Attitude) {
+  <span class="hearts">
+    if attitude.hearts < 0 {
+      for crack in 0..-attitude.hearts {
+        <span class="cracked"><Icon name={icons.heart_crack}/></span>
+      }
+    } else {
+      for heart in 0..Attitude.devoted.hearts {
+        <span class.full={heart < attitude.hearts}><Icon name={icons.heart}/></span>
+      }
+    }
+  </span>
+}
+
+fn speech(now: Season, bat: Bat) -> Text? {
+  heard = now.roost.minds[you].about[bat]
+  if heard.tonight.was_given_food { return "Thank you!" }
+  if not heard.tonight.begged { return none }
+  match heard.nights_unanswered() {
+    0 => "I'm hungry"
+    1 => "Still hungry"
+    else => "I'm dying!"
+  }
+}
