@@ -13,7 +13,7 @@
   --edge: #3d3360;
 }
 
-body, main.dark { background: #0d0a18; }
+html, body, main.dark { background: #0d0a18; }
 
 /* The stage is as large as it can be while the whole of it stays in the window. */
 main {

@@ -1,8 +1,10 @@
 // The season that's being played. Only its seed and your moves are kept, and the rest follows.
 import json { Json }
 import storage
+import ./playback
 import ./rules/bats { Bat }
 import ./rules/season { Move, replay }
+import ./scene/cutscene { Cutscene }
 
 data Save { seed: Int, moves: List<Move> = [] }
 Save is Json
@@ -10,13 +12,19 @@ Save is Json
 fn fresh_seed() -> Int { Random.below(1_000_000_000) }
 
 var first_seed = fresh_seed()
-live save = storage.slot("season", Save { seed: @first_seed })
+live save = storage.slot("season", Save { seed: @first_seed }, on.outside_change: playback.stop())
 
 pub live now = replay(@save.value.seed, @save.value.moves)
 
+// The words on the page lag behind the season while a move plays out.
+pub live shown = playback.awaited?.before else @now
+
+// A move is saved before it's shown, so reloading can't undo a bad roll.
 pub fn play(move: Move) {
-  if not @now.allows(move) { return }
+  if playback.awaited is not none or not @now.allows(move) { return }
+  before = @now
   @save.set(Save { seed: @now.seed, moves: @save.value.moves + [move] })
+  playback.start(Cutscene { move, before, after: @now })
 }
 
 // Only a gift can be taken back, since every other move shows you something new.
@@ -24,11 +32,13 @@ pub live can_take_back = @now.phase == :sharing and @save.value.moves.last() is 
 
 pub fn take_back() {
   if not @can_take_back { return }
+  playback.stop()
   moves = @save.value.moves
   @save.set(Save { seed: @now.seed, moves: moves[..moves.size - 1] })
 }
 
 pub fn start_new_season() {
+  playback.stop()
   @picked = none
   @save.set(Save { seed: fresh_seed() })
 }

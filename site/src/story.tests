@@ -1,7 +1,7 @@
 // The page tests share one season, whose nights were worked through by hand. In it, Mora is the
 // scrounger. A sharer survives, saved by Indigo on night 17, and a loner starves on night 15.
 import json
-import test_tabs { BrowserTab, open_blank_tab }
+import test_tabs { BrowserTab, css, open_blank_tab }
 import ./rules/players { Style, next_move }
 import ./rules/season { Move, Phase, Season }
 
@@ -38,4 +38,11 @@ pub fn open_at(
   moves = json.encode(moves_until(night, phase, style: style))
   tab.store(:local, "season", "\{\"seed\":{seed},\"moves\":{moves}}")
   tab
+}
+
+// The position is in the wide stage's units.
+pub fn color_on_stage(tab: BrowserTab, x: F64, y: F64) -> Text {
+  scale = tab.bounding_box(css("canvas")).width / 960.0
+  pixel = tab.color_at(css("canvas"), x * scale, y * scale)
+  "#{pixel.r.hex(2)}{pixel.g.hex(2)}{pixel.b.hex(2)}"
 }

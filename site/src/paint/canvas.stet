@@ -3,6 +3,7 @@ import browser
 import ../scene/picture { Picture }
 import ./bat
 import ./cave
+import ./food
 import ./land
 import ./pen { Pen }
 import ./sky
@@ -16,4 +17,6 @@ pub fn paint(pen: Pen, frame: Picture, clock: F64) {
   sky.paint_air(pen, frame, clock)
   cave.paint(pen, frame.layout, clock)
   for actor in frame.actors { bat.paint(pen, actor, clock) }
+  for die in frame.dice { food.paint_die(pen, die) }
+  if frame.parcel is some(parcel) { food.paint_parcel(pen, parcel) }
 }

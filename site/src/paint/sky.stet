@@ -109,7 +109,7 @@ fn fog(pen: Pen, stage: Layout, clock: F64) {
     x = stage.width * F64(bank) / 6.0 + 50.0 * (clock * 0.2 + F64(bank)).sin()
     placed(pen, x, stage.height * (0.66 + 0.2 * scatter(bank, 10.0)), 1.0, () => {
       pen.scale(1, 0.45)
-      glow(pen, 0.0, 0.0, stage.width * 0.36, "196 200 226", 0.55)
+      glow(pen, 0.0, 0.0, stage.width * 0.36, "196 200 226", 0.36)
     })
   }
 }

@@ -1,5 +1,6 @@
 // Where things go on the stage, in the canvas's own units.
 import ../rules/bats { Bat }
+import ../rules/dice { Ground }
 import ./point { Point }
 
 // A wide stage has one row of bats, and a narrow one has two.
@@ -26,3 +27,12 @@ pub fn Layout.foothold(self, bat: Bat) -> Point {
 
 // The middle of a hanging bat.
 pub fn Layout.perch(self, bat: Bat) -> Point { @foothold(bat) + Point(0.0, leg_reach * @bat_scale) }
+
+pub fn Layout.above(self, ground: Ground) -> Point {
+  Point(@width * (if ground == :pasture { 0.26 } else { 0.74 }), @height - @width * 0.26)
+}
+
+// The dice come to rest in a row on the cave's ledge.
+pub fn Layout.die_place(self, index: Int, count: Int) -> Point {
+  Point(@width / 2.0 + 84.0 * @bat_scale * (F64(index) - F64(count - 1) / 2.0), @height * 0.915)
+}

@@ -2,7 +2,7 @@
 import ../rules/bats { Bat, you }
 import ../rules/season { Season }
 import ./layout { Layout }
-import ./picture { Actor, Mood, Picture, midnight, twilight }
+import ./picture { Actor, Die, Mood, Picture, midnight, twilight }
 
 pub fn at_rest(game: Season, stage: Layout) -> Picture {
   Picture {
@@ -10,7 +10,18 @@ pub fn at_rest(game: Season, stage: Layout) -> Picture {
     weather: game.weather(),
     light: if game.phase == :dusk { twilight } else { midnight },
     actors: bats.all.map(bat => roosting(game, stage, bat)),
+    dice: your_dice(game, stage),
   }
+}
+
+fn your_dice(game: Season, stage: Layout) -> List<Die> {
+  hunt = game.roost.tonight.hunts[you] else return []
+  List.filled_by(hunt.roll.size, index => Die {
+    ground: hunt.ground,
+    face: hunt.roll[index],
+    at: stage.die_place(index, hunt.roll.size),
+    scale: stage.bat_scale,
+  })
 }
 
 fn roosting(game: Season, stage: Layout, bat: Bat) -> Actor {

@@ -12,3 +12,5 @@
 .reserves div { display: block; }
 dd { display: flex; align-items: center; gap: 0.5rem; margin: 0; font-size: 1.2rem; font-weight: 600; }
 .peril dd { color: var(--blood); }
+
+.waiting { padding-block: 4.5rem; color: #b0a6cc; font-style: italic; font-weight: 400; text-align: center; }

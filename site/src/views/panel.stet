@@ -1,7 +1,9 @@
 // Your reserves, and the choice that's in front of you.
 import ../game
+import ../playback
 import ../rules/bats { you }
 import ../rules/body { Body, fatal_empty_nights }
+import ../rules/season { Move }
 import ./dusk { Dusk }
 import ./parts { Drops }
 import ./sharing { Sharing }
@@ -10,14 +12,26 @@ import ./supper { Supper }
 pub view Panel() {
   // The focus comes here when the button that had it goes.
   <section class="sheet turn" tabindex="-1" aria-label="Your turn" aria-live="polite">
-    if game.now.phase != :over { <Reserves own={game.now.roost.body(you)}/> }
-    match game.now.phase {
-      :dusk => <Dusk now={game.now}/>
-      :sharing => <Sharing now={game.now}/>
-      :supper => <Supper now={game.now}/>
-      :over => <button type="button" on.click={game.start_new_season()}>"New season"</button>
+    if game.shown.phase != :over { <Reserves own={game.shown.roost.body(you)}/> }
+    if playback.awaited is some(scene) {
+      <h2 class="waiting">{caption(scene.move)}</h2>
+    } else {
+      match game.now.phase {
+        :dusk => <Dusk now={game.now}/>
+        :sharing => <Sharing now={game.now}/>
+        :supper => <Supper now={game.now}/>
+        :over => <button type="button" on.click={game.start_new_season()}>"New season"</button>
+      }
     }
   </section>
+}
+
+table caption(move: Move) -> Str {
+  :hunt(:pasture)     => "Out over the pasture…"
+  :hunt(:forest)      => "Deep into the forest…"
+  :beg                => "You call into the dark…"
+  :give(_) or :settle => "The roost settles…"
+  :sup(_)             => "The day goes by…"
 }
 
 view Reserves(own: Body) {

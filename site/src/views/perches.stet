@@ -3,6 +3,7 @@ import icons { Icon }
 import ../cast
 import ../device
 import ../game
+import ../playback
 import ../rules/bats { Bat, you }
 import ../rules/season { Season }
 import ../standing { Attitude }
@@ -72,7 +73,8 @@ view Hearts(attitude: Attitude) {
 fn speech(now: Season, bat: Bat) -> Text? {
   heard = now.roost.minds[you].about[bat]
   if heard.tonight.was_given_food { return "Thank you!" }
-  if not heard.tonight.begged { return none }
+  is_calling = bat == you and playback.awaited?.move == :beg
+  if not heard.tonight.begged and not is_calling { return none }
   match heard.nights_unanswered() {
     0 => "I'm hungry"
     1 => "Still hungry"

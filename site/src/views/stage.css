@@ -7,3 +7,9 @@
 }
 
 canvas { display: block; width: 100%; }
+
+.skip { position: absolute; inset: auto 0.4rem 0.3rem auto; }
+
+@media (width >= 960px) {
+  .stage { position: sticky; top: 0.5rem; }
+}

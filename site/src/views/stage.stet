@@ -3,6 +3,7 @@ import browser
 import ../device
 import ../game
 import ../paint/canvas
+import ../playback
 import ../scene/picture { Picture }
 import ../scene/staging
 import ./perches { Perches }
@@ -15,8 +16,18 @@ pub view Stage() {
       style.aspect-ratio={device.stage.width / device.stage.height}
       on.mount={await keep_painted(element)}
     ></canvas>
-    <Perches now={game.now}/>
+    if playback.awaited?.move is not some(:hunt(_) | :sup(_)) {
+      <Perches now={game.shown}/>
+    }
+    if playback.awaited is not none {
+      <button type="button" class="ghost small skip" on.click={playback.stop()}>"Skip"</button>
+    }
   </div>
+}
+
+fn current_frame() -> Picture {
+  scene = playback.playing else return staging.at_rest(game.now, device.stage)
+  scene.frame(device.stage, playback.seconds_played())
 }
 
 fn keep_painted(element: HTMLCanvasElement) {
@@ -25,7 +36,7 @@ fn keep_painted(element: HTMLCanvasElement) {
   loop {
     now = await Window.next_frame()
     clock = if device.prefers_stillness() { 0.0 } else { now / 1000.0 }
-    frame = staging.at_rest(game.now, device.stage)
+    frame = current_frame()
     was_wiped = fit_to_screen(element)
     if was_wiped or painted != (frame, clock) { canvas.paint(pen, frame, clock) }
     painted = (frame, clock)

@@ -1,0 +1,25 @@
+// The cutscene that's playing, if there is one.
+import ./device
+import ./scene/cutscene { Cutscene }
+
+pub var playing: Cutscene? = none
+var started = Clock.monotonic()
+
+// The page waits for every cutscene but that of your own gift, which has no outcome to spoil.
+pub live awaited = if @playing?.move is some(:give(_)) { none } else { @playing }
+
+pub action start(scene: Cutscene) {
+  restart if running
+
+  @playing = if device.prefers_stillness() { none } else { scene }
+  @started = Clock.monotonic()
+  await sleep(Duration.from_ms((scene.length() * 1000.0).to_int_clamped(0, 60_000)))
+  @playing = none
+}
+
+pub fn stop() {
+  start.stop()
+  @playing = none
+}
+
+pub fn seconds_played() -> F64 { F64((Clock.monotonic() - @started).ms()) / 1000.0 }

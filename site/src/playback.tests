@@ -1,0 +1,44 @@
+import test_tabs { css, open_tab, wait }
+import ./story { open_at }
+
+with test_tabs
+
+test "the result waits for the dice, and a double click rolls them once" {
+  tab = open_at(1, :dusk, is_still: false)
+  tab.double_click("Safe dice: the pasture")
+  expect tab.texts(css(".turn h2")) == ["Out over the pasture…"]
+  expect tab.texts(css(".reserves dd"))[0] == "0"
+  wait(3.2s)
+  expect tab.texts(css(".turn h2")) == ["You caught 2 portions"]
+}
+
+test "skipping or reloading gives the same roll" {
+  tab = open_at(1, :dusk, is_still: false)
+  tab.click("Safe dice: the pasture")
+  if each(true, false) { tab.click("Skip") } else { tab.reload() }
+  expect tab.is_visible("You caught 2 portions")
+}
+
+test "a gift can be taken back while it's in the air" {
+  tab = open_at(1, :sharing, is_still: false)
+  tab.click("Feed Mora")
+  wait(200ms)
+  tab.click("Take it back")
+  wait(1s)
+  expect tab.texts(css(".reserves dd"))[0] == "2" and tab.is_visible("Feed Mora")
+}
+
+test "a move in another tab ends this one's cutscene" {
+  tab = open_at(1, :dusk, is_still: false)
+  tab.click("Safe dice: the pasture")
+  open_tab("/").click("Keep to yourself")
+  wait(200ms)
+  expect tab.texts(css(".turn h2")) == ["Suppertime"]
+}
+
+test "the canvas shows a drop on two of the three dice" {
+  tab = open_at(1, :sharing)
+  wait(200ms)
+  middles = [396.0, 480.0, 564.0].map(x => story.color_on_stage(tab, x, 642.0))
+  expect middles.sorted() == ["#c72a45", "#c72a45", "#f3ead6"]
+}

@@ -1,0 +1,40 @@
+import ../rules/season { Phase }
+import ../story { season_at }
+
+fn cutscene_at(night: Int, phase: Phase, move: Move) -> Cutscene {
+  before = season_at(night, phase)
+  var after = before
+  after.play(move)
+  Cutscene { move, before, after }
+}
+
+test "only your witnesses stay in sight, and the dice land on what you caught" {
+  frame = cutscene_at(1, :dusk, :hunt(:pasture)).frame(:wide, 2.1)
+  expect frame.actors.filter(it => it.opacity > 0.01).map(it => it.bat) == [0, 2, 4, 6]
+  expect frame.dice.map(die => die.face).sorted() == [0, 1, 1]
+  expect frame.actors[you].at.x < Layout.wide.width / 2.0
+}
+
+test "everyone is back on their perch when the hunt ends" {
+  scene = cutscene_at(17, :dusk, :hunt(:forest))
+  for actor in scene.frame(:wide, scene.length()).actors {
+    gap = actor.at - Layout.wide.perch(actor.bat)
+    expect gap.x.hypot(gap.y) < 0.01
+  }
+}
+
+test "each gift flies in turn from its giver to its receiver" {
+  scene = cutscene_at(11, :sharing, :beg)
+  for index, (from, to) in [(2, 0), (2, 7), (3, 5), (3, 4)] {
+    parcel = scene.frame(:wide, 1.4 + 0.7 * F64(index)).parcel else panic("nothing is in the air")
+    expect parcel.path.from.x == Layout.wide.perch(from).x
+    expect parcel.path.to.x == Layout.wide.perch(to).x
+  }
+}
+
+test "a bat that starves fades at dawn, while the rest sleep" {
+  scene = cutscene_at(16, :supper, :sup(:modest))
+  frame = scene.frame(:wide, scene.length())
+  expect frame.actors.filter(it => it.mood != :asleep).map(it => it.bat) == [4]
+  expect frame.weather == :storm
+}
