@@ -28,7 +28,9 @@ pub fn portions(count: Int) -> Text {
 
 pub fn witnesses(own: Mind) -> Text {
   watchers = own.witnesses()
-  "{if watchers.is_empty() { "Nobody" } else { cast.names(watchers) }} saw your roll."
+  if watchers.is_empty() { return "Nobody saw your roll." }
+  catches = watchers.map(bat => "{cast.name(bat)} {own.about[bat].tonight.seen_catch else 0}")
+  "{cast.names(watchers)} saw your roll, and you saw theirs ({catches.join(", ")})."
 }
 
 // What you have to go on when a neighbor begs.
@@ -71,13 +73,29 @@ pub fn on_begging(own: Mind, reserves: Body) -> Text {
   "{truth} You've begged so often that any who didn't see will hold it against you."
 }
 
+pub fn on_settling(own: Mind, reserves: Body) -> Text {
+  if reserves.food == 0 {
+    return "You have no supper. {on_empty_night(reserves.empty_nights)}"
+  }
+
+  var outcome = "Take {portions(reserves.food)} to supper."
+  waste = body.supper(reserves.food, :feast).spoiled
+  if waste > 0 { outcome.add(" Even if you feast, {waste} will spoil.") }
+  hungry_watchers = own.witnesses().filter(bat => own.about[bat].tonight.is_unanswered())
+  if own.about[own.me].tonight.was_seen_hoarding() and not hungry_watchers.is_empty() {
+    outcome.add(" {cast.names(hungry_watchers)} saw your catch, and may resent it.")
+  }
+
+  outcome
+}
+
 pub fn on_supper(meal: Supper, reserves: Body) -> Text {
   if meal.eaten == 0 { return on_empty_night(reserves.empty_nights) }
   plan = "Eat {meal.eaten}, store {if meal.stored == 0 { "none" } else { "{meal.stored}" }}"
   if meal.spoiled == 0 { "{plan}." } else { "{plan}, and let {meal.spoiled} spoil." }
 }
 
-pub table on_empty_night(empty_nights: Int) -> Str {
+table on_empty_night(empty_nights: Int) -> Str {
   0    => "An empty night will leave you with two dice."
   1    => "A second empty night will leave you with one die."
   else => "A third empty night will kill you."

@@ -39,6 +39,6 @@ test "a move in another tab ends this one's cutscene" {
 test "the canvas shows a drop on two of the three dice" {
   tab = open_at(1, :sharing)
   wait(200ms)
-  middles = [396.0, 480.0, 564.0].map(x => story.color_on_stage(tab, x, 642.0))
+  middles = [396.0, 480.0, 564.0].map(x => story.color_on_stage(tab, x, 648.0))
   expect middles.sorted() == ["#c72a45", "#c72a45", "#f3ead6"]
 }

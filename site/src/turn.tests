@@ -23,7 +23,8 @@ test "you hunt, feed a beggar and eat what's left" {
   tab = open_at(1, :dusk)
   tab.click("Safe dice: the pasture")
   expect tab.is_visible("You caught 2 portions")
-  expect tab.is_visible("Mora, Luna and Nettle saw your roll.")
+  expect tab.texts(css(".witnesses"))
+    == ["Mora, Luna and Nettle saw your roll, and you saw theirs (Mora 0, Luna 1, Nettle 1)."]
   expect tab.texts(css(".pleas small")) == ["You saw it catch nothing."]
   tab.click("Feed Mora")
   expect tab.texts(css(".reserves dd")) == ["1", "0 of 3"]

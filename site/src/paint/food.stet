@@ -3,7 +3,7 @@ import browser
 import ../cast
 import ../rules/dice { Face, Ground }
 import ../scene/picture { Die, Parcel }
-import ./pen { Pen, disc, glow, placed, shape }
+import ./pen { Pen, disc, glow, line, placed, shape }
 
 const drop = "M0 -14 C4 -7 10 -2 10 4 A10 10 0 0 1 -10 4 C-10 -2 -4 -7 0 -14"
 
@@ -29,6 +29,7 @@ pub fn paint_die(pen: Pen, die: Die) {
     pen.rotate(die.angle)
     tile(pen, 7.0, colors.edge)
     tile(pen, 0.0, colors.face)
+    if die.face == 0 { line(pen, "M-7 0 H7", 3.0, colors.edge) }
     for (x, y) in pips(die.face) {
       placed(pen, x, y, if die.face == 1 { 1.25 } else { 0.8 }, () => shape(pen, drop, colors.pip))
     }

@@ -14,6 +14,8 @@ pub data Conduct {
 
 pub fn Conduct.is_unanswered(self) -> Bool { @begged and not @was_given_food }
 
+pub fn Conduct.was_seen_hoarding(self) -> Bool { (@seen_catch else 0) > 1 and not @gave_food }
+
 // How two bats stood before the season began.
 pub table Bond | trust: Int {
   stranger     | 0
@@ -77,7 +79,6 @@ pub fn Dealings.sleep_on(edit self, i_begged_in_vain: Bool) {
     if @verdict() == :suspicious { @doubts += 1 }
   }
 
-  had_plenty = (@tonight.seen_catch else 0) > 1
-  if i_begged_in_vain and had_plenty and not @tonight.gave_food { @snubs += 1 }
+  if i_begged_in_vain and @tonight.was_seen_hoarding() { @snubs += 1 }
   @past.push(replace(edit @tonight, Conduct {}))
 }

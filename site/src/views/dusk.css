@@ -14,3 +14,5 @@
 .forest .face { --drop: #ffe9c2; background: #a82d52; box-shadow: 0 2px #66193a; }
 .odds { color: white; }
 .company { color: inherit; }
+.faces .caption { width: 2.8rem; align-self: center; line-height: 1.2; }
+.obituary { padding: 0.5rem 0.75rem; border-radius: 10px; background: #4a1a30; }

@@ -2,12 +2,14 @@
 import ../advice
 import ../cast
 import ../game
+import ../news
 import ../rules/bats { you }
 import ../rules/dice { Ground }
 import ../rules/season { Season }
 import ./parts { Choice, Drops }
 
 pub view Dusk(now: Season) {
+  if news.at_dusk(now.roost) is some(line) { <p class="obituary">{line}</p> }
   <h2>"Where will you hunt?"</h2>
   <p class="weather">
     <b>"{advice.weather_name(now.weather())}. "</b>
@@ -32,6 +34,7 @@ view GroundChoice(now: Season, ground: Ground) {
       role="img"
       aria-label="Each die's faces are {face_list(ground, now)}."
     >
+      <span class="caption">"Six faces"</span>
       for side, face in dice.faces(ground, now.weather()) key side {
         <span class="face"><Drops count={face}/></span>
       }

@@ -64,11 +64,7 @@ view LastWord(now: Season) {
     title={if now.allows(:beg) { "Keep to yourself" } else { "Done sharing" }}
     on.click={game.play(:settle)}
   >
-    if @reserves.food == 0 {
-      "You have no supper. {advice.on_empty_night(@reserves.empty_nights)}"
-    } else {
-      "Take {advice.portions(@reserves.food)} to supper."
-    }
+    {advice.on_settling(now.roost.minds[you], @reserves)}
   </Choice>
   if now.allows(:beg) and @reserves.food > 0 { <Beg now={now} title="Pretend to be hungry"/> }
 }

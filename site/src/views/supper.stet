@@ -2,6 +2,7 @@
 import ../advice
 import ../cast
 import ../game
+import ../news
 import ../rules/bats { you }
 import ../rules/body { supper }
 import ../rules/season { Season, night_count }
@@ -11,6 +12,9 @@ pub view Supper(now: Season) {
   live reserves = now.roost.body(you)
 
   <h2>{headline(now)}</h2>
+  <div class="news">
+    for line in news.after_sharing(now.roost) { <p>{line}</p> }
+  </div>
   <Choice id="modest" title={modest_title(@reserves.food)} on.click={game.play(:sup(:modest))}>
     {advice.on_supper(supper(@reserves.food, :modest), @reserves)}
   </Choice>

@@ -1,0 +1,42 @@
+// What has just happened in the roost, in sentences.
+import ./cast
+import ./rules/bats { Bat, you }
+import ./rules/dealings { Verdict }
+import ./rules/roost { Roost }
+
+pub fn after_sharing(home: Roost) -> List<Text> {
+  var lines = List<Text>()
+  for giver in bats.all {
+    fed = bats.others.filter(bat => home.tonight.gifts.any(it => it.from == giver and it.to == bat))
+    if not fed.is_empty() { lines.push("{cast.name(giver)} fed {cast.names(fed)}.") }
+  }
+
+  unfed = home.neighbors().filter(bat => home.minds[you].about[bat].tonight.is_unanswered())
+  snubbed = unfed.filter(bat => home.minds[bat].about[you].tonight.was_seen_hoarding())
+  report(edit lines, unfed, "begged in vain.")
+  report(edit lines, snubbed, "will remember that you shared none of your catch.")
+  report(edit lines, judges(home, :lie), "caught you lying.")
+  report(edit lines, judges(home, :suspicious), "found your plea suspicious.")
+  if lines.is_empty() and home.tonight.gifts.is_empty() {
+    lines.push("No food was shared tonight.")
+  }
+
+  lines
+}
+
+// The neighbors who came to this verdict on your plea, if you made one.
+fn judges(home: Roost, verdict: Verdict) -> List<Bat> {
+  home.neighbors().filter(bat => {
+    opinion = home.minds[bat].about[you]
+    opinion.tonight.begged and opinion.verdict() == verdict
+  })
+}
+
+fn report(edit lines: List<Text>, group: [Bat], deed: Str) {
+  if not group.is_empty() { lines.push("{cast.names(group)} {deed}") }
+}
+
+pub fn at_dusk(home: Roost) -> Text? {
+  deaths = try home.past.last()?.deaths
+  if deaths.is_empty() { none } else { "{cast.names(deaths)} starved in the night." }
+}
