@@ -19,7 +19,7 @@ pub fn next_move(game: Season, style: Style) -> Move {
   }
 
   if game.phase == :supper {
-    return :sup(if food > 3 { :feast } else { :modest })
+    return :sup(if food >= 3 { :feast } else { :modest })
   }
 
   if style == :sharer and food > 1 and worthiest_beggar(game) is some(bat) { return :give(bat) }

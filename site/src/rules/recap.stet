@@ -1,0 +1,47 @@
+// Looking back on a season: who fed whom, and what it meant.
+import ./bats { Bat, you }
+import ./hunt { Luck }
+import ./larder { Larder }
+import ./mind { choose_appetite }
+import ./night { Night, Worth }
+import ./season { Season }
+
+// Every portion that one bat gave to another, in order.
+pub fn gifts_between(nights: [Night], from: Bat, to: Bat) -> List<Worth> {
+  nights
+    .flat_map(it => it.gifts)
+    .filter(gift => gift.from == from and gift.to == to)
+    .map(gift => gift.worth)
+}
+
+pub fn false_pleas(nights: [Night], bat: Bat) -> Int {
+  nights.count(it => it.pleas.any(plea => plea.bat == bat and not plea.is_honest))
+}
+
+// A gift without which you'd have had nothing to eat.
+pub data Rescue { key night: Int, giver: Bat, saved_life: Bool }
+
+pub fn rescues(nights: [Night]) -> List<Rescue> {
+  var found = List<Rescue>()
+  for number, record in nights {
+    gift = record.gifts.first_where(it => it.to == you and it.worth != :extra) else continue
+    found.push(Rescue { night: number, giver: gift.from, saved_life: gift.worth == :life })
+  }
+
+  found
+}
+
+// Plays your nights again for a bat with your luck and your choice of grounds, but no neighbors.
+pub fn night_a_hermit_starves(game: Season) -> Int? {
+  var alone = Larder()
+  for number, record in game.roost.past {
+    ground = try record.hunts[you]?.ground
+    luck = Luck { seed: game.seed, night: number, bat: you }
+    strength = alone.bodies[you].condition().strength
+    alone.add_catch(you, hunt.fly(luck, ground, game.forecast[number], strength).portions())
+    alone.sup(you, choose_appetite(alone.bodies[you]))
+    if not alone.bodies[you].is_alive() { return number }
+  }
+
+  none
+}
