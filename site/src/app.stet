@@ -1,5 +1,6 @@
 import widgets/tooltips
 import ./game
+import ./hindsight
 import ./views/calendar { Calendar }
 import ./views/neighbor { Neighbor }
 import ./views/panel { Panel }
@@ -15,7 +16,9 @@ view Page() {
       <Stage/>
       <div class="column">
         <Panel/>
-        if game.picked is some(bat) { <Neighbor key={bat} now={game.shown} bat={bat}/> }
+        if not hindsight.is_open and game.picked is some(bat) {
+          <Neighbor key={bat} now={game.shown} bat={bat}/>
+        }
       </div>
     </div>
     <tooltips.Tooltips/>

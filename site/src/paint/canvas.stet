@@ -7,6 +7,7 @@ import ./food
 import ./land
 import ./pen { Pen }
 import ./sky
+import ./threads
 
 // The clock is in seconds, and drives only idle movement, such as blinking and rain.
 pub fn paint(pen: Pen, frame: Picture, clock: F64) {
@@ -15,6 +16,8 @@ pub fn paint(pen: Pen, frame: Picture, clock: F64) {
   sky.paint(pen, frame, clock)
   land.paint(pen, frame.layout, clock)
   sky.paint_air(pen, frame, clock)
+  if frame.web is some(web) { return threads.paint(pen, web, frame.layout, clock) }
+
   cave.paint(pen, frame.layout, clock)
   for actor in frame.actors { bat.paint(pen, actor, clock) }
   for die in frame.dice { food.paint_die(pen, die) }

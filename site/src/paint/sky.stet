@@ -24,7 +24,7 @@ pub fn paint(pen: Pen, frame: Picture, clock: F64) {
   pen.fill_style = gradient
   pen.fill_rect(0, 0, stage.width, stage.height)
   if frame.weather is not :fog | :storm { stars(pen, stage, frame.light, clock) }
-  if frame.weather != :storm { moon(pen, frame) }
+  if frame.weather != :storm and frame.web is none { moon(pen, frame) }
   clouds(pen, stage, frame.weather, clock)
 }
 

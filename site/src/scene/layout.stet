@@ -1,5 +1,6 @@
 // Where things go on the stage, in the canvas's own units.
-import ../rules/bats { Bat }
+import math { tau }
+import ../rules/bats { Bat, bat_count }
 import ../rules/dice { Ground }
 import ./point { Point }
 
@@ -35,4 +36,10 @@ pub fn Layout.above(self, ground: Ground) -> Point {
 // The dice come to rest in a row on the cave's ledge.
 pub fn Layout.die_place(self, index: Int, count: Int) -> Point {
   Point(@width / 2.0 + 84.0 * @bat_scale * (F64(index) - F64(count - 1) / 2.0), @height * 0.915)
+}
+
+// In the web of gifts, the bats form a ring with you at the bottom.
+pub fn Layout.knot(self, bat: Bat) -> Point {
+  angle = tau * (0.25 + F64(bat) / F64(bat_count))
+  Point(@width * (0.5 + 0.37 * angle.cos()), @height * (0.5 + 0.36 * angle.sin()))
 }

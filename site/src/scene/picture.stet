@@ -3,6 +3,7 @@ import ../rules/bats { Bat }
 import ../rules/dice { Face, Ground, Weather }
 import ./layout { Layout }
 import ./point { Curve, Point }
+import ./web { Web }
 
 pub type Mood = calm | happy | begging | cross | asleep | ghost
 
@@ -33,4 +34,5 @@ pub data Picture {
   actors: List<Actor>,
   dice: List<Die> = [],
   parcel: Parcel? = none,
+  web: Web? = none,
 }

@@ -1,8 +1,10 @@
 // Turns a season into a picture. Until it's over, that shows only what your own bat could tell.
 import ../rules/bats { Bat, you }
+import ../rules/night { Night }
 import ../rules/season { Season }
 import ./layout { Layout }
 import ./picture { Actor, Die, Mood, Picture, midnight, twilight }
+import ./web
 
 pub fn at_rest(game: Season, stage: Layout) -> Picture {
   Picture {
@@ -11,6 +13,16 @@ pub fn at_rest(game: Season, stage: Layout) -> Picture {
     light: if game.phase == :dusk { twilight } else { midnight },
     actors: bats.all.map(bat => roosting(game, stage, bat)),
     dice: your_dice(game, stage),
+  }
+}
+
+pub fn looking_back(nights: [Night], stage: Layout, focus: Bat) -> Picture {
+  Picture {
+    layout: stage,
+    weather: :balmy,
+    light: midnight,
+    actors: [],
+    web: web.weave(nights, stage, focus),
   }
 }
 

@@ -6,6 +6,7 @@
   background: #171225;
 }
 
+.picture { position: relative; }
 canvas { display: block; width: 100%; }
 
 .skip { position: absolute; inset: auto 0.4rem 0.3rem auto; }

@@ -2,23 +2,34 @@
 import browser
 import ../device
 import ../game
+import ../hindsight
 import ../paint/canvas
 import ../playback
+import ../rules/bats { you }
 import ../scene/picture { Picture }
 import ../scene/staging
+import ./knots { Knots, WebKey }
 import ./perches { Perches }
+
+const roost_label = "Eight bats in the mouth of a cave, above a pasture and a forest"
+const web_label = "A web of the season's gifts, with an arrow from each giver to each bat it fed"
 
 pub view Stage() {
   <div class="stage">
-    <canvas
-      role="img"
-      aria-label="Eight bats in the mouth of a cave, above a pasture and a forest"
-      style.aspect-ratio={device.stage.width / device.stage.height}
-      on.mount={await keep_painted(element)}
-    ></canvas>
-    if playback.awaited?.move is not some(:hunt(_) | :sup(_)) {
-      <Perches now={game.shown}/>
-    }
+    <div class="picture">
+      <canvas
+        role="img"
+        aria-label={if hindsight.is_open { web_label } else { roost_label }}
+        style.aspect-ratio={device.stage.width / device.stage.height}
+        on.mount={await keep_painted(element)}
+      ></canvas>
+      if hindsight.is_open {
+        <Knots/>
+      } else if playback.awaited?.move is not some(:hunt(_) | :sup(_)) {
+        <Perches now={game.shown}/>
+      }
+    </div>
+    if hindsight.is_open { <WebKey/> }
     if playback.awaited is not none {
       <button type="button" class="ghost small skip" on.click={playback.stop()}>"Skip"</button>
     }
@@ -26,6 +37,10 @@ pub view Stage() {
 }
 
 fn current_frame() -> Picture {
+  if hindsight.is_open {
+    return staging.looking_back(hindsight.nights, device.stage, game.picked else you)
+  }
+
   scene = playback.playing else return staging.at_rest(game.now, device.stage)
   scene.frame(device.stage, playback.seconds_played())
 }

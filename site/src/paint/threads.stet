@@ -1,0 +1,68 @@
+// The web of gifts, over a darkened valley.
+import browser
+import ../cast
+import ../rules/night { Worth }
+import ../scene/layout { Layout }
+import ../scene/web { Knot, Thread, Web }
+import ./bat
+import ./pen { Pen, disc, glow, line, placed, shape }
+
+const knot_radius = 42.0
+const dark = "#151029"
+
+pub fn paint(pen: Pen, gifts: Web, stage: Layout, clock: F64) {
+  pen.fill_style = "#120e26c4"
+  pen.fill_rect(0, 0, stage.width, stage.height)
+  for is_lit in [false, true] {
+    pen.global_alpha = if is_lit { 1.0 } else { 0.3 }
+    for thread in gifts.threads {
+      if gifts.is_lit(thread) == is_lit { paint_thread(pen, thread, stage.bat_scale, is_lit) }
+    }
+  }
+
+  for knot in gifts.knots {
+    placed(pen, knot.at.x, knot.at.y, stage.bat_scale, () => {
+      if knot.bat == gifts.focus { glow(pen, 0.0, 0.0, 95.0, "255 225 170", 0.4) }
+      portrait(pen, knot, clock)
+    })
+  }
+}
+
+fn paint_thread(pen: Pen, thread: Thread, scale: F64, is_lit: Bool) {
+  color = cast.character(thread.from).fur
+  weight = if is_lit { scale } else { 0.7 * scale }
+  (from, bend, to) = (thread.path.from, thread.path.bend, thread.path.to)
+  width = weight * min(1.6 + 0.9 * F64(thread.beads.size), 7.0)
+  line(pen, "M{from.x} {from.y} Q{bend.x} {bend.y} {to.x} {to.y}", width, color)
+
+  tip = thread.path.at(1.0 - knot_radius * scale / thread.length())
+  placed(pen, tip.x, tip.y, weight, () => {
+    pen.rotate((to.y - tip.y).atan2(to.x - tip.x))
+    shape(pen, "M0 0 L-19 -9 L-14 0 L-19 9", color)
+  })
+
+  for index, worth in thread.beads {
+    at = thread.bead_place(index)
+    placed(pen, at.x, at.y, weight, () => bead(pen, worth, color))
+  }
+}
+
+fn bead(pen: Pen, worth: Worth, color: Str) {
+  if worth == :life {
+    glow(pen, 0.0, 0.0, 44.0, "255 220 130", 0.7)
+    shape(pen, "M0 -21 Q3 -3 21 0 Q3 3 0 21 Q-3 3 -21 0 Q-3 -3 0 -21", "#fff3c4")
+  } else {
+    disc(pen, 0.0, 0.0, 8.5, color)
+    disc(pen, 0.0, 0.0, 6.5, if worth == :supper { "#f0485e" } else { dark })
+  }
+}
+
+fn portrait(pen: Pen, knot: Knot, clock: F64) {
+  looks = cast.character(knot.bat)
+  disc(pen, 0.0, 0.0, knot_radius, if knot.is_alive { looks.fur } else { "#4a4463" })
+  disc(pen, 0.0, 0.0, knot_radius - 2.5, dark)
+  if not knot.is_alive { pen.global_alpha = 0.3 }
+  placed(pen, 0.0, 8.0, 0.68, () => {
+    bat.head(pen, looks, if knot.is_alive { :calm } else { :ghost }, clock + F64(knot.bat + 1))
+  })
+}

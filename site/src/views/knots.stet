@@ -1,0 +1,46 @@
+// The controls of the web of gifts: a button over each bat, a slider through the nights, and a key.
+import ../cast
+import ../device
+import ../game
+import ../hindsight
+import ../rules/bats { you }
+import ./parts { Name }
+
+pub view Knots() {
+  for bat in bats.all {
+    at = device.stage.knot(bat)
+    <button
+      type="button"
+      class="plain knot {device.stage.name}"
+      class.upper={at.y < 0.4 * device.stage.height}
+      style.left="{100.0 * at.x / device.stage.width}%"
+      style.top="{100.0 * at.y / device.stage.height}%"
+      aria-label="Light the threads of {cast.mention(bat)}"
+      aria-pressed={(game.picked else you) == bat}
+      on.click={game.toggle_pick(bat)}
+    >
+      <span><Name bat={bat}/></span>
+    </button>
+  }
+}
+
+pub view WebKey() {
+  <div class="web-key">
+    <label>
+      <span>"Gifts up to night {hindsight.nights.size}"</span>
+      <input
+        type="range"
+        aria-label="Nights shown"
+        min="1"
+        max={game.now.roost.past.size}
+        value={hindsight.nights_shown}
+        on.input={hindsight.show(value)}
+      />
+    </label>
+    <ul>
+      <li><i class="life"></i>"Saved a life"</li>
+      <li><i class="supper"></i>"Saved an empty night"</li>
+      <li><i></i>"An extra portion"</li>
+    </ul>
+  </div>
+}
