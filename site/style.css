@@ -44,7 +44,7 @@ main {
 
 .sheet { display: grid; gap: 0.65rem; padding: 1rem; border-radius: 18px; background: var(--rock); }
 .sheet :is(h2, h3, p) { margin: 0; }
-.sheet h2 { font-size: 1.45rem; }
+.sheet h2 { font-family: var(--font-heading); font-size: 1.6rem; }
 .sheet p { color: #cbc3e0; line-height: 1.4; }
 
 .caption {

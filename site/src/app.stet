@@ -4,6 +4,7 @@ import ./hindsight
 import ./views/calendar { Calendar }
 import ./views/neighbor { Neighbor }
 import ./views/panel { Panel }
+import ./views/roll_call { RollCall }
 import ./views/stage { Stage }
 
 view Page() {
@@ -16,7 +17,9 @@ view Page() {
       <Stage/>
       <div class="column">
         <Panel/>
-        if not hindsight.is_open and game.picked is some(bat) {
+        if hindsight.is_open {
+          <RollCall home={game.now.roost}/>
+        } else if game.picked is some(bat) {
           <Neighbor key={bat} now={game.shown} bat={bat}/>
         }
       </div>

@@ -37,10 +37,14 @@ pub fn take_back() {
   @save.set(Save { seed: @now.seed, moves: moves[..moves.size - 1] })
 }
 
-pub fn start_new_season() {
+pub fn start_new_season() { start(fresh_seed()) }
+
+pub fn restart_season() { start(@now.seed) }
+
+fn start(seed: Int) {
   playback.stop()
   @picked = none
-  @save.set(Save { seed: fresh_seed() })
+  @save.set(Save { seed })
 }
 
 // The neighbor that you're looking at.

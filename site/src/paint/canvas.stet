@@ -14,10 +14,10 @@ pub fn paint(pen: Pen, frame: Picture, clock: F64) {
   scale = F64(pen.canvas.width) / frame.layout.width
   pen.set_transform(scale, 0, 0, scale, 0, 0)
   sky.paint(pen, frame, clock)
-  land.paint(pen, frame.layout, clock)
-  sky.paint_air(pen, frame, clock)
   if frame.web is some(web) { return threads.paint(pen, web, frame.layout, clock) }
 
+  land.paint(pen, frame.layout, clock)
+  sky.paint_air(pen, frame, clock)
   cave.paint(pen, frame.layout, clock)
   for actor in frame.actors { bat.paint(pen, actor, clock) }
   for die in frame.dice { food.paint_die(pen, die) }

@@ -1,8 +1,9 @@
-// The web of gifts, over a darkened valley.
+// The web of gifts, against the night sky.
 import browser
 import ../cast
 import ../rules/night { Worth }
 import ../scene/layout { Layout }
+import ../scene/point { Point }
 import ../scene/web { Knot, Thread, Web }
 import ./bat
 import ./pen { Pen, disc, glow, line, placed, shape }
@@ -11,10 +12,11 @@ const knot_radius = 42.0
 const dark = "#151029"
 
 pub fn paint(pen: Pen, gifts: Web, stage: Layout, clock: F64) {
-  pen.fill_style = "#120e26c4"
+  pen.fill_style = "#150d2b99"
   pen.fill_rect(0, 0, stage.width, stage.height)
+  silk(pen, gifts.knots, stage)
   for is_lit in [false, true] {
-    pen.global_alpha = if is_lit { 1.0 } else { 0.3 }
+    pen.global_alpha = if is_lit { 1.0 } else { 0.45 }
     for thread in gifts.threads {
       if gifts.is_lit(thread) == is_lit { paint_thread(pen, thread, stage.bat_scale, is_lit) }
     }
@@ -26,6 +28,23 @@ pub fn paint(pen: Pen, gifts: Web, stage: Layout, clock: F64) {
       portrait(pen, knot, clock)
     })
   }
+}
+
+// This faint cobweb is only a backdrop.
+fn silk(pen: Pen, knots: [Knot], stage: Layout) {
+  hub = Point(stage.width, stage.height) / 2.0
+  var path = ""
+  for index, knot in knots {
+    (spoke, next_spoke) = (knot.at - hub, knots[(index + 1) % knots.size].at - hub)
+    path.add("M{hub.x} {hub.y} l{2.0 * spoke.x} {2.0 * spoke.y}")
+    for reach in [0.2, 0.4, 0.6, 0.8, 1.3] {
+      (from, to) = (hub + spoke * reach, hub + next_spoke * reach)
+      sag = hub + (spoke + next_spoke) * (0.43 * reach)
+      path.add("M{from.x} {from.y} Q{sag.x} {sag.y} {to.x} {to.y}")
+    }
+  }
+
+  line(pen, path, 1.0, "#ffffff0d")
 }
 
 fn paint_thread(pen: Pen, thread: Thread, scale: F64, is_lit: Bool) {

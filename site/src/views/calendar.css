@@ -9,7 +9,7 @@ li {
   justify-content: center;
   min-width: 0;
   margin: 0;
-  padding: 0.35rem 1px;
+  padding: 0.35rem 2px;
   border-radius: 1rem;
   color: #b0a6cc;
 }

@@ -7,6 +7,7 @@ import ../rules/bats { you }
 import ./parts { Name }
 
 pub view Knots() {
+  <hgroup><h2>"The web of gifts"</h2><p>"Pick a bat to light its threads."</p></hgroup>
   for bat in bats.all {
     at = device.stage.knot(bat)
     <button
@@ -39,7 +40,7 @@ pub view WebKey() {
     </label>
     <ul>
       <li><i class="life"></i>"Saved a life"</li>
-      <li><i class="supper"></i>"Saved an empty night"</li>
+      <li><i class="supper"></i>"Spared an empty night"</li>
       <li><i></i>"An extra portion"</li>
     </ul>
   </div>

@@ -5,6 +5,7 @@ import ../rules/bats { you }
 import ../rules/body { Body, fatal_empty_nights }
 import ../rules/season { Move }
 import ./dusk { Dusk }
+import ./ending { Ending }
 import ./parts { Drops }
 import ./sharing { Sharing }
 import ./supper { Supper }
@@ -20,7 +21,7 @@ pub view Panel() {
         :dusk => <Dusk now={game.now}/>
         :sharing => <Sharing now={game.now}/>
         :supper => <Supper now={game.now}/>
-        :over => <button type="button" on.click={game.start_new_season()}>"New season"</button>
+        :over => <Ending now={game.now}/>
       }
     }
   </section>

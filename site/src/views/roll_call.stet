@@ -1,0 +1,54 @@
+// The truth about each neighbor, which is only told once the season is over.
+import fields
+import extra/data_table
+import ../cast
+import ../rules/bats { Bat, you }
+import ../rules/recap
+import ../rules/roost { Roost }
+import ./parts { Name }
+
+data Row { bat: Bat, name: Text, got: Int, gave: Int, lies: Int }
+pub Row is fields.Fields
+
+fn row_for(home: Roost, bat: Bat) -> Row {
+  Row {
+    bat,
+    name: cast.name(bat),
+    got: recap.gifts_between(home.past, bat, you).size,
+    gave: recap.gifts_between(home.past, you, bat).size,
+    lies: recap.false_pleas(home.past, bat),
+  }
+}
+
+fn epitaph(home: Roost, bat: Bat) -> Text {
+  nature = home.minds[bat].nature.name
+  if home.body(bat).is_alive() { nature } else { "{nature}, starved" }
+}
+
+pub view RollCall(home: Roost) {
+  live columns = [
+    data_table.column("name", "Bat"),
+    data_table.column("got", "Fed you", numeric: true),
+    data_table.column("gave", "You fed", numeric: true),
+    data_table.column("lies", "Lies", numeric: true),
+  ]
+  live rows = bats.others.map(bat => row_for(home, bat))
+  live table = data_table.table(@rows, row => row.name, @columns, default_sort: "-got")
+  live stored = home.larder.bodies.sum(it => Int(it.food))
+
+  <section class="sheet roll-call">
+    <data_table.Table table={@table} label="Your neighbors" cards={false}>
+      view cell(row, field) {
+        if field == "name" {
+          <Name bat={row.bat}/>" "<small>{epitaph(home, row.bat)}</small>
+        } else {
+          {@table.cell_text(row, field)}
+        }
+      }
+    </data_table.Table>
+    <small class="ledger">
+      "The roost caught {home.larder.caught} portions: {home.larder.eaten} eaten, "
+      "{home.larder.spoiled} spoiled and {@stored} still in store."
+    </small>
+  </section>
+}
