@@ -33,6 +33,8 @@ main {
 
 .masthead h1 { margin: 0; color: var(--gold); font-size: clamp(1.25rem, 2.3vw, 1.8rem); }
 
+.masthead .tools { display: flex; }
+
 .board {
   display: grid;
   grid-template-columns: minmax(0, 1fr) 23rem;

@@ -1,18 +1,34 @@
+import widgets/dialog
+import widgets/shortcuts
 import widgets/tooltips
+import ./commands { Action }
 import ./game
 import ./hindsight
-import ./views/calendar { Calendar }
+import ./playback
+import ./views/help { Help }
+import ./views/masthead { Masthead }
 import ./views/neighbor { Neighbor }
 import ./views/panel { Panel }
 import ./views/roll_call { RollCall }
 import ./views/stage { Stage }
 
 view Page() {
-  <main class="dark">
-    <header class="masthead">
-      <h1>"Supper Among Bats"</h1>
-      <Calendar now={game.shown}/>
-    </header>
+  var listener = shortcuts.Listener()
+  var shows_help = false
+
+  fn run(chosen: Action) {
+    match chosen {
+      :play(move) => game.play(move)
+      :skip => playback.stop()
+      :help => @shows_help = true
+    }
+  }
+
+  <main
+    class="dark"
+    on.keydown={if @listener.press(event, commands.all) is some(chosen) { run(chosen) }}
+  >
+    <Masthead on.help={@shows_help = true}/>
     <div class="board">
       <Stage/>
       <div class="column">
@@ -24,6 +40,8 @@ view Page() {
         }
       </div>
     </div>
+    if @shows_help { <Help on.close={@shows_help = false}/> }
+    <dialog.ConfirmDialog/>
     <tooltips.Tooltips/>
   </main>
 }

@@ -1,4 +1,6 @@
 import test_tabs { css, open_tab, wait }
+import ./rules/season { Move, Phase }
+import ./story { open_at }
 
 with test_tabs
 
@@ -8,4 +10,62 @@ test "the canvas shows you, in gold, hanging in the middle of the roost" {
   scale = tab.bounding_box(css("canvas")).width / 960.0
   fur = tab.color_at(css("canvas"), 536.0 * scale, 183.0 * scale)
   expect (fur.r, fur.g, fur.b) == (0xf4, 0xc4, 0x69)
+}
+
+test "the keys do nothing to the game while the rules are open" {
+  tab = open_at(1, :dusk)
+  tab.click("How to play")
+  tab.press("s")
+  tab.click("Got it")
+  expect tab.is_visible("Where will you hunt?") and tab.count(css(".welcome")) == 1
+  tab.press("s")
+  expect tab.is_visible("You caught 2 portions") and tab.count(css(".welcome")) == 0
+}
+
+test "leaving a season that's under way asks first" {
+  tab = open_at(5, :sharing)
+  tab.click("New season")
+  tab.click("Stay")
+  expect tab.is_visible("Night 5 of 18")
+  tab.click("New season")
+  tab.click("Leave")
+  expect tab.is_visible("Night 1 of 18")
+}
+
+table key_for(move: Move) -> Str {
+  :hunt(:pasture) => "s"
+  :hunt(:forest)  => "r"
+  :beg            => "b"
+  :sup(:modest)   => "e"
+  :sup(:feast)    => "f"
+  else            => "d"
+}
+
+test "a whole season can be played through" {
+  set_time_limit(120s)
+  tab = open_at(1, :dusk)
+  for move in story.moves_until(18, :over) {
+    if move == :give(2) { tab.click("Feed Mora") } else { tab.press(key_for(move)) }
+  }
+
+  expect tab.has_text(css(".thanks"), "On night 17, Indigo saved your life.")
+}
+
+test "every phase fits a phone" {
+  set_time_limit(120s)
+  tab = open_at(18, each(Phase.all))
+  tab.resize(360, 740)
+  expect not tab.overflows_horizontally(css("html"))
+}
+
+test "a damaged save, or one with moves out of turn, still gives a game" {
+  tab = open_at(5, :dusk)
+  tab.store(:local, "season", each("bats", `{"seed":-1,"moves":["beg",{"give":3},"settle"]}`))
+  tab.reload()
+  expect tab.is_visible("Night 1 of 18") and tab.is_visible("Where will you hunt?")
+}
+
+test "clicking at random never breaks the page" {
+  set_time_limit(120s)
+  open_at(16, :dusk, is_still: each(true, false)).run_random_steps(50)
 }

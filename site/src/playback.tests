@@ -4,12 +4,12 @@ import ./story { open_at }
 with test_tabs
 
 test "the result waits for the dice, and a double click rolls them once" {
-  tab = open_at(1, :dusk, is_still: false)
+  tab = open_at(2, :dusk, is_still: false)
   tab.double_click("Safe dice: the pasture")
   expect tab.texts(css(".turn h2")) == ["Out over the pasture…"]
   expect tab.texts(css(".reserves dd"))[0] == "0"
   wait(3.2s)
-  expect tab.texts(css(".turn h2")) == ["You caught 2 portions"]
+  expect tab.texts(css(".turn h2")) == ["You caught 3 portions"]
 }
 
 test "skipping or reloading gives the same roll" {

@@ -14,3 +14,6 @@ dd { display: flex; align-items: center; gap: 0.5rem; margin: 0; font-size: 1.2r
 .peril dd { color: var(--blood); }
 
 .waiting { padding-block: 4.5rem; color: #b0a6cc; font-style: italic; font-weight: 400; text-align: center; }
+
+.welcome { padding-bottom: 0.75rem; border-bottom: 1px solid var(--edge); font-size: 1rem; }
+.welcome strong { color: white; }

@@ -3,7 +3,7 @@ import ../game
 import ../playback
 import ../rules/bats { you }
 import ../rules/body { Body, fatal_empty_nights }
-import ../rules/season { Move }
+import ../rules/season { Move, night_count }
 import ./dusk { Dusk }
 import ./ending { Ending }
 import ./parts { Drops }
@@ -13,7 +13,11 @@ import ./supper { Supper }
 pub view Panel() {
   // The focus comes here when the button that had it goes.
   <section class="sheet turn" tabindex="-1" aria-label="Your turn" aria-live="polite">
-    if game.shown.phase != :over { <Reserves own={game.shown.roost.body(you)}/> }
+    if game.shown.phase == :dusk and game.shown.night() == 0 {
+      <Welcome/>
+    } else if game.shown.phase != :over {
+      <Reserves own={game.shown.roost.body(you)}/>
+    }
     if playback.awaited is some(scene) {
       <h2 class="waiting">{caption(scene.move)}</h2>
     } else {
@@ -33,6 +37,14 @@ table caption(move: Move) -> Str {
   :beg                => "You call into the dark…"
   :give(_) or :settle => "The roost settles…"
   :sup(_)             => "The day goes by…"
+}
+
+view Welcome() {
+  <p class="welcome">
+    "You're the golden bat, new to this roost, with {night_count} nights ahead. "
+    <strong>"Three empty nights in a row will kill you."</strong>
+    " Share when you're lucky, and your neighbors may feed you when you're not."
+  </p>
 }
 
 view Reserves(own: Body) {
