@@ -17,7 +17,7 @@ html, body, main.dark { background: #0d0a18; }
 
 /* The stage is as large as it can be while the whole of it stays in the window. */
 main {
-  max-width: max(62rem, calc((100dvh - 6.5rem) * 960 / 700 + 26rem));
+  max-width: max(62rem, calc((100dvh - 5rem) * 960 / 700 + 26rem));
   margin-inline: auto;
   padding: 0.75rem 1rem 1rem;
 }

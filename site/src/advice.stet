@@ -50,7 +50,7 @@ table urgency(nights_unanswered: Int) -> Str {
   0    => ""
   1    => " It begged in vain last night."
   2    => " It has begged in vain for two nights, and may not see dawn."
-  else => " It has begged in vain for too long to be alive."
+  else => " If its pleas were all true, it would be dead by now."
 }
 
 // How a plea of yours would go down.

@@ -75,3 +75,10 @@ test "on your third empty night, begging saves you and pride doesn't" {
     expect tab.is_visible("Sleep hungry")
   }
 }
+
+test "with no animation to wait for, a double click still makes just one move" {
+  tab = open_at(1, :sharing)
+  tab.click("Keep to yourself")
+  tab.double_click("Eat and store")
+  expect tab.texts(css(".turn h2")) == ["Where will you hunt?"]
+}

@@ -9,4 +9,5 @@ b { color: white; }
   display: grid;
   grid-template-columns: repeat(auto-fit, minmax(16rem, 1fr));
   gap: 0.75rem 2rem;
+  margin-top: 1rem;
 }
