@@ -1,6 +1,7 @@
 // The cutscene that's playing, if there is one.
 import ./device
 import ./scene/cutscene { Cutscene }
+import ./sound
 
 pub var playing: Cutscene? = none
 var started = Clock.monotonic()
@@ -13,12 +14,14 @@ pub action start(scene: Cutscene) {
 
   @playing = if device.prefers_stillness() { none } else { scene }
   @started = Clock.monotonic()
-  await sleep(Duration.from_ms((scene.length() * 1000.0).to_int_clamped(0, 60_000)))
+  sound.play(scene.cues())
+  await sleep(cutscene.duration(scene.length()))
   @playing = none
 }
 
 pub fn stop() {
   start.stop()
+  sound.play.stop()
   @playing = none
 }
 

@@ -42,3 +42,12 @@ test "the canvas shows a drop on two of the three dice" {
   middles = [396.0, 480.0, 564.0].map(x => story.color_on_stage(tab, x, 648.0))
   expect middles.sorted() == ["#c72a45", "#c72a45", "#f3ead6"]
 }
+
+test "sound stays on after a reload, and a hunt plays out with it" {
+  tab = open_at(1, :dusk)
+  tab.click("Turn sound on")
+  tab.reload()
+  tab.click("Safe dice: the pasture")
+  wait(3.2s)
+  expect tab.is_visible("You caught 2 portions") and tab.is_visible("Turn sound off")
+}

@@ -83,5 +83,6 @@ fn portrait(pen: Pen, knot: Knot, clock: F64) {
   placed(pen, 0.0, 8.0, 0.68, () => {
     bat.head(pen, looks, if knot.is_alive { :calm } else { :ghost }, clock + F64(knot.bat + 1))
   })
+
   if not knot.is_alive { disc(pen, 0.0, 0.0, knot_radius - 2.5, "{dark}a8") }
 }

@@ -14,9 +14,18 @@ pub data Cutscene { move: Move, before: Season, after: Season }
 // Times are in seconds.
 const flight_time = 0.9
 const hunt_time = 3.1
+const throw_start = 0.6
 const gift_time = 0.7
 const day_time = 1.6
+const mourning_start = 0.8
 const mourning_time = 1.6
+
+pub fn duration(seconds: F64) -> Duration {
+  Duration.from_ms((seconds * 1000.0).to_int_clamped(0, 60_000))
+}
+
+// The dice stop one after another, so that the last can keep you hoping.
+fn tumble_time(index: Int) -> F64 { 0.7 + 0.25 * F64(index) }
 
 pub fn Cutscene.length(self) -> F64 {
   match @move {
@@ -34,6 +43,31 @@ pub fn Cutscene.frame(self, stage: Layout, time: F64) -> Picture {
   }
 }
 
+pub type Sound = squeak | thud | chime | drip | knell
+pub data Cue { time: F64, sound: Sound }
+
+pub fn Cutscene.cues(self) -> List<Cue> {
+  var cues = List<Cue>()
+  if @move is :hunt(_) | :beg { cues.push(Cue { time: 0.0, sound: :squeak }) }
+  if @move is :hunt(_) and @after.roost.tonight.hunts[you] is some(hunt) {
+    for index, face in hunt.roll {
+      cues.push(Cue {
+        time: throw_start + tumble_time(index),
+        sound: if face > 0 { :chime } else { :thud },
+      })
+    }
+  }
+
+  if @move is :give(_) | :beg | :settle {
+    for index in 0..@gifts().size {
+      cues.push(Cue { time: @gift_start(index + 1), sound: :drip })
+    }
+  }
+
+  if not @deaths().is_empty() { cues.push(Cue { time: mourning_start, sound: :knell }) }
+  cues
+}
+
 fn Cutscene.hunting(self, stage: Layout, time: F64) -> Picture {
   var frame = at_rest(@before, stage)
   frame.light = blend(twilight, midnight, progress(time, 0.0, 1.5))
@@ -41,7 +75,7 @@ fn Cutscene.hunting(self, stage: Layout, time: F64) -> Picture {
   for bat in @before.roost.living() { @fly_out(edit frame.actors[bat], stage, eased(away), time) }
   frame.dice = at_rest(@after, stage).dice
   for index in 0..frame.dice.size {
-    @tumble(edit frame.dice[index], progress(time, 0.6, 0.7 + 0.25 * F64(index)))
+    @tumble(edit frame.dice[index], progress(time, throw_start, tumble_time(index)))
   }
 
   frame
@@ -122,7 +156,7 @@ fn Cutscene.sleeping(self, stage: Layout, time: F64) -> Picture {
     fade_to(
       edit frame.actors[bat],
       at_rest(@after, stage).actors[bat],
-      progress(time, 0.8, mourning_time),
+      progress(time, mourning_start, mourning_time),
     )
   }
 

@@ -38,3 +38,13 @@ test "a bat that starves fades at dawn, while the rest sleep" {
   expect frame.actors.filter(it => it.mood != :asleep).map(it => it.bat) == [4]
   expect frame.weather == :storm
 }
+
+test "there's a sound for each die, gift and death" {
+  (scene, sounds) = each(
+    (cutscene_at(10, :dusk, :hunt(:pasture)), "squeak chime thud chime"),
+    (cutscene_at(11, :sharing, :beg), "squeak drip drip drip drip"),
+    (cutscene_at(15, :supper, :sup(:modest)), ""),
+    (cutscene_at(16, :supper, :sup(:modest)), "knell"),
+  )
+  expect scene.cues().map(cue => cue.sound.name).join(" ") == sounds
+}

@@ -2,6 +2,7 @@
 import icons { Icon }
 import widgets/dialog
 import ../game
+import ../sound
 import ./calendar { Calendar }
 
 pub view Masthead(on.help) {
@@ -9,6 +10,12 @@ pub view Masthead(on.help) {
     <h1>"Supper Among Bats"</h1>
     <Calendar now={game.shown}/>
     <div class="tools">
+      <Tool
+        label={if sound.is_on { "Turn sound off" } else { "Turn sound on" }}
+        on.click={sound.toggle()}
+      >
+        <Icon name={if sound.is_on { icons.volume_2 } else { icons.volume_x }}/>
+      </Tool>
       <Tool label="New season" on.click={await leave_season()}>
         <Icon name={icons.rotate_ccw}/>
       </Tool>
