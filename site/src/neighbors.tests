@@ -48,3 +48,11 @@ test "a bat that has starved is marked as gone" {
   tab.click("Luna has starved")
   expect tab.texts(css("#neighbor h3")) == ["Luna has starved"]
 }
+
+test "you're told when a neighbor begs too often, or lies to your face" {
+  (night, row, evidence) = each(
+    (14, 1, "Suspicious: 4 pleas in the last 6 nights."),  // Luna begged on nights 9 to 12.
+    (18, 0, "A lie! You saw it catch 1 portion."),
+  )
+  expect open_at(night, :sharing).texts(css(".pleas small"))[row] == evidence
+}

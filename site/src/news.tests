@@ -1,4 +1,6 @@
 import test_tabs { css }
+import ./rules/hunt { Hunt, Hunts }
+import ./rules/mind { Nature }
 import ./story { open_at }
 
 with test_tabs
@@ -37,4 +39,18 @@ test "you're warned before you hoard in front of a beggar, or let food spoil" {
     (8, "Take 5 portions to supper. Even if you feast, 2 will spoil."),
   )
   expect open_at(night, :sharing).texts(css("#settle-outcome")) == [warning]
+}
+
+test "a beggar who watched you hoard remembers it" {
+  // You catch four under a clear moon, beside Mora, and then share with nobody.
+  var home = Roost([Nature.fair; 8], [])
+  var hunts: Hunts = [Hunt { ground: :pasture, patch: 0, roll: [1] }; 8]
+  hunts[you] = Hunt { ground: :forest, patch: 0, roll: [4] }
+  hunts[2] = Hunt { ground: :forest, patch: 0, roll: [0] }
+  home.come_home(hunts)
+  home.share()
+  expect after_sharing(home)
+    == ["Mora begged in vain.", "Mora will remember that you shared none of your catch."]
+  home.sleep(:feast)
+  expect home.minds[2].about[you].snubs == 1
 }

@@ -82,3 +82,11 @@ test "with no animation to wait for, a double click still makes just one move" {
   tab.double_click("Eat and store")
   expect tab.texts(css(".turn h2")) == ["Where will you hunt?"]
 }
+
+test "supper says what would be eaten, stored and spoiled" {
+  tab = open_at(8, :supper)
+  expect tab.texts(css(".outcome")) == [
+    "Eat 1, store 1, and let 2 spoil.",
+    "Eat 2, store 1, and let 1 spoil. You'll roll an extra die tomorrow.",
+  ]
+}
