@@ -1,5 +1,5 @@
 // Each bat's name and looks. Its nature is dealt afresh each season, so these give nothing away.
-import ./rules/bats { Bat, you }
+import ./rules/bats { Bat }
 
 pub table Character | label: Str | fur: Literal | wing: Literal | ear_length: F64 | has_tuft: Bool {
   newcomer          | "You"      | "#f4c469"    | "#b57a35"     | 1.0             | true
@@ -15,11 +15,6 @@ pub table Character | label: Str | fur: Literal | wing: Literal | ear_length: F6
 pub fn character(bat: Bat) -> Character { Character.all[bat] }
 
 pub fn name(bat: Bat) -> Text { character(bat).label }
-
-// This is for the middle of a sentence.
-pub fn mention(bat: Bat) -> Text {
-  if bat == you { "you" } else { name(bat) }
-}
 
 // Gives "Fig", "Fig and Mora", or "Fig, Mora and Pico".
 pub fn names(group: [Bat]) -> Text {

@@ -23,3 +23,10 @@ li[aria-current="true"] { background: var(--gold); color: #241629; }
 @media (width < 1140px) {
   .calendar { flex-basis: 100%; order: 1; font-size: 0.85rem; }
 }
+
+/* A phone has room only for the next few nights. */
+@media (width < 640px) {
+  ol { flex-wrap: wrap; height: 1.75rem; overflow: hidden; }
+  li { flex: none; align-items: center; width: 1.75rem; height: 1.75rem; }
+  .past { display: none; }
+}

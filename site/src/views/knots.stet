@@ -16,7 +16,9 @@ pub view Knots() {
       class.upper={at.y < 0.4 * device.stage.height}
       style.left="{100.0 * at.x / device.stage.width}%"
       style.top="{100.0 * at.y / device.stage.height}%"
-      aria-label="Light the threads of {cast.mention(bat)}"
+      aria-label={
+        if bat == you { "Light your threads" } else { "Light the threads of {cast.name(bat)}" }
+      }
       aria-pressed={(game.picked else you) == bat}
       on.click={game.toggle_pick(bat)}
     >

@@ -23,7 +23,7 @@
   border-radius: 1em;
   font-size: 1em;
   line-height: 1.25;
-  text-shadow: 0 1px 4px #0d0a18;
+  text-shadow: 0 1px 2px #0d0a18, 0 0 6px #0d0a18;
 }
 
 button.tag { cursor: pointer; }
