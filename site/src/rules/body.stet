@@ -15,6 +15,13 @@ pub data Body {
   has_feasted: Bool = false,
 }
 
+// Only the food has changed. A loss is a negative gain.
+pub spec fn has_gained(now: Body, before: Body, portions: Int) -> Bool {
+  now.food == before.food + portions
+    and now.empty_nights == before.empty_nights
+    and now.has_feasted == before.has_feasted
+}
+
 pub table Condition | strength: DiceCount {
   feasted           | 4
   fed               | 3

@@ -30,9 +30,22 @@ claim every weather: Weather {
   faces(:pasture, weather).sum() < faces(:forest, weather).sum()
 }
 
+// A balmy night gives each die one more lucky face, and no other weather changes it.
+claim every ground: Ground {
+  blank_faces(ground, :balmy) == blank_faces(ground, :cloudy) - 1
+}
+
+claim every ground: Ground {
+  every weather: Weather {
+    weather == :balmy or faces(ground, weather) == faces(ground, :cloudy)
+  }
+}
+
 // A storm takes one of the dice that a bat has the strength for, but never its last.
 pub fn count(strength: DiceCount, weather: Weather) -> DiceCount {
   claim (result == 0) == (strength == 0)
+  claim if weather != :storm { result == strength }
+  claim if weather == :storm and strength > 0 { result == max(strength - 1, 1) }
 
   if weather == :storm and strength > 1 { strength - 1 } else { strength }
 }

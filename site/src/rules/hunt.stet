@@ -12,7 +12,16 @@ pub type Hunts = [Hunt?; bat_count]
 // What one bat knows of each bat's catch. It's none for a bat that it didn't see.
 pub type Sightings = [Size?; bat_count]
 
-pub fn Hunt.portions(self) -> Size { @roll.sum(face => Int(face)) }
+pub fn Hunt.portions(self) -> Size {
+  claim result == rolled(self)
+
+  @roll.sum(face => Int(face))
+}
+
+// The drops that show on a bat's dice.
+pub spec fn rolled(own: Hunt?) -> Int {
+  if own is some(flown) { flown.roll.sum(face => Int(face)) } else { 0 }
+}
 
 // Fog has no patches to share, since everyone hunts alone in it.
 pub table patch_count(ground: Ground, weather: Weather) -> Int? {
@@ -26,6 +35,11 @@ pub table patch_count(ground: Ground, weather: Weather) -> Int? {
 pub data Luck { seed: Int, night: Int, bat: Bat }
 
 pub fn fly(luck: Luck, ground: Ground, weather: Weather, strength: DiceCount) -> Hunt {
+  claim result.ground == ground and result.roll.size == dice.count(strength, weather)
+  claim every face in result.roll { dice.faces(ground, weather).has(face) }
+  claim if weather == :fog { result.patch == luck.bat }
+  claim if weather == :moonlit { result.patch == 0 }
+
   var rng = random.stream(luck.seed, luck.night * bat_count + luck.bat)
   faces = dice.faces(ground, weather)
   var roll = List.filled_by(dice.most_dice, _ => faces[rng.below(6)])

@@ -33,3 +33,34 @@ test "the dice find food as often as the odds say" {
   promised = dice.percent_chance_of_food(ground, weather, dice.count(3, weather))
   expect (lucky / 20 - promised).abs() <= 3
 }
+
+// Whether something happened as often as it should in 3,000 tries, to within 3 in 100.
+fn happens(times: Int, out_of: Int, did_happen: fn(Int) -> Bool) -> Bool {
+  (List.filled_by(3000, seed => did_happen(seed)).count(it => it) - 3000 * times / out_of).abs()
+    <= 90
+}
+
+test "every die shows each of its faces equally often" {
+  (die, (face, sides)) = (each(0..4), each((0, 4), (2, 1), (4, 1)))
+  expect happens(sides, 6, seed => {
+    fly(Luck { seed, night: 0, bat: 0 }, :forest, :balmy, 4).roll[die] == face
+  })
+}
+
+test "two bats meet on half their nights in the pasture, and a quarter in the forest" {
+  (ground, patches) = each((Ground.pasture, 2), (Ground.forest, 4))
+  weather = each(Weather.balmy, :cloudy, :storm)
+  expect happens(1, patches, seed => saw(everyone_in(ground, weather, seed), 0, 5))
+}
+
+test "no two bats or nights share their luck" {
+  var histories = Set<List<Face>>()
+  for night in 0..18 {
+    for bat in 0..bat_count {
+      hunts = List.filled_by(12, seed => fly(Luck { seed, night, bat }, :pasture, :balmy, 4))
+      _ = histories.add(hunts.flat_map(it => it.roll))
+    }
+  }
+
+  expect histories.size == 18 * 8
+}

@@ -1,6 +1,6 @@
 // The eight bats together. This carries out their choices, and tells each mind what it could see.
 import ./bats { Bat, bat_count, you }
-import ./body { Appetite, Body }
+import ./body { Appetite, Body, has_gained }
 import ./hunt { Hunts }
 import ./larder { Larder, food_held }
 import ./mind { Mind, Nature, Offer, choose_appetite }
@@ -46,6 +46,13 @@ pub fn Roost.living(self) -> List<Bat> { bats.all.filter(bat => @body(bat).is_al
 pub fn Roost.neighbors(self) -> List<Bat> { @living().filter(bat => bat != you) }
 
 pub fn Roost.come_home(edit self, hunts: Hunts) {
+  // Each bat is credited with just what it rolled.
+  claim every bat: Bat {
+    has_gained(@body(bat), (old self).body(bat), hunt.rolled(hunts[bat]))
+  }
+
+  claim @tonight.hunts == hunts and @tonight.gifts.is_empty() and @past == old @past
+
   @tonight = Night { hunts }
   for bat in 0..bat_count {
     invariant every home in 0..bat { knows_only_what_it_saw(@minds[home], home, hunts) }

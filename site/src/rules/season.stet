@@ -2,7 +2,7 @@
 import json { Json }
 import random { Rng }
 import ./bats { Bat, bat_count, you }
-import ./body { Appetite }
+import ./body { Appetite, has_gained }
 import ./dice { Ground, Weather }
 import ./hunt { Hunts, Luck }
 import ./larder { food_held }
@@ -86,8 +86,30 @@ pub fn Season.allows(self, move: Move) -> Bool {
   }
 }
 
+// Every living bat rolls the dice that it has the strength for, on the ground that it chose.
+spec fn has_hunted(now: Season, dusk: Season, your_ground: Ground, bat: Bat) -> Bool {
+  own = dusk.roost.body(bat)
+  flown = now.roost.tonight.hunts[bat]
+  ground = if bat == you { your_ground } else { dusk.roost.minds[bat].choose_ground(own) }
+  night = dusk.roost.past.size
+  luck = Luck { seed: dusk.seed, night, bat }
+  has_gained(now.roost.body(bat), own, hunt.rolled(flown))
+    and if own.is_alive() {
+      flown == hunt.fly(luck, ground, dusk.forecast[night], own.condition().strength)
+    } else {
+      flown is none
+    }
+}
+
 // A move that isn't allowed does nothing.
 pub fn Season.play(edit self, move: Move) {
+  spec is_allowed = (old self).allows(move)
+  claim if not is_allowed { identical(self, old self) }
+  claim @seed == old @seed and @forecast == old @forecast
+  claim if is_allowed and move is :hunt(ground) {
+    every bat: Bat { has_hunted(self, old self, ground, bat) }
+  }
+
   spec is_sharing = move is :give(_) | :beg | :settle
   claim if is_sharing {
     food_held(@roost.larder.bodies) == food_held(old @roost.larder.bodies)
