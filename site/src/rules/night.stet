@@ -11,6 +11,9 @@ pub type Worth = extra | supper | life
 pub data Gift { from: Bat, to: Bat, worth: Worth }
 
 pub fn worth_to(receiver: Body) -> Worth {
+  claim (result == :extra) == (receiver.food > 0)
+  claim (result == :life) == (receiver.food == 0 and receiver.empty_nights == 2)
+
   if receiver.food > 0 { return :extra }
   if receiver.condition() == :starving { :life } else { :supper }
 }
@@ -20,4 +23,9 @@ pub data Night {
   pleas: List<Plea> = [],
   gifts: List<Gift> = [],
   deaths: List<Bat> = [],
+}
+
+// The portions that a bat has been given, less those that it has given away.
+pub spec fn Night.net_gifts(self, bat: Bat) -> Int {
+  @gifts.count(gift => gift.to == bat) - @gifts.count(gift => gift.from == bat)
 }

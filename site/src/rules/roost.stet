@@ -66,12 +66,33 @@ pub fn Roost.come_home(edit self, hunts: Hunts) {
   }
 }
 
+// Each bat's food has changed by just the gifts that were added to the record.
+pub spec fn Roost.has_only_shared(self, before: Roost) -> Bool {
+  @past == before.past
+    and @tonight.hunts == before.tonight.hunts
+    and before.tonight.gifts.is_prefix_of(@tonight.gifts)
+    and every bat: Bat {
+      has_gained(
+        @body(bat),
+        before.body(bat),
+        @tonight.net_gifts(bat) - before.tonight.net_gifts(bat),
+      )
+    }
+}
+
 pub fn Roost.beg(edit self, bat: Bat) {
+  claim @tonight.pleas == old @tonight.pleas + [Plea { bat, is_honest: @body(bat).food == 0 }]
+  claim @tonight.gifts == old @tonight.gifts and @has_only_shared(old self)
+
   @tonight.pleas.push(Plea { bat, is_honest: @body(bat).food == 0 })
   for edit listener in @minds { listener.about[bat].tonight.begged = true }
 }
 
 pub fn Roost.give(edit self, from: Bat, to: Bat) {
+  spec worth = night.worth_to((old self).body(to))
+  claim @tonight.gifts == old @tonight.gifts + [Gift { from, to, worth }]
+  claim @tonight.pleas == old @tonight.pleas and @has_only_shared(old self)
+
   @tonight.gifts.push(Gift { from, to, worth: night.worth_to(@body(to)) })
   @larder.pass(from, to)
   for edit onlooker in @minds { onlooker.notice_gift(from, to) }
@@ -80,6 +101,7 @@ pub fn Roost.give(edit self, from: Bat, to: Bat) {
 // The neighbors make their gifts, the most eager first.
 pub fn Roost.share(edit self) {
   claim food_held(@larder.bodies) == food_held(old @larder.bodies)
+  claim @tonight.pleas == old @tonight.pleas and @has_only_shared(old self)
 
   // Nothing is taken from you, and no hungry bat is left without the supper that it had.
   claim @body(you).food >= old @body(you).food

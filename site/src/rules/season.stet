@@ -7,6 +7,7 @@ import ./dice { Ground, Weather }
 import ./hunt { Hunts, Luck }
 import ./larder { food_held }
 import ./mind { Nature }
+import ./night { Gift }
 import ./roost { Roost }
 
 pub const night_count = 18
@@ -113,6 +114,12 @@ pub fn Season.play(edit self, move: Move) {
   spec is_sharing = move is :give(_) | :beg | :settle
   claim if is_sharing {
     food_held(@roost.larder.bodies) == food_held(old @roost.larder.bodies)
+  }
+
+  claim if is_sharing { @roost.has_only_shared(old @roost) }
+  claim if is_allowed and move is :give(to) {
+    worth = night.worth_to((old @roost).body(to))
+    @roost.tonight.gifts == old @roost.tonight.gifts + [Gift { from: you, to, worth }]
   }
 
   if not @allows(move) { return }
