@@ -33,6 +33,9 @@ pub table Condition | strength: DiceCount {
 pub fn Body.is_alive(self) -> Bool { @empty_nights < fatal_empty_nights }
 
 pub fn Body.condition(self) -> Condition {
+  // A feast adds a die, and each empty night costs one.
+  claim result.strength == if @empty_nights == 0 and @has_feasted { 4 } else { 3 - @empty_nights }
+
   match @empty_nights {
     0 => if @has_feasted { :feasted } else { :fed }
     1 => :hungry
@@ -51,7 +54,18 @@ pub fn supper(food: Size, appetite: Appetite) -> Supper {
   claim (result.eaten == 0) == (food == 0)
   claim result.stored <= 1 and (result.spoiled == 0 or result.stored == 1)
 
+  // A second portion is eaten just when it's wanted and there is one.
+  claim result.eaten <= 2 and (result.eaten == 2) == (appetite == :feast and food >= 2)
+
   eaten = min(food, if appetite == :feast { feast_portions } else { 1 })
   stored = min(food - eaten, store_limit)
   Supper { eaten, stored, spoiled: food - eaten - stored }
+}
+
+// What one supper does to a bat.
+pub spec fn has_supped(now: Body, before: Body, appetite: Appetite) -> Bool {
+  feasts = appetite == :feast and before.food >= 2
+  now.has_feasted == feasts
+    and now.food == (if before.food > (if feasts { 2 } else { 1 }) { 1 } else { 0 })
+    and now.empty_nights == (if before.food == 0 { before.empty_nights + 1 } else { 0 })
 }

@@ -1,6 +1,6 @@
 // All the food in the roost. Only the three methods here can change what a bat holds.
 import ./bats { Bat, bat_count }
-import ./body { Appetite, Body, Supper, feast_portions, supper }
+import ./body { Appetite, Body, Supper, feast_portions, has_supped, supper }
 
 pub type Larder {
   pub readonly bodies: [Body; bat_count],
@@ -19,6 +19,7 @@ pub fn Larder.new() -> Larder { Larder { bodies: [Body {}; bat_count] } }
 
 pub fn Larder.add_catch(edit self, hunter: Bat, portions: Size) {
   require @bodies[hunter].is_alive()
+  claim @caught == old @caught + portions and @eaten == old @eaten
 
   @bodies[hunter].food += portions
   @caught += portions
@@ -47,6 +48,8 @@ pub fn Larder.sup(edit self, diner: Bat, appetite: Appetite) {
   spec before = old @bodies[diner]
   claim @bodies[diner].empty_nights == if before.food == 0 { before.empty_nights + 1 } else { 0 }
   claim @bodies[diner].is_alive() == (before.food > 0 or before.empty_nights < 2)
+  claim has_supped(@bodies[diner], before, appetite)
+  claim @caught == old @caught and @eaten == old @eaten + supper(before.food, appetite).eaten
   claim every bat: Bat { bat == diner or @bodies[bat] == (old @bodies)[bat] }
 
   meal = supper(@bodies[diner].food, appetite)

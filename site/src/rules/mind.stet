@@ -37,7 +37,8 @@ pub fn Mind.notice_gift(edit self, from: Bat, to: Bat) {
   @about[to].tonight.was_given_food = true
 }
 
-pub fn Mind.sleep(edit self) {
+pub fn Mind.sleep(edit self, deaths: [Bat]) {
+  for bat in deaths { @about[bat].is_gone = true }
   begged_in_vain = @about[@me].tonight.is_unanswered()
   for edit other in @about { other.sleep_on(begged_in_vain) }
 }

@@ -1,6 +1,6 @@
 // The eight bats together. This carries out their choices, and tells each mind what it could see.
 import ./bats { Bat, bat_count, you }
-import ./body { Appetite, Body, has_gained }
+import ./body { Appetite, Body, has_gained, has_supped }
 import ./hunt { Hunts }
 import ./larder { Larder, food_held }
 import ./mind { Mind, Nature, Offer, choose_appetite }
@@ -12,6 +12,7 @@ pub type Roost {
   pub readonly tonight: Night = Night {},
   pub readonly past: List<Night> = [],
 }
+  claim @tonight.deaths.is_empty()
   // No bat knows what another rolled tonight unless it saw that hunt.
   claim every watcher: Bat {
     knows_only_what_it_saw(@minds[watcher], watcher, @tonight.hunts)
@@ -132,18 +133,37 @@ fn Roost.most_eager_offer(self) -> (Bat, Offer)? {
   best
 }
 
-pub fn Roost.sleep(edit self, your_appetite: Appetite) {
-  for bat in @living() {
-    @larder.sup(bat, if bat == you { your_appetite } else { choose_appetite(@body(bat)) })
-    if not @body(bat).is_alive() { @mourn(bat) }
-  }
+// Each living bat has had one supper, the dead are as they were, and the night is on record.
+pub spec fn Roost.has_slept(self, before: Roost, your_appetite: Appetite) -> Bool {
+  record = @past.last() else return false
+  @tonight == Night {}
+    and @past == before.past + [Night { ..before.tonight, deaths: record.deaths }]
+    and every bat: Bat {
+      own = before.body(bat)
+      appetite = if bat == you { your_appetite } else { choose_appetite(own) }
+      record.deaths.has(bat) == (own.food == 0 and own.empty_nights == 2)
+        and if own.is_alive() { has_supped(@body(bat), own, appetite) } else { @body(bat) == own }
+    }
+}
 
-  for edit sleeper in @minds { sleeper.sleep() }
+pub fn Roost.sleep(edit self, your_appetite: Appetite) {
+  claim @has_slept(old self, your_appetite)
+
+  @tonight.deaths = serve_supper(edit @larder, your_appetite)
+  for edit sleeper in @minds { sleeper.sleep(@tonight.deaths) }
 
   @past.push(replace(edit @tonight, Night {}))
 }
 
-fn Roost.mourn(edit self, bat: Bat) {
-  @tonight.deaths.push(bat)
-  for edit mourner in @minds { mourner.about[bat].is_gone = true }
+// Returns the bats that starved.
+fn serve_supper(edit larder: Larder, your_appetite: Appetite) -> List<Bat> {
+  var deaths = List<Bat>()
+  for bat in 0..bat_count {
+    own = larder.bodies[bat]
+    if not own.is_alive() { continue }
+    larder.sup(bat, if bat == you { your_appetite } else { choose_appetite(own) })
+    if not larder.bodies[bat].is_alive() { deaths.push(bat) }
+  }
+
+  deaths
 }

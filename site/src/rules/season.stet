@@ -24,6 +24,9 @@ pub type Season {
   pub readonly roost: Roost,
   pub readonly phase: Phase = :dusk,
 }
+  // The season ends when you starve or after its last night, and at no other time.
+  claim (@phase == :over) == (not @roost.body(you).is_alive() or @roost.past.size == 18)
+  claim @roost.past.size <= 18
 
 pub fn Season.new(seed: Int) -> Season {
   var rng = random.new(seed)
@@ -87,6 +90,16 @@ pub fn Season.allows(self, move: Move) -> Bool {
   }
 }
 
+// A night has one hunt, one round of sharing and one supper, in that order.
+spec fn is_in_turn(before: Phase, move: Move, after: Phase) -> Bool {
+  match move {
+    :hunt(_) => before == :dusk and after == :sharing
+    :give(_) => before == :sharing and after == :sharing
+    :beg | :settle => before == :sharing and after == :supper
+    :sup(_) => before == :supper and after is :dusk | :over
+  }
+}
+
 // Every living bat rolls the dice that it has the strength for, on the ground that it chose.
 spec fn has_hunted(now: Season, dusk: Season, your_ground: Ground, bat: Bat) -> Bool {
   own = dusk.roost.body(bat)
@@ -122,6 +135,9 @@ pub fn Season.play(edit self, move: Move) {
     @roost.tonight.gifts == old @roost.tonight.gifts + [Gift { from: you, to, worth }]
   }
 
+  claim if is_allowed and move is :sup(appetite) { @roost.has_slept(old @roost, appetite) }
+  claim if is_allowed { is_in_turn(old @phase, move, @phase) }
+
   if not @allows(move) { return }
   match move {
     :hunt(ground) => @go_hunting(ground)
@@ -140,6 +156,8 @@ pub fn Season.play(edit self, move: Move) {
 }
 
 fn Season.go_hunting(edit self, your_ground: Ground) {
+  proved require @phase == :dusk
+
   var hunts: Hunts = [none; bat_count]
   for bat in @roost.living() {
     ground = if bat == you { your_ground } else { @ground_of(bat) }
