@@ -72,8 +72,22 @@ pub fn Dealings.verdict(self) -> Verdict {
   }
 }
 
+// Tonight has joined the past, and no count has changed but those of the grudges that it earned.
+pub spec fn Dealings.has_slept_on(self, before: Dealings, i_begged_in_vain: Bool) -> Bool {
+  seen = before.tonight
+  @tonight == Conduct {}
+    and @past == before.past + [seen]
+    and @lies == before.lies + Int(seen.begged and before.verdict() == :lie)
+    and @doubts == before.doubts + Int(seen.begged and before.verdict() == :suspicious)
+    and @snubs == before.snubs + Int(i_begged_in_vain and seen.was_seen_hoarding())
+    and (@bond, @favors, @presents, @kindnesses, @debts)
+      == (before.bond, before.favors, before.presents, before.kindnesses, before.debts)
+}
+
 // Grudges are formed in one's sleep.
 pub fn Dealings.sleep_on(edit self, i_begged_in_vain: Bool) {
+  claim @has_slept_on(old self, i_begged_in_vain) and @is_gone == old @is_gone
+
   if @tonight.begged {
     if @verdict() == :lie { @lies += 1 }
     if @verdict() == :suspicious { @doubts += 1 }

@@ -38,6 +38,13 @@ pub fn Mind.notice_gift(edit self, from: Bat, to: Bat) {
 }
 
 pub fn Mind.sleep(edit self, deaths: [Bat]) {
+  claim @me == old @me and @nature == old @nature
+  claim every other: Bat {
+    before = (old @about)[other]
+    @about[other].has_slept_on(before, (old @about[@me]).tonight.is_unanswered())
+      and @about[other].is_gone == (before.is_gone or deaths.has(other))
+  }
+
   for bat in deaths { @about[bat].is_gone = true }
   begged_in_vain = @about[@me].tonight.is_unanswered()
   for edit other in @about { other.sleep_on(begged_in_vain) }

@@ -29,3 +29,9 @@ pub data Night {
 pub spec fn Night.net_gifts(self, bat: Bat) -> Int {
   @gifts.count(gift => gift.to == bat) - @gifts.count(gift => gift.from == bat)
 }
+
+pub spec fn Night.has_plea_from(self, bat: Bat) -> Bool { @pleas.any(plea => plea.bat == bat) }
+
+pub spec fn Night.has_gift_from(self, bat: Bat) -> Bool { @gifts.any(gift => gift.from == bat) }
+
+pub spec fn Night.has_gift_to(self, bat: Bat) -> Bool { @gifts.any(gift => gift.to == bat) }

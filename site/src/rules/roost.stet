@@ -3,6 +3,7 @@ import ./bats { Bat, bat_count, you }
 import ./body { Appetite, Body, has_gained, has_supped }
 import ./hunt { Hunts }
 import ./larder { Larder, food_held }
+import ./memory
 import ./mind { Mind, Nature, Offer, choose_appetite }
 import ./night { Gift, Night, Plea }
 
@@ -13,16 +14,15 @@ pub type Roost {
   pub readonly past: List<Night> = [],
 }
   claim @tonight.deaths.is_empty()
-  // No bat knows what another rolled tonight unless it saw that hunt.
+  claim every bat: Bat { @minds[bat].me == bat }
+  // Each bat knows who has begged and given tonight, and just the catches that it saw.
+  claim every watcher: Bat { memory.knows_tonight(@minds[watcher], @tonight) }
+  // Everyone knows who has died.
   claim every watcher: Bat {
-    knows_only_what_it_saw(@minds[watcher], watcher, @tonight.hunts)
+    every other: Bat {
+      @minds[watcher].about[other].is_gone != @larder.bodies[other].is_alive()
+    }
   }
-
-spec fn knows_only_what_it_saw(own: Mind, watcher: Bat, hunts: Hunts) -> Bool {
-  every hunter: Bat {
-    own.about[hunter].tonight.seen_catch is none or hunt.saw(hunts, watcher, hunter)
-  }
-}
 
 pub fn Roost.new(natures: [Nature], old_friends: [(Bat, Bat)]) -> Roost {
   var minds = [Mind { me: you, nature: :fair }; bat_count]
@@ -47,6 +47,8 @@ pub fn Roost.living(self) -> List<Bat> { bats.all.filter(bat => @body(bat).is_al
 pub fn Roost.neighbors(self) -> List<Bat> { @living().filter(bat => bat != you) }
 
 pub fn Roost.come_home(edit self, hunts: Hunts) {
+  proved require @tonight == Night {}
+
   // Each bat is credited with just what it rolled.
   claim every bat: Bat {
     has_gained(@body(bat), (old self).body(bat), hunt.rolled(hunts[bat]))
@@ -56,8 +58,6 @@ pub fn Roost.come_home(edit self, hunts: Hunts) {
 
   @tonight = Night { hunts }
   for bat in 0..bat_count {
-    invariant every home in 0..bat { knows_only_what_it_saw(@minds[home], home, hunts) }
-
     if hunts[bat] is some(own) { @larder.add_catch(bat, own.portions()) }
     @minds[bat].notice_catches(hunt.sightings(hunts, bat))
   }
@@ -133,17 +133,27 @@ fn Roost.most_eager_offer(self) -> (Bat, Offer)? {
   best
 }
 
-// Each living bat has had one supper, the dead are as they were, and the night is on record.
+// Each living bat has had one supper, and the dead are as they were.
+spec fn all_have_supped(
+  now: Larder,
+  before: Larder,
+  your_appetite: Appetite,
+  deaths: [Bat],
+) -> Bool {
+  every bat: Bat {
+    (own, after) = (before.bodies[bat], now.bodies[bat])
+    appetite = if bat == you { your_appetite } else { choose_appetite(own) }
+    deaths.has(bat) == (own.food == 0 and own.empty_nights == 2)
+      and if own.is_alive() { has_supped(after, own, appetite) } else { after == own }
+  }
+}
+
+// The night goes on record just as it happened.
 pub spec fn Roost.has_slept(self, before: Roost, your_appetite: Appetite) -> Bool {
-  record = @past.last() else return false
+  deaths = @past.last()?.deaths else return false
   @tonight == Night {}
-    and @past == before.past + [Night { ..before.tonight, deaths: record.deaths }]
-    and every bat: Bat {
-      own = before.body(bat)
-      appetite = if bat == you { your_appetite } else { choose_appetite(own) }
-      record.deaths.has(bat) == (own.food == 0 and own.empty_nights == 2)
-        and if own.is_alive() { has_supped(@body(bat), own, appetite) } else { @body(bat) == own }
-    }
+    and @past == before.past + [Night { ..before.tonight, deaths }]
+    and all_have_supped(@larder, before.larder, your_appetite, deaths)
 }
 
 pub fn Roost.sleep(edit self, your_appetite: Appetite) {
@@ -157,6 +167,8 @@ pub fn Roost.sleep(edit self, your_appetite: Appetite) {
 
 // Returns the bats that starved.
 fn serve_supper(edit larder: Larder, your_appetite: Appetite) -> List<Bat> {
+  claim all_have_supped(larder, old larder, your_appetite, result)
+
   var deaths = List<Bat>()
   for bat in 0..bat_count {
     own = larder.bodies[bat]

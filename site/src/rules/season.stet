@@ -7,7 +7,7 @@ import ./dice { Ground, Weather }
 import ./hunt { Hunts, Luck }
 import ./larder { food_held }
 import ./mind { Nature }
-import ./night { Gift }
+import ./night { Gift, Night }
 import ./roost { Roost }
 
 pub const night_count = 18
@@ -27,6 +27,7 @@ pub type Season {
   // The season ends when you starve or after its last night, and at no other time.
   claim (@phase == :over) == (not @roost.body(you).is_alive() or @roost.past.size == 18)
   claim @roost.past.size <= 18
+  claim if @phase == :dusk { @roost.tonight == Night {} }
 
 pub fn Season.new(seed: Int) -> Season {
   var rng = random.new(seed)
