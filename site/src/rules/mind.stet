@@ -2,7 +2,7 @@
 // file imports neither the hunts nor the larder, so a choice can't depend on anything else.
 import ./bats { Bat, bat_count }
 import ./body { Appetite, Body, fatal_empty_nights, feast_portions, store_limit }
-import ./dealings { Dealings, Verdict }
+import ./dealings { Conduct, Dealings, Verdict }
 import ./dice { Ground }
 
 // Warmth is added to the trust that a bat has in any beggar.
@@ -21,13 +21,63 @@ pub fn Mind.witnesses(self) -> List<Bat> {
   bats.all.filter(other => other != @me and @about[other].tonight.seen_catch is not none)
 }
 
+pub spec fn Mind.is_same_bat(self, before: Mind) -> Bool {
+  @me == before.me and @nature == before.nature
+}
+
+pub spec fn Mind.has_noticed_only_catches(self, before: Mind) -> Bool {
+  @is_same_bat(before) and every other: Bat {
+    (now, known) = (@about[other], before.about[other])
+    now == Dealings {
+      ..known,
+      tonight: Conduct { ..known.tonight, seen_catch: now.tonight.seen_catch },
+    }
+  }
+}
+
 pub fn Mind.notice_catches(edit self, seen: [Size?; bat_count]) {
   claim every hunter: Bat { @about[hunter].tonight.seen_catch == seen[hunter] }
+  claim @has_noticed_only_catches(old self)
 
   for hunter in 0..bat_count { @about[hunter].tonight.seen_catch = seen[hunter] }
 }
 
+pub spec fn Mind.has_noticed_plea(self, before: Mind, beggar: Bat) -> Bool {
+  @is_same_bat(before) and every other: Bat {
+    known = before.about[other]
+    begged = known.tonight.begged or other == beggar
+    @about[other] == Dealings { ..known, tonight: Conduct { ..known.tonight, begged } }
+  }
+}
+
+pub fn Mind.notice_plea(edit self, beggar: Bat) {
+  claim @has_noticed_plea(old self, beggar)
+
+  @about[beggar].tonight.begged = true
+}
+
+pub spec fn Mind.has_noticed_gift(self, before: Mind, from: Bat, to: Bat) -> Bool {
+  is_answer = before.about[to].tonight.is_unanswered()
+  @is_same_bat(before) and every other: Bat {
+    (now, known) = (@about[other], before.about[other])
+    now.favors == known.favors + Int(other == from and to == @me and is_answer)
+      and now.presents == known.presents + Int(other == from and to == @me and not is_answer)
+      and now.kindnesses
+        == known.kindnesses + Int(other == from and from != @me and to != @me and is_answer)
+      and now.debts == known.debts + Int(other == to and from == @me)
+      and now.tonight == Conduct {
+        ..known.tonight,
+        gave_food: known.tonight.gave_food or other == from,
+        was_given_food: known.tonight.was_given_food or other == to,
+      }
+      and (now.snubs, now.doubts, now.lies) == (known.snubs, known.doubts, known.lies)
+      and (now.bond, now.is_gone, now.past) == (known.bond, known.is_gone, known.past)
+  }
+}
+
 pub fn Mind.notice_gift(edit self, from: Bat, to: Bat) {
+  claim @has_noticed_gift(old self, from, to)
+
   answers_plea = @about[to].tonight.is_unanswered()
   if to == @me and answers_plea { @about[from].favors += 1 }
   if to == @me and not answers_plea { @about[from].presents += 1 }
@@ -37,12 +87,16 @@ pub fn Mind.notice_gift(edit self, from: Bat, to: Bat) {
   @about[to].tonight.was_given_food = true
 }
 
+pub spec fn Mind.has_slept(self, before: Mind) -> Bool {
+  @is_same_bat(before) and every other: Bat {
+    @about[other].has_slept_on(before.about[other], before.about[@me].tonight.is_unanswered())
+  }
+}
+
 pub fn Mind.sleep(edit self, deaths: [Bat]) {
-  claim @me == old @me and @nature == old @nature
+  claim @has_slept(old self)
   claim every other: Bat {
-    before = (old @about)[other]
-    @about[other].has_slept_on(before, (old @about[@me]).tonight.is_unanswered())
-      and @about[other].is_gone == (before.is_gone or deaths.has(other))
+    @about[other].is_gone == ((old @about)[other].is_gone or deaths.has(other))
   }
 
   for bat in deaths { @about[bat].is_gone = true }

@@ -15,8 +15,8 @@ pub type Roost {
 }
   claim @tonight.deaths.is_empty()
   claim every bat: Bat { @minds[bat].me == bat }
-  // Each bat knows who has begged and given tonight, and just the catches that it saw.
-  claim every watcher: Bat { memory.knows_tonight(@minds[watcher], @tonight) }
+  // Each bat remembers all that it has seen this season, and nothing else.
+  claim every watcher: Bat { memory.remembers(@minds[watcher], @past, @tonight) }
   // Everyone knows who has died.
   claim every watcher: Bat {
     every other: Bat {
@@ -56,14 +56,33 @@ pub fn Roost.come_home(edit self, hunts: Hunts) {
 
   claim @tonight.hunts == hunts and @tonight.gifts.is_empty() and @past == old @past
 
-  @tonight = Night { hunts }
+  @land(hunts)
   for bat in 0..bat_count {
-    if hunts[bat] is some(own) { @larder.add_catch(bat, own.portions()) }
-    @minds[bat].notice_catches(hunt.sightings(hunts, bat))
+    if bat != you and @body(bat).is_alive() and @minds[bat].will_beg(@body(bat)) { @beg(bat) }
+  }
+}
+
+fn Roost.land(edit self, hunts: Hunts) {
+  proved require @tonight == Night {}
+  claim every bat: Bat {
+    has_gained(@body(bat), (old self).body(bat), hunt.rolled(hunts[bat]))
   }
 
-  for bat in @neighbors() {
-    if @minds[bat].will_beg(@body(bat)) { @beg(bat) }
+  claim @tonight == Night { hunts } and @past == old @past
+
+  @tonight = Night { hunts }
+  for bat in 0..bat_count {
+    invariant every other: Bat {
+      catch_so_far = if other < bat { hunt.rolled(hunts[other]) } else { 0 }
+      has_gained(@larder.bodies[other], (old self).body(other), catch_so_far)
+    }
+
+    if hunts[bat] is some(own) { @larder.add_catch(bat, own.portions()) }
+  }
+
+  for edit watcher in @minds { watcher.notice_catches(hunt.sightings(hunts, watcher.me)) }
+  prove every watcher: Bat { memory.remembers(@minds[watcher], @past, @tonight) } by {
+    memory.after_hunt(@minds[watcher], (old @minds)[watcher], @past, @tonight)
   }
 }
 
@@ -82,11 +101,17 @@ pub spec fn Roost.has_only_shared(self, before: Roost) -> Bool {
 }
 
 pub fn Roost.beg(edit self, bat: Bat) {
+  // Pleas come before gifts, so nobody begs after giving.
+  proved require @tonight.gifts.is_empty()
   claim @tonight.pleas == old @tonight.pleas + [Plea { bat, is_honest: @body(bat).food == 0 }]
   claim @tonight.gifts == old @tonight.gifts and @has_only_shared(old self)
 
-  @tonight.pleas.push(Plea { bat, is_honest: @body(bat).food == 0 })
-  for edit listener in @minds { listener.about[bat].tonight.begged = true }
+  plea = Plea { bat, is_honest: @body(bat).food == 0 }
+  @tonight.pleas.push(plea)
+  for edit listener in @minds { listener.notice_plea(bat) }
+  prove every watcher: Bat { memory.remembers(@minds[watcher], @past, @tonight) } by {
+    memory.after_plea(@minds[watcher], (old @minds)[watcher], @past, old @tonight, @tonight, plea)
+  }
 }
 
 pub fn Roost.give(edit self, from: Bat, to: Bat) {
@@ -94,9 +119,13 @@ pub fn Roost.give(edit self, from: Bat, to: Bat) {
   claim @tonight.gifts == old @tonight.gifts + [Gift { from, to, worth }]
   claim @tonight.pleas == old @tonight.pleas and @has_only_shared(old self)
 
-  @tonight.gifts.push(Gift { from, to, worth: night.worth_to(@body(to)) })
+  gift = Gift { from, to, worth: night.worth_to(@body(to)) }
+  @tonight.gifts.push(gift)
   @larder.pass(from, to)
   for edit onlooker in @minds { onlooker.notice_gift(from, to) }
+  prove every watcher: Bat { memory.remembers(@minds[watcher], @past, @tonight) } by {
+    memory.after_gift(@minds[watcher], (old @minds)[watcher], @past, old @tonight, @tonight, gift)
+  }
 }
 
 // The neighbors make their gifts, the most eager first.
@@ -161,6 +190,11 @@ pub fn Roost.sleep(edit self, your_appetite: Appetite) {
 
   @tonight.deaths = serve_supper(edit @larder, your_appetite)
   for edit sleeper in @minds { sleeper.sleep(@tonight.deaths) }
+  prove every watcher: Bat {
+    memory.remembers(@minds[watcher], @past + [@tonight], Night {})
+  } by {
+    memory.after_sleep(@minds[watcher], (old @minds)[watcher], @past, old @tonight, @tonight)
+  }
 
   @past.push(replace(edit @tonight, Night {}))
 }
