@@ -10,7 +10,8 @@ part proofs/memory
 
 // Nothing else in this file reads a roll.
 pub spec fn seen_catch(record: Night, watcher: Bat, hunter: Bat) -> Int? {
-  if hunt.saw(record.hunts, watcher, hunter) { hunt.rolled(record.hunts[hunter]) } else { none }
+  (own, other) = (try record.hunts[watcher], try record.hunts[hunter])
+  if (own.ground, own.patch) == (other.ground, other.patch) { hunt.rolled(other) } else { none }
 }
 
 // Pleas and gifts are public, and a catch is known only to those who saw it.
@@ -101,4 +102,28 @@ pub spec fn remembers(own: Mind, past: [Night], tonight: Night) -> Bool {
   every other: Bat {
     is_true_memory(own.about[other], past, tonight, own.me, other)
   }
+}
+
+// Such nights may differ in every roll that the watcher didn't see, in which pleas were honest,
+// and in what each gift was worth.
+pub spec fn look_alike(one: Night, another: Night, watcher: Bat) -> Bool {
+  same_hands(one.gifts, another.gifts) and every bat: Bat {
+    seen_catch(one, watcher, bat) == seen_catch(another, watcher, bat)
+      and one.has_plea_from(bat) == another.has_plea_from(bat)
+  }
+}
+
+spec fn same_hands(one: [Gift], another: [Gift]) -> Bool {
+  one.size == another.size and every at in 0..one.size {
+    one[at].from == another[at].from and one[at].to == another[at].to
+  }
+}
+
+pub spec fn all_look_alike(one: [Night], another: [Night], watcher: Bat) -> Bool {
+  one.size == another.size and every at in 0..one.size { look_alike(one[at], another[at], watcher) }
+}
+
+pub spec fn began_alike(one: Mind, another: Mind) -> Bool {
+  one.nature == another.nature
+    and every other: Bat { one.about[other].bond == another.about[other].bond }
 }

@@ -23,6 +23,24 @@ pub type Roost {
       @minds[watcher].about[other].is_gone != @larder.bodies[other].is_alive()
     }
   }
+  claim every method {
+    every bat: Bat { memory.began_alike(@minds[bat], (old @minds)[bat]) }
+  }
+
+// Take any two seasons, at any moment. If a bat saw the same hunts, pleas, gifts and deaths in
+// both, its whole mind is the same in both, whatever was rolled out of its sight.
+pub proof fn unseen_rolls_leave_no_trace(one: Roost, another: Roost, watcher: Bat) {
+  require memory.began_alike(one.minds[watcher], another.minds[watcher])
+  require memory.all_look_alike(one.past, another.past, watcher)
+  require memory.look_alike(one.tonight, another.tonight, watcher)
+  require every bat: Bat { one.body(bat).is_alive() == another.body(bat).is_alive() }
+  claim one.minds[watcher] == another.minds[watcher]
+
+  (own, twin) = (one.minds[watcher], another.minds[watcher])
+  prove every other: Bat { own.about[other] == twin.about[other] } by {
+    memory.same_dealings(own, one.past, one.tonight, twin, another.past, another.tonight, other)
+  }
+}
 
 pub fn Roost.new(natures: [Nature], old_friends: [(Bat, Bat)]) -> Roost {
   var minds = [Mind { me: you, nature: :fair }; bat_count]
