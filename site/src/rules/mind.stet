@@ -137,6 +137,21 @@ pub fn Mind.choose_gift(self, own: Body) -> Offer? {
     (@about[offer.to].tonight.seen_catch else 0) == 0
   }
 
+  // Nobody is fed twice in a night.
+  claim if result is some(offer) { not @about[offer.to].tonight.was_given_food }
+
+  // A bat that's free to give picks the neighbor that it's most eager to feed, if there is one.
+  spec is_free = not @about[@me].tonight.begged and own.food > Int(own.empty_nights > 0)
+  claim if result is some(offer) {
+    is_free and offer.eagerness == @eagerness_to_feed(@about[offer.to], own.food - 1)
+  }
+
+  claim every other: Bat {
+    if is_free and other != @me and @eagerness_to_feed(@about[other], own.food - 1) is some(rival) {
+      result is some(offer) and offer.eagerness >= rival
+    }
+  }
+
   if own.food == 0 or (own.food == 1 and own.empty_nights > 0) { return none }
 
   // Giving would contradict its own plea.

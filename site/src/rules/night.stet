@@ -27,8 +27,10 @@ pub data Night {
 
 // The portions that a bat has been given, less those that it has given away.
 pub spec fn Night.net_gifts(self, bat: Bat) -> Int {
-  @gifts.count(gift => gift.to == bat) - @gifts.count(gift => gift.from == bat)
+  @gifts.count(gift => gift.to == bat) - @given_by(bat)
 }
+
+pub spec fn Night.given_by(self, bat: Bat) -> Int { @gifts.count(gift => gift.from == bat) }
 
 pub spec fn Night.has_plea_from(self, bat: Bat) -> Bool { @pleas.any(plea => plea.bat == bat) }
 

@@ -7,6 +7,8 @@ import ./memory
 import ./mind { Mind, Nature, Offer, choose_appetite }
 import ./night { Gift, Night, Plea }
 
+part proofs/roost
+
 pub type Roost {
   pub readonly larder: Larder,
   pub readonly minds: [Mind; bat_count],
@@ -132,7 +134,28 @@ pub fn Roost.beg(edit self, bat: Bat) {
   }
 }
 
+// A neighbor's offer comes from its own mind and body alone.
+spec fn Roost.offer_of(self, giver: Bat) -> Offer? {
+  if giver == you { none } else { @minds[giver].choose_gift(@larder.bodies[giver]) }
+}
+
+// The most eager offer goes first, and a tie goes to the bat with the lower number.
+spec fn Roost.is_next_gift(self, giver: Bat, to: Bat) -> Bool {
+  offer = @offer_of(giver) else return false
+  offer.to == to and every other: Bat {
+    if @offer_of(other) is some(rival) {
+      rival.eagerness < offer.eagerness or (rival.eagerness == offer.eagerness and giver <= other)
+    }
+  }
+}
+
+pub spec fn Roost.has_no_offers(self) -> Bool {
+  every giver: Bat { @offer_of(giver) is none }
+}
+
 pub fn Roost.give(edit self, from: Bat, to: Bat) {
+  // No caller can make a neighbor give what it didn't offer.
+  proved require from == you or @is_next_gift(from, to)
   spec worth = night.worth_to((old self).body(to))
   claim @tonight.gifts == old @tonight.gifts + [Gift { from, to, worth }]
   claim @tonight.pleas == old @tonight.pleas and @has_only_shared(old self)
@@ -151,22 +174,39 @@ pub fn Roost.share(edit self) {
   claim food_held(@larder.bodies) == food_held(old @larder.bodies)
   claim @tonight.pleas == old @tonight.pleas and @has_only_shared(old self)
 
+  // No offer is dropped.
+  claim @has_no_offers()
+
   // Nothing is taken from you, and no hungry bat is left without the supper that it had.
   claim @body(you).food >= old @body(you).food
+  claim @tonight.given_by(you) == old @tonight.given_by(you)
   claim every bat: Bat {
     if @body(bat).empty_nights > 0 and (old self).body(bat).food > 0 { @body(bat).food > 0 }
   }
 
   // They feed nobody twice, so there can't be more gifts than bats.
-  for _ in 0..bat_count {
+  for made in 0..bat_count {
+    invariant fed_count(@tonight) >= made
+
     (giver, offer) = @most_eager_offer() else break
+    proof offers_go_to_the_unfed(self, giver)
+    spec earlier = @tonight
     @give(giver, offer.to)
+    proof one_more_is_fed(@tonight, earlier, @tonight.gifts[earlier.gifts.size])
   }
+
+  prove every giver: Bat { @offer_of(giver) is none } by { offers_go_to_the_unfed(self, giver) }
 }
 
 fn Roost.most_eager_offer(self) -> (Bat, Offer)? {
   claim if result is some((giver, offer)) {
     giver != you and @minds[giver].choose_gift(@body(giver)) == offer
+  }
+
+  claim if result is some((giver, offer)) {
+    @is_next_gift(giver, offer.to)
+  } else {
+    @has_no_offers()
   }
 
   var best: (Bat, Offer)? = none

@@ -28,6 +28,9 @@ pub type Season {
   claim (@phase == :over) == (not @roost.body(you).is_alive() or @roost.past.size == 18)
   claim @roost.past.size <= 18
   claim if @phase == :dusk { @roost.tonight == Night {} }
+  // Your gifts come before anyone else's, and by supper the neighbors have made all of theirs.
+  claim if @phase == :sharing { @roost.tonight.gifts.all(gift => gift.from == you) }
+  claim if @phase == :supper { @roost.has_no_offers() }
 
 pub fn Season.new(seed: Int) -> Season {
   var rng = random.new(seed)
@@ -134,6 +137,10 @@ pub fn Season.play(edit self, move: Move) {
   claim if is_allowed and move is :give(to) {
     worth = night.worth_to((old @roost).body(to))
     @roost.tonight.gifts == old @roost.tonight.gifts + [Gift { from: you, to, worth }]
+  }
+
+  claim if move is :beg | :settle {
+    @roost.tonight.given_by(you) == old @roost.tonight.given_by(you)
   }
 
   claim if is_allowed and move is :sup(appetite) { @roost.has_slept(old @roost, appetite) }

@@ -1,0 +1,24 @@
+// Each offer is to a bat that hasn't been fed, so the offers run out within eight gifts.
+part of roost
+
+spec fn fed_count(record: Night) -> Int {
+  opaque
+  bats.all.count(bat => record.has_gift_to(bat))
+}
+
+proof fn offers_go_to_the_unfed(home: Roost, giver: Bat) {
+  claim if home.offer_of(giver) is some(offer) {
+    not home.tonight.has_gift_to(offer.to) and fed_count(home.tonight) < bat_count
+  }
+
+  prove memory.remembers(home.minds[giver], home.past, home.tonight)
+}
+
+proof fn one_more_is_fed(now: Night, before: Night, gift: Gift) {
+  require now.gifts == before.gifts + [gift] and not before.has_gift_to(gift.to)
+  claim fed_count(now) == fed_count(before) + 1
+
+  prove every bat: Bat {
+    now.has_gift_to(bat) == (before.has_gift_to(bat) or bat == gift.to)
+  }
+}
