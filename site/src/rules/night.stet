@@ -26,8 +26,23 @@ pub data Night {
 }
 
 // The portions that a bat has been given, less those that it has given away.
-pub spec fn Night.net_gifts(self, bat: Bat) -> Int {
-  @gifts.count(gift => gift.to == bat) - @given_by(bat)
+pub spec fn net_gain(gifts: [Gift], bat: Bat) -> Int {
+  gifts.count(gift => gift.to == bat) - gifts.count(gift => gift.from == bat)
+}
+
+// A plea is honest if the bat came home with nothing.
+pub spec fn Night.is_true_plea(self, plea: Plea, beggar: Body) -> Bool {
+  beggar.is_alive() and plea.is_honest == (beggar.food == net_gain(@gifts, plea.bat))
+}
+
+// A gift's worth is settled by what its receiver held just before.
+pub spec fn Night.is_true_gift(self, at: Int, receiver: Body) -> Bool {
+  gift = @gifts[at]
+  held = receiver.food - net_gain(@gifts, gift.to) + net_gain(@gifts[..at], gift.to)
+  receiver.is_alive()
+    and gift.from != gift.to
+    and (gift.worth == :extra) == (held > 0)
+    and (gift.worth == :life) == (held == 0 and receiver.empty_nights == 2)
 }
 
 pub spec fn Night.given_by(self, bat: Bat) -> Int { @gifts.count(gift => gift.from == bat) }

@@ -5,7 +5,7 @@ import ./hunt { Hunts }
 import ./larder { Larder, food_held }
 import ./memory
 import ./mind { Mind, Nature, Offer, choose_appetite }
-import ./night { Gift, Night, Plea }
+import ./night { Gift, Night, Plea, net_gain }
 
 part proofs/roost
 
@@ -19,6 +19,11 @@ pub type Roost {
   claim every bat: Bat { @minds[bat].me == bat }
   // Each bat remembers all that it has seen this season, and nothing else.
   claim every watcher: Bat { memory.remembers(@minds[watcher], @past, @tonight) }
+  // Only the living beg, give or are fed, and the record tells the truth about each plea and gift.
+  claim every plea in @tonight.pleas { @tonight.is_true_plea(plea, @larder.bodies[plea.bat]) }
+  claim every at, gift in @tonight.gifts {
+    @larder.bodies[gift.from].is_alive() and @tonight.is_true_gift(at, @larder.bodies[gift.to])
+  }
   // Everyone knows who has died.
   claim every watcher: Bat {
     every other: Bat {
@@ -45,6 +50,9 @@ pub proof fn unseen_rolls_leave_no_trace(one: Roost, another: Roost, watcher: Ba
 }
 
 pub fn Roost.new(natures: [Nature], old_friends: [(Bat, Bat)]) -> Roost {
+  claim result.past.is_empty() and result.tonight == Night {}
+  claim every bat: Bat { result.body(bat) == Body {} }
+
   var minds = [Mind { me: you, nature: :fair }; bat_count]
   for me in 0..bat_count { minds[me] = Mind { me, nature: natures[me] } }
 
@@ -66,6 +74,16 @@ pub fn Roost.living(self) -> List<Bat> { bats.all.filter(bat => @body(bat).is_al
 
 pub fn Roost.neighbors(self) -> List<Bat> { @living().filter(bat => bat != you) }
 
+// A neighbor's plea comes from its own mind and body alone.
+spec fn Roost.wants_to_beg(self, bat: Bat) -> Bool {
+  opaque
+  bat != you and @body(bat).is_alive() and @minds[bat].will_beg(@larder.bodies[bat])
+}
+
+pub spec fn Roost.has_heard_each_plea(self) -> Bool {
+  every bat: Bat { @tonight.has_plea_from(bat) == @wants_to_beg(bat) }
+}
+
 pub fn Roost.come_home(edit self, hunts: Hunts) {
   proved require @tonight == Night {}
 
@@ -75,9 +93,14 @@ pub fn Roost.come_home(edit self, hunts: Hunts) {
   }
 
   claim @tonight.hunts == hunts and @tonight.gifts.is_empty() and @past == old @past
+  claim @has_heard_each_plea()
 
   @land(hunts)
   for bat in 0..bat_count {
+    invariant every other: Bat {
+      @tonight.has_plea_from(other) == (other < bat and @wants_to_beg(other))
+    }
+
     if bat != you and @body(bat).is_alive() and @minds[bat].will_beg(@body(bat)) { @beg(bat) }
   }
 }
@@ -115,14 +138,15 @@ pub spec fn Roost.has_only_shared(self, before: Roost) -> Bool {
       has_gained(
         @body(bat),
         before.body(bat),
-        @tonight.net_gifts(bat) - before.tonight.net_gifts(bat),
+        net_gain(@tonight.gifts, bat) - net_gain(before.tonight.gifts, bat),
       )
     }
 }
 
 pub fn Roost.beg(edit self, bat: Bat) {
   // Pleas come before gifts, so nobody begs after giving.
-  proved require @tonight.gifts.is_empty()
+  proved require @tonight.gifts.is_empty() and @body(bat).is_alive()
+  claim every other: Bat { @wants_to_beg(other) == (old self).wants_to_beg(other) }
   claim @tonight.pleas == old @tonight.pleas + [Plea { bat, is_honest: @body(bat).food == 0 }]
   claim @tonight.gifts == old @tonight.gifts and @has_only_shared(old self)
 
@@ -131,6 +155,10 @@ pub fn Roost.beg(edit self, bat: Bat) {
   for edit listener in @minds { listener.notice_plea(bat) }
   prove every watcher: Bat { memory.remembers(@minds[watcher], @past, @tonight) } by {
     memory.after_plea(@minds[watcher], (old @minds)[watcher], @past, old @tonight, @tonight, plea)
+  }
+
+  prove every other: Bat { @wants_to_beg(other) == (old self).wants_to_beg(other) } by {
+    pleas_dont_spread(@minds[other], (old @minds)[other], bat, @body(other))
   }
 }
 

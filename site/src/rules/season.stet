@@ -7,7 +7,7 @@ import ./dice { Ground, Weather }
 import ./hunt { Hunts, Luck }
 import ./larder { food_held }
 import ./mind { Nature }
-import ./night { Gift, Night }
+import ./night { Gift, Night, Plea }
 import ./roost { Roost }
 
 pub const night_count = 18
@@ -125,7 +125,7 @@ pub fn Season.play(edit self, move: Move) {
   claim if not is_allowed { identical(self, old self) }
   claim @seed == old @seed and @forecast == old @forecast
   claim if is_allowed and move is :hunt(ground) {
-    every bat: Bat { has_hunted(self, old self, ground, bat) }
+    @roost.has_heard_each_plea() and every bat: Bat { has_hunted(self, old self, ground, bat) }
   }
 
   spec is_sharing = move is :give(_) | :beg | :settle
@@ -141,6 +141,11 @@ pub fn Season.play(edit self, move: Move) {
 
   claim if move is :beg | :settle {
     @roost.tonight.given_by(you) == old @roost.tonight.given_by(you)
+  }
+
+  claim if is_allowed and is_sharing {
+    plea = Plea { bat: you, is_honest: (old @roost).body(you).food == 0 }
+    @roost.tonight.pleas == old @roost.tonight.pleas + if move == :beg { [plea] } else { [] }
   }
 
   claim if is_allowed and move is :sup(appetite) { @roost.has_slept(old @roost, appetite) }

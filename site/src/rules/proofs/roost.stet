@@ -1,6 +1,15 @@
-// Each offer is to a bat that hasn't been fed, so the offers run out within eight gifts.
+// Lemmas for the claims in roost.stet.
 part of roost
 
+proof fn pleas_dont_spread(now: Mind, before: Mind, beggar: Bat, own: Body) {
+  require now.has_noticed_plea(before, beggar)
+  claim now.will_beg(own) == before.will_beg(own)
+
+  prove now.witnesses() == before.witnesses()
+  prove now.about[now.me].past == before.about[now.me].past
+}
+
+// Each offer is to a bat that hasn't been fed, so the offers run out within eight gifts.
 spec fn fed_count(record: Night) -> Int {
   opaque
   bats.all.count(bat => record.has_gift_to(bat))
