@@ -3,11 +3,19 @@ import ./bats { Bat, you }
 import ./hunt { Luck }
 import ./larder { Larder }
 import ./mind { choose_appetite }
-import ./night { Night, Worth }
+import ./night { Gift, Night, Plea, Worth }
 import ./season { Season }
 
 // Every portion that one bat gave to another, in order.
+pub spec fn portions_between(nights: [Night], from: Bat, to: Bat) -> [Worth] {
+  record = nights.last() else return []
+  portions_between(nights[..nights.size - 1], from, to)
+    + record.gifts.filter(gift => gift.from == from and gift.to == to).map(gift => gift.worth)
+}
+
 pub fn gifts_between(nights: [Night], from: Bat, to: Bat) -> List<Worth> {
+  claim result == portions_between(nights, from, to)
+
   nights
     .flat_map(it => it.gifts)
     .filter(gift => gift.from == from and gift.to == to)
@@ -15,6 +23,8 @@ pub fn gifts_between(nights: [Night], from: Bat, to: Bat) -> List<Worth> {
 }
 
 pub fn false_pleas(nights: [Night], bat: Bat) -> Int {
+  claim result == nights.count(it => it.pleas.has(Plea { bat, is_honest: false }))
+
   nights.count(it => it.pleas.any(plea => plea.bat == bat and not plea.is_honest))
 }
 
@@ -22,6 +32,22 @@ pub fn false_pleas(nights: [Night], bat: Bat) -> Int {
 pub data Rescue { key night: Int, giver: Bat, saved_life: Bool }
 
 pub fn rescues(nights: [Night]) -> List<Rescue> {
+  // Each rescue names a gift that you really got that night, and what it really did for you.
+  claim every rescue in result {
+    worth: Worth = if rescue.saved_life { :life } else { :supper }
+    0 <= rescue.night < nights.size
+      and nights[rescue.night].gifts.has(Gift { from: rescue.giver, to: you, worth })
+  }
+
+  // No night on which you were rescued is left out, or listed twice.
+  claim every number, record in nights {
+    if record.gifts.any(it => it.to == you and it.worth != :extra) {
+      result.any(it => it.night == number)
+    }
+  }
+
+  claim every at in 1..result.size { result[at - 1].night < result[at].night }
+
   var found = List<Rescue>()
   for number, record in nights {
     gift = record.gifts.first_where(it => it.to == you and it.worth != :extra) else continue

@@ -1,5 +1,6 @@
 import ../story
-import ./players { play_out }
+import ./players { Style, play_out }
+import ./season { Move }
 
 test "the story's gifts, lies and rescues are all counted" {
   nights = story.season_at(18, :over).roost.past
@@ -13,4 +14,57 @@ test "the story's gifts, lies and rescues are all counted" {
 test "a hermit meets the same fate as a loner whom nobody fed" (seed: Int) {
   game = play_out(seed, :loner).0
   expect night_a_hermit_starves(game) == game.roost.past.find_where(it => it.deaths.has(you))
+}
+
+// Notes each rescue as it happens, from your reserves and your own memory, and not from the record.
+fn rescues_as_lived(seed: Int, moves: [Move]) -> List<Rescue> {
+  var game = Season(seed), lived = List<Rescue>()
+  for move in moves {
+    before = copy game.roost
+    game.play(move)
+    if move is not :beg | :settle or before.body(you).food > 0 { continue }
+    for giver in bats.others {
+      (known, now) = (before.minds[you].about[giver], game.roost.minds[you].about[giver])
+      if now.favors + now.presents == known.favors + known.presents { continue }
+      var unfed = copy before
+      unfed.sleep(:modest)
+      lived.push(Rescue { night: game.night(), giver, saved_life: not unfed.body(you).is_alive() })
+    }
+  }
+
+  lived
+}
+
+test "a rescue saved your life just if you'd have died that night without it" {
+  set_time_limit(120s)
+  var most_lives = 0
+  for seed in 0..400 {
+    for style in [Style.sharer, :taker] {
+      (game, moves) = play_out(seed, style)
+      lived = rescues_as_lived(seed, moves)
+      expect rescues(game.roost.past) == lived
+      most_lives = max(most_lives, lived.count(it => it.saved_life))
+    }
+  }
+
+  // About one sharer in 150 is saved twice, and these seeds have to include one.
+  expect most_lives >= 2
+}
+
+test "a hermit lives on its own dice alone, however you lived" (seed: Int, style: Style) {
+  game = play_out(seed, style).0
+  var store = 0, strength = 3, death: Int? = none
+  for number, record in game.roost.past {
+    ground = record.hunts[you]?.ground else panic("you hunt every night")
+    luck = Luck { seed, night: number, bat: you }
+    food = store + hunt.fly(luck, ground, game.forecast[number], strength).portions()
+    store = Int(food > 1)
+    strength = if food == 0 { min(strength, 3) - 1 } else if food < 3 { 3 } else { 4 }
+    if strength == 0 {
+      death = number
+      break
+    }
+  }
+
+  expect night_a_hermit_starves(game) == death
 }

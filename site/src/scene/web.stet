@@ -1,6 +1,6 @@
 // The web of gifts. It has a thread from each giver to each bat it fed, and a bead for each
 // portion.
-import ../rules/bats { Bat }
+import ../rules/bats { Bat, bat_count }
 import ../rules/night { Night, Worth }
 import ../rules/recap
 import ./layout { Layout }
@@ -12,10 +12,43 @@ pub data Thread { from: Bat, to: Bat, path: Curve, beads: List<Worth> }
 // The threads that touch the focus are lit, and the rest are dimmed.
 pub data Web { knots: List<Knot>, threads: List<Thread>, focus: Bat }
 
+spec fn thread_count(threads: [Thread], from: Bat, to: Bat) -> Int {
+  threads.count(it => it.from == from and it.to == to)
+}
+
+spec fn has_fed(nights: [Night], from: Bat, to: Bat) -> Bool {
+  not recap.portions_between(nights, from, to).is_empty()
+}
+
 pub fn weave(nights: [Night], stage: Layout, focus: Bat) -> Web {
+  // A thread's beads are just the gifts between its two bats, and no gift lacks a thread.
+  claim every thread in result.threads {
+    not thread.beads.is_empty()
+      and thread.beads == recap.portions_between(nights, thread.from, thread.to)
+  }
+
+  claim every from: Bat {
+    every to: Bat {
+      thread_count(result.threads, from, to) == Int(has_fed(nights, from, to))
+    }
+  }
+
   var threads = List<Thread>()
-  for from in bats.all {
-    for to in bats.all {
+  for from in 0..bat_count {
+    invariant every a: Bat {
+      every b: Bat {
+        thread_count(threads, a, b) == Int(a < from and has_fed(nights, a, b))
+      }
+    }
+
+    for to in 0..bat_count {
+      invariant every a: Bat {
+        every b: Bat {
+          is_done = a < from or (a == from and b < to)
+          thread_count(threads, a, b) == Int(is_done and has_fed(nights, a, b))
+        }
+      }
+
       beads = recap.gifts_between(nights, from, to)
       if beads.is_empty() { continue }
       threads.push(Thread { from, to, path: bowed(stage.knot(from), stage.knot(to)), beads })
