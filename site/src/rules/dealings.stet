@@ -54,6 +54,13 @@ pub fn Dealings.recent_pleas(self) -> Int {
 
 // Hunger can't be seen, so this is the roost's best guess at a bat's empty nights.
 pub fn Dealings.nights_unanswered(self) -> Int {
+  claim 0 <= result <= @past.size
+  claim every at in @past.size - result..@past.size {
+    @past[at].begged and not @past[at].was_given_food
+  }
+
+  claim if result < @past.size { not @past[@past.size - result - 1].is_unanswered() }
+
   @past.size - 1 - (@past.find_last_where(night => not night.is_unanswered()) else -1)
 }
 

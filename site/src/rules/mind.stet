@@ -18,6 +18,10 @@ pub table Nature | warmth: Int {
 pub data Mind { me: Bat, nature: Nature, about: [Dealings; bat_count] = [Dealings {}; bat_count] }
 
 pub fn Mind.witnesses(self) -> List<Bat> {
+  claim every other: Bat {
+    result.has(other) == (other != @me and @about[other].tonight.seen_catch is not none)
+  }
+
   bats.all.filter(other => other != @me and @about[other].tonight.seen_catch is not none)
 }
 
@@ -122,6 +126,9 @@ pub fn Mind.will_beg(self, own: Body) -> Bool {
 }
 
 pub fn choose_appetite(own: Body) -> Appetite {
+  // A neighbor feasts just when it can still fill its store.
+  claim (result == :feast) == (own.food >= 3)
+
   if own.food >= feast_portions + store_limit { :feast } else { :modest }
 }
 
@@ -185,6 +192,27 @@ fn Mind.eagerness_to_feed(self, other: Dealings, spare: Int) -> Int? {
   belief = try credence(other.verdict())
   sympathy = other.trust() + @nature.warmth + belief + min(other.nights_unanswered(), 2)
   if sympathy >= sympathy_needed(spare) { plea_priority + sympathy } else { none }
+}
+
+// Generosity never makes a bat less eager to feed you, and a lie, a doubt or a snub never makes it
+// more eager. Nor does it grow meaner as its own reserves grow.
+pub proof fn virtue_never_hurts(
+  own: Mind,
+  worse: Dealings,
+  better: Dealings,
+  spare: Size,
+  more_spare: Size,
+) {
+  require better.favors >= worse.favors and better.presents >= worse.presents
+  require better.kindnesses >= worse.kindnesses and more_spare >= spare
+  require better.lies <= worse.lies
+    and better.doubts <= worse.doubts
+    and better.snubs <= worse.snubs
+  require (better.bond, better.is_gone, better.debts) == (worse.bond, worse.is_gone, worse.debts)
+  require better.tonight == worse.tonight and better.past == worse.past
+  claim if own.eagerness_to_feed(worse, spare) is some(eagerness) {
+    own.eagerness_to_feed(better, more_spare) is some(greater) and greater >= eagerness
+  }
 }
 
 table credence(verdict: Verdict) -> Int? {

@@ -1,4 +1,5 @@
-import ./dealings { Conduct }
+import random { Rng }
+import ./dealings { Bond }
 
 const begging = Conduct { begged: true }
 
@@ -59,4 +60,108 @@ test "a scrounger won't lie in front of a crowd" {
 
 test "a hungry bat plays safe" (nature: Nature) {
   expect mind_with([], nature: nature).choose_ground(Body { empty_nights: 1 }) == :pasture
+}
+
+test "a bat gambles on a full store unless it's wary, and a gambler on a full stomach too" {
+  for nature in Nature.all {
+    mind = mind_with([], nature: nature)
+    for has_feasted in [false, true] {
+      expect (mind.choose_ground(Body { food: 1, has_feasted }) == :forest) == (nature != :wary)
+      expect (mind.choose_ground(Body { has_feasted }) == :forest) == (nature == :gambler)
+    }
+  }
+}
+
+// Most counts are small, so that choices are close, but some are as large as a season allows.
+fn draw_count(edit rng: Rng) -> Size { rng.below([1, 1, 2, 2, 4, 19][rng.below(6)]) }
+
+fn draw_conduct(edit rng: Rng) -> Conduct {
+  Conduct {
+    seen_catch: if rng.chance(0.3) { draw_count(edit rng) } else { none },
+    begged: rng.chance(0.5),
+    was_given_food: rng.chance(0.2),
+    gave_food: rng.chance(0.2),
+  }
+}
+
+fn draw_dealings(edit rng: Rng) -> Dealings {
+  Dealings {
+    bond: Bond.all[rng.below(3)],
+    is_gone: rng.chance(0.05),
+    favors: draw_count(edit rng),
+    presents: draw_count(edit rng),
+    kindnesses: draw_count(edit rng),
+    debts: draw_count(edit rng),
+    snubs: draw_count(edit rng),
+    doubts: draw_count(edit rng),
+    lies: draw_count(edit rng),
+    tonight: draw_conduct(edit rng),
+    past: List.filled_by(rng.below(18), _ => draw_conduct(edit rng)),
+  }
+}
+
+fn pleas_in_six_nights(known: Dealings) -> Int {
+  var latest = known.past.reversed()
+  latest.truncate(6)
+  latest.count(it => it.begged)
+}
+
+// The weights that the game was balanced with, written out without any of the game's helpers.
+fn plain_eagerness(nature: Nature, food: Int, known: Dealings) -> Int? {
+  if food == 0 or known.is_gone or known.tonight.was_given_food { return none }
+  var trust: Int = [0, 2, 5][Int(known.bond)] + min(known.kindnesses, 3)
+  trust += 5 * known.favors + 2 * known.presents
+  trust -= known.debts + 2 * known.snubs + 2 * known.doubts + 6 * known.lies
+  if not known.tonight.begged {
+    is_owed = known.favors + known.presents > known.debts
+    return if food >= 3 and is_owed and trust > 0 { trust } else { none }
+  }
+
+  var in_vain = 0
+  for night in known.past {
+    in_vain = if night.begged and not night.was_given_food { in_vain + 1 } else { 0 }
+  }
+
+  if food == 1 and in_vain != 2 { return none }
+  belief = match known.tonight.seen_catch {
+    some(0) => 1
+    some(_) => return none
+    none => if pleas_in_six_nights(known) >= 3 { -2 } else { 0 }
+  }
+
+  sympathy = trust + [2, 0, 0, -1, -3][Int(nature)] + belief + min(in_vain, 2)
+  needed = [6, 5, 4, 3, 3, 3].get(food - 1) else 1
+  if sympathy >= needed { 1000 + sympathy } else { none }
+}
+
+test "an offer matches a plain model, for any reserves and any history" {
+  var rng = random.new(1), offers = 0
+  for _ in 0..50_000 {
+    (nature, food) = (Nature.all[rng.below(5)], rng.below(20))
+    known = draw_dealings(edit rng)
+    offer = mind_with([known], nature: nature).choose_gift(Body { food })
+    expect offer?.eagerness == plain_eagerness(nature, food, known)
+    offers += Int(offer is not none)
+  }
+
+  expect offers > 5000
+}
+
+test "a bat begs with food in hand just if it's a scrounger, little watched and not yet doubted" {
+  var rng = random.new(2)
+  for _ in 0..5000 {
+    (nature, food) = (Nature.all[rng.below(5)], 1 + rng.below(17))
+    known = List.filled_by(8, _ => draw_dealings(edit rng))
+    watchers = known[..7].count(it => it.tonight.seen_catch is not none)
+    expect mind_with(known, nature: nature).will_beg(Body { food })
+      == (nature == :scrounger and watchers < 3 and pleas_in_six_nights(known[7]) < 3)
+  }
+}
+
+test "between equal friends, a bat feeds the next one round from its own perch" {
+  friend = Dealings { tonight: begging, favors: 1 }
+  var mind = mind_with([friend, Dealings {}, friend])
+  expect fed_by(mind, 2) == 0
+  mind.me = 1
+  expect fed_by(mind, 2) == 2
 }
