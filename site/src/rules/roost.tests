@@ -1,3 +1,4 @@
+import random { Rng }
 import ./dice { Face }
 import ./hunt { Hunt }
 
@@ -77,4 +78,63 @@ test "your roll leaves no trace in a bat that didn't see it" (
     could_tell = witnesses.has(bat) and other_catch != catches[you]
     expect (one.minds[bat] != another.minds[bat]) == could_tell
   }
+}
+
+// These dice are streakier than the game's, so that empty nights and catches of 16 are both common.
+fn draw_hunt(edit rng: Rng, patch: Int) -> Hunt {
+  least = [0, 0, 3][rng.below(3)]
+  roll = List.filled_by([0, 1, 4][rng.below(3)], _ => Face(rng.between(least, 4)))
+  Hunt { ground: :forest, patch, roll }
+}
+
+// Both worlds get the same hunts, except for your roll on the nights when you hunt alone.
+fn hunt_in_both(edit worlds: [Roost; 2], edit rng: Rng) {
+  var hunts: Hunts = [none; bat_count]
+  for bat in worlds[0].living() { hunts[bat] = draw_hunt(edit rng, rng.below(2)) }
+  is_alone = rng.chance(0.7)
+  for edit world in worlds {
+    if is_alone { hunts[you] = draw_hunt(edit rng, 2) }
+    world.come_home(hunts)
+  }
+}
+
+// You make the same moves in both, so you give only what you could in either.
+fn share_in_both(edit worlds: [Roost; 2], edit rng: Rng) {
+  begs = rng.chance(0.4)
+  for to in rng.sample(worlds[0].neighbors(), if begs { 0 } else { 3 }) {
+    if worlds.any(it => it.body(you).food == 0) { break }
+    for edit world in worlds { world.give(you, to) }
+  }
+
+  for edit world in worlds {
+    if begs { world.beg(you) }
+    world.share()
+  }
+}
+
+test "the neighbors live the same season, whatever you roll out of their sight" {
+  var gifts_while_rich = 0
+  for seed in 0..200 {
+    var rng = random.new(seed)
+    natures = List.filled_by(bat_count, _ => Nature.all[rng.below(5)])
+    var worlds = [Roost(natures, [(0, 1), (2, 3), (4, 5)]); 2]
+    while worlds.all(it => it.body(you).is_alive() and it.past.size < 18) {
+      hunt_in_both(edit worlds, edit rng)
+      share_in_both(edit worlds, edit rng)
+      gifts = worlds.map(world => world.tonight.gifts.map(gift => (gift.from, gift.to)))
+      expect gifts[0] == gifts[1]
+      if worlds[0].body(you).food > 12 { gifts_while_rich += gifts[0].count(it => it.1 == you) }
+
+      for edit world in worlds { world.sleep(Appetite.all[rng.below(2)]) }
+
+      // Your death is public, so it may tell the two worlds apart.
+      if worlds[0].body(you).is_alive() != worlds[1].body(you).is_alive() { break }
+      for bat in bats.others {
+        expect worlds[0].minds[bat] == worlds[1].minds[bat]
+        expect worlds[0].body(bat) == worlds[1].body(bat)
+      }
+    }
+  }
+
+  expect gifts_while_rich >= 50
 }
