@@ -1,4 +1,6 @@
 // The eight bats together. This carries out their choices, and tells each mind what it could see.
+must only panic explicitly
+
 import ./bats { Bat, bat_count, you }
 import ./body { Appetite, Body, has_gained, has_supped }
 import ./hunt { Hunts }
@@ -50,6 +52,7 @@ pub proof fn unseen_rolls_leave_no_trace(one: Roost, another: Roost, watcher: Ba
 }
 
 pub fn Roost.new(natures: [Nature], old_friends: [(Bat, Bat)]) -> Roost {
+  require natures.size == bat_count
   claim result.past.is_empty() and result.tonight == Night {}
   claim every bat: Bat { result.body(bat) == Body {} }
 
@@ -84,8 +87,12 @@ pub spec fn Roost.has_heard_each_plea(self) -> Bool {
   every bat: Bat { @tonight.has_plea_from(bat) == @wants_to_beg(bat) }
 }
 
+spec fn Roost.are_all_alive(self, hunts: Hunts) -> Bool {
+  every bat: Bat { hunts[bat] is none or @body(bat).is_alive() }
+}
+
 pub fn Roost.come_home(edit self, hunts: Hunts) {
-  proved require @tonight == Night {}
+  proved require @tonight == Night {} and @are_all_alive(hunts)
 
   // Each bat is credited with just what it rolled.
   claim every bat: Bat {
@@ -106,7 +113,7 @@ pub fn Roost.come_home(edit self, hunts: Hunts) {
 }
 
 fn Roost.land(edit self, hunts: Hunts) {
-  proved require @tonight == Night {}
+  proved require @tonight == Night {} and @are_all_alive(hunts)
   claim every bat: Bat {
     has_gained(@body(bat), (old self).body(bat), hunt.rolled(hunts[bat]))
   }
@@ -182,6 +189,8 @@ pub spec fn Roost.has_no_offers(self) -> Bool {
 }
 
 pub fn Roost.give(edit self, from: Bat, to: Bat) {
+  proved require @larder.can_pass(from, to)
+
   // No caller can make a neighbor give what it didn't offer.
   proved require from == you or @is_next_gift(from, to)
   spec worth = night.worth_to((old self).body(to))

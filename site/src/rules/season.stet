@@ -1,4 +1,6 @@
 // A whole game. It's settled by its seed and your moves, so it can be saved as those and replayed.
+must only panic explicitly
+
 import json { Json }
 import random { Rng }
 import ./bats { Bat, bat_count, you }
@@ -26,7 +28,8 @@ pub type Season {
 }
   // The season ends when you starve or after its last night, and at no other time.
   claim (@phase == :over) == (not @roost.body(you).is_alive() or @roost.past.size == 18)
-  claim @roost.past.size <= 18
+  claim @roost.past.size <= 18 and @forecast.size == 18
+  claim if @phase == :over { not @roost.past.is_empty() }
   claim if @phase == :dusk { @roost.tonight == Night {} }
   // Your gifts come before anyone else's, and by supper the neighbors have made all of theirs.
   claim if @phase == :sharing { @roost.tonight.gifts.all(gift => gift.from == you) }
@@ -84,6 +87,26 @@ pub fn Season.ground_of(self, neighbor: Bat) -> Ground {
 }
 
 pub fn Season.allows(self, move: Move) -> Bool {
+  // Whatever you hold, you may give it to any living neighbor, or beg if you haven't given.
+  claim if move is :give(to) {
+    result
+      == (@phase == :sharing
+        and to != you
+        and @roost.body(you).food > 0
+        and @roost.body(to).is_alive())
+  }
+
+  claim if move == :beg {
+    result == (@phase == :sharing and not @roost.tonight.has_gift_from(you))
+  }
+
+  // The game never leaves you without a move.
+  claim if move is :hunt(_) { result == (@phase == :dusk) }
+  claim if move == :settle { result == (@phase == :sharing) }
+  claim if move is :sup(appetite) {
+    result == (@phase == :supper and (appetite == :modest or @roost.body(you).food >= 2))
+  }
+
   match move {
     :hunt(_) => @phase == :dusk
     :give(to) => @phase == :sharing and @roost.larder.can_pass(you, to)

@@ -68,3 +68,30 @@ test "you can't plead hunger once the roost has watched you give" {
 test "nothing happens after the season is over" (move: Move) {
   expect not play_out(1, :sharer).0.allows(move)
 }
+
+test "a long save replays just as it was played, refused moves and all" (seed: Int) {
+  var game = Season(seed), moves = List<Move>()
+  while game.phase != :over {
+    var tries: List<Move> = [:give(you), :give(you), :give(you)]
+    if game.roost.body(you).food > 2 { tries.push(:give(1 + moves.size % 7)) }
+    for move in tries + [next_move(game, :sharer)] {
+      game.play(move)
+      moves.push(move)
+    }
+  }
+
+  expect replay(seed, moves) == game
+}
+
+test "you start among strangers, who have one scrounger and two old friends each" (seed: Int) {
+  game = Season(seed)
+  minds = game.roost.minds
+  expect bats.others.count(bat => minds[bat].nature == :scrounger) == 1
+  for bat in bats.others {
+    expect minds[bat].about[you].trust() == 0
+    friends = bats.all.filter(other => minds[bat].about[other].bond == :old_friend)
+    expect friends.size == 2 and friends.all(it => minds[it].about[bat].bond == :old_friend)
+  }
+
+  expect game.forecast[0] == :balmy and not game.forecast[..6].has(:storm)
+}
