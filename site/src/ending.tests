@@ -1,6 +1,12 @@
 import json
-import test_tabs { css, wait }
-import ./story { color_on_stage, open_at }
+import test_tabs { BrowserTab, css, wait }
+import ./cast
+import ./rules/bats { you }
+import ./rules/night { Worth }
+import ./rules/players { Style, play_out }
+import ./scene/point { Point }
+import ./scene/web
+import ./story { color_on_stage, open_at, open_save }
 
 with test_tabs
 
@@ -78,4 +84,77 @@ test "another season starts afresh, with other luck" {
   expect tab.is_visible("Night 1 of 18") and tab.is_visible("Luna is indifferent to you")
   expect tab.count(css("#neighbor")) == 0
   expect json.parse(tab.stored(:local, "season") else "").at("seed").int() != story.seed
+}
+
+test "the ending's words and figures match the record of other seasons too" {
+  set_time_limit(120s)
+  (seed, style, lives, headline) = each(
+    (1271, Style.sharer, 2, "You saw the season out"),
+    (900, Style.sharer, 2, "You starved on night 15"),
+    (35, Style.liar, 0, "You starved on night 18"),
+  )
+  (game, moves) = play_out(seed, style)
+  (home, tab) = (game.roost, open_save(seed, moves))
+  gifts = home.past.flat_map(it => it.gifts)
+  meals = gifts.filter(it => it.to == you and it.worth != :extra)
+  expect meals.count(it => it.worth == :life) == lives
+  expect tab.texts(css(".turn h2")) == [headline]
+
+  friends = bats.others.filter(bat => meals.any(it => it.from == bat))
+  var thanks = "{cast.names(friends)} spared you {meals.size} empty nights."
+  if meals.is_empty() { thanks = "No neighbor ever spared you an empty night." }
+  for number, record in home.past {
+    for gift in record.gifts.filter(it => it.to == you and it.worth == :life) {
+      thanks.add(" On night {number + 1}, {cast.name(gift.from)} saved your life.")
+    }
+  }
+
+  expect tab.texts(css(".thanks")) == [thanks]
+
+  cells = tab.texts(css(".roll-call td"))
+  expect cells.size == 7 * 4
+  for bat in bats.others {
+    fate = if home.past.any(it => it.deaths.has(bat)) { ", starved" } else { "" }
+    label = "{cast.name(bat)} {home.minds[bat].nature.name}{fate}"
+    at = cells.find(label) else panic("a neighbor has no row")
+    counts = [
+      gifts.count(it => it.from == bat and it.to == you),
+      gifts.count(it => it.from == you and it.to == bat),
+      home.past.flat_map(it => it.pleas).count(it => it.bat == bat and not it.is_honest),
+    ]
+    expect cells[at + 1..at + 4] == counts.map(count => "{count}")
+  }
+
+  caught = home.past.sum(record => record.hunts.sum(it => Int(it?.portions() else 0)))
+  stored = bats.all.count(bat => home.body(bat).food == 1)
+  spoiled = caught - home.larder.eaten - stored
+  fates = "{home.larder.eaten} eaten, {spoiled} spoiled and {stored} still in store."
+  expect tab.texts(css(".ledger")) == ["The roost caught {caught} portions: {fates}"]
+}
+
+// A star is pale, a supper is red and an extra is dark, though a star's glow tints those beside it.
+fn worth_painted_at(tab: BrowserTab, at: Point) -> Worth {
+  scale = tab.bounding_box(css("canvas")).width / 960.0
+  pixel = tab.color_at(css("canvas"), at.x * scale, at.y * scale)
+  if pixel.r < 200 { :extra } else if pixel.g < 200 { :supper } else { :life }
+}
+
+test "each bead on your threads is painted as what it was worth" {
+  var painted = List<Worth>()
+  for seed in [story.seed, 1271] {
+    (game, moves) = play_out(seed, :sharer)
+    tab = open_save(seed, moves)
+    wait(200ms)
+    gifts = web.weave(game.roost.past, :wide, you)
+    for thread in gifts.threads.filter(it => it.to == you or it.from == you) {
+      for index, worth in thread.beads {
+        expect worth_painted_at(tab, thread.bead_place(index)) == worth
+        painted.push(worth)
+      }
+    }
+
+    tab.close()
+  }
+
+  expect Worth.all.all(worth => painted.count(it => it == worth) >= 3)
 }

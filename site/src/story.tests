@@ -30,14 +30,21 @@ pub fn open_at(
   style: Style = :sharer,
   is_still: Bool = true,
 ) -> BrowserTab {
+  open_save(seed, moves_until(night, phase, style: style), is_still: is_still)
+}
+
+pub fn open_save(luck: Int, moves: List<Move>, is_still: Bool = true) -> BrowserTab {
   tab = open_blank_tab()
   tab.resize(1366, 800)
   tab.set_reduced_motion(is_still)
   tab.visit("/")
   tab.set_frame_rate(10)
-  moves = json.encode(moves_until(night, phase, style: style))
-  tab.store(:local, "season", "\{\"seed\":{seed},\"moves\":{moves}}")
+  load(tab, luck, moves)
   tab
+}
+
+pub fn load(tab: BrowserTab, luck: Int, moves: List<Move>) {
+  tab.store(:local, "season", "\{\"seed\":{luck},\"moves\":{json.encode(moves)}}")
 }
 
 // The position is in the wide stage's units.
