@@ -90,3 +90,14 @@ test "supper says what would be eaten, stored and spoiled" {
     "Eat 2, store 1, and let 1 spoil. You'll roll an extra die tomorrow.",
   ]
 }
+
+test "gifts are taken back one at a time, the latest first, and only until you finish sharing" {
+  tab = open_at(1, :sharing)
+  tab.click("Give to Pico")
+  tab.click("Feed Mora")
+  tab.click("Take it back")
+  expect tab.texts(css(".reserves dd"))[0] == "1"
+  expect tab.has_text(css(".given"), "You gave Pico a portion.") and tab.is_visible("Take it back")
+  tab.click("Done sharing")
+  expect tab.is_visible("You fed Pico.") and not tab.is_visible("Take it back")
+}
