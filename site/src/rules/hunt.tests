@@ -64,3 +64,26 @@ test "no two bats or nights share their luck" {
 
   expect histories.size == 18 * 8
 }
+
+// A patch that depended on the roll would give the roll away. Saved games rely on this order too.
+test "a hunt is four throws and then a patch, even on the rarest rolls" {
+  var best_catch = 0
+  for seed in 0..200_000 {
+    (ground, weather) = (Ground.all[seed % 2], Weather.all[seed % 5])
+    luck = Luck { seed, night: seed / 10 % 18, bat: seed / 180 % 8 }
+    var rng = random.stream(seed, 8 * luck.night + luck.bat)
+    throws = List.filled_by(4, _ => dice.faces(ground, weather)[rng.below(6)])
+    patch = match weather {
+      :fog => luck.bat
+      :moonlit => 0
+      else => rng.below(if ground == :pasture { 2 } else { 4 })
+    }
+
+    strength = DiceCount(rng.between(1, 4))
+    flown = fly(luck, ground, weather, strength)
+    expect flown == Hunt { ground, patch, roll: throws[..dice.count(strength, weather)] }
+    best_catch = max(best_catch, flown.portions())
+  }
+
+  expect best_catch == 16
+}

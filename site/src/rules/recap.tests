@@ -51,20 +51,24 @@ test "a rescue saved your life just if you'd have died that night without it" {
   expect most_lives >= 2
 }
 
-test "a hermit lives on its own dice alone, however you lived" (seed: Int, style: Style) {
-  game = play_out(seed, style).0
-  var store = 0, strength = 3, death: Int? = none
+fn plain_hermit(game: Season) -> Int? {
+  var store = 0, strength = 3
   for number, record in game.roost.past {
     ground = record.hunts[you]?.ground else panic("you hunt every night")
-    luck = Luck { seed, night: number, bat: you }
+    luck = Luck { seed: game.seed, night: number, bat: you }
     food = store + hunt.fly(luck, ground, game.forecast[number], strength).portions()
     store = Int(food > 1)
     strength = if food == 0 { min(strength, 3) - 1 } else if food < 3 { 3 } else { 4 }
-    if strength == 0 {
-      death = number
-      break
-    }
+    if strength == 0 { return number }
   }
 
-  expect night_a_hermit_starves(game) == death
+  none
+}
+
+test "a hermit lives on its own dice alone, however you lived" {
+  set_time_limit(120s)
+  for seed in 0..2000 {
+    game = play_out(seed, Style.all[seed % 4]).0
+    expect night_a_hermit_starves(game) == plain_hermit(game)
+  }
 }

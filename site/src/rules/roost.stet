@@ -297,6 +297,7 @@ pub fn Roost.sleep(edit self, your_appetite: Appetite) {
 // Returns the bats that starved.
 fn serve_supper(edit larder: Larder, your_appetite: Appetite) -> List<Bat> {
   claim all_have_supped(larder, old larder, your_appetite, result)
+  claim every at in 1..result.size { result[at - 1] < result[at] }
 
   var deaths = List<Bat>()
   for bat in 0..bat_count {
