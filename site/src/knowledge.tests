@@ -7,6 +7,7 @@ import ./rules/bats { Bat, you }
 import ./rules/night { Night }
 import ./rules/players { Style, play_out }
 import ./rules/season { Move, Season, replay }
+import ./scene/cutscene { Cutscene }
 import ./scene/picture { Mood }
 import ./scene/staging
 import ./story
@@ -19,6 +20,15 @@ fn seen_catch(record: Night, bat: Bat) -> Int? {
 fn has_begged(record: Night, bat: Bat) -> Bool { record.pleas.any(it => it.bat == bat) }
 
 fn was_fed(record: Night, bat: Bat) -> Bool { record.gifts.any(it => it.to == bat) }
+
+fn nights_in_vain(past: [Night], bat: Bat) -> Int {
+  var run = 0
+  for record in past {
+    run = if has_begged(record, bat) and not was_fed(record, bat) { run + 1 } else { 0 }
+  }
+
+  run
+}
 
 // All that you could have seen or heard of a night.
 fn your_view(record: Night) -> Text {
@@ -64,6 +74,13 @@ test "each night, the panel has your own catch and food, your witnesses and ever
       == ["You caught {advice.portions(seen_catch(record, you) else -1)}"]
     expect tab.texts(css(".reserves dd")) == ["{own.food}", "{own.empty_nights} of 3"]
     expect tab.texts(css(".pleas b")) == record.pleas.map(it => cast.name(it.bat))
+    cries: List<Text> = record.pleas.map(plea => match nights_in_vain(home.past, plea.bat) {
+      0 => "I'm hungry"
+      1 => "Still hungry"
+      else => "I'm dying!"
+    })
+
+    expect tab.texts(css(".speech")) == cries
     seen = bats.others.filter_map(bat => seen_catch(record, bat).map(it => "{cast.name(bat)} {it}"))
     ending = if seen.is_empty() { "Nobody saw your roll." } else { "theirs ({seen.join(", ")})." }
     expect tab.texts(css(".witnesses"))[0].ends_with(ending)
@@ -147,6 +164,59 @@ test "the warning before a plea comes true" {
     expect wronged.is_empty() or warning.starts_with("A lie, and {cast.names(wronged)} will know.")
     if bats.others.any(bat => now[bat].about[you].doubts > was[bat].about[you].doubts) {
       expect warning.ends_with("will hold it against you.")
+    }
+  })
+}
+
+test "the news has every gift to a neighbor, and every death" {
+  at_every_move((game, move) => {
+    if move is not :sup(_) { return }
+    (gifts, lines) = (game.roost.tonight.gifts, news.after_sharing(game.roost))
+    for giver in bats.all {
+      fed = gifts.filter(it => it.from == giver and it.to != you).map(it => it.to).sorted()
+      opening = "{cast.name(giver)} fed "
+      told = lines.filter(line => line.starts_with(opening))
+      expect if fed.is_empty() { told.is_empty() } else { told == ["{opening}{cast.names(fed)}."] }
+    }
+
+    var dawn = copy game
+    dawn.play(move)
+    starved = game.roost.living().filter(bat => not dawn.roost.living().has(bat))
+    expect says([news.at_dusk(dawn.roost) else ""], starved, "starved in the night.")
+  })
+}
+
+test "the evidence on a plea is what you saw and heard, and never the beggar's reserves" {
+  urgency = [
+    "",
+    " It begged in vain last night.",
+    " It has begged in vain for two nights, and may not see dawn.",
+    " If its pleas were all true, it would be dead by now.",
+  ]
+  at_every_move((game, _) => {
+    (past, record) = (game.roost.past, game.roost.tonight)
+    for bat in bats.others.filter(it => has_begged(record, it)) {
+      pleas = past[max(0, past.size - 6)..].count(it => has_begged(it, bat))
+      ending = urgency[min(nights_in_vain(past, bat), 3)]
+      expect advice.evidence(game.roost.minds[you], bat) == match seen_catch(record, bat) {
+        some(0) => "You saw it catch nothing.{ending}"
+        some(count) => "A lie! You saw it catch {count.with_noun("portion", "portions")}."
+        none if pleas >= 3 => "Suspicious: {pleas} pleas in the last 6 nights.{ending}"
+        none => "You didn't see it hunt.{ending}"
+      }
+    }
+  })
+}
+
+test "on every hunt, just your witnesses stay in sight" {
+  at_every_move((before, move) => {
+    if move is not :hunt(_) { return }
+    var after = copy before
+    after.play(move)
+    frame = Cutscene { move, before, after }.frame(:wide, 2.1)
+    for bat in before.roost.living() {
+      expect (frame.actors[bat].opacity > 0.01)
+        == (seen_catch(after.roost.tonight, bat) is not none)
     }
   })
 }
