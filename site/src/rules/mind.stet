@@ -17,10 +17,12 @@ pub table Nature | warmth: Int {
 // `about[me]` is what a bat remembers of its own conduct.
 pub data Mind { me: Bat, nature: Nature, about: [Dealings; bat_count] = [Dealings {}; bat_count] }
 
+pub spec fn Mind.has_seen(self, other: Bat) -> Bool {
+  other != @me and @about[other].tonight.seen_catch is not none
+}
+
 pub fn Mind.witnesses(self) -> List<Bat> {
-  claim every other: Bat {
-    result.has(other) == (other != @me and @about[other].tonight.seen_catch is not none)
-  }
+  claim result == bats.all.filter(other => @has_seen(other))
 
   bats.all.filter(other => other != @me and @about[other].tonight.seen_catch is not none)
 }

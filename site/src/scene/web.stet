@@ -35,17 +35,12 @@ pub fn weave(nights: [Night], stage: Layout, focus: Bat) -> Web {
 
   // The bats that are shown as dead are just those that have starved.
   claim result.knots.size == bat_count and every bat: Bat {
-    result.knots[bat].bat == bat and result.knots[bat].is_alive != nights.any(it => it.deaths.has(bat))
+    result.knots[bat].bat == bat
+      and result.knots[bat].is_alive != nights.any(it => it.deaths.has(bat))
   }
 
   var threads = List<Thread>()
   for from in 0..bat_count {
-    invariant every a: Bat {
-      every b: Bat {
-        thread_count(threads, a, b) == Int(a < from and has_fed(nights, a, b))
-      }
-    }
-
     for to in 0..bat_count {
       invariant every a: Bat {
         every b: Bat {

@@ -62,7 +62,6 @@ pub proof fn after_sleep(now: Mind, before: Mind, past: [Night], tonight: Night,
   claim remembers(now, past + [record], Night {})
 
   me = before.me
-  prove is_true_note(before.about[me].tonight, record, me, me)
   prove every other: Bat { is_true_memory(before.about[other], past, record, me, other) }
   prove every other: Bat {
     is_true_memory(now.about[other], past + [record], Night {}, me, other)
@@ -152,6 +151,4 @@ pub proof fn same_dealings(
   prove every at in 0..past.size { known.past[at] == twin.past[at] } by {
     same_tallies(past[at], other_past[at], one.me, other)
   }
-
-  prove known.past == twin.past and known.tonight == twin.tonight
 }

@@ -5,6 +5,7 @@ proof fn pleas_dont_spread(now: Mind, before: Mind, beggar: Bat, own: Body) {
   require now.has_noticed_plea(before, beggar)
   claim now.will_beg(own) == before.will_beg(own)
 
+  prove every other: Bat { now.has_seen(other) == before.has_seen(other) }
   prove now.witnesses() == before.witnesses()
   prove now.about[now.me].past == before.about[now.me].past
 }
@@ -19,8 +20,6 @@ proof fn offers_go_to_the_unfed(home: Roost, giver: Bat) {
   claim if home.offer_of(giver) is some(offer) {
     not home.tonight.has_gift_to(offer.to) and fed_count(home.tonight) < bat_count
   }
-
-  prove memory.remembers(home.minds[giver], home.past, home.tonight)
 }
 
 proof fn one_more_is_fed(now: Night, before: Night, gift: Gift) {
