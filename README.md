@@ -25,24 +25,42 @@ When the season ends, a web of gifts shows who kept you alive, and the roost's s
 
 ## The rules that it keeps
 
-| Rule | Proved | Only tested |
-|-|-|-|
-| Food moves in whole portions, and sharing never creates or loses any. | A gift takes one portion from its giver, adds one to its receiver, and touches nobody else. No sharing move changes the roost's total. Every portion caught is held, eaten or spoiled. | That each bat is credited with just what it rolled, and that the record of gifts matches the food that moved. |
-| Three empty nights are fatal. | A bat dies at supper exactly when it has no food and has had two empty nights in a row. | That every living bat has one supper a night, and that the dead take no further part. |
-| Each bat decides whom to feed from its own reserves and remembered dealings. | The offer that's picked for each of the neighbors' gifts is what its giver chose from its own mind and body alone. The neighbors' sharing takes nothing from you, and never costs a hungry bat its supper. No neighbor chooses to feed a beggar whom it saw catch something that night. | What's remembered, and how favors, lies, doubts and snubs sway the choice. |
-| Nobody learns your true roll unless it saw you hunt. | A bat holds a note of another's catch tonight only if they hunted in the same patch. Changing a roll doesn't change what a bat in any other patch sees. | That your roll leaves no other trace in the mind of a bat that didn't see it. |
+What's proved holds for every seed and every run of moves.
 
-It's also proved that in every weather the safe die has fewer blank faces, and the risky die pays more on average.
+**Food moves in whole portions, and sharing never creates or loses any.**
+- Proved: Each living bat rolls the dice that it has the strength for, on the ground that it chose, and is credited with just what it rolled. In sharing, each bat's food changes by just the gifts on record, one portion each. Supper eats and stores what "How to play" says. Every portion caught is held, eaten or spoiled. In every weather the safe die has fewer blank faces, and the risky die pays more on average.
+- Only tested: That the dice are fair, and that each bat has its own luck each night.
 
-All that the page shows is only tested: the odds, the advice, the animations, the web and its totals. So is the balance. Over 200 seasons each, simple players survive about 4 in 10 by keeping to themselves, 4 in 10 by begging every night, 5 in 10 by begging honestly, and 8 in 10 by sharing as well. The tests check which sounds are cued, but nobody has listened to them.
+**Three empty nights are fatal.**
+- Proved: A night is one hunt, one round of sharing and one supper for each living bat. A bat dies at supper exactly when it has no food and has had two empty nights in a row. The dead don't hunt, beg, give or get fed. The season ends just when you starve or finish night 18, and until then you have a move. While sharing, you may give what you hold to any living neighbor, or beg if you haven't given. A move that's refused changes nothing.
+
+**Each bat decides whom to feed from its own reserves and remembered dealings.**
+- Proved: A neighbor's ground, plea and offers come from its own mind and body alone. Each of the neighbors' gifts is the most eager offer at that moment, and sharing goes on until no offer is left. Their sharing takes nothing from you, and never costs a hungry bat its supper. No neighbor feeds a bat that has been fed that night, or a beggar whom it saw catch something.
+- Proved: Each bat's counts of favors, presents, kindnesses, debts, lies, doubts and snubs are exactly those that it has seen earned. Other things being equal, more favors, presents or kindnesses never make it less eager to feed a bat, and more lies, doubts or snubs never make it more eager.
+- Only tested: How much each memory weighs, and so when a bat makes an offer at all, against a plain model. So are which ground each nature picks, when the scrounger dares to lie, and how natures and old friends are dealt.
+
+**Nobody learns your true roll unless it saw you hunt.**
+- Proved: A bat knows a catch just if it hunted in the same patch. Take two seasons in which a bat has the same nature and bonds, and has seen the same catches, pleas, gifts and deaths. Its whole mind is the same in both, whatever was rolled out of its sight.
+- Only tested: That a bat's patch doesn't depend on its roll. That the neighbors' whole season, gift for gift, is the same if only your unseen rolls differ.
+- Not hidden: What anyone could guess from public acts. Your gifts show that you had food, and a neighbor that sets off for the forest probably has some in store.
+
+**The ending shows which friendships kept you alive.**
+- Proved: The record marks a plea as honest just if the bat had no food. It marks a gift as a supper if its receiver had nothing at that moment, or as a life if that came after two empty nights, and any other as an extra. Each night on which you got a supper or a life is listed once among your rescues, with its true giver and worth, and no other night is. The web has one thread from each giver to each bat it fed, with just their gifts as beads, and marks just the bats that starved as dead. The counts of gifts and lies match the record.
+- Only tested: The hermit's fate, and the words, table and picture that are made from all of this.
+- One rare case: A neighbor can pass on a supper that it was given, to a dying friend. That bead still reads "Spared an empty night". It came up once in 20,000 scripted seasons.
+
+**Where the proofs stop.** They cover rules/ and the making of the web in scene/web.stet, and speak of calls that return. season.stet and roost.stet are also proved to trip none of their own guards. Any other guard that's left, such as one on a sum, is checked at run time.
+
+Saving, replaying and taking back a gift are only tested, and so is all that the page shows. The news, the advice on pleas and the bats' faces are compared with what you could have seen, over 200 seasons, and the panel is read back through two. The balance is only tested too. Over 200 seasons each, simple players survive about 4 in 10 by keeping to themselves, 4 in 10 by begging every night, 5 in 10 by begging honestly, and 8 in 10 by sharing as well. The tests check which sounds are cued, but nobody has listened to them.
 
 ## The code
 
 It's all in site/src.
 
 - rules/ is the game, with no vars or views. Start at season.stet. A season is replayed from its seed and your moves, so a change to the rules also changes a saved game.
+- rules/memory.stet says what each bat ought to remember, and is only for the proofs, so keep it apart from the code that it checks. The lemmas are in rules/proofs/.
 - scene/ turns a season into a frame of plain data, and paint/ draws that on the canvas.
 - game.stet, playback.stet and hindsight.stet hold the page's state. advice.stet, news.stet and standing.stet have its words, and views/ has its markup.
-- The page tests share the season in story.tests.
+- Most page tests share the season in story.tests. knowledge.tests follows many others.
 
 The page uses Stet's look, icons, dialog, tooltips, shortcuts and data table. A neighbor's history is a panel and not a hover card, since it has to stay open while you choose, and work by touch.
