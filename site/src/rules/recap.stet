@@ -59,6 +59,11 @@ pub fn rescues(nights: [Night]) -> List<Rescue> {
 
 // Plays your nights again for a bat with your luck and your choice of grounds, but no neighbors.
 pub fn night_a_hermit_starves(game: Season) -> Int? {
+  // The hermit is credited with just what it rolls, as you were.
+  claim before Larder.add_catch(_, _, portions) {
+    last hunt.fly returned flown and portions == hunt.rolled(flown)
+  }
+
   var alone = Larder()
   for number, record in game.roost.past {
     ground = try record.hunts[you]?.ground
