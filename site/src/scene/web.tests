@@ -22,3 +22,13 @@ test "every gift is one bead, on a thread from its giver to its receiver" (
       and thread.path.to == web.knots[thread.to].at
   }
 }
+
+test "a supper that its receiver passed on didn't spare it an empty night" {
+  // On night 13, Cacao gives Pico a present. Pico passes it to Mora, who is dying, and sleeps
+  // hungry.
+  nights = play_out(10132, :loner).0.roost.past[..13]
+  expect nights[12].gifts[3..].map(it => (it.from, it.to)) == [(5, 3), (3, 2)]
+  threads = weave(nights, :wide, 0).threads
+  expect threads.first_where(it => it.from == 5 and it.to == 3)?.beads.last() == :extra
+  expect threads.first_where(it => it.from == 3 and it.to == 2)?.beads.last() == :life
+}
