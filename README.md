@@ -45,9 +45,8 @@ What's proved holds for every seed and every run of moves.
 - Not hidden: What anyone could guess from public acts. Your gifts show that you had food, and a neighbor that sets off for the forest probably has some in store.
 
 **The ending shows which friendships kept you alive.**
-- Proved: The record marks a plea as honest just if the bat had no food. It marks a gift as a supper if its receiver had nothing at that moment, or as a life if that came after two empty nights, and any other as an extra. Each night on which you got a supper or a life is listed once among your rescues, with its true giver and worth, and no other night is. The web has one thread from each giver to each bat it fed, with just their gifts as beads, and marks just the bats that starved as dead. The counts of gifts and lies match the record.
+- Proved: The record marks a plea as honest just if the bat had no food. It marks a gift as a supper if its receiver had nothing at that moment, or as a life if that came after two empty nights, and any other as an extra. The ending counts a supper that was passed on as an extra. Each night on which you got a supper or a life is listed once among your rescues, with its true giver and worth, and no other night is. The web has one thread from each giver to each bat it fed, with just their gifts as beads, and marks just the bats that starved as dead. The counts of gifts and lies match the record.
 - Only tested: The hermit's fate, and the words, table and picture that are made from all of this.
-- One rare case: A neighbor can pass on a supper that it was given, to a dying friend. That bead still reads "Spared an empty night". It came up once in 20,000 scripted seasons.
 
 **Where the proofs stop.** They cover rules/ and the making of the web in scene/web.stet, and speak of calls that return. season.stet and roost.stet are also proved to trip none of their own guards. Any other guard that's left, such as one on a sum, is checked at run time.
 

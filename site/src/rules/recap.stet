@@ -6,6 +6,41 @@ import ./mind { choose_appetite }
 import ./night { Gift, Night, Plea, Worth }
 import ./season { Season }
 
+// The same nights, with each gift marked by what came of it.
+pub fn in_hindsight(nights: [Night]) -> List<Night> {
+  claim result.size == nights.size
+  claim every number, record in nights {
+    identical(result[number], Night { ..record, gifts: result[number].gifts })
+      and result[number].gifts.size == record.gifts.size
+      and every at, gift in record.gifts {
+        result[number].gifts[at] == Gift { ..gift, worth: final_worth(nights, number, at) }
+      }
+  }
+
+  List.filled_by(nights.size, number => {
+    record = nights[number]
+    gifts = List.filled_by(record.gifts.size, at => {
+      Gift { ..record.gifts[at], worth: final_worth(nights, number, at) }
+    })
+
+    Night { ..record, gifts }
+  })
+}
+
+fn final_worth(nights: [Night], number: Size, at: Size) -> Worth {
+  require number < nights.size and at < nights[number].gifts.size
+  spec given = nights[number].gifts[at]
+  spec gave_later = nights[number].gifts[at + 1..].any(it => it.from == given.to)
+
+  // A supper or a life is only taken away from a bat that went on to give, and no life is added.
+  claim if given.worth != :extra and not gave_later { result == given.worth }
+  claim if result == :life { given.worth == :life }
+
+  gift = nights[number].gifts[at]
+  is_passed_on = nights[number].gifts[at + 1..].any(it => it.from == gift.to)
+  if is_passed_on { :extra } else { gift.worth }
+}
+
 // Every portion that one bat gave to another, in order.
 pub spec fn portions_between(nights: [Night], from: Bat, to: Bat) -> [Worth] {
   record = nights.last() else return []
@@ -32,15 +67,17 @@ pub fn false_pleas(nights: [Night], bat: Bat) -> Int {
 pub data Rescue { key night: Int, giver: Bat, saved_life: Bool }
 
 pub fn rescues(nights: [Night]) -> List<Rescue> {
+  spec settled = in_hindsight(nights)
+
   // Each rescue names a gift that you really got that night, and what it really did for you.
   claim every rescue in result {
     worth: Worth = if rescue.saved_life { :life } else { :supper }
     0 <= rescue.night < nights.size
-      and nights[rescue.night].gifts.has(Gift { from: rescue.giver, to: you, worth })
+      and settled[rescue.night].gifts.has(Gift { from: rescue.giver, to: you, worth })
   }
 
   // No night on which you were rescued is left out, or listed twice.
-  claim every number, record in nights {
+  claim every number, record in settled {
     if record.gifts.any(it => it.to == you and it.worth != :extra) {
       result.any(it => it.night == number)
     }
@@ -49,7 +86,7 @@ pub fn rescues(nights: [Night]) -> List<Rescue> {
   claim every at in 1..result.size { result[at - 1].night < result[at].night }
 
   var found = List<Rescue>()
-  for number, record in nights {
+  for number, record in in_hindsight(nights) {
     gift = record.gifts.first_where(it => it.to == you and it.worth != :extra) else continue
     found.push(Rescue { night: number, giver: gift.from, saved_life: gift.worth == :life })
   }

@@ -21,15 +21,17 @@ spec fn has_fed(nights: [Night], from: Bat, to: Bat) -> Bool {
 }
 
 pub fn weave(nights: [Night], stage: Layout, focus: Bat) -> Web {
+  spec settled = recap.in_hindsight(nights)
+
   // A thread's beads are just the gifts between its two bats, and no gift lacks a thread.
   claim every thread in result.threads {
     not thread.beads.is_empty()
-      and thread.beads == recap.portions_between(nights, thread.from, thread.to)
+      and thread.beads == recap.portions_between(settled, thread.from, thread.to)
   }
 
   claim every from: Bat {
     every to: Bat {
-      thread_count(result.threads, from, to) == Int(has_fed(nights, from, to))
+      thread_count(result.threads, from, to) == Int(has_fed(settled, from, to))
     }
   }
 
@@ -39,17 +41,18 @@ pub fn weave(nights: [Night], stage: Layout, focus: Bat) -> Web {
       and result.knots[bat].is_alive != nights.any(it => it.deaths.has(bat))
   }
 
+  marked = recap.in_hindsight(nights)
   var threads = List<Thread>()
   for from in 0..bat_count {
     for to in 0..bat_count {
       invariant every a: Bat {
         every b: Bat {
           is_done = a < from or (a == from and b < to)
-          thread_count(threads, a, b) == Int(is_done and has_fed(nights, a, b))
+          thread_count(threads, a, b) == Int(is_done and has_fed(marked, a, b))
         }
       }
 
-      beads = recap.gifts_between(nights, from, to)
+      beads = recap.gifts_between(marked, from, to)
       if beads.is_empty() { continue }
       threads.push(Thread { from, to, path: bowed(stage.knot(from), stage.knot(to)), beads })
     }

@@ -43,7 +43,7 @@ pub view WebKey() {
     <ul>
       <li><i class="life"></i>"Saved a life"</li>
       <li><i class="supper"></i>"Spared an empty night"</li>
-      <li><i></i>"An extra portion"</li>
+      <li><i></i>"Extra, or passed on"</li>
     </ul>
   </div>
 }
