@@ -59,6 +59,12 @@ test "the ending names the friends who kept you alive, and unmasks the scrounger
   expect cells.has("Luna fair, starved")
 }
 
+test "a present that you stored, and then had to live on, spared you an empty night" {
+  // You store Luna's present on night 13, and catch nothing on night 14.
+  tab = open_save(18, play_out(18, :sharer).1)
+  expect tab.texts(css(".thanks")) == ["Luna spared you 1 empty night."]
+}
+
 test "the ledger's figures add up" {
   ledger = open_at(18, :over).texts(css(".ledger"))[0]
   [caught, eaten, spoiled, stored] = ledger.words().list().filter_map(word => word.to_int())
