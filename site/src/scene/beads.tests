@@ -6,8 +6,11 @@ import ../rules/body { Appetite }
 import ../rules/dice { Face }
 import ../rules/hunt { Hunt, Hunts }
 import ../rules/mind { Nature }
-import ../rules/night { Night }
+import ../rules/night { Night, Worth }
+import ../rules/players { Style, next_move }
+import ../rules/recap { Rescue }
 import ../rules/roost { Roost }
+import ../rules/season { Season }
 import ./web
 
 const darling: Bat = 1
@@ -69,4 +72,93 @@ test "the web never says that a bat was spared a night on which it went hungry" 
   })
 
   expect fed_in_vain >= 5
+}
+
+// The night of a gift, and its place among that night's gifts.
+type Label = (Int, Int)
+
+// This model labels each portion that's given, and follows it until it's eaten or spoiled. A bat
+// eats its own food first, and passes on what it was given first.
+type Pantry {
+  caught: [Int; bat_count] = [0; bat_count],
+  given: [List<Label>; bat_count] = [List<Label>(); bat_count],
+  hunger: [Int; bat_count] = [0; bat_count],
+  lived_on: Map<Label, Worth> = Map(),
+  from_store: Int = 0,
+}
+
+fn Pantry.follow_last_night(edit self, home: Roost) {
+  number = home.past.size - 1
+  for bat in bats.all {
+    @caught[bat] += home.past[number].hunts[bat]?.portions() else 0
+  }
+
+  for at, gift in home.past[number].gifts {
+    if @given[gift.from].pop() is none { @caught[gift.from] -= 1 }
+    @given[gift.to].push((number, at))
+  }
+
+  for bat in bats.all {
+    if @caught[bat] > 0 {
+      @caught[bat] -= 1
+    } else if not @given[bat].is_empty() {
+      label = @given[bat].remove(0)
+      @lived_on[label] = if @hunger[bat] == 2 { :life } else { :supper }
+      @from_store += Int(label.0 < number)
+    }
+
+    @caught[bat] = min(@caught[bat], home.body(bat).food)
+    @given[bat].truncate(home.body(bat).food - @caught[bat])
+    @hunger[bat] = home.body(bat).empty_nights
+    expect @caught[bat] + @given[bat].size == home.body(bat).food
+  }
+}
+
+fn Pantry.check_ending(self, nights: [Night]) {
+  var beads = Map<(Bat, Bat), List<Worth>>(), rescues = List<Rescue>()
+  for number, record in nights {
+    for at, gift in record.gifts {
+      worth = @lived_on.get((number, at)) else :extra
+      beads.get_or_insert((gift.from, gift.to), []).push(worth)
+      if gift.to == you and worth != :extra {
+        rescues.push(Rescue { night: number, giver: gift.from, saved_life: worth == :life })
+      }
+    }
+  }
+
+  expect Map.of(web.weave(nights, :wide, you).threads, it => ((it.from, it.to), it.beads)) == beads
+  expect recap.rescues(nights) == rescues
+}
+
+test "a gift spared a night just if a bat ate it with none of its own food left" {
+  set_time_limit(120s)
+  var pantry = Pantry {}, from_store = 0
+  at_every_dawn(home => {
+    if home.past.size == 1 { from_store += replace(edit pantry, Pantry {}).from_store }
+    pantry.follow_last_night(home)
+    pantry.check_ending(home.past)
+  })
+
+  expect from_store >= 200
+}
+
+test "the ending of a real season credits just the gifts that were lived on" (
+  seed: Int,
+  style: Style,
+  feasts: [Bool; 18],
+) {
+  var game = Season(seed), pantry = Pantry {}
+  while game.phase != :over {
+    if game.phase != :supper {
+      game.play(next_move(game, style))
+      continue
+    }
+
+    game.play(
+      :sup(if feasts[game.night()] and game.allows(:sup(:feast)) { :feast } else { :modest })
+    )
+    pantry.follow_last_night(game.roost)
+  }
+
+  pantry.check_ending(game.roost.past)
 }
