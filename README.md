@@ -22,6 +22,7 @@ When the season ends, a web of gifts shows who kept you alive, and the roost's s
 - You can't both give and beg on one night. Your gifts come before anyone else's, and you can take them back until you finish sharing.
 - A plea is suspicious to those who didn't see the hunt, if the bat begged on three of the six nights before.
 - The season ends early if you starve.
+- A gift spared an empty night if the bat ate it with none of its own food left, that night or later from its store. A bat is taken to eat its own food first, and to pass on gifts first.
 
 ## The rules that it keeps
 
@@ -45,8 +46,9 @@ What's proved holds for every seed and every run of moves.
 - Not hidden: What anyone could guess from public acts. Your gifts show that you had food, and a neighbor that sets off for the forest probably has some in store.
 
 **The ending shows which friendships kept you alive.**
-- Proved: The record marks a plea as honest just if the bat had no food. It marks a gift as a supper if its receiver had nothing at that moment, or as a life if that came after two empty nights, and any other as an extra. The ending counts a supper that was passed on as an extra. Each night on which you got a supper or a life is listed once among your rescues, with its true giver and worth, and no other night is. The web has one thread from each giver to each bat it fed, with just their gifts as beads, and marks just the bats that starved as dead. The counts of gifts and lies match the record.
-- Only tested: The hermit's fate, and the words, table and picture that are made from all of this.
+- Proved: The record marks a plea as honest just if the bat had no food. It marks a gift as a supper if its receiver had nothing at that moment, or as a life if that came after two empty nights. The ending keeps that mark unless the receiver gave food later that night, and calls no other gift a life. It calls another gift a supper only if its receiver stored food that night.
+- Proved: Each night on which you got a gift that the ending marks as a supper or a life is listed once among your rescues, with its true giver and that mark, and no other night is. The web has one thread from each giver to each bat it fed, with just their gifts as beads, and marks just the bats that starved as dead. The counts of gifts and lies match the record.
+- Only tested: Which gifts were passed on, and which were stored and lived on later, against a model that follows each portion. So are the hermit's fate, and the words, table and picture that are made from all of this.
 
 **Where the proofs stop.** They cover rules/ and the making of the web in scene/web.stet, and speak of calls that return. season.stet and roost.stet are also proved to trip none of their own guards. Any other guard that's left, such as one on a sum, is checked at run time.
 

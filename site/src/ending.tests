@@ -4,6 +4,7 @@ import ./cast
 import ./rules/bats { you }
 import ./rules/night { Worth }
 import ./rules/players { Style, play_out }
+import ./rules/recap
 import ./scene/point { Point }
 import ./scene/web
 import ./story { color_on_stage, open_at, open_save }
@@ -51,7 +52,7 @@ test "the ending names the friends who kept you alive, and unmasks the scrounger
   tab = open_at(18, :over)
   expect tab.texts(css(".turn h2, .turn p")) == [
     "You saw the season out",
-    "Mora and Indigo spared you 3 empty nights. On night 17, Indigo saved your life.",
+    "Mora and Indigo spared you 5 empty nights. On night 17, Indigo saved your life.",
     "A hermit who hunted where you did, with your luck, would have starved on night 15.",
   ]
   cells = tab.texts(css(".roll-call td"))
@@ -101,7 +102,7 @@ test "the ending's words and figures match the record of other seasons too" {
   )
   (game, moves) = play_out(seed, style)
   (home, tab) = (game.roost, open_save(seed, moves))
-  gifts = home.past.flat_map(it => it.gifts)
+  gifts = recap.in_hindsight(home.past).flat_map(it => it.gifts)
   meals = gifts.filter(it => it.to == you and it.worth != :extra)
   expect meals.count(it => it.worth == :life) == lives
   expect tab.texts(css(".turn h2")) == [headline]
@@ -147,7 +148,7 @@ fn worth_painted_at(tab: BrowserTab, at: Point) -> Worth {
 
 test "each bead on your threads is painted as what it was worth" {
   var painted = List<Worth>()
-  for seed in [story.seed, 1271] {
+  for seed in [story.seed, 1271, 18] {
     (game, moves) = play_out(seed, :sharer)
     tab = open_save(seed, moves)
     wait(200ms)

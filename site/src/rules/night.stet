@@ -24,6 +24,8 @@ pub data Night {
   pleas: List<Plea> = [],
   gifts: List<Gift> = [],
   deaths: List<Bat> = [],
+  // These are the bats that kept a portion for the next night.
+  storers: List<Bat> = [],
 }
 
 // The portions that a bat has been given, less those that it has given away.

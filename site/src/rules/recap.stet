@@ -36,9 +36,47 @@ fn final_worth(nights: [Night], number: Size, at: Size) -> Worth {
   claim if given.worth != :extra and not gave_later { result == given.worth }
   claim if result == :life { given.worth == :life }
 
-  gift = nights[number].gifts[at]
-  is_passed_on = nights[number].gifts[at + 1..].any(it => it.from == gift.to)
-  if is_passed_on { :extra } else { gift.worth }
+  // An extra can only come to matter by way of the store.
+  claim if given.worth == :extra and result != :extra { nights[number].storers.has(given.to) }
+
+  record = nights[number]
+  gift = record.gifts[at]
+  if passes_on(record.gifts[at + 1..], gift.to) { return :extra }
+  if gift.worth != :extra { return gift.worth }
+
+  // A bat eats its own food first, so the store only goes to a gift that's second in line.
+  had_store = number > 0 and nights[number - 1].storers.has(gift.to)
+  ahead = Int(had_store) + catch_of(record, gift.to) + balance(record.gifts[..at], gift.to)
+  is_stored = ahead == 1 and record.storers.has(gift.to)
+  if is_stored and lives_on_store(nights[number + 1..], gift.to) { :supper } else { :extra }
+}
+
+// Whether a stored portion lasts until a night on which its bat catches nothing.
+fn lives_on_store(later: [Night], bat: Bat) -> Bool {
+  for record in later {
+    if passes_on(record.gifts, bat) { return false }
+    if catch_of(record, bat) == 0 { return true }
+
+    // With a second portion of its own, the bat could fill its store without this one.
+    if catch_of(record, bat) > 1 or not record.storers.has(bat) { return false }
+  }
+
+  false
+}
+
+// Whether a bat gives away a portion that it got before these gifts. It gives its newest one first.
+fn passes_on(later: [Gift], bat: Bat) -> Bool {
+  for count in 1..=later.size {
+    if balance(later[..count], bat) < 0 { return true }
+  }
+
+  false
+}
+
+fn catch_of(record: Night, bat: Bat) -> Int { record.hunts[bat]?.portions() else 0 }
+
+fn balance(gifts: [Gift], bat: Bat) -> Int {
+  gifts.count(gift => gift.to == bat) - gifts.count(gift => gift.from == bat)
 }
 
 // Every portion that one bat gave to another, in order.
@@ -63,7 +101,7 @@ pub fn false_pleas(nights: [Night], bat: Bat) -> Int {
   nights.count(it => it.pleas.any(plea => plea.bat == bat and not plea.is_honest))
 }
 
-// A gift without which you'd have had nothing to eat.
+// A gift without which you'd have had nothing to eat, on the night that it came or a later one.
 pub data Rescue { key night: Int, giver: Bat, saved_life: Bool }
 
 pub fn rescues(nights: [Night]) -> List<Rescue> {

@@ -7,8 +7,10 @@ test "the story's gifts, lies and rescues are all counted" {
   expect gifts_between(nights, you, 2) == [:supper, :supper, :extra, :extra]
   expect gifts_between(nights, 7, you) == [:life] and gifts_between(nights, you, 7).is_empty()
   expect bats.all.map(bat => false_pleas(nights, bat)) == [0, 0, 5, 0, 0, 0, 0, 0]
+
+  // You store Mora's presents of nights 12 and 13, and live on them on nights 13 and 14.
   expect rescues(nights).map(it => (it.night + 1, it.giver, it.saved_life))
-    == [(5, 2, false), (11, 2, false), (17, 7, true)]
+    == [(5, 2, false), (11, 2, false), (12, 2, false), (13, 2, false), (17, 7, true)]
 }
 
 test "a hermit meets the same fate as a loner whom nobody fed" (seed: Int) {
@@ -42,7 +44,14 @@ test "a rescue saved your life just if you'd have died that night without it" {
     for style in [Style.sharer, :taker] {
       (game, moves) = play_out(seed, style)
       lived = rescues_as_lived(seed, moves)
-      expect rescues(game.roost.past) == lived
+
+      // A gift that came while you had food may be a rescue too, which beads.tests checks.
+      past = game.roost.past
+      had_food = List.filled_by(past.size, number => {
+        past[number].gifts.any(it => it.to == you and it.worth == :extra)
+      })
+
+      expect rescues(past).filter(it => it.saved_life or not had_food[it.night]) == lived
       most_lives = max(most_lives, lived.count(it => it.saved_life))
     }
   }

@@ -17,7 +17,7 @@ pub type Roost {
   pub readonly tonight: Night = Night {},
   pub readonly past: List<Night> = [],
 }
-  claim @tonight.deaths.is_empty()
+  claim @tonight.deaths.is_empty() and @tonight.storers.is_empty()
   claim every bat: Bat { @minds[bat].me == bat }
   // Each bat remembers all that it has seen this season, and nothing else.
   claim every watcher: Bat { memory.remembers(@minds[watcher], @past, @tonight) }
@@ -274,16 +274,19 @@ spec fn all_have_supped(
 
 // The night goes on record just as it happened.
 pub spec fn Roost.has_slept(self, before: Roost, your_appetite: Appetite) -> Bool {
-  deaths = @past.last()?.deaths else return false
+  record = @past.last() else return false
+  (deaths, storers) = (record.deaths, record.storers)
   @tonight == Night {}
-    and @past == before.past + [Night { ..before.tonight, deaths }]
+    and @past == before.past + [Night { ..before.tonight, deaths, storers }]
     and all_have_supped(@larder, before.larder, your_appetite, deaths)
+    and every bat: Bat { storers.has(bat) == (@body(bat).food > 0) }
 }
 
 pub fn Roost.sleep(edit self, your_appetite: Appetite) {
   claim @has_slept(old self, your_appetite)
 
   @tonight.deaths = serve_supper(edit @larder, your_appetite)
+  @tonight.storers = bats.all.filter(bat => @larder.bodies[bat].food > 0)
   for edit sleeper in @minds { sleeper.sleep(@tonight.deaths) }
   prove every watcher: Bat {
     memory.remembers(@minds[watcher], @past + [@tonight], Night {})
