@@ -95,3 +95,14 @@ test "you start among strangers, who have one scrounger and two old friends each
 
   expect game.forecast[0] == :balmy and not game.forecast[..6].has(:storm)
 }
+
+test "the forecast doesn't tell you whether your first risky roll will pay" {
+  // Nights 2 to 6 can fall in 60 orders. For each, this has whether the roll paid in some season.
+  var outcomes = Set<(List<Weather>, Bool)>()
+  for seed in 1_000_000_000..1_000_003_000 {
+    game = replay(seed, [:hunt(:forest)])
+    _ = outcomes.add((game.forecast[1..6], game.roost.body(you).food > 0))
+  }
+
+  expect outcomes.size == 2 * 60
+}
