@@ -106,3 +106,24 @@ test "the forecast doesn't tell you whether your first risky roll will pay" {
 
   expect outcomes.size == 2 * 60
 }
+
+test "no bat's luck on any night can be read from the way that the season was dealt" {
+  set_time_limit(120s)
+  var seeds_by_deal = Map<List<Weather>, List<Int>>()
+  for seed in 1_000_000_000..1_000_003_000 {
+    seeds_by_deal.get_or_insert(Season(seed).forecast[1..6], []).push(seed)
+  }
+
+  for night in 0..night_count {
+    for bat in bats.all {
+      for _, seeds in seeds_by_deal {
+        // This die pays on half of its faces, and each deal has about 50 seeds.
+        lucky = seeds.count(seed => {
+          hunt.fly(Luck { seed, night, bat }, :pasture, :balmy, 1).portions() > 0
+        })
+
+        expect 0 < lucky < seeds.size
+      }
+    }
+  }
+}
