@@ -30,7 +30,8 @@ What's proved holds for every seed and every run of moves.
 
 **Food moves in whole portions, and sharing never creates or loses any.**
 - Proved: Each living bat rolls the dice that it has the strength for, on the ground that it chose, and is credited with just what it rolled. In sharing, each bat's food changes by just the gifts on record, one portion each. Supper eats and stores what "How to play" says. Every portion caught is held, eaten or spoiled. In every weather the safe die has fewer blank faces, and the risky die pays more on average.
-- Only tested: That the dice are fair, and that each bat has its own luck each night.
+- Only tested: That the dice are fair, that each bat has its own luck each night, and that the forecast tells you nothing of it.
+- One exception: In a saved season whose seed is under a billion, the forecast hints at your first roll. Those keep their luck so that they still replay, and no new season gets such a seed.
 
 **Three empty nights are fatal.**
 - Proved: A night is one hunt, one round of sharing and one supper for each living bat. A bat dies at supper exactly when it has no food and has had two empty nights in a row. The dead don't hunt, beg, give or get fed. The season ends just when you starve or finish night 18, and until then you have a move. While sharing, you may give what you hold to any living neighbor, or beg if you haven't given. A move that's refused changes nothing.

@@ -1,5 +1,6 @@
+import json
 import test_tabs { css, open_tab, wait }
-import ./rules/season { Move, Phase }
+import ./rules/season { Move, Phase, least_new_seed }
 import ./story { open_at }
 
 with test_tabs
@@ -30,6 +31,12 @@ test "leaving a season that's under way asks first" {
   tab.click("New season")
   tab.click("Leave")
   expect tab.is_visible("Night 1 of 18")
+}
+
+test "a first visit and a new season each get a seed whose forecast gives nothing away" {
+  tab = open_tab("/")
+  if each(true, false) { tab.click("New season") } else { tab.press("s") }
+  expect json.parse(tab.stored(:local, "season") else "").at("seed").int() >= least_new_seed
 }
 
 table key_for(move: Move) -> Str {

@@ -3,13 +3,13 @@ import json { Json }
 import storage
 import ./playback
 import ./rules/bats { Bat }
-import ./rules/season { Move, replay }
+import ./rules/season { Move, least_new_seed, replay }
 import ./scene/cutscene { Cutscene }
 
 data Save { seed: Int, moves: List<Move> = [] }
 Save is Json
 
-fn fresh_seed() -> Int { Random.below(1_000_000_000) }
+fn fresh_seed() -> Int { least_new_seed + Random.below(1_000_000_000) }
 
 var first_seed = fresh_seed()
 live save = storage.slot("season", Save { seed: @first_seed }, on.outside_change: playback.stop())

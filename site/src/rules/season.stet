@@ -35,8 +35,13 @@ pub type Season {
   claim if @phase == :sharing { @roost.tonight.gifts.all(gift => gift.from == you) }
   claim if @phase == :supper { @roost.has_no_offers() }
 
+// A new season's seed is at least this. The seeds below it are dealt from the same luck as your
+// first roll, and have to stay so, since they may be in saved games.
+pub const least_new_seed = 1_000_000_000
+
 pub fn Season.new(seed: Int) -> Season {
-  var rng = random.new(seed)
+  // Each hunt has a stream of its own, and the deal takes the one after the last of them.
+  var rng = random.stream(seed, if seed < least_new_seed { 0 } else { night_count * bat_count })
   forecast = draw_forecast(edit rng)
   natures = draw_natures(edit rng)
   Season { seed, forecast, roost: Roost(natures, draw_old_friends(edit rng)) }

@@ -99,7 +99,7 @@ test "you start among strangers, who have one scrounger and two old friends each
 test "the forecast doesn't tell you whether your first risky roll will pay" {
   // Nights 2 to 6 can fall in 60 orders. For each, this has whether the roll paid in some season.
   var outcomes = Set<(List<Weather>, Bool)>()
-  for seed in 1_000_000_000..1_000_003_000 {
+  for seed in least_new_seed..least_new_seed + 3000 {
     game = replay(seed, [:hunt(:forest)])
     _ = outcomes.add((game.forecast[1..6], game.roost.body(you).food > 0))
   }
@@ -110,7 +110,7 @@ test "the forecast doesn't tell you whether your first risky roll will pay" {
 test "no bat's luck on any night can be read from the way that the season was dealt" {
   set_time_limit(120s)
   var seeds_by_deal = Map<List<Weather>, List<Int>>()
-  for seed in 1_000_000_000..1_000_003_000 {
+  for seed in least_new_seed..least_new_seed + 3000 {
     seeds_by_deal.get_or_insert(Season(seed).forecast[1..6], []).push(seed)
   }
 
@@ -126,4 +126,9 @@ test "no bat's luck on any night can be read from the way that the season was de
       }
     }
   }
+}
+
+test "the largest seed that an older page could save keeps its weather" {
+  expect Season(999_999_999).forecast[..9].map(it => it.name).join(" ")
+    == "balmy moonlit cloudy balmy cloudy fog fog cloudy balmy"
 }
