@@ -37,6 +37,14 @@ test "picking a bat lights its threads, and dims the rest" {
   }
 }
 
+test "the web opens on your threads, though you were looking at a neighbor" {
+  tab = open_at(18, :supper)
+  tab.click(css(".tag", text: "Pico"))
+  tab.click("Sleep hungry")
+  wait(200ms)
+  expect color_on_stage(tab, bead_x, bead_y) == star
+}
+
 test "the web weaves itself after the last supper, until you move the slider" {
   tab = open_at(18, :supper, is_still: false)
   tab.click("Sleep hungry")
