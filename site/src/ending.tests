@@ -45,6 +45,24 @@ test "the web opens on your threads, though you were looking at a neighbor" {
   expect color_on_stage(tab, bead_x, bead_y) == star
 }
 
+test "a pick in the roost never reaches the web, nor one in the web the roost" {
+  set_time_limit(120s)
+  tab = open_at(18, :supper)
+  (before, finished) = (story.moves_until(18, :supper), story.moves_until(18, :over))
+  for bat in bats.all {
+    if bat != you { tab.click(css(".tag", text: cast.name(bat))) }
+    history = tab.texts(css("#neighbor h3"))
+
+    // These arrive as another tab's moves, so none of this tab's handlers can tidy up.
+    story.load(tab, story.seed, finished)
+    expect tab.texts(css(".knot[aria-pressed=true]")) == ["You"]
+    tab.click(css(".knot", text: cast.name(bat)))
+    expect tab.texts(css(".knot[aria-pressed=true]")) == [cast.name(bat)]
+    story.load(tab, story.seed, before)
+    expect tab.texts(css("#neighbor h3")) == history
+  }
+}
+
 test "the web weaves itself after the last supper, until you move the slider" {
   tab = open_at(18, :supper, is_still: false)
   tab.click("Sleep hungry")
