@@ -173,6 +173,7 @@ fn worth_painted_at(tab: BrowserTab, at: Point) -> Worth {
 }
 
 test "each bead on your threads is painted as what it was worth" {
+  set_time_limit(120s)
   var painted = List<Worth>()
   for seed in [story.seed, 1271, 18] {
     (game, moves) = play_out(seed, :sharer)

@@ -19,8 +19,8 @@ pub view Knots() {
       aria-label={
         if bat == you { "Light your threads" } else { "Light the threads of {cast.name(bat)}" }
       }
-      aria-pressed={(game.picked else you) == bat}
-      on.click={game.toggle_pick(bat)}
+      aria-pressed={hindsight.focus == bat}
+      on.click={hindsight.toggle_focus(bat)}
     >
       <span><Name bat={bat}/></span>
     </button>

@@ -5,7 +5,6 @@ import ../game
 import ../hindsight
 import ../paint/canvas
 import ../playback
-import ../rules/bats { you }
 import ../scene/picture { Picture }
 import ../scene/staging
 import ./knots { Knots, WebKey }
@@ -38,7 +37,7 @@ pub view Stage() {
 
 fn current_frame() -> Picture {
   if hindsight.is_open {
-    return staging.looking_back(hindsight.nights, device.stage, game.picked else you)
+    return staging.looking_back(hindsight.nights, device.stage, hindsight.focus)
   }
 
   scene = playback.playing else return staging.at_rest(game.now, device.stage)
