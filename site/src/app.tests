@@ -33,6 +33,16 @@ test "leaving a season that's under way asks first" {
   expect tab.is_visible("Night 1 of 18")
 }
 
+test "leaving during the last supper asks first, since you haven't seen the ending" {
+  tab = open_at(18, :supper, is_still: false)
+  tab.click("Sleep hungry")
+  tab.click("New season")
+  expect tab.is_visible("Leave this roost?")
+  tab.click("Stay")
+  wait(4s)
+  expect tab.is_visible("You saw the season out")
+}
+
 test "a first visit and a new season each get a seed whose forecast gives nothing away" {
   tab = open_tab("/")
   if each(true, false) { tab.click("New season") } else { tab.press("s") }
