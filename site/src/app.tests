@@ -1,5 +1,6 @@
 import json
 import test_tabs { css, open_tab, wait }
+import ./rules/players { Style, next_move }
 import ./rules/season { Move, Phase, least_new_seed }
 import ./story { open_at }
 
@@ -41,6 +42,29 @@ test "leaving during the last supper asks first, since you haven't seen the endi
   tab.click("Stay")
   wait(4s)
   expect tab.is_visible("You saw the season out")
+}
+
+test "\"New season\" asks first from your first move until the ending is on the screen" {
+  set_time_limit(120s)
+  (night, style) = each((1, Style.sharer), (15, Style.loner), (18, Style.sharer))
+  tab = open_at(night, :dusk, style: style, is_still: false)
+  var played = story.season_at(night, :dusk, style: style)
+  while played.night() + 1 == night and played.phase != :over {
+    move = next_move(played, style)
+    played.play(move)
+    if move == :give(2) { tab.click("Feed Mora") } else { tab.press(key_for(move)) }
+
+    // Once while the move plays out, and once after.
+    for _ in 0..2 {
+      has_ended = tab.is_visible("The web of gifts")
+      tab.click("New season")
+      expect tab.is_visible("Leave this roost?") == not has_ended
+      if not has_ended { tab.click("Stay") }
+      wait(4s)
+    }
+  }
+
+  expect tab.is_visible("Night 1 of 18") == (played.phase == :over)
 }
 
 test "a first visit and a new season each get a seed whose forecast gives nothing away" {
