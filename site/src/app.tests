@@ -48,6 +48,7 @@ test "\"New season\" asks first from your first move until the ending is on the 
   set_time_limit(120s)
   (night, style) = each((1, Style.sharer), (15, Style.loner), (18, Style.sharer))
   tab = open_at(night, :dusk, style: style, is_still: false)
+  tab.set_frame_rate(1)
   var played = story.season_at(night, :dusk, style: style)
   while played.night() + 1 == night and played.phase != :over {
     move = next_move(played, style)

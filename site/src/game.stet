@@ -16,7 +16,8 @@ live save = storage.slot("season", Save { seed: @first_seed }, on.outside_change
 
 pub live now = replay(@save.value.seed, @save.value.moves)
 
-pub live is_under_way = not @save.value.moves.is_empty() and @now.phase != :over
+// A season isn't over for you until its ending is on the screen.
+pub live is_under_way = not @save.value.moves.is_empty() and @shown.phase != :over
 
 // The words on the page lag behind the season while a move plays out.
 pub live shown = playback.awaited?.before else @now
