@@ -142,23 +142,18 @@ test "a gift spared a night just if a bat ate it with none of its own food left"
   expect from_store >= 200
 }
 
-test "the ending of a real season credits just the gifts that were lived on" (
-  seed: Int,
-  style: Style,
-  feasts: [Bool; 18],
-) {
-  var game = Season(seed), pantry = Pantry {}
-  while game.phase != :over {
-    if game.phase != :supper {
-      game.play(next_move(game, style))
-      continue
+test "the ending of a real season credits just the gifts that were lived on" {
+  set_time_limit(120s)
+  for seed in 0..600 {
+    var game = Season(seed), pantry = Pantry {}, rng = random.new(-seed)
+    while game.phase != :over {
+      game.play(:hunt(if rng.chance(0.8) { :pasture } else { :forest }))
+      while game.phase == :sharing { game.play(next_move(game, Style.all[seed % 4])) }
+      feasts = game.allows(:sup(:feast)) and rng.chance(0.5)
+      game.play(:sup(if feasts { :feast } else { :modest }))
+      pantry.follow_last_night(game.roost)
     }
 
-    game.play(
-      :sup(if feasts[game.night()] and game.allows(:sup(:feast)) { :feast } else { :modest })
-    )
-    pantry.follow_last_night(game.roost)
+    pantry.check_ending(game.roost.past)
   }
-
-  pantry.check_ending(game.roost.past)
 }
