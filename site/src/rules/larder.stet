@@ -33,6 +33,7 @@ pub fn Larder.can_pass(self, from: Bat, to: Bat) -> Bool {
 pub fn Larder.pass(edit self, from: Bat, to: Bat) {
   require @can_pass(from, to)
   claim food_held(@bodies) == food_held(old @bodies)
+  claim @caught == old @caught and @eaten == old @eaten
   claim @bodies[from].food == old @bodies[from].food - 1
   claim @bodies[to].food == old @bodies[to].food + 1
   claim every bat: Bat {
