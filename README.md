@@ -6,13 +6,21 @@ A dice game about sharing bad luck. You're the newcomer in a roost of eight vamp
     stet test           # needs Node 22.15 or later, and Chromium
     stet prove
 
+## Open questions for the owner
+
+The brief doesn't settle these, so each is left as it was built.
+
+1. **Should dusk say where each neighbor is going?** "Going there too" lets you choose your witnesses, but it also hints at who has food in store. Nearly half of the pleas from bats that went to the forest are lies, against about 1 in 15 from the pasture, so it helps you to spot the scrounger. It tells nobody your roll. The alternative is to give just a count, and hide which way unseen bats fly.
+2. **Should the ending's hermit eat as you did?** It has your grounds and your luck, but feasts as the neighbors do, just when it holds three or more. A loner who feasts whenever it can has a different fate from its hermit in about 1 season in 4, though no food changed hands. The alternative is to copy your suppers where it can.
+3. **Should you be able to store your only portion?** The brief says "eat, store or give away", and here a bat with food always eats. Allowing it would add a move, and let a bat go hungry beside food.
+
 ## How to play
 
 1. **At dusk,** roll the safe dice or the risky ones. Only the bats who hunt beside you see your roll.
 2. **Back at the roost,** feed the neighbors who beg, keep to yourself, or beg, hungry or not. Pick a bat to see what it remembers about you.
 3. **At supper,** eat one portion, or feast on two for an extra die. You can store one more, and the rest spoils.
 
-When the season ends, a web of gifts shows who kept you alive, and the roost's scrounger is unmasked. "How to play" on the page has the weather and the keys. The game is saved in the browser after each move, and sound is off until you turn it on.
+When the season ends, a web of gifts opens on your threads to show who kept you alive, and the roost's scrounger is unmasked. From your first move until then, "New season" asks before it starts over. "How to play" on the page has the weather and the keys. The game is saved in the browser after each move, and sound is off until you turn it on.
 
 ## Where the brief was silent
 
@@ -53,7 +61,7 @@ What's proved holds for every seed and every run of moves.
 
 **Where the proofs stop.** They cover rules/ and the making of the web in scene/web.stet, and speak of calls that return. season.stet and roost.stet are also proved to trip none of their own guards. Any other guard that's left, such as one on a sum, is checked at run time.
 
-Saving, replaying and taking back a gift are only tested, and so is all that the page shows. The news, the advice on pleas and the bats' faces are compared with what you could have seen, over 200 seasons, and the panel is read back through two. The balance is only tested too. Over 200 seasons each, simple players survive about 4 in 10 by keeping to themselves, 4 in 10 by begging every night, 5 in 10 by begging honestly, and 8 in 10 by sharing as well. The tests check which sounds are cued, but nobody has listened to them.
+Saving, replaying and taking back a gift are only tested, and so is all that the page shows. The news, the advice on pleas and the bats' faces are compared with what you could have seen, over 200 seasons, and the panel is read back through two. The balance is only tested too. The tests play 200 seasons in each style. Over 5,000 each, simple players survived 45% by keeping to themselves, 47% by begging every night, 56% by begging honestly, and 80% by sharing as well. The tests check which sounds are cued, but nobody has listened to them.
 
 ## The code
 
@@ -63,6 +71,6 @@ It's all in site/src.
 - rules/memory.stet says what each bat ought to remember, and is only for the proofs, so keep it apart from the code that it checks. The lemmas are in rules/proofs/.
 - scene/ turns a season into a frame of plain data, and paint/ draws that on the canvas.
 - game.stet, playback.stet and hindsight.stet hold the page's state. advice.stet, news.stet and standing.stet have its words, and views/ has its markup.
-- Most page tests share the season in story.tests. knowledge.tests follows many others.
+- Most page tests share the season in story.tests. knowledge.tests follows many others, and scene/beads.tests has the model of what came of each gift.
 
 The page uses Stet's look, icons, dialog, tooltips, shortcuts and data table. A neighbor's history is a panel and not a hover card, since it has to stay open while you choose, and work by touch.
