@@ -6,14 +6,6 @@ A dice game about sharing bad luck. You're the newcomer in a roost of eight vamp
     stet test           # needs Node 22.15 or later, and Chromium
     stet prove
 
-## Open questions for the owner
-
-The brief doesn't settle these, so each is left as it was built.
-
-1. **Should dusk say where each neighbor is going?** "Going there too" lets you choose your witnesses, but it also hints at who has food in store. Nearly half of the pleas from bats that went to the forest are lies, against about 1 in 15 from the pasture, so it helps you to spot the scrounger. It tells nobody your roll. The alternative is to give just a count, and hide which way unseen bats fly.
-2. **Should the ending's hermit eat as you did?** It has your grounds and your luck, but feasts as the neighbors do, just when it holds three or more. A loner who feasts whenever it can has a different fate from its hermit in about 1 season in 4, though no food changed hands. The alternative is to copy your suppers where it can.
-3. **Should you be able to store your only portion?** The brief says "eat, store or give away", and here a bat with food always eats. Allowing it would add a move, and let a bat go hungry beside food.
-
 ## How to play
 
 1. **At dusk,** roll the safe dice or the risky ones. Only the bats who hunt beside you see your roll.
@@ -25,7 +17,8 @@ When the season ends, a web of gifts opens on your threads to show who kept you 
 ## Where the brief was silent
 
 - The three fatal nights are three **in a row**, as they are for real bats. Each costs a die, and any meal clears them.
-- A bat with food at supper always eats. You can go hungry by giving yours away, but not by storing it.
+- A bat with food at supper always eats. You can go hungry by giving yours away, but not by storing it. If it could store its only portion, a loner who played perfectly would survive about 89% of seasons, against 56% now, and would hardly need friends.
+- At dusk, "Going there too" names the neighbors who are bound for each ground. It's a fair clue to who has food in store, and tells nobody your roll.
 - Pleas and gifts are public. Rolls, stores and hunger aren't, and witnesses don't gossip, since that would give your roll away.
 - You can't both give and beg on one night. Your gifts come before anyone else's, and you can take them back until you finish sharing.
 - A plea is suspicious to those who didn't see the hunt, if the bat begged on three of the six nights before.
