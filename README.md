@@ -52,15 +52,19 @@ What's proved holds for every seed and every run of moves.
 - Proved: Each night on which you got a gift that the ending marks as a supper or a life is listed once among your rescues, with its true giver and that mark, and no other night is. The web has one thread from each giver to each bat it fed, with just their gifts as beads, and marks just the bats that starved as dead. The counts of gifts and lies match the record.
 - Only tested: Which gifts were passed on, and which were stored and lived on later, against a model that follows each portion. So are the hermit's fate, and the words, table and picture that are made from all of this.
 
+**A saved season comes back just as it was played.**
+- It has the same weather, neighbors, rolls, pleas, gifts and deaths. A save holds only a seed and your moves, so a change to the deal, the dice or a neighbor's choices has to leave the seeds that are already in use as they are.
+- Only tested: 2,000 saves, half with older seeds and half with new ones, are compared with digests of how they first played out. Two more are loaded into the page from their stored text.
+
 **Where the proofs stop.** They cover rules/ and the making of the web in scene/web.stet, and speak of calls that return. season.stet and roost.stet are also proved to trip none of their own guards. Any other guard that's left, such as one on a sum, is checked at run time.
 
-Saving, replaying and taking back a gift are only tested, and so is all that the page shows. The news, the advice on pleas and the bats' faces are compared with what you could have seen, over 200 seasons, and the panel is read back through two. The balance is only tested too. The tests play 200 seasons in each style. Over 5,000 each, simple players survived 45% by keeping to themselves, 47% by begging every night, 56% by begging honestly, and 80% by sharing as well. The tests check which sounds are cued, but nobody has listened to them.
+Saving and taking back a gift are only tested, and so is all that the page shows. The news, the advice on pleas and the bats' faces are compared with what you could have seen, over 200 seasons, and the panel is read back through two. The balance is only tested too. The tests play 200 seasons in each style. Over 5,000 each, simple players survived 45% by keeping to themselves, 47% by begging every night, 56% by begging honestly, and 80% by sharing as well. The tests check which sounds are cued, but nobody has listened to them.
 
 ## The code
 
 It's all in site/src.
 
-- rules/ is the game, with no vars or views. Start at season.stet. A season is replayed from its seed and your moves, so a change to the rules also changes a saved game.
+- rules/ is the game, with no vars or views. Start at season.stet. A season is replayed from its seed and your moves, and saves.tests checks that it still comes back as it was played.
 - rules/memory.stet says what each bat ought to remember, and is only for the proofs, so keep it apart from the code that it checks. The lemmas are in rules/proofs/.
 - scene/ turns a season into a frame of plain data, and paint/ draws that on the canvas.
 - game.stet, playback.stet and hindsight.stet hold the page's state. advice.stet, news.stet and standing.stet have its words, and views/ has its markup.
