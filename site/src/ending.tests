@@ -2,8 +2,9 @@ import json
 import test_tabs { BrowserTab, css, wait }
 import ./cast
 import ./rules/bats { you }
+import ./rules/body { Appetite }
 import ./rules/night { Worth }
-import ./rules/players { Style, play_out }
+import ./rules/players { Style, play_out, play_safe }
 import ./rules/recap
 import ./scene/point { Point }
 import ./scene/web
@@ -90,6 +91,27 @@ test "a present that you stored, and then had to live on, spared you an empty ni
   // You store Luna's present on night 13, and catch nothing on night 14.
   tab = open_save(18, play_out(18, :sharer).1)
   expect tab.texts(css(".thanks")) == ["Luna spared you 1 empty night."]
+}
+
+const hermit_would_have = "A hermit who hunted where you did, with your luck, would have"
+
+test "a loner's hermit starves on the same night, whether it feasted early or never" {
+  (seed, appetite, night) =
+    each((1_000_000_022, Appetite.feast, 4), (1_000_000_009, Appetite.modest, 17))
+  expect open_save(seed, play_safe(seed, appetite)).texts(css(".turn h2, .turn p")) == [
+    "You starved on night {night}",
+    "No neighbor ever spared you an empty night.",
+    "{hermit_would_have} starved on night {night}.",
+  ]
+}
+
+test "a hermit who feasts as you did starves without the friends who fed you" {
+  tab = open_save(1_000_000_000, play_safe(1_000_000_000, :feast, is_sociable: true))
+  expect tab.texts(css(".turn h2, .turn p")) == [
+    "You saw the season out",
+    "Nettle and Indigo spared you 2 empty nights.",
+    "{hermit_would_have} starved on night 9.",
+  ]
 }
 
 test "the ledger's figures add up" {

@@ -1,5 +1,6 @@
 // Simple players, which the tests use to play whole seasons.
 import ./bats { Bat, you }
+import ./body { Appetite }
 import ./season { Move, Season }
 
 // A loner never gives or begs. A taker begs when it's hungry, and a liar begs every night.
@@ -36,4 +37,26 @@ pub fn play_out(seed: Int, style: Style) -> (Season, List<Move>) {
   }
 
   (game, moves)
+}
+
+// This player always rolls the safe dice, and eats as it likes whenever it can. If it's sociable,
+// it feeds the beggars in order while it holds two or more, and begs when it holds nothing.
+pub fn play_safe(seed: Int, appetite: Appetite, is_sociable: Bool = false) -> List<Move> {
+  var game = Season(seed), moves = List<Move>()
+  while game.phase != :over {
+    food = game.roost.body(you).food
+    about = game.roost.minds[you].about
+    beggar = bats.others.first_where(bat => about[bat].tonight.is_unanswered())
+    move: Move = match game.phase {
+      :dusk => :hunt(:pasture)
+      :supper => :sup(if food >= 2 { appetite } else { :modest })
+      _ if is_sociable and food >= 2 and beggar is some(bat) => :give(bat)
+      else => if is_sociable and food == 0 { :beg } else { :settle }
+    }
+
+    game.play(move)
+    moves.push(move)
+  }
+
+  moves
 }
