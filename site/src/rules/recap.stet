@@ -134,6 +134,11 @@ pub fn rescues(nights: [Night]) -> List<Rescue> {
 
 // Plays your nights again for a bat with your luck and your choice of grounds, but no neighbors.
 pub fn night_a_hermit_starves(game: Season) -> Int? {
+  // If no food passed to or from you all season, the hermit's fate is yours, to the night.
+  claim if game.roost.past.all(it => not it.has_gift_to(you) and not it.has_gift_from(you)) {
+    result == game.roost.past.find_where(it => it.deaths.has(you))
+  }
+
   // The hermit is credited with just what it rolls, as you were.
   claim before Larder.add_catch(_, _, portions) {
     last hunt.fly returned flown and portions == hunt.rolled(flown)

@@ -1,6 +1,7 @@
+import random
 import ../story
-import ./players { Style, play_out }
-import ./season { Move }
+import ./players { Style, next_move, play_out }
+import ./season { Move, least_new_seed }
 
 test "the story's gifts, lies and rescues are all counted" {
   nights = story.season_at(18, :over).roost.past
@@ -16,6 +17,41 @@ test "the story's gifts, lies and rescues are all counted" {
 test "a hermit meets the same fate as a loner whom nobody fed" (seed: Int) {
   game = play_out(seed, :loner).0
   expect night_a_hermit_starves(game) == game.roost.past.find_where(it => it.deaths.has(you))
+}
+
+// The grounds and the suppers are drawn at random, and the style only says when to give or beg.
+fn play_on_a_whim(seed: Int, style: Style) -> (Season, List<Move>) {
+  var game = Season(seed), moves = List<Move>(), rng = random.new(-seed)
+  while game.phase != :over {
+    move: Move = match game.phase {
+      :dusk => :hunt(if rng.chance(0.7) { :pasture } else { :forest })
+      :supper => :sup(if game.allows(:sup(:feast)) and rng.chance(0.5) { :feast } else { :modest })
+      else => next_move(game, style)
+    }
+
+    game.play(move)
+    moves.push(move)
+  }
+
+  (game, moves)
+}
+
+test "if no food passed to or from you, the hermit's fate is yours, however you hunted and ate" {
+  set_time_limit(120s)
+  var fates = Set<Int?>()
+  for seed in least_new_seed - 1000..least_new_seed + 1000 {
+    game = play_on_a_whim(seed, Style.all[seed % 4]).0
+    if game.roost.past.flat_map(it => it.gifts).any(it => it.from == you or it.to == you) {
+      continue
+    }
+
+    fate = if game.roost.body(you).is_alive() { none } else { some(game.night()) }
+    expect night_a_hermit_starves(game) == fate
+    _ = fates.add(fate)
+  }
+
+  // These seasons end in a death on each night from the third to the last, and in survival.
+  expect fates.size == 17
 }
 
 // Notes each rescue as it happens, from your reserves and your own memory, and not from the record.
