@@ -24,6 +24,7 @@ When the season ends, a web of gifts opens on your threads to show who kept you 
 - A plea is suspicious to those who didn't see the hunt, if the bat begged on three of the six nights before.
 - The season ends early if you starve.
 - A gift spared an empty night if the bat ate it with none of its own food left, that night or later from its store. A bat is taken to eat its own food first, and to pass on gifts first.
+- The ending's hermit hunts where you did, with your luck and no neighbors. When it comes to supper with just as many portions as you came with, it eats as you did. On other nights it feasts just when it holds three or more.
 
 ## The rules that it keeps
 
@@ -50,7 +51,8 @@ What's proved holds for every seed and every run of moves.
 **The ending shows which friendships kept you alive.**
 - Proved: The record marks a plea as honest just if the bat had no food. It marks a gift as a supper if its receiver had nothing at that moment, or as a life if that came after two empty nights. The ending keeps that mark unless the receiver gave food later that night, and calls no other gift a life. It calls another gift a supper only if its receiver stored food that night.
 - Proved: Each night on which you got a gift that the ending marks as a supper or a life is listed once among your rescues, with its true giver and that mark, and no other night is. The web has one thread from each giver to each bat it fed, with just their gifts as beads, and marks just the bats that starved as dead. The counts of gifts and lies match the record.
-- Only tested: Which gifts were passed on, and which were stored and lived on later, against a model that follows each portion. So are the hermit's fate, and the words, table and picture that are made from all of this.
+- Proved: If no food passed to or from you all season, the hermit's fate is yours, to the night.
+- Only tested: Which gifts were passed on, and which were stored and lived on later, against a model that follows each portion. So are the hermit's suppers and fate in a season when you gave or were fed, against a plain model, and the words, table and picture that are made from all of this.
 
 **A saved season comes back just as it was played.**
 - It has the same weather, neighbors, rolls, pleas, gifts and deaths. A save holds only a seed and your moves, so a change to the deal, the dice or a neighbor's choices has to leave the seeds that are already in use as they are.
@@ -65,7 +67,7 @@ Saving and taking back a gift are only tested, and so is all that the page shows
 It's all in site/src.
 
 - rules/ is the game, with no vars or views. Start at season.stet. A season is replayed from its seed and your moves, and saves.tests checks that it still comes back as it was played.
-- rules/memory.stet says what each bat ought to remember, and is only for the proofs, so keep it apart from the code that it checks. The lemmas are in rules/proofs/.
+- rules/memory.stet says what each bat ought to remember, and rules/diary.stet what the record has to say about you. They're only for the proofs, so keep them apart from the code that they check. The lemmas are in rules/proofs/.
 - scene/ turns a season into a frame of plain data, and paint/ draws that on the canvas.
 - game.stet, playback.stet and hindsight.stet hold the page's state. advice.stet, news.stet and standing.stet have its words, and views/ has its markup.
 - Most page tests share the season in story.tests. knowledge.tests follows many others, and scene/beads.tests has the model of what came of each gift.

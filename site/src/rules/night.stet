@@ -1,6 +1,6 @@
 // The true record of one night. No bat's choices read it.
 import ./bats { Bat, bat_count }
-import ./body { Body }
+import ./body { Appetite, Body }
 import ./hunt { Hunts }
 
 pub data Plea { bat: Bat, is_honest: Bool }
@@ -26,6 +26,9 @@ pub data Night {
   deaths: List<Bat> = [],
   // These are the bats that kept a portion for the next night.
   storers: List<Bat> = [],
+  // This is how you came to supper, once all the gifts were made, and how you chose to eat.
+  your_body: Body = Body {},
+  your_appetite: Appetite = :modest,
 }
 
 // The portions that a bat has been given, less those that it has given away.

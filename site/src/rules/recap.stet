@@ -1,5 +1,6 @@
 // Looking back on a season: who fed whom, and what it meant.
 import ./bats { Bat, you }
+import ./diary
 import ./hunt { Luck }
 import ./larder { Larder }
 import ./mind { choose_appetite }
@@ -135,9 +136,9 @@ pub fn rescues(nights: [Night]) -> List<Rescue> {
 // Plays your nights again for a bat with your luck and your choice of grounds, but no neighbors.
 pub fn night_a_hermit_starves(game: Season) -> Int? {
   // If no food passed to or from you all season, the hermit's fate is yours, to the night.
-  claim if game.roost.past.all(it => not it.has_gift_to(you) and not it.has_gift_from(you)) {
-    result == game.roost.past.find_where(it => it.deaths.has(you))
-  }
+  spec nights = game.roost.past
+  spec kept_apart = nights.all(it => not it.has_gift_to(you) and not it.has_gift_from(you))
+  claim if kept_apart { result == nights.find_where(it => it.deaths.has(you)) }
 
   // The hermit is credited with just what it rolls, as you were.
   claim before Larder.add_catch(_, _, portions) {
@@ -146,11 +147,23 @@ pub fn night_a_hermit_starves(game: Season) -> Int? {
 
   var alone = Larder()
   for number, record in game.roost.past {
+    invariant if kept_apart {
+      alone.bodies[you] == diary.waking_body(nights[..number])
+        and nights[..number].all(it => not it.deaths.has(you))
+    }
+
+    prove diary.is_true_night(game.seed, game.forecast, nights[..number], record, record.your_body)
+    prove if kept_apart { night.net_gain(record.gifts, you) == 0 }
     ground = try record.hunts[you]?.ground
     luck = Luck { seed: game.seed, night: number, bat: you }
     strength = alone.bodies[you].condition().strength
     alone.add_catch(you, hunt.fly(luck, ground, game.forecast[number], strength).portions())
-    alone.sup(you, choose_appetite(alone.bodies[you]))
+
+    // With just as many portions as you came to supper with, it eats as you did.
+    own = alone.bodies[you]
+    prove if kept_apart { own == record.your_body }
+    has_as_much = own.food == record.your_body.food
+    alone.sup(you, if has_as_much { record.your_appetite } else { choose_appetite(own) })
     if not alone.bodies[you].is_alive() { return number }
   }
 

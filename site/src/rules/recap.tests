@@ -96,24 +96,34 @@ test "a rescue saved your life just if you'd have died that night without it" {
   expect most_lives >= 2
 }
 
-fn plain_hermit(game: Season) -> Int? {
-  var store = 0, strength = 3
-  for number, record in game.roost.past {
-    ground = record.hunts[you]?.ground else panic("you hunt every night")
-    luck = Luck { seed: game.seed, night: number, bat: you }
-    food = store + hunt.fly(luck, ground, game.forecast[number], strength).portions()
-    store = Int(food > 1)
-    strength = if food == 0 { min(strength, 3) - 1 } else if food < 3 { 3 } else { 4 }
-    if strength == 0 { return number }
+// This watches your suppers as you play them, and doesn't read them from the record.
+fn plain_hermit(seed: Int, moves: [Move]) -> Int? {
+  var game = Season(seed), food = 0, strength = 3
+  for move in moves {
+    if move is :hunt(ground) {
+      luck = Luck { seed, night: game.night(), bat: you }
+      food += hunt.fly(luck, ground, game.weather(), strength).portions()
+    }
+
+    if move is :sup(appetite) {
+      feasts = if food == game.roost.body(you).food { appetite == :feast } else { food >= 3 }
+      strength = if food == 0 { min(strength, 3) - 1 } else if feasts { 4 } else { 3 }
+      if strength == 0 { return game.night() }
+      food = Int(food > 1 + Int(feasts))
+    }
+
+    game.play(move)
   }
 
   none
 }
 
-test "a hermit lives on its own dice alone, however you lived" {
+test "a hermit lives on its own dice alone, and eats as you did just when it has what you had" {
   set_time_limit(120s)
   for seed in 0..2000 {
-    game = play_out(seed, Style.all[seed % 4]).0
-    expect night_a_hermit_starves(game) == plain_hermit(game)
+    style = Style.all[seed % 4]
+    for (game, moves) in [play_out(seed, style), play_on_a_whim(seed, style)] {
+      expect night_a_hermit_starves(game) == plain_hermit(seed, moves)
+    }
   }
 }

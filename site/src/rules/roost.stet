@@ -275,9 +275,10 @@ spec fn all_have_supped(
 // The night goes on record just as it happened.
 pub spec fn Roost.has_slept(self, before: Roost, your_appetite: Appetite) -> Bool {
   record = @past.last() else return false
-  (deaths, storers) = (record.deaths, record.storers)
+  (deaths, storers, your_body) = (record.deaths, record.storers, before.body(you))
   @tonight == Night {}
-    and @past == before.past + [Night { ..before.tonight, deaths, storers }]
+    and @past
+      == before.past + [Night { ..before.tonight, deaths, storers, your_body, your_appetite }]
     and all_have_supped(@larder, before.larder, your_appetite, deaths)
     and every bat: Bat { storers.has(bat) == (@body(bat).food > 0) }
 }
@@ -285,6 +286,8 @@ pub spec fn Roost.has_slept(self, before: Roost, your_appetite: Appetite) -> Boo
 pub fn Roost.sleep(edit self, your_appetite: Appetite) {
   claim @has_slept(old self, your_appetite)
 
+  @tonight.your_body = @body(you)
+  @tonight.your_appetite = your_appetite
   @tonight.deaths = serve_supper(edit @larder, your_appetite)
   @tonight.storers = bats.all.filter(bat => @larder.bodies[bat].food > 0)
   for edit sleeper in @minds { sleeper.sleep(@tonight.deaths) }

@@ -5,6 +5,7 @@ import json { Json }
 import random { Rng }
 import ./bats { Bat, bat_count, you }
 import ./body { Appetite, has_gained }
+import ./diary
 import ./dice { Ground, Weather }
 import ./hunt { Hunts, Luck }
 import ./larder { food_held }
@@ -34,6 +35,13 @@ pub type Season {
   // Your gifts come before anyone else's, and by supper the neighbors have made all of theirs.
   claim if @phase == :sharing { @roost.tonight.gifts.all(gift => gift.from == you) }
   claim if @phase == :supper { @roost.has_no_offers() }
+  // The record has each of your hunts and suppers, and they account for how you are now.
+  claim diary.is_true(@seed, @forecast, @roost.past)
+  claim if @phase is :dusk | :over {
+    @roost.body(you) == diary.waking_body(@roost.past)
+  } else {
+    diary.is_true_night(@seed, @forecast, @roost.past, @roost.tonight, @roost.body(you))
+  }
 
 // A new season's seed is at least this. The seeds below it are dealt from the same luck as your
 // first roll, and have to stay so, since they may be in saved games.
