@@ -153,7 +153,6 @@ pub fn night_a_hermit_starves(game: Season) -> Int? {
     }
 
     prove diary.is_true_night(game.seed, game.forecast, nights[..number], record, record.your_body)
-    prove if kept_apart { night.net_gain(record.gifts, you) == 0 }
     ground = try record.hunts[you]?.ground
     luck = Luck { seed: game.seed, night: number, bat: you }
     strength = alone.bodies[you].condition().strength

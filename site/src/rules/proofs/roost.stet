@@ -5,7 +5,10 @@ proof fn pleas_dont_spread(now: Mind, before: Mind, beggar: Bat, own: Body) {
   require now.has_noticed_plea(before, beggar)
   claim now.will_beg(own) == before.will_beg(own)
 
+  // A plea changes nothing that a bat has seen,
   prove every other: Bat { now.has_seen(other) == before.has_seen(other) }
+
+  // so it has the same witnesses.
   prove now.witnesses() == before.witnesses()
   prove now.about[now.me].past == before.about[now.me].past
 }
