@@ -114,6 +114,37 @@ test "a hermit who feasts as you did starves without the friends who fed you" {
   ]
 }
 
+test "the hermit of a loner who sees the season out lives through its last night" {
+  tab = open_save(1_000_000_011, play_safe(1_000_000_011, :feast))
+  expect tab.is_visible("You saw the season out")
+  expect tab.texts(css(".hermit")) == ["{hermit_would_have} lived through night 18."]
+}
+
+test "the ending gives the hermit's true fate, whether it died before you, with you or not at all" {
+  set_time_limit(120s)
+  tab = open_at(1, :dusk)
+
+  // For each season, this has whether you lived, whether the hermit did, and if it died first.
+  var kinds = Set<(Bool, Bool, Bool)>()
+  for seed in 0..600 {
+    (game, moves) = play_out(seed, Style.all[seed % 4])
+    (death, nights) = (recap.night_a_hermit_starves(game), game.roost.past.size)
+    kind = (game.roost.body(you).is_alive(), death is none, (death else nights) + 1 < nights)
+    if kinds.has(kind) { continue }
+    _ = kinds.add(kind)
+    story.load(tab, seed, moves)
+    fate = if death is some(it) {
+      "starved on night {it + 1}"
+    } else {
+      "lived through night {nights}"
+    }
+
+    expect tab.texts(css(".hermit")) == ["{hermit_would_have} {fate}."]
+  }
+
+  expect kinds.size == 6
+}
+
 test "the ledger's figures add up" {
   ledger = open_at(18, :over).texts(css(".ledger"))[0]
   [caught, eaten, spoiled, stored] = ledger.words().list().filter_map(word => word.to_int())
