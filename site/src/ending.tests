@@ -6,6 +6,7 @@ import ./rules/body { Appetite }
 import ./rules/night { Worth }
 import ./rules/players { Style, play_out, play_safe }
 import ./rules/recap
+import ./scene/layout { Layout }
 import ./scene/point { Point }
 import ./scene/web
 import ./story { color_on_stage, open_at, open_save }
@@ -219,8 +220,8 @@ test "the ending's words and figures match the record of other seasons too" {
 }
 
 // A star is pale, a supper is red and an extra is dark, though a star's glow tints those beside it.
-fn worth_painted_at(tab: BrowserTab, at: Point) -> Worth {
-  scale = tab.bounding_box(css("canvas")).width / 960.0
+fn worth_painted_at(tab: BrowserTab, at: Point, stage: Layout) -> Worth {
+  scale = tab.bounding_box(css("canvas")).width / stage.width
   pixel = tab.color_at(css("canvas"), at.x * scale, at.y * scale)
   if pixel.r < 200 { :extra } else if pixel.g < 200 { :supper } else { :life }
 }
@@ -235,7 +236,7 @@ test "each bead on your threads is painted as what it was worth" {
     gifts = web.weave(game.roost.past, :wide, you)
     for thread in gifts.threads.filter(it => it.to == you or it.from == you) {
       for index, worth in thread.beads {
-        expect worth_painted_at(tab, thread.bead_place(index)) == worth
+        expect worth_painted_at(tab, thread.bead_place(index), :wide) == worth
         painted.push(worth)
       }
     }
@@ -244,4 +245,25 @@ test "each bead on your threads is painted as what it was worth" {
   }
 
   expect Worth.all.all(worth => painted.count(it => it == worth) >= 3)
+}
+
+test "on a phone, the gifts that pass a bat by don't touch its portrait" {
+  (from, to, between) = each((2, you, 1), (5, 3, 4))
+  tab = open_at(18, :over)
+  tab.resize(390, 800)
+  tab.click("Light the threads of {cast.name(from)}")
+  wait(200ms)
+  canvas = tab.bounding_box(css("canvas"))
+  portrait = tab.bounding_box("Light the threads of {cast.name(between)}")
+  middle = Point(portrait.x - canvas.x, portrait.y - canvas.y) + Point(0.5, 0.5) * portrait.width
+
+  gifts = web.weave(story.season_at(18, :over).roost.past, :narrow, from)
+  thread = gifts.threads.first_where(it => it.from == from and it.to == to) else panic("no gifts")
+  expect thread.beads.size == 4
+  for index, worth in thread.beads {
+    // A bead is 10 pixels across here.
+    at = thread.bead_place(index) * (canvas.width / 520.0)
+    expect (at.x - middle.x).hypot(at.y - middle.y) > portrait.width / 2.0 + 5.0
+    expect worth_painted_at(tab, thread.bead_place(index), :narrow) == worth
+  }
 }
