@@ -54,7 +54,9 @@ fn paint_thread(pen: Pen, thread: Thread, scale: F64, is_lit: Bool) {
   width = weight * min(1.6 + 0.9 * F64(thread.beads.size), 7.0)
   line(pen, "M{from.x} {from.y} Q{bend.x} {bend.y} {to.x} {to.y}", width, color)
 
-  tip = thread.path.at(1.0 - knot_radius * scale / thread.length())
+  // The tip goes on the portrait's rim, which depends on the curve's speed as it arrives.
+  speed = 2.0 * (to.x - bend.x).hypot(to.y - bend.y)
+  tip = thread.path.at(1.0 - knot_radius * scale / speed)
   placed(pen, tip.x, tip.y, weight, () => {
     pen.rotate((to.y - tip.y).atan2(to.x - tip.x))
     shape(pen, "M0 0 L-19 -9 L-14 0 L-19 9", color)

@@ -54,7 +54,7 @@ pub fn weave(nights: [Night], stage: Layout, focus: Bat) -> Web {
 
       beads = recap.gifts_between(marked, from, to)
       if beads.is_empty() { continue }
-      threads.push(Thread { from, to, path: bowed(stage.knot(from), stage.knot(to)), beads })
+      threads.push(Thread { from, to, path: bowed(stage, from, to), beads })
     }
   }
 
@@ -63,15 +63,20 @@ pub fn weave(nights: [Night], stage: Layout, focus: Bat) -> Web {
   Web { knots, threads, focus }
 }
 
-// Each thread bows to its own right, which keeps it clear of the one that comes back.
-fn bowed(from: Point, to: Point) -> Curve {
-  span = to - from
-  Curve(from, to, Point(-span.y, span.x) * (44.0 / span.x.hypot(span.y)))
+// Each thread bows to its own right, which keeps it clear of the one that comes back. One that
+// passes other bats also sags toward the middle of the ring, which keeps it clear of them.
+fn bowed(stage: Layout, from: Bat, to: Bat) -> Curve {
+  (start, end) = (stage.knot(from), stage.knot(to))
+  span = end - start
+  bow = Point(-span.y, span.x) * (44.0 / span.x.hypot(span.y))
+  inward = (Point(stage.width, stage.height) - start - end) / 2.0
+  passes_others = 1 < (from - to).abs() < bat_count - 1
+  Curve(start, end, if passes_others { bow + inward * 0.35 } else { bow })
 }
 
 pub fn Web.is_lit(self, thread: Thread) -> Bool { thread.from == @focus or thread.to == @focus }
 
-pub fn Thread.length(self) -> F64 { (@path.to.x - @path.from.x).hypot(@path.to.y - @path.from.y) }
+fn Thread.length(self) -> F64 { (@path.to.x - @path.from.x).hypot(@path.to.y - @path.from.y) }
 
 // The beads gather at the middle, and crowd together if there are many.
 pub fn Thread.bead_place(self, index: Int) -> Point {
