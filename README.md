@@ -12,7 +12,7 @@ A dice game about sharing bad luck. You're the newcomer in a roost of eight vamp
 2. **Back at the roost,** feed the neighbors who beg, keep to yourself, or beg, hungry or not. Pick a bat to see what it remembers about you.
 3. **At supper,** eat one portion, or feast on two for an extra die. You can store one more, and the rest spoils.
 
-When the season ends, a web of gifts opens on your threads to show who kept you alive, and the roost's scrounger is unmasked. Every thread and bead keeps clear of the portraits of the other six bats. From your first move until then, "New season" asks before it starts over. "How to play" on the page has the weather and the keys. The game is saved in the browser after each move, and sound is off until you turn it on.
+When the season ends, a web of gifts opens on your threads to show who kept you alive, and each thread and bead keeps clear of the other six bats' portraits. A table unmasks each neighbor's nature, and a key below it says what the five natures mean. From your first move until then, "New season" asks before it starts over. "How to play" on the page has the weather and the keys. The game is saved in the browser after each move, and sound is off until you turn it on.
 
 ## Where the brief was silent
 
@@ -72,4 +72,4 @@ It's all in site/src.
 - game.stet, playback.stet and hindsight.stet hold the page's state. advice.stet, news.stet and standing.stet have its words, and views/ has its markup.
 - Most page tests share the season in story.tests. knowledge.tests follows many others, and scene/beads.tests has the model of what came of each gift.
 
-The page uses Stet's look, icons, dialog, tooltips, shortcuts and data table. A neighbor's history is a panel and not a hover card, since it has to stay open while you choose, and work by touch.
+The page uses Stet's look, icons, dialog, tooltips, shortcuts and data table. A neighbor's history is a panel and not a hover card, since it has to stay open while you choose, and work by touch. The key to the natures is plain text and not tooltips, so that it needs no pointer.

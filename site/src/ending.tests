@@ -94,6 +94,21 @@ test "a present that you stored, and then had to live on, spared you an empty ni
   expect tab.texts(css(".thanks")) == ["Luna spared you 1 empty night."]
 }
 
+// mind.tests checks that the bats behave as these words say.
+test "the ending says what each nature in its table means, with nothing to hover over or press" {
+  tab = open_at(18, :over)
+  tab.resize(each(1366, 390), 800)
+  natures = tab.texts(css(".natures dt"))
+  expect tab.texts(css(".roll-call td small")).all(it => natures.has(it.cut(',').0))
+  expect tab.texts(css(".natures dt, .natures dd")).chunks(2).map(it => it.join(": ")) == [
+    "softhearted: The quickest to feed a beggar.",
+    "fair: Neither quick nor slow to feed a beggar.",
+    "gambler: Rolls the risky dice unless it went hungry last night.",
+    "wary: Never rolls the risky dice, and is a little slow to feed a beggar.",
+    "scrounger: May beg with food in hand, and is the slowest to feed a beggar.",
+  ]
+}
+
 const hermit_would_have = "A hermit who hunted where you did, with your luck, would have"
 
 test "a loner's hermit starves on the same night, whether it feasted early or never" {

@@ -72,6 +72,16 @@ test "a bat gambles on a full store unless it's wary, and a gambler on a full st
   }
 }
 
+test "from quickest to slowest to feed a beggar, the natures are as the ending says" {
+  natures: List<Nature> = [:softhearted, :fair, :wary, :scrounger]
+  beggar = Dealings { tonight: begging, favors: 1, debts: 1 }
+  portions_needed = natures.map(nature => {
+    List.filled_by(20, food => fed_by(mind_with([beggar], nature: nature), food)).find(0)
+  })
+
+  expect portions_needed == [2, 3, 4, 7]
+}
+
 // Most counts are small, so that choices are close, but some are as large as a season allows.
 fn draw_count(edit rng: Rng) -> Size { rng.below([1, 1, 2, 2, 4, 19][rng.below(6)]) }
 

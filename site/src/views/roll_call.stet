@@ -3,6 +3,7 @@ import fields
 import extra/data_table
 import ../cast
 import ../rules/bats { Bat, you }
+import ../rules/mind { Nature }
 import ../rules/recap
 import ../rules/roost { Roost }
 import ./parts { Name }
@@ -23,6 +24,14 @@ fn row_for(home: Roost, bat: Bat) -> Row {
 fn epitaph(home: Roost, bat: Bat) -> Text {
   nature = home.minds[bat].nature.name
   if home.body(bat).is_alive() { nature } else { "{nature}, starved" }
+}
+
+table meaning(nature: Nature) -> Str {
+  :softhearted => "The quickest to feed a beggar."
+  :fair        => "Neither quick nor slow to feed a beggar."
+  :gambler     => "Rolls the risky dice unless it went hungry last night."
+  :wary        => "Never rolls the risky dice, and is a little slow to feed a beggar."
+  :scrounger   => "May beg with food in hand, and is the slowest to feed a beggar."
 }
 
 pub view RollCall(home: Roost) {
@@ -46,6 +55,9 @@ pub view RollCall(home: Roost) {
         }
       }
     </data_table.Table>
+    <dl class="natures">
+      for nature in Nature.all { <dt>{nature.name}</dt><dd>{meaning(nature)}</dd> }
+    </dl>
     <small class="ledger">
       "The roost caught {home.larder.caught} portions: {home.larder.eaten} eaten, "
       "{home.larder.spoiled} spoiled and {@stored} still in store."
