@@ -1,4 +1,5 @@
 import test_tabs { BoundingBox, BrowserTab, css, wait }
+import ./rules/season { Phase }
 import ./story { open_at }
 
 with test_tabs
@@ -34,4 +35,43 @@ test "a phone held sideways shows the bats, your catch, your reserves and your m
 
   tab.tap(move)
   expect tab.has_text(css(".turn"), outcome)
+}
+
+// Turns the wheel over the panel until this match shows there whole, and clear of your reserves.
+fn can_reach(tab: BrowserTab, target: Str, index: Int, window: BoundingBox) -> Bool {
+  for _ in 0..40 {
+    box = tab.bounding_boxes(target)[index]
+    is_covered =
+      tab.count(css(".reserves")) > 0 and tab.bounding_box(css(".reserves")).overlaps(box)
+    if is_within(box, window)
+        and is_within(box, tab.bounding_box(css(".column")))
+        and not is_covered {
+      return true
+    }
+
+    tab.scroll_by(css(".column"), 0.0, 40.0)
+  }
+
+  false
+}
+
+test "on any phone held sideways, every screen fits, and only the panel scrolls" {
+  set_time_limit(120s)
+  (width, height) = each((844, 390), (568, 320), (667, 375), (1096, 411))
+  tab = open_at(1, :dusk)
+  window = turn_sideways(tab, width, height)
+
+  // Six neighbors beg on night 15, and night 8's supper has two choices.
+  for (night, phase) in [(1, Phase.dusk), (8, :supper), (15, :sharing), (17, :dusk), (18, :over)] {
+    story.load(tab, story.seed, story.moves_until(night, phase))
+    wait(200ms)
+    expect tab.bounding_boxes(css(".turn h2")).all(box => is_within(box, window))
+    controls = css(".column :is(button, input, .natures dd, .ledger)")
+    for index in 0..tab.count(controls) { expect can_reach(tab, controls, index, window) }
+
+    tab.scroll_by(css("canvas"), 0.0, 500.0)
+    fixtures = css("main, canvas, .perch, .knot, .reserves, .masthead button, .calendar p")
+    expect tab.bounding_boxes(fixtures).all(box => is_within(box, window))
+    expect not tab.overflows_horizontally(css("html, .column"))
+  }
 }
