@@ -14,6 +14,8 @@ A dice game about sharing bad luck. You're the newcomer in a roost of eight vamp
 
 When the season ends, a web of gifts opens on your threads to show who kept you alive, and each thread and bead keeps clear of the other six bats' portraits. A table unmasks each neighbor's nature, and a key below it says what the five natures mean. From your first move until then, "New season" asks before it starts over. "How to play" on the page has the weather and the keys. The game is saved in the browser after each move, and sound is off until you turn it on.
 
+On a phone held sideways, which is any window under 500 pixels tall and at least 560 wide, the page doesn't scroll. The cave is on the left, and the panel scrolls beside it, with your food and empty nights pinned at its top. As on an upright phone, you pick a bat to give it a present.
+
 ## Where the brief was silent
 
 - The three fatal nights are three **in a row**, as they are for real bats. Each costs a die, and any meal clears them.
@@ -58,9 +60,9 @@ What's proved holds for every seed and every run of moves.
 - It has the same weather, neighbors, rolls, pleas, gifts and deaths. A save holds only a seed and your moves, so a change to the deal, the dice or a neighbor's choices has to leave the seeds that are already in use as they are.
 - Only tested: 2,000 saves, half with older seeds and half with new ones, are compared with digests of how they first played out. Two more are loaded into the page from their stored text.
 
-**Where the proofs stop.** They cover rules/ and the making of the web in scene/web.stet, and speak of calls that return. season.stet and roost.stet are also proved to trip none of their own guards. Any other guard that's left, such as one on a sum, is checked at run time.
+**Where the proofs stop.** They cover rules/ and the making of the web in scene/web.stet, speak of calls that return, and take it that a roll of the dice always does. season.stet and roost.stet are also proved to trip none of their own guards. Any other guard that's left, such as one on a sum, is checked at run time.
 
-Saving and taking back a gift are only tested, and so is all that the page shows. The news, the advice on pleas and the bats' faces are compared with what you could have seen, over 200 seasons, and the panel is read back through two. The balance is only tested too. The tests play 200 seasons in each style. Over 5,000 each, simple players survived 45% by keeping to themselves, 47% by begging every night, 56% by begging honestly, and 80% by sharing as well. The tests check which sounds are cued, but nobody has listened to them.
+Saving and taking back a gift are only tested, and so is all that the page shows. The news, the advice on pleas and the bats' faces are compared with what you could have seen, over 200 seasons, and the panel is read back through two. All 56 threads are measured against the portraits in both layouts, and each phase is tried on four phones held sideways, in Chromium. The balance is only tested too. The tests play 200 seasons in each style. Over 5,000 each, simple players survived 45% by keeping to themselves, 47% by begging every night, 56% by begging honestly, and 80% by sharing as well. The tests check which sounds are cued, but nobody has listened to them.
 
 ## The code
 

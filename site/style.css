@@ -64,3 +64,28 @@ button.feed:hover { background: #dd3553; }
   main { padding: 0.5rem; }
   .board { grid-template-columns: minmax(0, 1fr); gap: 0.5rem; }
 }
+
+/* On a phone that's held sideways, the page fills the window, and only the column scrolls. */
+main.sideways {
+  display: grid;
+  grid-template: auto minmax(0, 1fr) / min((100dvh - 1rem) * 520 / 580, 48%) minmax(0, 1fr);
+  gap: 0.25rem 0.5rem;
+  height: 100dvh;
+  padding: 0.5rem;
+}
+
+.sideways .board { display: contents; }
+.sideways .masthead { flex-wrap: nowrap; gap: 0.25rem; margin: 0; }
+.sideways .masthead h1 { position: absolute; clip-path: inset(50%); }
+
+.sideways .column {
+  position: relative;
+  align-content: start;
+  gap: 0.4rem;
+  overflow-y: auto;
+  border-radius: 18px;
+  scroll-padding-top: 2.75rem;
+}
+
+.sideways .sheet { gap: 0.4rem; padding: 0.5rem 0.75rem; }
+.sideways .sheet h2 { font-size: 1.25rem; }

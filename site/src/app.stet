@@ -2,10 +2,12 @@ import widgets/dialog
 import widgets/shortcuts
 import widgets/tooltips
 import ./commands { Action }
+import ./device
 import ./game
 import ./hindsight
 import ./playback
 import ./views/help { Help }
+import ./views/knots { WebKey }
 import ./views/masthead { Masthead }
 import ./views/neighbor { Neighbor }
 import ./views/panel { Panel }
@@ -15,6 +17,13 @@ import ./views/stage { Stage }
 view Page() {
   var listener = shortcuts.Listener()
   var shows_help = false
+
+  // Where the column scrolls inside itself, each new choice starts at its top.
+  task rewind_column {
+    restart on game.shown.phase
+
+    Window.scroll("column", 0, 0)
+  }
 
   fn run(chosen: Action) {
     match chosen {
@@ -26,14 +35,16 @@ view Page() {
 
   <main
     class="dark"
+    class.sideways={device.is_sideways}
     on.keydown={if @listener.press(event, commands.all) is some(chosen) { run(chosen) }}
   >
     <Masthead on.help={@shows_help = true}/>
     <div class="board">
       <Stage/>
-      <div class="column">
+      <div id="column" class="column">
         <Panel/>
         if hindsight.is_open {
+          if device.is_sideways { <WebKey/> }
           <RollCall home={game.now.roost}/>
         } else if game.picked is some(bat) {
           <Neighbor key={bat} now={game.shown} bat={bat}/>

@@ -1,16 +1,17 @@
 // What the page needs to know about the screen that it's on.
 import ./scene/layout { Layout }
 
-pub var stage = fitting_layout()
+var size = Window.size()
 
-fn fitting_layout() -> Layout {
-  if Window.size().0 < 640 { :narrow } else { :wide }
-}
+// A phone that's held sideways has the stage on the left, and everything else beside it.
+pub live is_sideways = @size.0 >= 560 and @size.1 < 500
+
+pub live stage: Layout = if @size.0 < 640 or @is_sideways { :narrow } else { :wide }
 
 task follow_window {
   loop {
     await Window.wait_for(["resize"])
-    @stage = fitting_layout()
+    @size = Window.size()
   }
 }
 

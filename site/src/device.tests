@@ -1,4 +1,4 @@
-import test_tabs { BoundingBox, BrowserTab, css, wait }
+import test_tabs { BoundingBox, BrowserTab, becomes_true, css, wait }
 import ./rules/season { Phase }
 import ./story { open_at }
 
@@ -74,4 +74,28 @@ test "on any phone held sideways, every screen fits, and only the panel scrolls"
     expect tab.bounding_boxes(fixtures).all(box => is_within(box, window))
     expect not tab.overflows_horizontally(css("html, .column"))
   }
+}
+
+test "held sideways, you can pick a bat to give to, and the next choice starts at the top" {
+  tab = open_at(12, :sharing)
+  window = turn_sideways(tab, 844, 390)
+  heading = tab.bounding_box(css(".turn h2"))
+  tab.tap(css(".tag", text: "Mora"))
+  for part in ["Give Mora a portion", css("main, .reserves")] {
+    expect tab.bounding_boxes(part).all(box => is_within(box, window))
+  }
+
+  tab.tap("Give Mora a portion")
+  expect tab.texts(css(".reserves dd")) == ["0", "0 of 3"]
+  expect tab.bounding_box(css(".turn h2")).y < heading.y
+  tab.press("d")
+  expect tab.bounding_box(css(".turn h2")).y == heading.y
+}
+
+test "held sideways, the keyboard can scroll the panel to what the natures mean" {
+  tab = open_at(18, :over)
+  window = turn_sideways(tab, 844, 390)
+  expect not is_within(tab.bounding_box(css(".natures")), window)
+  tab.press_in("Same luck again", "end")
+  expect becomes_true(30s, () => is_within(tab.bounding_box(css(".natures")), window))
 }

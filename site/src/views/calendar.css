@@ -25,8 +25,8 @@ li[aria-current="true"] { background: var(--gold); color: #241629; }
 }
 
 /* A phone has room only for the next few nights. */
-@media (width < 640px) {
-  ol { flex-wrap: wrap; height: 1.75rem; overflow: hidden; }
-  li { flex: none; align-items: center; width: 1.75rem; height: 1.75rem; }
-  .past { display: none; }
-}
+.narrow ol { flex-wrap: wrap; height: 1.75rem; overflow: hidden; }
+.narrow li { flex: none; align-items: center; width: 1.75rem; height: 1.75rem; }
+.narrow .past { display: none; }
+
+:global(.sideways) .calendar { flex: 1; order: 0; font-size: 0.85rem; }

@@ -1,11 +1,12 @@
 // The season's nights, with the weather that's forecast for each.
 import icons { Icon }
 import ../advice
+import ../device
 import ../rules/dice { Weather }
 import ../rules/season { Season, night_count }
 
 pub view Calendar(now: Season) {
-  <div class="calendar">
+  <div class="calendar {device.stage.name}">
     <p>"Night " <b>"{now.night() + 1}"</b> " of {night_count}"</p>
     <ol aria-label="Forecast">
       for night, weather in now.forecast key night {

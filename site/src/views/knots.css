@@ -43,3 +43,9 @@ i { width: 1em; height: 1em; border: 2px solid; border-radius: 50%; }
 @container (width >= 620px) {
   .web-key { position: absolute; inset: auto 0 0; pointer-events: none; }
 }
+
+/* On the smallest stages, a title on two lines would push the hint onto Pico. */
+@container (width < 330px) {
+  hgroup { top: 1cqw; }
+  hgroup h2 { font-size: 12px; }
+}

@@ -17,3 +17,15 @@ dd { display: flex; align-items: center; gap: 0.5rem; margin: 0; font-size: 1.2r
 
 .welcome { padding-bottom: 0.75rem; border-bottom: 1px solid var(--edge); font-size: 1rem; }
 .welcome strong { color: white; }
+
+/* Your reserves stay in sight while the rest of the panel scrolls under them. */
+:global(.sideways) .reserves {
+  position: sticky;
+  top: 0;
+  z-index: 1;
+  margin-top: -0.5rem;
+  padding-block: 0.25rem;
+  background: var(--rock);
+}
+
+:global(.sideways) .reserves div { display: flex; flex-wrap: wrap; align-items: center; gap: 0 0.5rem; }

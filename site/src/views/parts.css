@@ -26,3 +26,5 @@
   background: var(--drop, #f0485e);
   rotate: 45deg;
 }
+
+:global(.sideways) .choice { gap: 0; padding: 0.3rem 0.75rem; }

@@ -14,3 +14,5 @@ canvas { display: block; width: 100%; }
 @media (width >= 960px) {
   .stage { position: sticky; top: 0.5rem; }
 }
+
+:global(.sideways) .stage { position: relative; top: 0; grid-row: 1 / 3; grid-column: 1; align-self: center; }

@@ -28,7 +28,7 @@ pub view Stage() {
         <Perches now={game.shown}/>
       }
     </div>
-    if hindsight.is_open { <WebKey/> }
+    if hindsight.is_open and not device.is_sideways { <WebKey/> }
     if playback.awaited is not none {
       <button type="button" class="ghost small skip" on.click={playback.stop()}>"Skip"</button>
     }
