@@ -12,9 +12,32 @@ A dice game about sharing bad luck. You're the newcomer in a roost of eight vamp
 2. **Back at the roost,** feed the neighbors who beg, keep to yourself, or beg, hungry or not. Pick a bat to see what it remembers about you.
 3. **At supper,** eat one portion, or feast on two for an extra die. You can store one more, and the rest spoils.
 
+If you beg and nobody comes, you can ask for a loan, as the next section says.
+
 When the season ends, a web of gifts opens on your threads to show who kept you alive, and each thread and bead keeps clear of the other six bats' portraits. A table unmasks each neighbor's nature, and a key below it says what the five natures mean. From your first move until then, "New season" asks before it starts over. "How to play" on the page has the weather and the keys. The game is saved in the browser after each move, and sound is off until you turn it on.
 
 On a phone held sideways, which is any window under 500 pixels tall and at least 560 wide, the page doesn't scroll. The cave is on the left, and the panel scrolls beside it, with your food and empty nights pinned at its top. As on an upright phone, you pick a bat to give it a present.
+
+## Borrowing a supper
+
+If you've begged, truthfully or not, and nobody has fed you, you may ask one living neighbor who didn't beg for a loan. You can ask once a night, before supper, and not while you have a promise open. You can't take it back. The panel lists whom you can ask, with their hearts and any catch that you saw.
+
+The neighbor gives the first answer that fits, by its trust before tonight's grudges. Only you hear a refusal.
+
+1. It saw you catch something tonight: "I saw your catch."
+2. Its trust is below 0: "I don't trust you."
+3. It holds two or more portions: it lends you one.
+4. It holds just one, its trust is 5 or more, and it didn't go hungry last night: it lends you that, and sleeps hungry.
+5. Otherwise: "I have none to spare."
+
+A loan is a gift that answers your plea, and is remembered and counted as one. The neighbors make no more gifts after it, and never borrow. The whole roost hears you promise to repay within the next three nights, and that ends in one of four ways.
+
+- **Kept.** The first portion that you give the lender repays it. It counts as a favor or a present, and adds 2 more to the lender's trust at once. Taking it back reopens the promise.
+- **Lapsed.** The lender starves while it's open, even on the due night. Nobody holds it against you.
+- **Broken.** The due night ends with it unpaid and both of you alive, even if that's night 18. The lender's trust falls by 6, and each other living neighbor's by 2. You owe nothing more.
+- **Still owed.** Otherwise, the season ends while it's open.
+
+While you owe, the panel says whom and by which night, the cave marks the lender, and you have a button to repay when you're sharing with food in hand. On the due night, the choices that would break the promise warn you, and the next dusk says if it broke or lapsed. A neighbor's history lists the promises that you kept and broke, and the ending lists each loan.
 
 ## Where the brief was silent
 
@@ -25,6 +48,7 @@ On a phone held sideways, which is any window under 500 pixels tall and at least
 - You can't both give and beg on one night. Your gifts come before anyone else's, and you can take them back until you finish sharing.
 - A plea is suspicious to those who didn't see the hunt, if the bat begged on three of the six nights before.
 - The season ends early if you starve.
+- A loan on one of the last three nights is due after the season ends, so it can't be broken. If you and your lender starve on the same night, the promise lapses.
 - A gift spared an empty night if the bat ate it with none of its own food left, that night or later from its store. A bat is taken to eat its own food first, and to pass on gifts first.
 - The ending's hermit hunts where you did, with your luck and no neighbors. When it comes to supper with just as many portions as you came with, it eats as you did. On other nights it feasts just when it holds three or more.
 
