@@ -1,6 +1,6 @@
 // How a bat makes up its mind. Each choice here is given one bat's Mind and its own Body, and this
 // file imports neither the hunts nor the larder, so a choice can't depend on anything else.
-import ./bats { Bat, bat_count }
+import ./bats { Bat, bat_count, you }
 import ./body { Appetite, Body, fatal_empty_nights, feast_portions, store_limit }
 import ./dealings { Conduct, Dealings, Verdict }
 import ./dice { Ground }
@@ -215,6 +215,30 @@ pub proof fn virtue_never_hurts(
   claim if own.eagerness_to_feed(worse, spare) is some(eagerness) {
     own.eagerness_to_feed(better, more_spare) is some(greater) and greater >= eagerness
   }
+}
+
+pub type Answer = lends | saw_your_catch | distrusts_you | has_none_to_spare
+
+// This is the trust at which a bat counts you as a friend.
+const friendship = 5
+
+// What a bat says when you ask it for a loan.
+pub fn Mind.choose_answer(self, own: Body) -> Answer {
+  spec saw_catch = (@about[you].tonight.seen_catch else 0) > 0
+  spec trust = @about[you].trust()
+  spec can_spare = own.food >= 2 or (own.food == 1 and trust >= 5 and own.empty_nights == 0)
+  claim (result == :saw_your_catch) == saw_catch
+  claim (result == :distrusts_you) == (not saw_catch and trust < 0)
+  claim (result == :lends) == (not saw_catch and trust >= 0 and can_spare)
+
+  // A loan never costs a bat a second empty night in a row.
+  claim if result == :lends { own.food > Int(own.empty_nights > 0) }
+
+  opinion = @about[you]
+  if opinion.verdict() == :lie { return :saw_your_catch }
+  if opinion.trust() < 0 { return :distrusts_you }
+  would_go_without = opinion.trust() >= friendship and own.empty_nights == 0
+  if own.food > 1 or (own.food == 1 and would_go_without) { :lends } else { :has_none_to_spare }
 }
 
 table credence(verdict: Verdict) -> Int? {

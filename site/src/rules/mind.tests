@@ -175,3 +175,21 @@ test "between equal friends, a bat feeds the next one round from its own perch" 
   mind.me = 1
   expect fed_by(mind, 2) == 2
 }
+
+test "a bat that's asked for a loan gives the first answer that fits" {
+  (seen_catch, trust, food, empty_nights, answer) = each<(Size?, Int, Size, Int, Answer)>(
+    (1, 5, 9, 0, :saw_your_catch),
+    (1, -1, 0, 0, :saw_your_catch),
+    (0, -1, 9, 0, :distrusts_you),
+    (none, -1, 0, 0, :distrusts_you),
+    (0, 0, 2, 2, :lends),
+    (none, 5, 1, 0, :lends),
+    (none, 4, 1, 0, :has_none_to_spare),
+    (none, 5, 1, 1, :has_none_to_spare),
+    (none, 5, 0, 0, :has_none_to_spare),
+  )
+  opinion = Dealings { favors: 1, debts: 5 - trust, tonight: Conduct { begged: true, seen_catch } }
+  for nature in Nature.all {
+    expect mind_with([opinion], nature: nature).choose_answer(Body { food, empty_nights }) == answer
+  }
+}

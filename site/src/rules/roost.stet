@@ -6,8 +6,9 @@ import ./body { Appetite, Body, has_gained, has_supped }
 import ./hunt { Hunts }
 import ./larder { Larder, food_held }
 import ./memory
-import ./mind { Mind, Nature, Offer, choose_appetite }
+import ./mind { Answer, Mind, Nature, Offer, choose_appetite }
 import ./night { Gift, Night, Plea, net_gain }
+import ./promises { Promise }
 
 part proofs/roost
 
@@ -16,6 +17,8 @@ pub type Roost {
   pub readonly minds: [Mind; bat_count],
   pub readonly tonight: Night = Night {},
   pub readonly past: List<Night> = [],
+  // This is the promise that's open. There's no room for a second.
+  pub readonly promise: Promise? = none,
 }
   claim @tonight.deaths.is_empty() and @tonight.storers.is_empty()
   claim every bat: Bat { @minds[bat].me == bat }
@@ -53,7 +56,7 @@ pub proof fn unseen_rolls_leave_no_trace(one: Roost, another: Roost, watcher: Ba
 
 pub fn Roost.new(natures: [Nature], old_friends: [(Bat, Bat)]) -> Roost {
   require natures.size == bat_count
-  claim result.past.is_empty() and result.tonight == Night {}
+  claim result.past.is_empty() and result.tonight == Night {} and result.promise is none
   claim every bat: Bat { result.body(bat) == Body {} }
 
   var minds = [Mind { me: you, nature: :fair }; bat_count]
@@ -188,14 +191,30 @@ pub spec fn Roost.has_no_offers(self) -> Bool {
   every giver: Bat { @offer_of(giver) is none }
 }
 
+// One portion has changed hands, and is on record as a gift.
+pub spec fn Roost.has_handed_over(self, before: Roost, from: Bat, to: Bat) -> Bool {
+  worth = night.worth_to(before.body(to))
+  @tonight.gifts == before.tonight.gifts + [Gift { from, to, worth }]
+    and @tonight.pleas == before.tonight.pleas
+    and @has_only_shared(before)
+}
+
 pub fn Roost.give(edit self, from: Bat, to: Bat) {
   proved require @larder.can_pass(from, to)
 
   // No caller can make a neighbor give what it didn't offer.
   proved require from == you or @is_next_gift(from, to)
-  spec worth = night.worth_to((old self).body(to))
-  claim @tonight.gifts == old @tonight.gifts + [Gift { from, to, worth }]
-  claim @tonight.pleas == old @tonight.pleas and @has_only_shared(old self)
+  claim @has_handed_over(old self, from, to)
+
+  @hand_over(from, to)
+}
+
+fn Roost.hand_over(edit self, from: Bat, to: Bat) {
+  proved require @larder.can_pass(from, to)
+  proved require from == you
+    or @is_next_gift(from, to)
+    or (to == you and @answer_of(from) == :lends)
+  claim @has_handed_over(old self, from, to)
 
   gift = Gift { from, to, worth: night.worth_to(@body(to)) }
   @tonight.gifts.push(gift)
@@ -255,6 +274,38 @@ fn Roost.most_eager_offer(self) -> (Bat, Offer)? {
   }
 
   best
+}
+
+pub fn Roost.can_ask(self, neighbor: Bat) -> Bool {
+  @promise is none
+    and @tonight.pleas.any(plea => plea.bat == you)
+    and @tonight.gifts.all(gift => gift.to != you)
+    and @body(neighbor).is_alive()
+    and @tonight.pleas.all(plea => plea.bat != neighbor)
+}
+
+// A neighbor's answer comes from its own mind and body alone.
+pub spec fn Roost.answer_of(self, neighbor: Bat) -> Answer {
+  @minds[neighbor].choose_answer(@larder.bodies[neighbor])
+}
+
+pub fn Roost.ask(edit self, neighbor: Bat) -> Answer {
+  proved require @can_ask(neighbor)
+  claim result == (old self).answer_of(neighbor)
+  claim if result == :lends {
+    @has_handed_over(old self, neighbor, you)
+      and @promise == Promise { night: @past.size, lender: neighbor }
+  } else {
+    identical(self, old self)
+  }
+
+  answer = @minds[neighbor].choose_answer(@body(neighbor))
+  if answer == :lends {
+    @hand_over(neighbor, you)
+    @promise = Promise { night: @past.size, lender: neighbor }
+  }
+
+  answer
 }
 
 // Each living bat has had one supper, and the dead are as they were.

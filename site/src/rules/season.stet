@@ -9,23 +9,29 @@ import ./diary
 import ./dice { Ground, Weather }
 import ./hunt { Hunts, Luck }
 import ./larder { food_held }
-import ./mind { Nature }
+import ./mind { Answer, Nature }
 import ./night { Gift, Night, Plea }
+import ./promises { Promise }
 import ./roost { Roost }
 
 pub const night_count = 18
 
 pub type Phase = dusk | sharing | supper | over
 
-// Sharing ends with `beg` or `settle`, and then the neighbors make their own gifts.
-pub type Move = hunt(Ground) | give(Bat) | beg | settle | sup(Appetite)
+// Sharing ends with `beg` or `settle`, and then the neighbors make their own gifts. If none
+// answered your plea, you may `ask` one of them for a loan before you `sup`.
+pub type Move = hunt(Ground) | give(Bat) | beg | settle | sup(Appetite) | ask(Bat)
 pub Move is Json
+
+pub data Request { neighbor: Bat, answer: Answer }
 
 pub type Season {
   pub readonly seed: Int,
   pub readonly forecast: List<Weather>,
   pub readonly roost: Roost,
   pub readonly phase: Phase = :dusk,
+  // This is tonight's request for a loan. It's kept out of the roost, which never hears a refusal.
+  pub readonly request: Request? = none,
 }
   // The season ends when you starve or after its last night, and at no other time.
   claim (@phase == :over) == (not @roost.body(you).is_alive() or @roost.past.size == 18)
@@ -34,7 +40,9 @@ pub type Season {
   claim if @phase == :dusk { @roost.tonight == Night {} }
   // Your gifts come before anyone else's, and by supper the neighbors have made all of theirs.
   claim if @phase == :sharing { @roost.tonight.gifts.all(gift => gift.from == you) }
-  claim if @phase == :supper { @roost.has_no_offers() }
+  // A loan may warm the onlookers to its lender, but it comes too late for any more gifts.
+  claim if @phase == :supper and @request?.answer != :lends { @roost.has_no_offers() }
+  claim @phase == :supper or @request is none
   // The record has each of your hunts and suppers, and they account for how you are now.
   claim diary.is_true(@seed, @forecast, @roost.past)
   claim if @phase is :dusk | :over {
@@ -113,6 +121,19 @@ pub fn Season.allows(self, move: Move) -> Bool {
     result == (@phase == :sharing and not @roost.tonight.has_gift_from(you))
   }
 
+  // If you begged in vain and owe nothing, you may ask one living neighbor who didn't beg.
+  claim if move is :ask(neighbor) {
+    result
+      == (@phase == :supper
+        and @request is none
+        and @roost.promise is none
+        and @roost.tonight.has_plea_from(you)
+        and not @roost.tonight.has_gift_to(you)
+        and neighbor != you
+        and @roost.body(neighbor).is_alive()
+        and not @roost.tonight.has_plea_from(neighbor))
+  }
+
   // The game never leaves you without a move.
   claim if move is :hunt(_) { result == (@phase == :dusk) }
   claim if move == :settle { result == (@phase == :sharing) }
@@ -125,6 +146,7 @@ pub fn Season.allows(self, move: Move) -> Bool {
     :give(to) => @phase == :sharing and @roost.larder.can_pass(you, to)
     :beg => @phase == :sharing and @roost.tonight.gifts.is_empty()
     :settle => @phase == :sharing
+    :ask(neighbor) => @phase == :supper and @request is none and @roost.can_ask(neighbor)
     :sup(:modest) => @phase == :supper
     :sup(:feast) => @phase == :supper and @roost.body(you).food >= body.feast_portions
   }
@@ -136,6 +158,7 @@ spec fn is_in_turn(before: Phase, move: Move, after: Phase) -> Bool {
     :hunt(_) => before == :dusk and after == :sharing
     :give(_) => before == :sharing and after == :sharing
     :beg | :settle => before == :sharing and after == :supper
+    :ask(_) => before == :supper and after == :supper
     :sup(_) => before == :supper and after is :dusk | :over
   }
 }
@@ -155,6 +178,18 @@ spec fn has_hunted(now: Season, dusk: Season, your_ground: Ground, bat: Bat) -> 
     }
 }
 
+// A loan moves one portion and opens one promise, and a refusal leaves the roost as it was.
+spec fn has_asked(now: Season, before: Season, neighbor: Bat) -> Bool {
+  answer = before.roost.answer_of(neighbor)
+  now.request == Request { neighbor, answer }
+    and if answer == :lends {
+      now.roost.has_handed_over(before.roost, neighbor, you)
+        and now.roost.promise == Promise { night: before.roost.past.size, lender: neighbor }
+    } else {
+      identical(now.roost, before.roost)
+    }
+}
+
 // A move that isn't allowed does nothing.
 pub fn Season.play(edit self, move: Move) {
   spec is_allowed = (old self).allows(move)
@@ -164,7 +199,7 @@ pub fn Season.play(edit self, move: Move) {
     @roost.has_heard_each_plea() and every bat: Bat { has_hunted(self, old self, ground, bat) }
   }
 
-  spec is_sharing = move is :give(_) | :beg | :settle
+  spec is_sharing = move is :give(_) | :beg | :settle | :ask(_)
   claim if is_sharing {
     food_held(@roost.larder.bodies) == food_held(old @roost.larder.bodies)
   }
@@ -184,6 +219,7 @@ pub fn Season.play(edit self, move: Move) {
     @roost.tonight.pleas == old @roost.tonight.pleas + if move == :beg { [plea] } else { [] }
   }
 
+  claim if is_allowed and move is :ask(neighbor) { has_asked(self, old self, neighbor) }
   claim if is_allowed and move is :sup(appetite) { @roost.has_slept(old @roost, appetite) }
   claim if is_allowed { is_in_turn(old @phase, move, @phase) }
 
@@ -196,7 +232,9 @@ pub fn Season.play(edit self, move: Move) {
       @roost.share()
       @phase = :supper
     }
+    :ask(neighbor) => @request = Request { neighbor, answer: @roost.ask(neighbor) }
     :sup(appetite) => {
+      @request = none
       @roost.sleep(appetite)
       goes_on = @roost.body(you).is_alive() and @roost.past.size < night_count
       @phase = if goes_on { :dusk } else { :over }

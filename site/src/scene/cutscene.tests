@@ -1,3 +1,4 @@
+import ../rules/script { Script, fig, nettle }
 import ../rules/season { Phase }
 import ../story { season_at }
 
@@ -47,4 +48,15 @@ test "there's a sound for each die, gift and death" {
     (cutscene_at(16, :supper, :sup(:modest)), "knell"),
   )
   expect scene.cues().map(cue => cue.sound.name).join(" ") == sounds
+}
+
+test "a loan flies from its lender to you, and nothing flies after a refusal" {
+  (neighbor, lends) = each((fig, true), (nettle, false))
+  before = Script(1_000_000_153).until(2, :supper).game
+  var after = before
+  after.play(:ask(neighbor))
+  scene = Cutscene { move: :ask(neighbor), before, after }
+  ends = scene.frame(:wide, 1.4).parcel.map(it => (it.path.from.x, it.path.to.x))
+  expect ends == if lends { (Layout.wide.perch(fig).x, Layout.wide.perch(you).x) } else { none }
+  expect scene.cues().map(cue => cue.sound) == if lends { [:squeak, :drip] } else { [:squeak] }
 }

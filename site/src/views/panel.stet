@@ -36,6 +36,7 @@ table caption(move: Move) -> Str {
   :hunt(:forest)      => "Deep into the forest…"
   :beg                => "You call into the dark…"
   :give(_) or :settle => "The roost settles…"
+  :ask(_)             => "You turn to a neighbor…"
   :sup(_)             => "The day goes by…"
 }
 

@@ -1,0 +1,10 @@
+// What you owe after a loan. Only you ever borrow.
+import ./bats { Bat }
+
+pub const nights_to_repay = 3
+
+// Nights count from 0.
+pub data Promise { night: Size, lender: Bat }
+
+// The last night on which you can repay. It may be after the season's end.
+pub fn Promise.due_night(self) -> Int { @night + nights_to_repay }
