@@ -23,6 +23,9 @@ pub table Bond | trust: Int {
   old_friend   | 5
 }
 
+// The promises that a borrower kept or broke to me, and those that it broke to anyone else.
+pub data Credit { kept: Size = 0, broken: Size = 0, broken_to_others: Size = 0 }
+
 pub data Dealings {
   bond: Bond = :stranger,
   is_gone: Bool = false,
@@ -37,6 +40,7 @@ pub data Dealings {
   snubs: Size = 0,
   doubts: Size = 0,
   lies: Size = 0,
+  credit: Credit = Credit {},
   tonight: Conduct = Conduct {},
   past: List<Conduct> = [],
 }
@@ -45,7 +49,8 @@ pub data Dealings {
 pub fn Dealings.trust(self) -> Int {
   goodwill: Int = 5 * @favors + 2 * @presents + min(@kindnesses, 3) + @bond.trust
   grudge: Int = @debts + 2 * @snubs + 2 * @doubts + 6 * @lies
-  goodwill - grudge
+  good_faith: Int = 2 * @credit.kept - 6 * @credit.broken - 2 * @credit.broken_to_others
+  goodwill - grudge + good_faith
 }
 
 pub fn Dealings.recent_pleas(self) -> Int {
@@ -89,6 +94,7 @@ pub spec fn Dealings.has_slept_on(self, before: Dealings, i_begged_in_vain: Bool
     and @snubs == before.snubs + Int(i_begged_in_vain and seen.was_seen_hoarding())
     and (@bond, @favors, @presents, @kindnesses, @debts)
       == (before.bond, before.favors, before.presents, before.kindnesses, before.debts)
+    and @credit == before.credit
 }
 
 // Grudges are formed in one's sleep.

@@ -4,6 +4,7 @@ import ./bats { Bat, bat_count, you }
 import ./body { Appetite, Body, fatal_empty_nights, feast_portions, store_limit }
 import ./dealings { Conduct, Dealings, Verdict }
 import ./dice { Ground }
+import ./promises { Fate }
 
 // Warmth is added to the trust that a bat has in any beggar.
 pub table Nature | warmth: Int {
@@ -78,6 +79,7 @@ pub spec fn Mind.has_noticed_gift(self, before: Mind, from: Bat, to: Bat) -> Boo
       }
       and (now.snubs, now.doubts, now.lies) == (known.snubs, known.doubts, known.lies)
       and (now.bond, now.is_gone, now.past) == (known.bond, known.is_gone, known.past)
+      and now.credit == known.credit
   }
 }
 
@@ -91,6 +93,33 @@ pub fn Mind.notice_gift(edit self, from: Bat, to: Bat) {
   if from == @me { @about[to].debts += 1 }
   @about[from].tonight.gave_food = true
   @about[to].tonight.was_given_food = true
+}
+
+pub spec fn Mind.has_noticed_fate(self, before: Mind, lender: Bat, fate: Fate) -> Bool {
+  @is_same_bat(before) and every other: Bat {
+    (now, known) = (@about[other], before.about[other])
+    (is_kept, is_broken) = (other == you and fate == :kept, other == you and fate == :broken)
+    now == Dealings { ..known, credit: now.credit }
+      and now.credit.kept == known.credit.kept + Int(is_kept and lender == @me)
+      and now.credit.broken == known.credit.broken + Int(is_broken and lender == @me)
+      and now.credit.broken_to_others
+        == known.credit.broken_to_others + Int(is_broken and lender != @me)
+  }
+}
+
+// The whole roost heard your promise, so everyone knows how it ends.
+pub fn Mind.notice_fate(edit self, lender: Bat, fate: Fate) {
+  claim @has_noticed_fate(old self, lender, fate)
+  claim @about[you].trust() - (old @about)[you].trust() == match fate {
+    :kept => if lender == @me { 2 } else { 0 }
+    :broken => if lender == @me { -6 } else { -2 }
+    :lapsed | :still_owed => 0
+  }
+
+  edit credit = @about[you].credit
+  if fate == :kept and lender == @me { credit.kept += 1 }
+  if fate == :broken and lender == @me { credit.broken += 1 }
+  if fate == :broken and lender != @me { credit.broken_to_others += 1 }
 }
 
 pub spec fn Mind.has_slept(self, before: Mind) -> Bool {
@@ -196,8 +225,8 @@ fn Mind.eagerness_to_feed(self, other: Dealings, spare: Int) -> Int? {
   if sympathy >= sympathy_needed(spare) { plea_priority + sympathy } else { none }
 }
 
-// Generosity never makes a bat less eager to feed you, and a lie, a doubt or a snub never makes it
-// more eager. Nor does it grow meaner as its own reserves grow.
+// Generosity or a kept promise never makes a bat less eager to feed you, and a lie, a doubt, a snub
+// or a broken promise never makes it more eager. Nor does it grow meaner as its own reserves grow.
 pub proof fn virtue_never_hurts(
   own: Mind,
   worse: Dealings,
@@ -210,6 +239,9 @@ pub proof fn virtue_never_hurts(
   require better.lies <= worse.lies
     and better.doubts <= worse.doubts
     and better.snubs <= worse.snubs
+  require better.credit.kept >= worse.credit.kept
+    and better.credit.broken <= worse.credit.broken
+    and better.credit.broken_to_others <= worse.credit.broken_to_others
   require (better.bond, better.is_gone, better.debts) == (worse.bond, worse.is_gone, worse.debts)
   require better.tonight == worse.tonight and better.past == worse.past
   claim if own.eagerness_to_feed(worse, spare) is some(eagerness) {

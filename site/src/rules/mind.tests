@@ -1,5 +1,5 @@
 import random { Rng }
-import ./dealings { Bond }
+import ./dealings { Bond, Credit }
 
 const begging = Conduct { begged: true }
 
@@ -94,6 +94,14 @@ fn draw_conduct(edit rng: Rng) -> Conduct {
   }
 }
 
+fn draw_credit(edit rng: Rng) -> Credit {
+  Credit {
+    kept: draw_count(edit rng),
+    broken: draw_count(edit rng),
+    broken_to_others: draw_count(edit rng),
+  }
+}
+
 fn draw_dealings(edit rng: Rng) -> Dealings {
   Dealings {
     bond: Bond.all[rng.below(3)],
@@ -105,6 +113,7 @@ fn draw_dealings(edit rng: Rng) -> Dealings {
     snubs: draw_count(edit rng),
     doubts: draw_count(edit rng),
     lies: draw_count(edit rng),
+    credit: if rng.chance(0.7) { Credit {} } else { draw_credit(edit rng) },
     tonight: draw_conduct(edit rng),
     past: List.filled_by(rng.below(18), _ => draw_conduct(edit rng)),
   }
@@ -122,6 +131,8 @@ fn plain_eagerness(nature: Nature, food: Int, known: Dealings) -> Int? {
   var trust: Int = [0, 2, 5][Int(known.bond)] + min(known.kindnesses, 3)
   trust += 5 * known.favors + 2 * known.presents
   trust -= known.debts + 2 * known.snubs + 2 * known.doubts + 6 * known.lies
+  trust += 2 * known.credit.kept
+  trust -= 6 * known.credit.broken + 2 * known.credit.broken_to_others
   if not known.tonight.begged {
     is_owed = known.favors + known.presents > known.debts
     return if food >= 3 and is_owed and trust > 0 { trust } else { none }

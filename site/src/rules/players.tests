@@ -1,4 +1,5 @@
 // Simple players, which the tests use to play whole seasons.
+import random
 import ./bats { Bat, you }
 import ./body { Appetite }
 import ./season { Move, Season }
@@ -59,4 +60,27 @@ pub fn play_safe(seed: Int, appetite: Appetite, is_sociable: Bool = false) -> Li
   }
 
   moves
+}
+
+// This player mostly asks someone when it can, and only sometimes repays. It now and then lies,
+// feasts or takes the risky dice.
+pub fn play_borrower(seed: Int) -> (Season, List<Move>) {
+  var game = Season(seed), moves = List<Move>(), rng = random.new(-seed)
+  while game.phase != :over {
+    lenders = bats.others.filter(bat => game.allows(:ask(bat)))
+    owed = game.roost.promise?.lender else you
+    move: Move = match game.phase {
+      :dusk => :hunt(if rng.chance(0.8) { :pasture } else { :forest })
+      _ if not lenders.is_empty() and rng.chance(0.9) => :ask(lenders[rng.below(lenders.size)])
+      _ if game.allows(:give(owed)) and rng.chance(0.4) => :give(owed)
+      _ if game.allows(:beg) and rng.chance(0.1) => :beg
+      _ if game.allows(:sup(:feast)) and rng.chance(0.3) => :sup(:feast)
+      else => next_move(game, :sharer)
+    }
+
+    game.play(move)
+    moves.push(move)
+  }
+
+  (game, moves)
 }

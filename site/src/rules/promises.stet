@@ -8,3 +8,9 @@ pub data Promise { night: Size, lender: Bat }
 
 // The last night on which you can repay. It may be after the season's end.
 pub fn Promise.due_night(self) -> Int { @night + nights_to_repay }
+
+// A promise is still owed if the season ends while it's open.
+pub type Fate = kept | lapsed | broken | still_owed
+
+// How a promise ended, and on which night.
+pub data Outcome { promise: Promise, fate: Fate, night: Int }

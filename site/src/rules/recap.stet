@@ -5,6 +5,7 @@ import ./hunt { Luck }
 import ./larder { Larder }
 import ./mind { choose_appetite }
 import ./night { Gift, Night, Plea, Worth }
+import ./promises { Outcome }
 import ./season { Season }
 
 // The same nights, with each gift marked by what came of it.
@@ -131,6 +132,19 @@ pub fn rescues(nights: [Night]) -> List<Rescue> {
   }
 
   found
+}
+
+// How each of a finished season's promises ended, in the order that you made them.
+pub fn loans(game: Season) -> List<Outcome> {
+  spec ended = game.roost.outcomes
+  claim ended.is_prefix_of(result)
+    and result.size == ended.size + Int(game.roost.promise is not none)
+  claim if game.roost.promise is some(open) {
+    result[ended.size].promise == open and result[ended.size].fate == :still_owed
+  }
+
+  promise = game.roost.promise else return game.roost.outcomes
+  game.roost.outcomes + [Outcome { promise, fate: :still_owed, night: game.night() }]
 }
 
 // Plays your nights again for a bat with your luck and your choice of grounds, but no neighbors.

@@ -8,7 +8,7 @@ import ./larder { Larder, food_held }
 import ./memory
 import ./mind { Answer, Mind, Nature, Offer, choose_appetite }
 import ./night { Gift, Night, Plea, net_gain }
-import ./promises { Promise }
+import ./promises { Fate, Outcome, Promise }
 
 part proofs/roost
 
@@ -19,6 +19,7 @@ pub type Roost {
   pub readonly past: List<Night> = [],
   // This is the promise that's open. There's no room for a second.
   pub readonly promise: Promise? = none,
+  pub readonly outcomes: List<Outcome> = [],
 }
   claim @tonight.deaths.is_empty() and @tonight.storers.is_empty()
   claim every bat: Bat { @minds[bat].me == bat }
@@ -56,7 +57,8 @@ pub proof fn unseen_rolls_leave_no_trace(one: Roost, another: Roost, watcher: Ba
 
 pub fn Roost.new(natures: [Nature], old_friends: [(Bat, Bat)]) -> Roost {
   require natures.size == bat_count
-  claim result.past.is_empty() and result.tonight == Night {} and result.promise is none
+  claim result.past.is_empty() and result.tonight == Night {}
+  claim result.promise is none and result.outcomes.is_empty()
   claim every bat: Bat { result.body(bat) == Body {} }
 
   var minds = [Mind { me: you, nature: :fair }; bat_count]
@@ -207,6 +209,13 @@ pub fn Roost.give(edit self, from: Bat, to: Bat) {
   claim @has_handed_over(old self, from, to)
 
   @hand_over(from, to)
+  if from == you and @promise?.lender == to { @end_promise(:kept, @past.size) }
+}
+
+fn Roost.end_promise(edit self, fate: Fate, number: Int) {
+  promise = @promise.take() else panic("no promise is open")
+  @outcomes.push(Outcome { promise, fate, night: number })
+  for edit listener in @minds { listener.notice_fate(promise.lender, fate) }
 }
 
 fn Roost.hand_over(edit self, from: Bat, to: Bat) {
@@ -349,6 +358,13 @@ pub fn Roost.sleep(edit self, your_appetite: Appetite) {
   }
 
   @past.push(replace(edit @tonight, Night {}))
+  promise = @promise else return
+  number = @past.size - 1
+  if not @body(promise.lender).is_alive() {
+    @end_promise(:lapsed, number)
+  } else if number == promise.due_night() and @body(you).is_alive() {
+    @end_promise(:broken, number)
+  }
 }
 
 // Returns the bats that starved.
