@@ -5,6 +5,8 @@ import ./rules/body { Body, Supper }
 import ./rules/dealings { recent_nights, too_many_pleas }
 import ./rules/dice { Weather }
 import ./rules/mind { Mind }
+import ./rules/promises { nights_to_repay }
+import ./rules/season { night_count }
 
 pub table weather_name(weather: Weather) -> Str {
   :balmy   => "Balmy"
@@ -87,6 +89,15 @@ pub fn on_settling(own: Mind, reserves: Body) -> Text {
   }
 
   outcome
+}
+
+// The terms of a loan that's made on this night, which counts from 0.
+pub fn on_borrowing(night: Int) -> Text {
+  due = night + 1 + nights_to_repay
+  terms = "You can ask just one neighbor. If it lends you a portion, you promise to repay it by "
+    + "night {due}"
+  if due > night_count { return "{terms}, which is after the season ends." }
+  "{terms}. Break your word, and the whole roost will trust you less."
 }
 
 pub fn on_supper(meal: Supper, reserves: Body) -> Text {

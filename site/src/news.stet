@@ -2,6 +2,7 @@
 import ./cast
 import ./rules/bats { Bat, you }
 import ./rules/dealings { Verdict }
+import ./rules/mind { Answer }
 import ./rules/roost { Roost }
 
 pub fn after_sharing(home: Roost) -> List<Text> {
@@ -34,6 +35,13 @@ fn judges(home: Roost, verdict: Verdict) -> List<Bat> {
 
 fn report(edit lines: List<Text>, group: [Bat], deed: Str) {
   if not group.is_empty() { lines.push("{cast.names(group)} {deed}") }
+}
+
+pub table refusal(answer: Answer) -> Str? {
+  :lends             => none
+  :saw_your_catch    => "I saw your catch."
+  :distrusts_you     => "I don't trust you."
+  :has_none_to_spare => "I have none to spare."
 }
 
 pub fn at_dusk(home: Roost) -> Text? {

@@ -3,6 +3,7 @@
 import json
 import test_tabs { BrowserTab, css, open_blank_tab }
 import ./rules/players { Style, next_move }
+import ./rules/script { Script }
 import ./rules/season { Move, Phase, Season }
 
 pub const seed = 255
@@ -41,6 +42,10 @@ pub fn open_save(luck: Int, moves: List<Move>, is_still: Bool = true) -> Browser
   tab.set_frame_rate(10)
   load(tab, luck, moves)
   tab
+}
+
+pub fn open_script(played: Script, is_still: Bool = true) -> BrowserTab {
+  open_save(played.game.seed, played.moves, is_still: is_still)
 }
 
 pub fn load(tab: BrowserTab, luck: Int, moves: List<Move>) {

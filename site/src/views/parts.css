@@ -27,4 +27,11 @@
   rotate: 45deg;
 }
 
+.hearts { display: flex; align-items: center; min-height: 1em; gap: 0.1em; color: #ffffff55; }
+.hearts span { display: flex; }
+.hearts :global(svg) { width: 0.95em; height: 0.95em; }
+.full { color: #ff9db5; }
+.full :global(svg) { fill: currentColor; }
+.cracked { color: #9fc4ff; }
+
 :global(.sideways) .choice { gap: 0; padding: 0.3rem 0.75rem; }

@@ -29,13 +29,7 @@
 button.tag { cursor: pointer; }
 button.tag:is(:hover, [aria-pressed="true"]) { background: #ffffff14; }
 .gone { opacity: 0.55; }
-
-.hearts { display: flex; align-items: center; min-height: 1em; gap: 0.1em; color: #ffffff55; }
-.hearts span { display: flex; }
-.hearts :global(svg) { width: 0.95em; height: 0.95em; }
-.full { color: #ff9db5; }
-.full :global(svg) { fill: currentColor; }
-.cracked { color: #9fc4ff; }
+.food { display: flex; align-items: center; min-height: 1em; }
 
 .speech {
   position: relative;

@@ -1,13 +1,12 @@
 // Names, speech and buttons, laid over the bats on the canvas so that a keyboard can reach them.
-import icons { Icon }
 import ../cast
 import ../device
 import ../game
 import ../playback
 import ../rules/bats { Bat, you }
 import ../rules/season { Season }
-import ../standing { Attitude }
-import ./parts { Drops, Name }
+import ../standing
+import ./parts { Drops, Hearts, Name }
 
 pub view Perches(now: Season) {
   for bat in bats.all {
@@ -19,7 +18,7 @@ pub view Perches(now: Season) {
     >
       if bat == you {
         <div class="tag">
-          <Name bat={bat}/><span class="hearts"><Drops count={now.roost.body(you).food}/></span>
+          <Name bat={bat}/><span class="food"><Drops count={now.roost.body(you).food}/></span>
         </div>
       } else {
         <NeighborTag now={now} bat={bat}/>
@@ -54,20 +53,6 @@ view NeighborTag(now: Season, bat: Bat) {
     <Name bat={bat}/>
     if @is_alive { <Hearts attitude={@attitude}/> }
   </button>
-}
-
-view Hearts(attitude: Attitude) {
-  <span class="hearts">
-    if attitude.hearts < 0 {
-      for crack in 0..-attitude.hearts {
-        <span class="cracked"><Icon name={icons.heart_crack}/></span>
-      }
-    } else {
-      for heart in 0..Attitude.devoted.hearts {
-        <span class.full={heart < attitude.hearts}><Icon name={icons.heart}/></span>
-      }
-    }
-  </span>
 }
 
 fn speech(now: Season, bat: Bat) -> Text? {

@@ -6,15 +6,22 @@ import ../news
 import ../rules/bats { you }
 import ../rules/body { supper }
 import ../rules/season { Season, night_count }
-import ./parts { Choice }
+import ./asking { Asking }
+import ./parts { Choice, Name }
 
 pub view Supper(now: Season) {
   live reserves = now.roost.body(you)
 
   <h2>{headline(now)}</h2>
+  if now.request is some(request) and news.refusal(request.answer) is some(words) {
+    <p class="refusal"><Name bat={request.neighbor}/>" says: " <q>{words}</q></p>
+  }
   <div class="news">
     for line in news.after_sharing(now.roost) { <p>{line}</p> }
   </div>
+  if now.request is none and now.roost.minds[you].about[you].tonight.is_unanswered() {
+    <Asking now={now}/>
+  }
   <Choice id="modest" title={modest_title(@reserves.food)} on.click={game.play(:sup(:modest))}>
     {advice.on_supper(supper(@reserves.food, :modest), @reserves)}
   </Choice>
@@ -27,6 +34,10 @@ pub view Supper(now: Season) {
 }
 
 fn headline(now: Season) -> Text {
+  if now.request is some(request) and request.answer == :lends {
+    return "{cast.name(request.neighbor)} lent you a portion"
+  }
+
   givers = now.roost.tonight.gifts.filter(gift => gift.to == you).map(gift => gift.from)
   if not givers.is_empty() { return "{cast.names(givers)} fed you" }
   if now.roost.minds[you].about[you].tonight.begged { "Nobody came" } else { "Suppertime" }

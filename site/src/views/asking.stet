@@ -1,0 +1,46 @@
+// Whom you can ask for a loan, once your plea has gone unanswered.
+import ../advice
+import ../cast
+import ../game
+import ../rules/bats { Bat, you }
+import ../rules/season { Season }
+import ../standing
+import ./parts { Hearts, Name }
+
+pub view Asking(now: Season) {
+  live askable = bats.others.filter(bat => now.allows(:ask(bat)))
+
+  <div class="asking">
+    if now.roost.promise is some(promise) {
+      <p>"You can't ask for a loan while you owe {cast.name(promise.lender)}."</p>
+    } else if @askable.is_empty() {
+      <p>"There's no neighbor left to ask for a loan who didn't beg too."</p>
+    } else {
+      <h3>"Ask for a loan?"</h3>
+      <p>{advice.on_borrowing(now.night())}</p>
+      <ul>
+        for bat in @askable { <li><Ask now={now} bat={bat}/></li> }
+      </ul>
+    }
+  </div>
+}
+
+view Ask(now: Season, bat: Bat) {
+  live attitude = standing.attitude(now.roost.minds[bat].about[you])
+
+  <button
+    type="button"
+    class="plain ask"
+    aria-label="Ask {cast.name(bat)}"
+    aria-describedby="ask-{bat}-hearts ask-{bat}-catch"
+    on.click={game.play(:ask(bat))}
+  >
+    <span>"Ask " <Name bat={bat}/></span>
+    <span id="ask-{bat}-hearts" role="img" aria-label="It {@attitude.label}.">
+      <Hearts attitude={@attitude}/>
+    </span>
+    if now.roost.minds[you].about[bat].tonight.seen_catch is some(portions) {
+      <small id="ask-{bat}-catch">"You saw it catch {portions}."</small>
+    }
+  </button>
+}
