@@ -5,7 +5,7 @@ import ./rules/body { Body, Supper }
 import ./rules/dealings { recent_nights, too_many_pleas }
 import ./rules/dice { Weather }
 import ./rules/mind { Mind }
-import ./rules/promises { nights_to_repay }
+import ./rules/promises { Promise, nights_to_repay }
 import ./rules/season { night_count }
 
 pub table weather_name(weather: Weather) -> Str {
@@ -98,6 +98,21 @@ pub fn on_borrowing(night: Int) -> Text {
     + "night {due}"
   if due > night_count { return "{terms}, which is after the season ends." }
   "{terms}. Break your word, and the whole roost will trust you less."
+}
+
+pub fn on_owing(promise: Promise, night: Int) -> Text {
+  debt = "You owe {cast.name(promise.lender)} a portion by night {promise.due_night() + 1}"
+  if promise.due_night() == night { return "{debt}, which is tonight." }
+  if promise.due_night() < night_count { "{debt}." } else { "{debt}, after the season ends." }
+}
+
+// You can't tell whether your lender will starve, which would let you off.
+pub fn on_not_repaying(lender: Bat) -> Text {
+  "This breaks your promise to {cast.name(lender)}, if you both see dawn."
+}
+
+pub fn on_giving_elsewhere(lender: Bat) -> Text {
+  "Give your last portion to anyone but {cast.name(lender)}, and you'll break your promise."
 }
 
 pub fn on_supper(meal: Supper, reserves: Body) -> Text {

@@ -1,12 +1,18 @@
 import test_tabs { css, wait }
 import ./advice
-import ./rules/script { Script, fig, indigo }
+import ./rules/bats { you }
+import ./rules/players
+import ./rules/promises { Promise }
+import ./rules/script { Script, cacao, fig, indigo, pico }
+import ./rules/season { Phase }
 import ./story { open_script }
 
 with test_tabs
 
 // Nobody comes on night 2, when Fig holds 2 and Nettle has just fed Indigo.
 fn unfed() -> Script { Script(1_000_000_153).until(2, :supper) }
+
+fn owing_fig() -> Script { unfed().then(:ask(fig)) }
 
 test "when nobody comes, the panel has the terms, whom you can ask, and the catches that you saw" {
   tab = open_script(unfed())
@@ -59,7 +65,7 @@ test "a witness tells a liar why it won't lend, and a bat who didn't see lends e
 }
 
 test "you can't ask while you owe, and a broken promise gets you refused" {
-  owing = unfed().then(:ask(fig))
+  owing = owing_fig()
   tab = open_script(owing.until(5, :supper))
   expect tab.texts(css(".asking")) == ["You can't ask for a loan while you owe Fig."]
   story.load(tab, owing.game.seed, owing.until(6, :supper).moves)
@@ -78,4 +84,106 @@ test "the answer waits for the cutscene, and a double click asks once" {
 test "the terms say when a promise would be due after the season's end" {
   expect advice.on_borrowing(14).contains("by night 18. Break your word")
   expect advice.on_borrowing(15).ends_with("by night 19, which is after the season ends.")
+  expect advice.on_owing(Promise { night: 14, lender: fig }, 16).ends_with("by night 18.")
+  expect advice.on_owing(Promise { night: 15, lender: fig }, 17)
+    == "You owe Fig a portion by night 19, after the season ends."
+}
+
+const breaks_promise = "This breaks your promise to Fig, if you both see dawn."
+
+test "the panel and the cave show whom you owe in every phase, and only the due night warns" {
+  set_time_limit(120s)
+  tab = open_script(unfed())
+  expect tab.count(css(".debt, .owed")) == 0
+  tab.click("Ask Fig")
+  expect tab.texts(css(".debt p")) == ["You owe Fig a portion by night 5."]
+  for night in 3..=5 {
+    for phase in [Phase.dusk, :sharing, :supper] {
+      owing = owing_fig().until(night, phase)
+      story.load(tab, owing.game.seed, owing.moves)
+      ending = if night == 5 { ", which is tonight." } else { "." }
+      expect tab.texts(css(".debt p")) == ["You owe Fig a portion by night 5{ending}"]
+      expect tab.texts(css(".perch:has(.owed) .tag")) == ["Fig"]
+      expect tab.is_visible("Repay Fig") == (phase == :sharing and owing.food(you) > 0)
+      warnings = if night < 5 or phase == :dusk { 0 } else { tab.count(css(".choice")) }
+      expect tab.texts(css(".choice .due")) == List<Text>.filled(warnings, breaks_promise)
+    }
+  }
+
+  tab.click("Sleep hungry")
+  expect tab.texts(css(".promise-news"))
+    == ["You broke your promise to Fig, and the whole roost trusts you less."]
+  expect tab.count(css(".debt, .owed")) == 0 and tab.is_visible("Fig resents you")
+}
+
+test "repaying keeps your promise, and taking the gift back reopens it" {
+  tab = open_script(owing_fig().until(3, :sharing))
+  expect tab.is_visible("Fig doubts you")
+  tab.click("Repay Fig")
+  expect tab.texts(css(".reserves dd, .debt p")) == ["2", "0 of 3", "You kept your promise to Fig."]
+  expect tab.is_visible("Fig is warming to you") and not tab.is_visible("Repay Fig")
+  expect tab.count(css(".owed")) == 0
+  tab.click("Take it back")
+  expect tab.texts(css(".reserves dd, .debt p"))
+    == ["3", "0 of 3", "You owe Fig a portion by night 5."]
+  expect tab.is_visible("Fig doubts you") and tab.count(css(".owed")) == 1
+  tab.click("Repay Fig")
+  tab.click("Done sharing")
+  tab.click("Eat and store")
+  expect tab.is_visible("Night 4 of 18") and tab.count(css(".debt, .promise-news")) == 0
+}
+
+test "what you owe stays on the panel while a move plays out, and its end isn't given away" {
+  tab = open_script(owing_fig().until(5, :supper), is_still: false)
+  tab.click("Sleep hungry")
+  expect tab.texts(css(".debt p, .turn h2"))
+    == ["You owe Fig a portion by night 5, which is tonight.", "The day goes by…"]
+  wait(4s)
+  expect tab.count(css(".debt")) == 0 and tab.count(css(".promise-news")) == 1
+}
+
+test "the next dusk, and no later one, says that a promise lapsed" {
+  dusk = Script(1_000_000_802).until(6, :supper).then(:ask(pico)).until(10, :dusk)
+  tab = open_script(dusk)
+  expect tab.texts(css(".promise-news"))
+    == ["Your promise to Pico has lapsed, and nobody holds it against you."]
+  story.load(tab, dusk.game.seed, dusk.until(11, :dusk).moves)
+  expect tab.is_visible("Night 11 of 18") and tab.count(css(".promise-news")) == 0
+}
+
+test "a supper that will kill you doesn't warn that it breaks your promise" {
+  tab = open_script(Script(1_000_000_899).until(3, :supper).then(:ask(cacao)).until(6, :supper))
+  expect tab.texts(css(".debt p")) == ["You owe Cacao a portion by night 6, which is tonight."]
+  expect tab.texts(css(".outcome")) == ["A third empty night will kill you."]
+}
+
+// The first season in which you come home with two portions on the night that Fig's loan is due.
+fn due_with_two_portions() -> Script {
+  for seed in 0..5000 {
+    var played = Script(seed)
+    for move in players.play_borrower(seed).1 {
+      played = played.then(move)
+      if move is :hunt(_) and played.game.due_tonight() == fig and played.food(you) == 2 {
+        return played
+      }
+    }
+  }
+
+  panic("no season gets there")
+}
+
+test "on the due night, you're warned off feasting or giving your last portion away" {
+  due = due_with_two_portions()
+  tab = open_script(due.then(:settle))
+  expect tab.texts(css("#modest-outcome .due, #feast-outcome .due")) == [breaks_promise; 2]
+  story.load(tab, due.game.seed, due.moves)
+  tab.click(css(".tag", text: "Mora"))
+  expect tab.texts(css(".due")) == [breaks_promise; 2]
+  tab.click("Give Mora a portion")
+  last_portion = "Give your last portion to anyone but Fig, and you'll break your promise."
+  expect tab.texts(css(".due")) == [last_portion, breaks_promise, last_portion]
+  tab.click(css(".tag", text: "Fig"))
+  expect tab.texts(css(".due")) == [last_portion, breaks_promise]
+  tab.click("Give Fig a portion")
+  expect tab.count(css(".due")) == 0 and tab.is_visible("You kept your promise to Fig.")
 }

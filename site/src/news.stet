@@ -48,3 +48,15 @@ pub fn at_dusk(home: Roost) -> Text? {
   deaths = try home.past.last()?.deaths
   if deaths.is_empty() { none } else { "{cast.names(deaths)} starved in the night." }
 }
+
+// What you're told at dusk, if a promise broke or lapsed the night before.
+pub fn on_promise(home: Roost) -> Text? {
+  outcome = try home.outcomes.last()
+  if outcome.night != home.past.size - 1 { return none }
+  lender = cast.name(outcome.promise.lender)
+  match outcome.fate {
+    :broken => "You broke your promise to {lender}, and the whole roost trusts you less."
+    :lapsed => "Your promise to {lender} has lapsed, and nobody holds it against you."
+    :kept | :still_owed => none
+  }
+}

@@ -107,6 +107,12 @@ pub fn Season.ground_of(self, neighbor: Bat) -> Ground {
   @roost.minds[neighbor].choose_ground(@roost.body(neighbor))
 }
 
+// The lender whose promise is due tonight, if it's still unpaid.
+pub fn Season.due_tonight(self) -> Bat? {
+  promise = try @roost.promise
+  if promise.due_night() == @night() { promise.lender } else { none }
+}
+
 pub fn Season.allows(self, move: Move) -> Bool {
   // Whatever you hold, you may give it to any living neighbor, or beg if you haven't given.
   claim if move is :give(to) {

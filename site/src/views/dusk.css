@@ -15,7 +15,7 @@
 .odds { color: white; }
 .company { color: inherit; }
 .faces .caption { width: 2.8rem; align-self: center; line-height: 1.2; }
-.obituary { padding: 0.5rem 0.75rem; border-radius: 10px; background: #4a1a30; }
+.obituary, .promise-news { padding: 0.5rem 0.75rem; border-radius: 10px; background: #4a1a30; }
 
 :global(.sideways) .faces { flex-wrap: wrap; gap: 0.2rem; }
 :global(.sideways) .face { width: 1.65rem; height: 1.65rem; padding: 0.2rem; font-size: 0.6rem; }

@@ -10,6 +10,7 @@ import ./parts { Choice, Drops }
 
 pub view Dusk(now: Season) {
   if news.at_dusk(now.roost) is some(line) { <p class="obituary">{line}</p> }
+  if news.on_promise(now.roost) is some(line) { <p class="promise-news">{line}</p> }
   <h2>"Where will you hunt?"</h2>
   <p class="weather">
     <b>"{advice.weather_name(now.weather())}. "</b>

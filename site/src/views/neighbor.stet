@@ -5,6 +5,7 @@ import ../game
 import ../rules/bats { Bat, you }
 import ../rules/season { Season }
 import ../standing { Memory }
+import ./debt { LastPortionWarning }
 import ./parts { Name }
 
 pub view Neighbor(now: Season, bat: Bat) {
@@ -42,6 +43,7 @@ pub view Neighbor(now: Season, bat: Bat) {
       memories={standing.of_neighbor(now.roost.minds[you].about[bat])}
     />
     if now.allows(:give(bat)) {
+      if now.due_tonight() != bat { <LastPortionWarning now={now}/> }
       <button type="button" class="feed" on.click={game.play(:give(bat))}>
         "Give {cast.name(bat)} a portion"
       </button>

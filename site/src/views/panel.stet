@@ -4,6 +4,7 @@ import ../playback
 import ../rules/bats { you }
 import ../rules/body { Body, fatal_empty_nights }
 import ../rules/season { Move, night_count }
+import ./debt { Debt }
 import ./dusk { Dusk }
 import ./ending { Ending }
 import ./parts { Drops }
@@ -17,6 +18,7 @@ pub view Panel() {
       <Welcome/>
     } else if game.shown.phase != :over {
       <Reserves own={game.shown.roost.body(you)}/>
+      <Debt now={game.shown}/>
     }
     if playback.awaited is some(scene) {
       <h2 class="waiting">{caption(scene.move)}</h2>

@@ -31,6 +31,23 @@ button.tag:is(:hover, [aria-pressed="true"]) { background: #ffffff14; }
 .gone { opacity: 0.55; }
 .food { display: flex; align-items: center; min-height: 1em; }
 
+/* This lies across the lender's wings, so that it takes no room from its name or its speech. */
+.owed {
+  position: absolute;
+  top: calc(0.14 * var(--reach));
+  display: flex;
+  align-items: center;
+  gap: 0.35em;
+  padding: 0.1em 0.55em;
+  border-radius: 1em;
+  background: var(--gold);
+  color: #241629;
+  font-size: 0.88em;
+  font-weight: 600;
+  line-height: 1.3;
+  pointer-events: none;
+}
+
 .speech {
   position: relative;
   padding: 0.25em 0.55em;

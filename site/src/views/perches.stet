@@ -23,6 +23,11 @@ pub view Perches(now: Season) {
       } else {
         <NeighborTag now={now} bat={bat}/>
       }
+      if now.roost.promise?.lender == bat {
+        <span class="owed" role="img" aria-label="You owe {cast.name(bat)} a portion">
+          "Owed" <Drops count={1}/>
+        </span>
+      }
       if speech(now, bat) is some(words) { <span class="speech" key={words}>{words}</span> }
       if now.allows(:give(bat)) and device.stage == :wide {
         <button

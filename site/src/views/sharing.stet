@@ -4,6 +4,7 @@ import ../cast
 import ../game
 import ../rules/bats { Bat, you }
 import ../rules/season { Season }
+import ./debt { DueWarning }
 import ./parts { Choice, Name }
 
 pub view Sharing(now: Season) {
@@ -65,6 +66,7 @@ view LastWord(now: Season) {
     on.click={game.play(:settle)}
   >
     {advice.on_settling(now.roost.minds[you], @reserves)}
+    <DueWarning now={now}/>
   </Choice>
   if now.allows(:beg) and @reserves.food > 0 { <Beg now={now} title="Pretend to be hungry"/> }
 }
@@ -72,5 +74,6 @@ view LastWord(now: Season) {
 view Beg(now: Season, title: Str) {
   <Choice id="beg" title={title} on.click={game.play(:beg)}>
     {advice.on_begging(now.roost.minds[you], now.roost.body(you))}
+    <DueWarning now={now}/>
   </Choice>
 }

@@ -7,6 +7,7 @@ import ../rules/bats { you }
 import ../rules/body { supper }
 import ../rules/season { Season, night_count }
 import ./asking { Asking }
+import ./debt { DueWarning }
 import ./parts { Choice, Name }
 
 pub view Supper(now: Season) {
@@ -24,11 +25,14 @@ pub view Supper(now: Season) {
   }
   <Choice id="modest" title={modest_title(@reserves.food)} on.click={game.play(:sup(:modest))}>
     {advice.on_supper(supper(@reserves.food, :modest), @reserves)}
+    // A bat that starves breaks no promise.
+    if @reserves.food > 0 or @reserves.condition() != :starving { <DueWarning now={now}/> }
   </Choice>
   if now.allows(:sup(:feast)) {
     <Choice id="feast" title="Feast" on.click={game.play(:sup(:feast))}>
       {advice.on_supper(supper(@reserves.food, :feast), @reserves)}
       if now.night() + 1 < night_count { " You'll roll an extra die tomorrow." }
+      <DueWarning now={now}/>
     </Choice>
   }
 }

@@ -1,0 +1,34 @@
+// Your open promise, and the warnings on the night that it's due.
+import ../advice
+import ../cast
+import ../game
+import ../playback
+import ../rules/bats { you }
+import ../rules/season { Season }
+
+pub view Debt(now: Season) {
+  if now.roost.promise is some(promise) {
+    <div class="debt">
+      <p>{advice.on_owing(promise, now.night())}</p>
+      if now.allows(:give(promise.lender)) and playback.awaited is none {
+        <button type="button" class="feed" on.click={game.play(:give(promise.lender))}>
+          "Repay {cast.name(promise.lender)}"
+        </button>
+        <LastPortionWarning now={now}/>
+      }
+    </div>
+  } else if now.roost.outcomes.last() is some(it) and it.fate == :kept and it.night == now.night() {
+    <div class="debt kept"><p>"You kept your promise to {cast.name(it.promise.lender)}."</p></div>
+  }
+}
+
+// This goes in each choice that gives up the chance to repay.
+pub view DueWarning(now: Season) {
+  if now.due_tonight() is some(lender) { <span class="due">{advice.on_not_repaying(lender)}</span> }
+}
+
+pub view LastPortionWarning(now: Season) {
+  if now.due_tonight() is some(lender) and now.roost.body(you).food == 1 {
+    <small class="due">{advice.on_giving_elsewhere(lender)}</small>
+  }
+}
