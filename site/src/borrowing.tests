@@ -3,9 +3,9 @@ import ./advice
 import ./rules/bats { you }
 import ./rules/players
 import ./rules/promises { Promise }
-import ./rules/script { Script, cacao, fig, indigo, pico }
+import ./rules/script { Script, cacao, fig, indigo, luna, pico }
 import ./rules/season { Phase }
-import ./story { open_script }
+import ./story { open_save, open_script }
 
 with test_tabs
 
@@ -186,4 +186,58 @@ test "on the due night, you're warned off feasting or giving your last portion a
   expect tab.texts(css(".due")) == [last_portion, breaks_promise]
   tab.click("Give Fig a portion")
   expect tab.count(css(".due")) == 0 and tab.is_visible("You kept your promise to Fig.")
+}
+
+test "a neighbor's history has the promises kept to it, broken to it and broken to others" {
+  tab = open_script(owing_fig().until(3, :sharing).then(:give(fig)))
+  tab.click(css(".tag", text: "Fig"))
+  expect tab.texts(css("#neighbor li")) == [
+    "You gave it a present ×1",
+    "You kept a promise to it ×1",
+    "It fed you ×1",
+    "It answered your plea ×1",
+  ]
+  story.load(tab, 1_000_000_153, owing_fig().until(6, :dusk).moves)
+  expect tab.texts(css("#neighbor li"))[..2] == ["It fed you ×1", "You broke a promise to it ×1"]
+  tab.click(css(".tag", text: "Indigo"))
+  expect tab.texts(css("#neighbor li"))[..2]
+    == ["You had plenty while it begged ×1", "You broke a promise to another ×1"]
+}
+
+test "the ending thanks a lender whose promise you broke, and lists its loan" {
+  tab = open_script(owing_fig().until(6, :supper).then(:ask(luna)).until(7, :over))
+  expect tab.texts(css(".turn h2, .thanks, .loans li")) == [
+    "You starved on night 7",
+    "Fig spared you 1 empty night.",
+    "Fig's loan of night 2: promise broken.",
+  ]
+  expect tab.texts(css(".roll-call td"))[1..3] == ["1", "0"]
+}
+
+test "a loan can save your life, and still be owed when you starve" {
+  dying = Script(1_000_000_899).until(3, :supper)
+  tab = open_script(dying.until(3, :over))
+  expect tab.is_visible("You starved on night 3") and tab.count(css(".loans")) == 0
+  story.load(tab, dying.game.seed, dying.then(:ask(cacao)).until(6, :over).moves)
+  expect tab.texts(css(".turn :is(h2, p, li)")) == [
+    "You starved on night 6",
+    "Cacao spared you 1 empty night. On night 3, Cacao saved your life.",
+    "A hermit who hunted where you did, with your luck, would have starved on night 3.",
+    "Cacao's loan of night 3: still owed, and due by night 6.",
+  ]
+}
+
+test "the ending lists each of several loans, in order" {
+  tab = open_save(1_000_001_182, players.play_borrower(1_000_001_182).1)
+  expect tab.texts(css(".loans li")) == [
+    "Indigo's loan of night 2: promise kept.",
+    "Cacao's loan of night 11: promise lapsed, since Cacao starved.",
+    "Mora's loan of night 14: promise broken.",
+  ]
+}
+
+test "the rules explain loans" {
+  tab = open_script(unfed())
+  tab.click("How to play")
+  expect tab.is_visible("Borrow") and tab.has_text(css(".help"), "within the next three nights")
 }

@@ -23,14 +23,22 @@ pub fn attitude(opinion: Dealings) -> Attitude {
 pub data Memory { key text: Text, count: Int, is_fond: Bool }
 
 pub fn of_you(opinion: Dealings) -> List<Memory> {
+  credit = opinion.credit
   [
     Memory { text: "You answered its plea", count: opinion.favors, is_fond: true },
     Memory { text: "You gave it a present", count: opinion.presents, is_fond: true },
     Memory { text: "You fed another beggar", count: opinion.kindnesses, is_fond: true },
+    Memory { text: "You kept a promise to it", count: credit.kept, is_fond: true },
     Memory { text: "It fed you", count: opinion.debts, is_fond: false },
     Memory { text: "You had plenty while it begged", count: opinion.snubs, is_fond: false },
     Memory { text: "You begged suspiciously often", count: opinion.doubts, is_fond: false },
     Memory { text: "You lied about your hunger", count: opinion.lies, is_fond: false },
+    Memory { text: "You broke a promise to it", count: credit.broken, is_fond: false },
+    Memory {
+      text: "You broke a promise to another",
+      count: credit.broken_to_others,
+      is_fond: false,
+    },
   ].filter(memory => memory.count > 0)
 }
 

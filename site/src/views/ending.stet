@@ -2,10 +2,13 @@
 import ../cast
 import ../game
 import ../rules/bats { you }
+import ../rules/promises { Outcome }
 import ../rules/recap
 import ../rules/season { Season }
 
 pub view Ending(now: Season) {
+  live loans = recap.loans(now)
+
   <h2>
     if now.roost.body(you).is_alive() {
       "You saw the season out"
@@ -15,6 +18,11 @@ pub view Ending(now: Season) {
   </h2>
   <p class="thanks">{thanks(now)}</p>
   <p class="hermit">{hermit(now)}</p>
+  if not @loans.is_empty() {
+    <ul class="loans" aria-label="Your loans">
+      for loan in @loans key loan.promise.night { <li>{account(loan)}</li> }
+    </ul>
+  }
   <div class="row">
     <button type="button" class="primary" on.click={game.start_new_season()}>
       "Another season"
@@ -37,6 +45,18 @@ fn thanks(now: Season) -> Text {
   }
 
   text
+}
+
+fn account(loan: Outcome) -> Text {
+  lender = cast.name(loan.promise.lender)
+  fate = match loan.fate {
+    :kept => "promise kept"
+    :lapsed => "promise lapsed, since {lender} starved"
+    :broken => "promise broken"
+    :still_owed => "still owed, and due by night {loan.promise.due_night() + 1}"
+  }
+
+  "{lender}'s loan of night {loan.promise.night + 1}: {fate}."
 }
 
 fn hermit(now: Season) -> Text {

@@ -37,6 +37,17 @@ pub view Help(on.close) {
         "something won't forget the lie. After three pleas in six nights, those who didn't see "
         "grow suspicious. One of your neighbors lies too."
       </Topic>
+      <Topic title="Borrow">
+        "If nobody answers your plea, you can ask one neighbor who didn't beg for a loan, unless "
+        "you owe one already. It refuses if it saw you catch something, or if it doubts or resents "
+        "you. Otherwise it lends a portion if it holds two. A friend will lend you its only one, "
+        "unless it went hungry last night. A refusal costs you nothing."
+      </Topic>
+      <Topic title="Repay">
+        "You promise to repay within the next three nights. The first portion that you give the "
+        "lender keeps your word, and it trusts you more. Break your word, and it trusts you far "
+        "less, and everyone else a little less. If the lender starves first, the promise lapses."
+      </Topic>
       <section>
         <h3>"Weather"</h3>
         for weather in Weather.all {
