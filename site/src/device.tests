@@ -1,6 +1,7 @@
 import test_tabs { BoundingBox, BrowserTab, becomes_true, css, wait }
+import ./rules/script { Script, fig }
 import ./rules/season { Phase }
-import ./story { open_at }
+import ./story { open_at, open_script }
 
 with test_tabs
 
@@ -98,4 +99,54 @@ test "held sideways, the keyboard can scroll the panel to what the natures mean"
   expect not is_within(tab.bounding_box(css(".natures")), window)
   tab.press_in("Same luck again", "end")
   expect becomes_true(30s, () => is_within(tab.bounding_box(css(".natures")), window))
+}
+
+fn unfed() -> Script { Script(1_000_000_153).until(2, :supper) }
+
+// Presses Tab until the control has the focus and is on the screen, and then Enter.
+fn choose_by_keyboard(tab: BrowserTab, control: Str, window: BoundingBox) {
+  for _ in 0..40 {
+    if not tab.is_focused(control) { tab.press("tab") }
+  }
+
+  expect tab.is_focused(control) and tab.bounding_box(control).overlaps(window)
+  tab.press("enter")
+}
+
+test "in each layout, you can borrow and repay by touch or by keyboard" {
+  set_time_limit(120s)
+  ((width, height), by_touch) = (each((1366, 800), (360, 740), (568, 320)), each(true, false))
+  tab = open_script(unfed())
+  tab.resize(width, height)
+  wait(200ms)
+  window = BoundingBox { x: 0.0, y: 0.0, width: F64(width), height: F64(height) }
+  for (played, control, outcome) in [
+    (unfed(), "Ask Nettle", css(".refusal")),
+    (unfed(), "Ask Fig", css(".debt")),
+    (unfed().then(:ask(fig)).until(3, :sharing), "Repay Fig", css(".kept")),
+  ] {
+    story.load(tab, played.game.seed, played.moves)
+    wait(1s)
+    expect not tab.overflows_horizontally(css("html, .column"))
+    if by_touch { tab.tap(control) } else { choose_by_keyboard(tab, control, window) }
+    wait(200ms)
+    expect is_within(tab.bounding_box(outcome), window)
+    expect not tab.bounding_box(outcome).overlaps(tab.bounding_box(css(".reserves")))
+  }
+}
+
+test "held sideways, the list of lenders, the warnings and the list of loans can all be reached" {
+  set_time_limit(120s)
+  (width, height) = each((844, 390), (568, 320))
+  tab = open_script(unfed())
+  window = turn_sideways(tab, width, height)
+  owing = unfed().then(:ask(fig))
+  for played in [unfed(), owing.until(5, :sharing), owing.until(6, :dusk), owing.until(7, :over)] {
+    story.load(tab, played.game.seed, played.moves)
+    wait(200ms)
+    parts = css(".turn :is(button, .debt, .promise-news, .loans li)")
+    for index in 0..tab.count(parts) { expect can_reach(tab, parts, index, window) }
+    expect tab.bounding_boxes(css("main, .perch, .owed")).all(box => is_within(box, window))
+    expect not tab.overflows_horizontally(css("html, .column"))
+  }
 }

@@ -5,7 +5,7 @@ import ./cast
 import ./news
 import ./rules/bats { Bat, you }
 import ./rules/night { Night }
-import ./rules/players { Style, play_out }
+import ./rules/players { Style, play_borrower, play_out }
 import ./rules/season { Move, Season, replay }
 import ./scene/cutscene { Cutscene }
 import ./scene/picture { Mood }
@@ -89,10 +89,12 @@ test "each night, the panel has your own catch and food, your witnesses and ever
 
 fn at_every_move(check: fn(Season, Move)) {
   for seed in 0..200 {
-    var game = Season(seed)
-    for move in play_out(seed, Style.all[seed % 4]).1 {
-      check(game, move)
-      game.play(move)
+    for (_, moves) in [play_out(seed, Style.all[seed % 4]), play_borrower(seed)] {
+      var game = Season(seed)
+      for move in moves {
+        check(game, move)
+        game.play(move)
+      }
     }
   }
 }
@@ -218,5 +220,24 @@ test "on every hunt, just your witnesses stay in sight" {
       expect (frame.actors[bat].opacity > 0.01)
         == (seen_catch(after.roost.tonight, bat) is not none)
     }
+  })
+}
+
+test "at dawn, you're told of a broken promise just if its lender holds a new one against you" {
+  at_every_move((game, move) => {
+    if move is not :sup(_) { return }
+    var dawn = copy game
+    dawn.play(move)
+    (was, now) = (game.roost.minds, dawn.roost.minds)
+    wronged = bats.others.filter(bat => {
+      now[bat].about[you].credit.broken > was[bat].about[you].credit.broken
+    })
+
+    told = news.on_promise(dawn.roost) else ""
+    expect told.starts_with("You broke") == not wronged.is_empty()
+    if wronged.is_empty() { return }
+
+    // You were warned, too.
+    expect told.contains(cast.names(wronged)) and wronged == [game.due_tonight() else you]
   })
 }

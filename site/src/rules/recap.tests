@@ -1,6 +1,6 @@
 import random
 import ../story
-import ./players { Style, next_move, play_out }
+import ./players { Style, next_move, play_borrower, play_out }
 import ./season { Move, least_new_seed }
 
 test "the story's gifts, lies and rescues are all counted" {
@@ -122,7 +122,7 @@ test "a hermit lives on its own dice alone, and eats as you did just when it has
   set_time_limit(120s)
   for seed in 0..2000 {
     style = Style.all[seed % 4]
-    for (game, moves) in [play_out(seed, style), play_on_a_whim(seed, style)] {
+    for (game, moves) in [play_out(seed, style), play_on_a_whim(seed, style), play_borrower(seed)] {
       expect night_a_hermit_starves(game) == plain_hermit(seed, moves)
     }
   }

@@ -99,7 +99,7 @@ fn hunt_in_both(edit worlds: [Roost; 2], edit rng: Rng) {
 }
 
 // You make the same moves in both, so you give only what you could in either.
-fn share_in_both(edit worlds: [Roost; 2], edit rng: Rng) {
+fn share_in_both(edit worlds: [Roost; 2], edit rng: Rng, borrows: Bool) {
   begs = rng.chance(0.4)
   for to in rng.sample(worlds[0].neighbors(), if begs { 0 } else { 3 }) {
     if worlds.any(it => it.body(you).food == 0) { break }
@@ -109,10 +109,14 @@ fn share_in_both(edit worlds: [Roost; 2], edit rng: Rng) {
   for edit world in worlds {
     if begs { world.beg(you) }
     world.share()
+    if borrows and bats.others.first_where(bat => world.can_ask(bat)) is some(neighbor) {
+      _ = world.ask(neighbor)
+    }
   }
 }
 
 test "the neighbors live the same season, whatever you roll out of their sight" {
+  borrows = each(false, true)
   var gifts_while_rich = 0
   for seed in 0..200 {
     var rng = random.new(seed)
@@ -120,7 +124,7 @@ test "the neighbors live the same season, whatever you roll out of their sight" 
     var worlds = [Roost(natures, [(0, 1), (2, 3), (4, 5)]); 2]
     while worlds.all(it => it.body(you).is_alive() and it.past.size < 18) {
       hunt_in_both(edit worlds, edit rng)
-      share_in_both(edit worlds, edit rng)
+      share_in_both(edit worlds, edit rng, borrows)
       gifts = worlds.map(world => world.tonight.gifts.map(gift => (gift.from, gift.to)))
       expect gifts[0] == gifts[1]
       if worlds[0].body(you).food > 12 { gifts_while_rich += gifts[0].count(it => it.1 == you) }

@@ -7,7 +7,7 @@ import ../rules/dice { Face }
 import ../rules/hunt { Hunt, Hunts }
 import ../rules/mind { Nature }
 import ../rules/night { Night, Worth }
-import ../rules/players { Style, next_move }
+import ../rules/players { Style, next_move, play_borrower }
 import ../rules/recap { Rescue }
 import ../rules/roost { Roost }
 import ../rules/season { Season }
@@ -152,6 +152,19 @@ test "the ending of a real season credits just the gifts that were lived on" {
       feasts = game.allows(:sup(:feast)) and rng.chance(0.5)
       game.play(:sup(if feasts { :feast } else { :modest }))
       pantry.follow_last_night(game.roost)
+    }
+
+    pantry.check_ending(game.roost.past)
+  }
+}
+
+test "the ending credits a loan or a repayment as it does any other gift" {
+  set_time_limit(120s)
+  for seed in 0..600 {
+    var game = Season(seed), pantry = Pantry {}
+    for move in play_borrower(seed).1 {
+      game.play(move)
+      if move is :sup(_) { pantry.follow_last_night(game.roost) }
     }
 
     pantry.check_ending(game.roost.past)
