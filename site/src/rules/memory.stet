@@ -1,10 +1,11 @@
 // What each bat ought to remember, worked out from the record of the nights. The game never runs
 // this. It's what the roost's minds are proved against, so it calls none of their code.
-import ./bats { Bat }
-import ./dealings { Conduct, Dealings }
+import ./bats { Bat, you }
+import ./dealings { Conduct, Credit, Dealings }
 import ./hunt
 import ./mind { Mind }
 import ./night { Gift, Night, Plea }
+import ./promises { Outcome }
 
 part proofs/memory
 
@@ -102,6 +103,15 @@ pub spec fn remembers(own: Mind, past: [Night], tonight: Night) -> Bool {
   every other: Bat {
     is_true_memory(own.about[other], past, tonight, own.me, other)
   }
+}
+
+// Every promise that you kept or broke is counted once, and one that lapsed not at all.
+pub spec fn remembers_promises(own: Mind, ended: [Outcome]) -> Bool {
+  (me, credit) = (own.me, own.about[you].credit)
+  credit.kept == ended.count(it => it.fate == :kept and it.promise.lender == me)
+    and credit.broken == ended.count(it => it.fate == :broken and it.promise.lender == me)
+    and credit.broken_to_others == ended.count(it => it.fate == :broken and it.promise.lender != me)
+    and every other: Bat { other == you or own.about[other].credit == Credit {} }
 }
 
 // Such nights may differ in every roll that the watcher didn't see, in which pleas were honest,

@@ -57,4 +57,8 @@ pub spec fn Night.has_plea_from(self, bat: Bat) -> Bool { @pleas.any(plea => ple
 
 pub spec fn Night.has_gift_from(self, bat: Bat) -> Bool { @gifts.any(gift => gift.from == bat) }
 
+pub spec fn Night.has_gift(self, from: Bat, to: Bat) -> Bool {
+  @gifts.any(gift => gift.from == from and gift.to == to)
+}
+
 pub spec fn Night.has_gift_to(self, bat: Bat) -> Bool { @gifts.any(gift => gift.to == bat) }

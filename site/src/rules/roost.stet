@@ -25,11 +25,15 @@ pub type Roost {
   claim every bat: Bat { @minds[bat].me == bat }
   // Each bat remembers all that it has seen this season, and nothing else.
   claim every watcher: Bat { memory.remembers(@minds[watcher], @past, @tonight) }
+  claim every watcher: Bat { memory.remembers_promises(@minds[watcher], @outcomes) }
   // Only the living beg, give or are fed, and the record tells the truth about each plea and gift.
   claim every plea in @tonight.pleas { @tonight.is_true_plea(plea, @larder.bodies[plea.bat]) }
   claim every at, gift in @tonight.gifts {
     @larder.bodies[gift.from].is_alive() and @tonight.is_true_gift(at, @larder.bodies[gift.to])
   }
+  // You're only ever blamed for a promise after three whole nights of giving its lender nothing.
+  claim every ended in @outcomes { ended.fate != :broken or was_neglected(ended.promise, @past) }
+  claim if @promise is some(open) { is_unpaid(open, @past, @tonight) }
   // Everyone knows who has died.
   claim every watcher: Bat {
     every other: Bat {
@@ -40,13 +44,29 @@ pub type Roost {
     every bat: Bat { memory.began_alike(@minds[bat], (old @minds)[bat]) }
   }
 
+spec fn was_neglected(promise: Promise, past: [Night]) -> Bool {
+  promise.night + 3 < past.size and every number in promise.night + 1..promise.night + 4 {
+    not past[number].has_gift(you, promise.lender)
+  }
+}
+
+spec fn is_unpaid(promise: Promise, past: [Night], tonight: Night) -> Bool {
+  (promise.night == past.size or not tonight.has_gift(you, promise.lender))
+    and promise.night <= past.size
+    and every number in promise.night + 1..past.size {
+      not past[number].has_gift(you, promise.lender)
+    }
+}
+
 // Take any two seasons, at any moment. If a bat saw the same hunts, pleas, gifts and deaths in
-// both, its whole mind is the same in both, whatever was rolled out of its sight.
+// both, and the same promises end, its whole mind is the same in both, whatever was rolled out of
+// its sight.
 pub proof fn unseen_rolls_leave_no_trace(one: Roost, another: Roost, watcher: Bat) {
   require memory.began_alike(one.minds[watcher], another.minds[watcher])
   require memory.all_look_alike(one.past, another.past, watcher)
   require memory.look_alike(one.tonight, another.tonight, watcher)
   require every bat: Bat { one.body(bat).is_alive() == another.body(bat).is_alive() }
+  require one.outcomes == another.outcomes
   claim one.minds[watcher] == another.minds[watcher]
 
   (own, twin) = (one.minds[watcher], another.minds[watcher])
@@ -82,6 +102,16 @@ pub fn Roost.living(self) -> List<Bat> { bats.all.filter(bat => @body(bat).is_al
 
 pub fn Roost.neighbors(self) -> List<Bat> { @living().filter(bat => bat != you) }
 
+pub spec fn Roost.has_same_promises(self, before: Roost) -> Bool {
+  @promise == before.promise and @outcomes == before.outcomes
+}
+
+// The promise that was open has ended, and the earlier ones are as they were.
+pub spec fn Roost.has_ended_promise(self, before: Roost, fate: Fate, number: Int) -> Bool {
+  promise = before.promise else return false
+  @promise is none and @outcomes == before.outcomes + [Outcome { promise, fate, night: number }]
+}
+
 // A neighbor's plea comes from its own mind and body alone.
 spec fn Roost.wants_to_beg(self, bat: Bat) -> Bool {
   opaque
@@ -105,7 +135,7 @@ pub fn Roost.come_home(edit self, hunts: Hunts) {
   }
 
   claim @tonight.hunts == hunts and @tonight.gifts.is_empty() and @past == old @past
-  claim @has_heard_each_plea()
+  claim @has_heard_each_plea() and @has_same_promises(old self)
 
   @land(hunts)
   for bat in 0..bat_count {
@@ -123,7 +153,7 @@ fn Roost.land(edit self, hunts: Hunts) {
     has_gained(@body(bat), (old self).body(bat), hunt.rolled(hunts[bat]))
   }
 
-  claim @tonight == Night { hunts } and @past == old @past
+  claim @tonight == Night { hunts } and @past == old @past and @has_same_promises(old self)
 
   @tonight = Night { hunts }
   for bat in 0..bat_count {
@@ -161,6 +191,7 @@ pub fn Roost.beg(edit self, bat: Bat) {
   claim every other: Bat { @wants_to_beg(other) == (old self).wants_to_beg(other) }
   claim @tonight.pleas == old @tonight.pleas + [Plea { bat, is_honest: @body(bat).food == 0 }]
   claim @tonight.gifts == old @tonight.gifts and @has_only_shared(old self)
+  claim @has_same_promises(old self)
 
   plea = Plea { bat, is_honest: @body(bat).food == 0 }
   @tonight.pleas.push(plea)
@@ -207,15 +238,28 @@ pub fn Roost.give(edit self, from: Bat, to: Bat) {
   // No caller can make a neighbor give what it didn't offer.
   proved require from == you or @is_next_gift(from, to)
   claim @has_handed_over(old self, from, to)
+  claim if from == you and (old @promise)?.lender == to {
+    @has_ended_promise(old self, :kept, @past.size)
+  } else {
+    @has_same_promises(old self)
+  }
 
-  @hand_over(from, to)
   if from == you and @promise?.lender == to { @end_promise(:kept, @past.size) }
+  @hand_over(from, to)
 }
 
 fn Roost.end_promise(edit self, fate: Fate, number: Int) {
+  proved require @promise is some(open) and (fate != :broken or was_neglected(open, @past))
+  claim @has_ended_promise(old self, fate, number)
+  claim @larder == old @larder and @tonight == old @tonight and @past == old @past
+
   promise = @promise.take() else panic("no promise is open")
-  @outcomes.push(Outcome { promise, fate, night: number })
+  ended = Outcome { promise, fate, night: number }
+  @outcomes.push(ended)
   for edit listener in @minds { listener.notice_fate(promise.lender, fate) }
+  prove every watcher: Bat { memory.remembers(@minds[watcher], @past, @tonight) } by {
+    memory.after_promise(@minds[watcher], (old @minds)[watcher], @past, @tonight, ended)
+  }
 }
 
 fn Roost.hand_over(edit self, from: Bat, to: Bat) {
@@ -223,7 +267,8 @@ fn Roost.hand_over(edit self, from: Bat, to: Bat) {
   proved require from == you
     or @is_next_gift(from, to)
     or (to == you and @answer_of(from) == :lends)
-  claim @has_handed_over(old self, from, to)
+  proved require from != you or @promise?.lender != to
+  claim @has_handed_over(old self, from, to) and @has_same_promises(old self)
 
   gift = Gift { from, to, worth: night.worth_to(@body(to)) }
   @tonight.gifts.push(gift)
@@ -238,6 +283,8 @@ fn Roost.hand_over(edit self, from: Bat, to: Bat) {
 pub fn Roost.share(edit self) {
   claim food_held(@larder.bodies) == food_held(old @larder.bodies)
   claim @tonight.pleas == old @tonight.pleas and @has_only_shared(old self)
+
+  claim @has_same_promises(old self)
 
   // No offer is dropped.
   claim @has_no_offers()
@@ -304,6 +351,7 @@ pub fn Roost.ask(edit self, neighbor: Bat) -> Answer {
   claim if result == :lends {
     @has_handed_over(old self, neighbor, you)
       and @promise == Promise { night: @past.size, lender: neighbor }
+      and @outcomes == old @outcomes
   } else {
     identical(self, old self)
   }
@@ -343,21 +391,24 @@ pub spec fn Roost.has_slept(self, before: Roost, your_appetite: Appetite) -> Boo
     and every bat: Bat { storers.has(bat) == (@body(bat).food > 0) }
 }
 
-pub fn Roost.sleep(edit self, your_appetite: Appetite) {
-  claim @has_slept(old self, your_appetite)
-
-  @tonight.your_body = @body(you)
-  @tonight.your_appetite = your_appetite
-  @tonight.deaths = serve_supper(edit @larder, your_appetite)
-  @tonight.storers = bats.all.filter(bat => @larder.bodies[bat].food > 0)
-  for edit sleeper in @minds { sleeper.sleep(@tonight.deaths) }
-  prove every watcher: Bat {
-    memory.remembers(@minds[watcher], @past + [@tonight], Night {})
-  } by {
-    memory.after_sleep(@minds[watcher], (old @minds)[watcher], @past, old @tonight, @tonight)
+// A promise lapses if its lender has starved. Otherwise it breaks if this was the third night after
+// the loan, unless you've starved.
+pub spec fn Roost.has_judged_promise(self, before: Roost) -> Bool {
+  promise = before.promise else return @has_same_promises(before)
+  number = before.past.size
+  if not @body(promise.lender).is_alive() {
+    @has_ended_promise(before, :lapsed, number)
+  } else if number == promise.night + 3 and @body(you).is_alive() {
+    @has_ended_promise(before, :broken, number)
+  } else {
+    @has_same_promises(before)
   }
+}
 
-  @past.push(replace(edit @tonight, Night {}))
+pub fn Roost.sleep(edit self, your_appetite: Appetite) {
+  claim @has_slept(old self, your_appetite) and @has_judged_promise(old self)
+
+  @end_night(your_appetite)
   promise = @promise else return
   number = @past.size - 1
   if not @body(promise.lender).is_alive() {
@@ -365,6 +416,30 @@ pub fn Roost.sleep(edit self, your_appetite: Appetite) {
   } else if number == promise.due_night() and @body(you).is_alive() {
     @end_promise(:broken, number)
   }
+}
+
+fn Roost.end_night(edit self, your_appetite: Appetite) {
+  claim @has_slept(old self, your_appetite) and @has_same_promises(old self)
+
+  @tonight.your_body = @body(you)
+  @tonight.your_appetite = your_appetite
+  @tonight.deaths = serve_supper(edit @larder, your_appetite)
+  @tonight.storers = bats.all.filter(bat => @larder.bodies[bat].food > 0)
+  for edit sleeper in @minds { sleeper.sleep(@tonight.deaths) }
+  prove every watcher: Bat {
+    every other: Bat {
+      @minds[watcher].about[other].is_gone
+        == ((old @minds)[watcher].about[other].is_gone or @tonight.deaths.has(other))
+    }
+  }
+
+  prove every watcher: Bat {
+    memory.remembers(@minds[watcher], @past + [@tonight], Night {})
+  } by {
+    memory.after_sleep(@minds[watcher], (old @minds)[watcher], @past, old @tonight, @tonight)
+  }
+
+  @past.push(replace(edit @tonight, Night {}))
 }
 
 // Returns the bats that starved.

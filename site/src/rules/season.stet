@@ -43,6 +43,12 @@ pub type Season {
   // A loan may warm the onlookers to its lender, but it comes too late for any more gifts.
   claim if @phase == :supper and @request?.answer != :lends { @roost.has_no_offers() }
   claim @phase == :supper or @request is none
+  // An open promise is to a living neighbor, and while the season lasts it's never overdue.
+  claim if @roost.promise is some(open) {
+    open.lender != you
+      and @roost.body(open.lender).is_alive()
+      and (@phase == :over or @roost.past.size <= open.night + 3)
+  }
   // The record has each of your hunts and suppers, and they account for how you are now.
   claim diary.is_true(@seed, @forecast, @roost.past)
   claim if @phase is :dusk | :over {
@@ -196,6 +202,16 @@ spec fn has_asked(now: Season, before: Season, neighbor: Bat) -> Bool {
     }
 }
 
+// A promise is only made by asking, and only ends with a gift to its lender or with a night.
+spec fn has_tracked_promise(now: Roost, before: Roost, move: Move) -> Bool {
+  match move {
+    :give(to) if before.promise?.lender == to => now.has_ended_promise(before, :kept, now.past.size)
+    :sup(_) => now.has_judged_promise(before)
+    :ask(_) => now.outcomes == before.outcomes
+    else => now.has_same_promises(before)
+  }
+}
+
 // A move that isn't allowed does nothing.
 pub fn Season.play(edit self, move: Move) {
   spec is_allowed = (old self).allows(move)
@@ -227,6 +243,7 @@ pub fn Season.play(edit self, move: Move) {
 
   claim if is_allowed and move is :ask(neighbor) { has_asked(self, old self, neighbor) }
   claim if is_allowed and move is :sup(appetite) { @roost.has_slept(old @roost, appetite) }
+  claim if is_allowed { has_tracked_promise(@roost, old @roost, move) }
   claim if is_allowed { is_in_turn(old @phase, move, @phase) }
 
   if not @allows(move) { return }

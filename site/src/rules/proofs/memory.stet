@@ -54,6 +54,12 @@ pub proof fn after_gift(
   }
 }
 
+pub proof fn after_promise(now: Mind, before: Mind, past: [Night], tonight: Night, ended: Outcome) {
+  require remembers(before, past, tonight)
+  require now.has_noticed_fate(before, ended.promise.lender, ended.fate)
+  claim remembers(now, past, tonight)
+}
+
 pub proof fn after_sleep(now: Mind, before: Mind, past: [Night], tonight: Night, record: Night) {
   require remembers(before, past, tonight) and now.has_slept(before)
   require record.hunts == tonight.hunts
@@ -140,6 +146,7 @@ pub proof fn same_dealings(
   require remembers(one, past, tonight) and remembers(another, other_past, other_night)
   require one.me == another.me and began_alike(one, another)
   require one.about[other].is_gone == another.about[other].is_gone
+  require one.about[other].credit == another.about[other].credit
   require all_look_alike(past, other_past, one.me) and look_alike(tonight, other_night, one.me)
   claim one.about[other] == another.about[other]
 
