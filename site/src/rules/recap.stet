@@ -174,7 +174,7 @@ pub fn night_a_hermit_starves(game: Season) -> Int? {
 
     // With just as many portions as you came to supper with, it eats as you did.
     own = alone.bodies[you]
-    prove if kept_apart { own == record.your_body }
+    prove if kept_apart { own == record.your_body }  // So it always does, if you kept apart.
     has_as_much = own.food == record.your_body.food
     alone.sup(you, if has_as_much { record.your_appetite } else { choose_appetite(own) })
     if not alone.bodies[you].is_alive() { return number }
