@@ -4,6 +4,7 @@
 import codec
 import random
 import sha256 { Sha256 }
+import ./recap
 import ./season { Move, Season }
 
 // These never look at the game, so they stay the same whatever it does. It refuses some of them.
@@ -63,4 +64,31 @@ test "a saved season comes back with the same weather, neighbors, rolls, pleas, 
   }
 
   expect codec.hex(seasons.digest()[..8]) == digest
+}
+
+// The same moves, with a request for a loan before each supper.
+fn saved_moves_with_loans(seed: Int) -> List<Move> {
+  var moves = List<Move>()
+  for at, move in saved_moves(seed) {
+    moves.push(move)
+    if move == :settle { moves.push(:ask(1 + at % 7)) }
+  }
+
+  moves
+}
+
+test "a saved season comes back with the same loans, and their promises end the same way" {
+  set_time_limit(120s)
+  var seasons = Sha256(), fates = Set<Text>()
+  for seed in 999_999_500..1_000_000_500 {
+    game = season.replay(seed, saved_moves_with_loans(seed))
+    seasons.add(chronicle(game))
+    for loan in recap.loans(game) {
+      seasons.add("{loan.promise.lender} lends on {loan.promise.night}: {loan.fate.name}. ")
+      _ = fates.add(loan.fate.name)
+    }
+  }
+
+  expect fates.size == 4
+  expect codec.hex(seasons.digest()[..8]) == "561fa9e1255a8f1e"
 }
