@@ -4,7 +4,7 @@ import ./rules/bats { you }
 import ./rules/players
 import ./rules/promises { Promise }
 import ./rules/script { Script, cacao, fig, indigo, luna, pico }
-import ./rules/season { Phase }
+import ./rules/season { Move, Phase }
 import ./story { open_save, open_script }
 
 with test_tabs
@@ -157,23 +157,34 @@ test "a supper that will kill you doesn't warn that it breaks your promise" {
   expect tab.texts(css(".outcome")) == ["A third empty night will kill you."]
 }
 
-// The first season in which you come home with two portions on the night that Fig's loan is due.
-fn due_with_two_portions() -> Script {
+// Plays one borrower's season after another, until a move leads to a moment like this.
+fn first_moment(is_wanted: fn(Script, Move) -> Bool) -> Script {
   for seed in 0..5000 {
     var played = Script(seed)
     for move in players.play_borrower(seed).1 {
       played = played.then(move)
-      if move is :hunt(_) and played.game.due_tonight() == fig and played.food(you) == 2 {
-        return played
-      }
+      if is_wanted(played, move) { return played }
     }
   }
 
   panic("no season gets there")
 }
 
+test "you're told when there's nobody to ask" {
+  alone = first_moment((it, move) => {
+    home = it.game.roost
+    move == :beg and home.promise is none and home.tonight.pleas.size == home.living().size
+  })
+
+  expect open_script(alone).texts(css(".asking"))
+    == ["You can't ask for a loan, since every neighbor has begged too or starved."]
+}
+
 test "on the due night, you're warned off feasting or giving your last portion away" {
-  due = due_with_two_portions()
+  due = first_moment((it, move) => {
+    move is :hunt(_) and it.game.due_tonight() == fig and it.food(you) == 2
+  })
+
   tab = open_script(due.then(:settle))
   expect tab.texts(css("#modest-outcome .due, #feast-outcome .due")) == [breaks_promise; 2]
   story.load(tab, due.game.seed, due.moves)

@@ -14,7 +14,7 @@ pub view Asking(now: Season) {
     if now.roost.promise is some(promise) {
       <p>"You can't ask for a loan while you owe {cast.name(promise.lender)}."</p>
     } else if @askable.is_empty() {
-      <p>"There's no neighbor left to ask for a loan who didn't beg too."</p>
+      <p>"You can't ask for a loan, since every neighbor has begged too or starved."</p>
     } else {
       <h3>"Ask for a loan?"</h3>
       <p>{advice.on_borrowing(now.night())}</p>

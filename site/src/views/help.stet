@@ -38,9 +38,9 @@ pub view Help(on.close) {
         "grow suspicious. One of your neighbors lies too."
       </Topic>
       <Topic title="Borrow">
-        "If nobody answers your plea, you can ask one neighbor who didn't beg for a loan, unless "
-        "you owe one already. It refuses if it saw you catch something, or if it doubts or resents "
-        "you. Otherwise it lends a portion if it holds two. A friend will lend you its only one, "
+        "If nobody answers your plea, you can ask for a loan from one neighbor who didn't beg, "
+        "unless you owe one already. It refuses if it saw you catch something, or if it doubts or "
+        "resents you. Otherwise it lends a portion if it holds two. A friend lends its only one, "
         "unless it went hungry last night. A refusal costs you nothing."
       </Topic>
       <Topic title="Repay">
