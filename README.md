@@ -20,7 +20,7 @@ On a phone held sideways, which is any window under 500 pixels tall and at least
 
 ## Borrowing a supper
 
-If you've begged, truthfully or not, and nobody has fed you, you may ask one living neighbor who didn't beg for a loan. You can ask once a night, before supper, and not while you have a promise open. You can't take it back. The panel lists whom you can ask, with their hearts and any catch that you saw.
+If you've begged, truthfully or not, and nobody has fed you, you may ask for a loan from one living neighbor who didn't beg. You can ask once a night, before supper, and not while you have a promise open. You can't take it back. The panel lists whom you can ask, with their hearts and any catch that you saw.
 
 The neighbor gives the first answer that fits, by its trust before tonight's grudges. Only you hear a refusal.
 
@@ -49,6 +49,7 @@ While you owe, the panel says whom and by which night, the cave marks the lender
 - A plea is suspicious to those who didn't see the hunt, if the bat begged on three of the six nights before.
 - The season ends early if you starve.
 - A loan on one of the last three nights is due after the season ends, so it can't be broken. If you and your lender starve on the same night, the promise lapses.
+- On the due night, begging, finishing your sharing and each supper that you'd survive all warn you. So does a note beside the button to repay, when you're down to your last portion.
 - A gift spared an empty night if the bat ate it with none of its own food left, that night or later from its store. A bat is taken to eat its own food first, and to pass on gifts first.
 - The ending's hermit hunts where you did, with your luck and no neighbors. When it comes to supper with just as many portions as you came with, it eats as you did. On other nights it feasts just when it holds three or more.
 
@@ -65,14 +66,19 @@ What's proved holds for every seed and every run of moves.
 - Proved: A night is one hunt, one round of sharing and one supper for each living bat. A bat dies at supper exactly when it has no food and has had two empty nights in a row. The dead don't hunt, beg, give or get fed. The season ends just when you starve or finish night 18, and until then you have a move. While sharing, you may give what you hold to any living neighbor, or beg if you haven't given. A move that's refused changes nothing.
 
 **Each bat decides whom to feed from its own reserves and remembered dealings.**
-- Proved: A neighbor's ground, plea and offers come from its own mind and body alone. Each of the neighbors' gifts is the most eager offer at that moment, and sharing goes on until no offer is left. Their sharing takes nothing from you, and never costs a hungry bat its supper. No neighbor feeds a bat that has been fed that night, or a beggar whom it saw catch something.
-- Proved: Each bat's counts of favors, presents, kindnesses, debts, lies, doubts and snubs are exactly those that it has seen earned. Other things being equal, more favors, presents or kindnesses never make it less eager to feed a bat, and more lies, doubts or snubs never make it more eager.
-- Only tested: How much each memory weighs, and so when a bat makes an offer at all, against a plain model. So are which ground each nature picks, when the scrounger dares to lie, and how natures and old friends are dealt.
+- Proved: A neighbor's ground, plea and offers come from its own mind and body alone. Each of the neighbors' gifts, other than a loan, is the most eager offer at that moment, and sharing goes on until no offer is left. Their sharing takes nothing from you, and never costs a hungry bat its supper. No neighbor feeds a bat that has been fed that night, or a beggar whom it saw catch something.
+- Proved: Each bat's counts of favors, presents, kindnesses, debts, lies, doubts, snubs and kept and broken promises are exactly those that it has seen earned. Other things being equal, more favors, presents, kindnesses or kept promises never make it less eager to feed a bat, and more lies, doubts, snubs or broken promises never make it more eager.
+- Only tested: How much each memory but a promise weighs, and so when a bat makes an offer at all, against a plain model. So are which ground each nature picks, when the scrounger dares to lie, and how natures and old friends are dealt.
+
+**Each loan moves one portion and opens one promise, which ends exactly once.**
+- Proved: You can ask just when "Borrowing a supper" says. The answer is the first of its five that fits, and comes from that neighbor's own mind and body alone. A loan is one gift on record, with none after it that night, and never costs its lender a second empty night in a row. A refusal leaves all the food, the minds and the record as they were, and is forgotten after supper.
+- Proved: Only a loan opens a promise, and you never have two open. It's kept, lapses or breaks just as that section says, and how it ended never changes. It only breaks after three whole nights on which you gave the lender nothing. Its end changes each neighbor's trust by just the amounts given there. The ending's list has each promise that ended, and then any that's open as still owed.
+- Only tested: That a season in which you never ask plays out as it did before there were loans, by the 2,000 saves below.
 
 **Nobody learns your true roll unless it saw you hunt.**
-- Proved: A bat knows a catch just if it hunted in the same patch. Take two seasons in which a bat has the same nature and bonds, and has seen the same catches, pleas, gifts and deaths. Its whole mind is the same in both, whatever was rolled out of its sight.
+- Proved: A bat knows a catch just if it hunted in the same patch. Take two seasons in which a bat has the same nature and bonds, and has seen the same catches, pleas, gifts and deaths, and the same promises kept, broken and lapsed. Its whole mind is the same in both, whatever was rolled out of its sight.
 - Only tested: That a bat's patch doesn't depend on its roll. That the neighbors' whole season, gift for gift, is the same if only your unseen rolls differ.
-- Not hidden: What anyone could guess from public acts. Your gifts show that you had food, and a neighbor that sets off for the forest probably has some in store.
+- Not hidden: What anyone could guess from public acts, or you from the answer when you ask for a loan. Your gifts show that you had food, and a neighbor that sets off for the forest probably has some in store.
 
 **The ending shows which friendships kept you alive.**
 - Proved: The record marks a plea as honest just if the bat had no food. It marks a gift as a supper if its receiver had nothing at that moment, or as a life if that came after two empty nights. The ending keeps that mark unless the receiver gave food later that night, and calls no other gift a life. It calls another gift a supper only if its receiver stored food that night.
@@ -82,11 +88,11 @@ What's proved holds for every seed and every run of moves.
 
 **A saved season comes back just as it was played.**
 - It has the same weather, neighbors, rolls, pleas, gifts and deaths. A save holds only a seed and your moves, so a change to the deal, the dice or a neighbor's choices has to leave the seeds that are already in use as they are.
-- Only tested: 2,000 saves, half with older seeds and half with new ones, are compared with digests of how they first played out. Two more are loaded into the page from their stored text.
+- Only tested: 2,000 saves, half with older seeds and half with new ones, are compared with digests of how they first played out, and so are 1,000 in which you ask for loans. Two more are loaded into the page from their stored text.
 
 **Where the proofs stop.** They cover rules/ and the making of the web in scene/web.stet, speak of calls that return, and take it that a roll of the dice always does. season.stet and roost.stet are also proved to trip none of their own guards. Any other guard that's left, such as one on a sum, is checked at run time.
 
-Saving and taking back a gift are only tested, and so is all that the page shows. The news, the advice on pleas and the bats' faces are compared with what you could have seen, over 200 seasons, and the panel is read back through two. All 56 threads are measured against the portraits in both layouts, and each phase is tried on four phones held sideways, in Chromium. The balance is only tested too. The tests play 200 seasons in each style. Over 5,000 each, simple players survived 45% by keeping to themselves, 47% by begging every night, 56% by begging honestly, and 80% by sharing as well. The tests check which sounds are cued, but nobody has listened to them.
+Saving and taking back a gift are only tested, and so is all that the page shows. The news, the advice on pleas and the bats' faces are compared with what you could have seen, over 400 seasons, half of them a borrower's, and the panel is read back through two. All 56 threads are measured against the portraits in both layouts, and each phase is tried on four phones held sideways, in Chromium. Borrowing and repaying are tried by touch and by keyboard in all three layouts. The balance is only tested too. The tests play 200 seasons in each style. Over 5,000 each, simple players who never borrow survived 45% by keeping to themselves, 47% by begging every night, 56% by begging honestly, and 80% by sharing as well. The tests check which sounds are cued, but nobody has listened to them.
 
 ## The code
 
@@ -96,6 +102,6 @@ It's all in site/src.
 - rules/memory.stet says what each bat ought to remember, and rules/diary.stet what the record has to say about you. They're only for the proofs, so keep them apart from the code that they check. The lemmas are in rules/proofs/.
 - scene/ turns a season into a frame of plain data, and paint/ draws that on the canvas.
 - game.stet, playback.stet and hindsight.stet hold the page's state. advice.stet, news.stet and standing.stet have its words, and views/ has its markup.
-- Most page tests share the season in story.tests. knowledge.tests follows many others, and scene/beads.tests has the model of what came of each gift.
+- Most page tests share the season in story.tests, and those of loans write theirs out with rules/script.tests. knowledge.tests follows many others, and scene/beads.tests has the model of what came of each gift.
 
-The page uses Stet's look, icons, dialog, tooltips, shortcuts and data table. A neighbor's history is a panel and not a hover card, since it has to stay open while you choose, and work by touch. The key to the natures is plain text and not tooltips, so that it needs no pointer.
+The page uses Stet's look, icons, dialog, tooltips, shortcuts and data table. A neighbor's history is a panel and not a hover card, since it has to stay open while you choose, and work by touch. The key to the natures is plain text and not tooltips, so that it needs no pointer. The bats that you can ask are buttons and not a menu, so that their hearts and catches are in sight while you choose, and the ending's loans are sentences and not a table.
