@@ -39,6 +39,19 @@ A loan is a gift that answers your plea, and is remembered and counted as one. T
 
 While you owe, the panel says whom and by which night, the cave marks the lender, and you have a button to repay when you're sharing with food in hand. On the due night, the choices that would break the promise warn you, and the next dusk says if it broke or lapsed. A neighbor's history lists the promises that you kept and broke, and the ending lists each loan.
 
+## Asking for one more night
+
+On the due night, once you've begged, you can ask your lender for one more night before supper, whether or not anyone fed you, and even if it begged too. You can ask once for each promise, and can't take it back. Until you have, the due night's warning on begging says that you can.
+
+The lender goes by what it saw of your hunt tonight, and not by its hearts or its food.
+
+- **It saw you catch something:** "Not for a liar." Only you hear that, and it changes nothing.
+- **Otherwise:** "One more night, then." The whole roost hears, and the promise is due a night later, which may be after the season ends. No food moves, and nobody's trust changes.
+
+The promise then ends in one of the same four ways, by its new night. The panel, the warnings and the ending all go by that night, and you still can't borrow while you owe.
+
+**A lie that the lender didn't see gets the extra night too,** even if another bat caught you in it. To the lender it looks just like a failed hunt, and a refusal would mean that it knew a roll that it never saw. Those who did see still hold the lie against you.
+
 ## Where the brief was silent
 
 - The three fatal nights are three **in a row**, as they are for real bats. Each costs a die, and any meal clears them.
@@ -48,8 +61,9 @@ While you owe, the panel says whom and by which night, the cave marks the lender
 - You can't both give and beg on one night. Your gifts come before anyone else's, and you can take them back until you finish sharing.
 - A plea is suspicious to those who didn't see the hunt, if the bat begged on three of the six nights before.
 - The season ends early if you starve.
-- A loan on one of the last three nights is due after the season ends, so it can't be broken. If you and your lender starve on the same night, the promise lapses.
+- A loan on one of the last three nights is due after the season ends, so it can't be broken. Nor can one that's put off on night 18. If you and your lender starve on the same night, the promise lapses.
 - On the due night, begging, finishing your sharing and each supper that you'd survive all warn you. So does a note beside the button to repay, when you're down to your last portion.
+- If you catch nothing and beg with a portion in store, your hunt still failed, so your lender gives you one more night. It does so even if it finds your plea suspicious.
 - A gift spared an empty night if the bat ate it with none of its own food left, that night or later from its store. A bat is taken to eat its own food first, and to pass on gifts first.
 - The ending's hermit hunts where you did, with your luck and no neighbors. When it comes to supper with just as many portions as you came with, it eats as you did. On other nights it feasts just when it holds three or more.
 
