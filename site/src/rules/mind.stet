@@ -273,6 +273,16 @@ pub fn Mind.choose_answer(self, own: Body) -> Answer {
   if own.food > 1 or (own.food == 1 and would_go_without) { :lends } else { :has_none_to_spare }
 }
 
+pub type Patience = waits | wont_wait
+
+// What your lender says when you ask for one more night. It can't tell a catch that it didn't see
+// from bad luck, so that gets the benefit of the doubt.
+pub fn Mind.choose_patience(self) -> Patience {
+  claim (result == :wont_wait) == ((@about[you].tonight.seen_catch else 0) > 0)
+
+  if @about[you].verdict() == :lie { :wont_wait } else { :waits }
+}
+
 table credence(verdict: Verdict) -> Int? {
   :confirmed  => 1
   :plausible  => 0

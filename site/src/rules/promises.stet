@@ -4,10 +4,10 @@ import ./bats { Bat }
 pub const nights_to_repay = 3
 
 // Nights count from 0.
-pub data Promise { night: Size, lender: Bat }
+pub data Promise { night: Size, lender: Bat, is_put_off: Bool = false }
 
 // The last night on which you can repay. It may be after the season's end.
-pub fn Promise.due_night(self) -> Int { @night + nights_to_repay }
+pub fn Promise.due_night(self) -> Int { @night + nights_to_repay + Int(@is_put_off) }
 
 // A promise is still owed if the season ends while it's open.
 pub type Fate = kept | lapsed | broken | still_owed

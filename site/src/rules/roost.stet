@@ -6,7 +6,7 @@ import ./body { Appetite, Body, has_gained, has_supped }
 import ./hunt { Hunts }
 import ./larder { Larder, food_held }
 import ./memory
-import ./mind { Answer, Mind, Nature, Offer, choose_appetite }
+import ./mind { Answer, Mind, Nature, Offer, Patience, choose_appetite }
 import ./night { Gift, Night, Plea, net_gain }
 import ./promises { Fate, Outcome, Promise }
 
@@ -363,6 +363,22 @@ pub fn Roost.ask(edit self, neighbor: Bat) -> Answer {
   }
 
   answer
+}
+
+pub fn Roost.can_ask_for_time(self) -> Bool {
+  promise = @promise else return false
+  not promise.is_put_off
+    and promise.due_night() == @past.size
+    and @tonight.pleas.any(plea => plea.bat == you)
+}
+
+pub fn Roost.ask_for_time(edit self) -> Patience {
+  proved require @can_ask_for_time()
+
+  promise = @promise else panic("no promise is open")
+  patience = @minds[promise.lender].choose_patience()
+  if patience == :waits { @promise = Promise { ..promise, is_put_off: true } }
+  patience
 }
 
 // Each living bat has had one supper, and the dead are as they were.

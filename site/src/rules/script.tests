@@ -43,4 +43,11 @@ pub fn Script.food(self, bat: Bat) -> Int { @game.roost.body(bat).food }
 
 pub fn Script.trust(self, bat: Bat) -> Int { @game.roost.minds[bat].about[you].trust() }
 
+// Plays up to this night, and takes a loan on it.
+pub fn Script.borrow(self, night: Int, lender: Bat) -> Script {
+  script = @until(night, :supper).then(:ask(lender))
+  if script.game.roost.promise is none { panic("the loan is refused") }
+  script
+}
+
 pub fn Script.askable(self) -> List<Bat> { bats.all.filter(bat => @game.allows(:ask(bat))) }

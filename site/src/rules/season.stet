@@ -9,7 +9,7 @@ import ./diary
 import ./dice { Ground, Weather }
 import ./hunt { Hunts, Luck }
 import ./larder { food_held }
-import ./mind { Answer, Nature }
+import ./mind { Answer, Nature, Patience }
 import ./night { Gift, Night, Plea }
 import ./promises { Promise }
 import ./roost { Roost }
@@ -19,8 +19,9 @@ pub const night_count = 18
 pub type Phase = dusk | sharing | supper | over
 
 // Sharing ends with `beg` or `settle`, and then the neighbors make their own gifts. If none
-// answered your plea, you may `ask` one of them for a loan before you `sup`.
-pub type Move = hunt(Ground) | give(Bat) | beg | settle | sup(Appetite) | ask(Bat)
+// answered your plea, you may `ask` one of them for a loan before you `sup`. If you begged on the
+// night that a promise is due, you may `ask_for_time` instead.
+pub type Move = hunt(Ground) | give(Bat) | beg | settle | sup(Appetite) | ask(Bat) | ask_for_time
 pub Move is Json
 
 pub data Request { neighbor: Bat, answer: Answer }
@@ -32,6 +33,8 @@ pub type Season {
   pub readonly phase: Phase = :dusk,
   // This is tonight's request for a loan. It's kept out of the roost, which never hears a refusal.
   pub readonly request: Request? = none,
+  // This is your lender's answer, if you asked for more time tonight.
+  pub readonly patience: Patience? = none,
 }
   // The season ends when you starve or after its last night, and at no other time.
   claim (@phase == :over) == (not @roost.body(you).is_alive() or @roost.past.size == 18)
@@ -159,6 +162,7 @@ pub fn Season.allows(self, move: Move) -> Bool {
     :beg => @phase == :sharing and @roost.tonight.gifts.is_empty()
     :settle => @phase == :sharing
     :ask(neighbor) => @phase == :supper and @request is none and @roost.can_ask(neighbor)
+    :ask_for_time => @phase == :supper and @patience is none and @roost.can_ask_for_time()
     :sup(:modest) => @phase == :supper
     :sup(:feast) => @phase == :supper and @roost.body(you).food >= body.feast_portions
   }
@@ -170,7 +174,7 @@ spec fn is_in_turn(before: Phase, move: Move, after: Phase) -> Bool {
     :hunt(_) => before == :dusk and after == :sharing
     :give(_) => before == :sharing and after == :sharing
     :beg | :settle => before == :sharing and after == :supper
-    :ask(_) => before == :supper and after == :supper
+    :ask(_) | :ask_for_time => before == :supper and after == :supper
     :sup(_) => before == :supper and after is :dusk | :over
   }
 }
@@ -256,8 +260,10 @@ pub fn Season.play(edit self, move: Move) {
       @phase = :supper
     }
     :ask(neighbor) => @request = Request { neighbor, answer: @roost.ask(neighbor) }
+    :ask_for_time => @patience = @roost.ask_for_time()
     :sup(appetite) => {
       @request = none
+      @patience = none
       @roost.sleep(appetite)
       goes_on = @roost.body(you).is_alive() and @roost.past.size < night_count
       @phase = if goes_on { :dusk } else { :over }

@@ -30,7 +30,7 @@ fn tumble_time(index: Int) -> F64 { 0.7 + 0.25 * F64(index) }
 pub fn Cutscene.length(self) -> F64 {
   match @move {
     :hunt(_) => hunt_time
-    :give(_) | :beg | :settle | :ask(_) => @gift_start(@gifts().size)
+    :give(_) | :beg | :settle | :ask(_) | :ask_for_time => @gift_start(@gifts().size)
     :sup(_) => if @deaths().is_empty() { day_time } else { day_time + mourning_time }
   }
 }
@@ -38,7 +38,7 @@ pub fn Cutscene.length(self) -> F64 {
 pub fn Cutscene.frame(self, stage: Layout, time: F64) -> Picture {
   match @move {
     :hunt(_) => @hunting(stage, time)
-    :give(_) | :beg | :settle | :ask(_) => @sharing(stage, time)
+    :give(_) | :beg | :settle | :ask(_) | :ask_for_time => @sharing(stage, time)
     :sup(_) => @sleeping(stage, time)
   }
 }
@@ -48,7 +48,7 @@ pub data Cue { time: F64, sound: Sound }
 
 pub fn Cutscene.cues(self) -> List<Cue> {
   var cues = List<Cue>()
-  if @move is :hunt(_) | :beg | :ask(_) { cues.push(Cue { time: 0.0, sound: :squeak }) }
+  if @move is :hunt(_) | :beg | :ask(_) | :ask_for_time { cues.push(Cue { time: 0.0, sound: :squeak }) }
   if @move is :hunt(_) and @after.roost.tonight.hunts[you] is some(hunt) {
     for index, face in hunt.roll {
       cues.push(Cue {
@@ -112,7 +112,7 @@ fn Cutscene.gifts(self) -> List<Gift> {
 // A plea hangs in the air for a moment before anyone answers it.
 fn Cutscene.gift_start(self, index: Int) -> F64 {
   pause = match @move {
-    :beg | :ask(_) => 1.1
+    :beg | :ask(_) | :ask_for_time => 1.1
     :settle => 0.4
     else => 0.0
   }

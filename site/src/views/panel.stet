@@ -39,6 +39,7 @@ table caption(move: Move) -> Str {
   :beg                => "You call into the dark…"
   :give(_) or :settle => "The roost settles…"
   :ask(_)             => "You turn to a neighbor…"
+  :ask_for_time       => "You turn to your lender…"
   :sup(_)             => "The day goes by…"
 }
 

@@ -1,0 +1,83 @@
+// Asking your lender for one more night.
+import ./bats { Bat, you }
+import ./promises { Fate }
+import ./recap
+import ./script { Script, fig, mora, nettle }
+
+fn Script.due(self) -> Int? { @game.roost.promise.map(it => it.due_night() + 1) }
+
+fn Script.can_ask_for_time(self) -> Bool { @game.allows(:ask_for_time) }
+
+fn Script.trusts(self) -> List<Int> { bats.others.map(bat => @trust(bat)) }
+
+fn Script.catch_seen_by(self, bat: Bat) -> Int? {
+  @game.roost.minds[bat].about[you].tonight.seen_catch
+}
+
+// How each promise ended, and on which night, as the page numbers it.
+fn Script.fates(self) -> List<(Fate, Int)> { recap.loans(@game).map(it => (it.fate, it.night + 1)) }
+
+test "a lender waits one night after a failed hunt, and no longer" {
+  unfed = Script(1_000_000_153).borrow(2, fig).until(5, :supper)
+  expect unfed.game.weather() == :fog and unfed.food(you) == 0 and unfed.due() == 5
+  put_off = unfed.then(:ask_for_time)
+  expect put_off.game.patience == :waits and put_off.due() == 6 and not put_off.can_ask_for_time()
+  expect put_off.game.roost.minds == unfed.game.roost.minds
+  expect put_off.game.roost.larder == unfed.game.roost.larder and put_off.askable().is_empty()
+  expect put_off.until(6, :dusk).trust(fig) == -1
+  again = put_off.until(6, :supper)
+  expect again.game.roost.minds[you].about[you].tonight.is_unanswered()
+  expect not again.can_ask_for_time() and again.askable().is_empty()
+  dusk = again.until(7, :dusk)
+  expect dusk.fates() == [(:broken, 6)] and dusk.trusts() == [-7, -2, -2, -2, -2, -2, -4]
+}
+
+test "you have to beg before you can ask for time, and a plea alone puts nothing off" {
+  home = Script(1_000_000_153).borrow(2, fig).until(5, :sharing)
+  (silent, begged) = (home.then(:settle), home.then(:beg))
+  expect not home.can_ask_for_time() and not silent.can_ask_for_time()
+  for played in [silent, begged] { expect played.until(6, :dusk).fates() == [(:broken, 5)] }
+}
+
+test "a promise that's put off can be kept on its new night" {
+  unlucky = Script(1_000_000_296).borrow(1, mora).until(4, :supper)
+  expect unlucky.catch_seen_by(mora) == 0
+  owing = unlucky.then(:ask_for_time).until(5, :sharing)
+  expect (owing.food(you), owing.trust(mora)) == (2, -1)
+  repaid = owing.then(:give(mora))
+  expect repaid.trust(mora) == 3 and repaid.fates() == [(:kept, 5)]
+}
+
+test "a lender who saw your catch won't wait, and the season goes as if you hadn't asked" {
+  liar = Script(1_000_000_003).borrow(1, fig).until(4, :sharing).then(:beg)
+  expect liar.catch_seen_by(fig) == 2
+  refused = liar.then(:ask_for_time)
+  expect refused.game.patience == :wont_wait and not refused.can_ask_for_time()
+  dusk = refused.until(5, :dusk)
+  expect dusk.fates() == [(:broken, 4)] and dusk.trusts() == [-13, -2, -2, -2, -2, -2, -2]
+  expect dusk.game == liar.until(5, :dusk).game
+}
+
+test "you can ask only on the due night, even if you were fed and your lender begged too" {
+  early = Script(1_000_000_775).borrow(1, mora).until(3, :sharing).then(:beg)
+  expect not early.can_ask_for_time()
+  fed = early.until(4, :supper)
+  expect fed.game.roost.tonight.pleas.any(it => it.bat == mora)
+  expect fed.game.roost.tonight.gifts.any(it => it.from == fig and it.to == you)
+  put_off = fed.then(:ask_for_time)
+  expect put_off.due() == 5 and (fed.food(you), put_off.food(you)) == (1, 1)
+}
+
+test "a promise that's put off on the last night is still owed" {
+  last = Script(1_000_000_013).borrow(15, nettle).until(18, :supper)
+  expect last.until(18, :over).fates() == [(:broken, 18)]
+  over = last.then(:ask_for_time).until(18, :over)
+  expect over.game.roost.body(you).is_alive()
+  expect over.fates() == [(:still_owed, 18)] and over.due() == 19
+}
+
+test "a promise that's put off lapses if you both starve on its new night" {
+  over =
+    Script(1_000_003_077).borrow(8, mora).until(11, :supper).then(:ask_for_time).until(12, :over)
+  expect over.game.roost.past[11].deaths.has(you) and over.fates() == [(:lapsed, 12)]
+}
