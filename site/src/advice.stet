@@ -111,6 +111,10 @@ pub fn on_not_repaying(lender: Bat) -> Text {
   "This breaks your promise to {cast.name(lender)}, if you both see dawn."
 }
 
+pub fn on_asking_for_time(lender: Bat) -> Text {
+  "You can ask just once. {cast.name(lender)} will agree unless it saw you catch something."
+}
+
 pub fn on_giving_elsewhere(lender: Bat) -> Text {
   "Give your last portion to anyone but {cast.name(lender)}, and you'll break your promise."
 }

@@ -90,6 +90,7 @@ test "the terms say when a promise would be due after the season's end" {
 }
 
 const breaks_promise = "This breaks your promise to Fig, if you both see dawn."
+const warning_on_begging = breaks_promise + " But you can then ask for more time."
 
 test "the panel and the cave show whom you owe in every phase, and only the due night warns" {
   set_time_limit(120s)
@@ -105,8 +106,16 @@ test "the panel and the cave show whom you owe in every phase, and only the due 
       expect tab.texts(css(".debt p")) == ["You owe Fig a portion by night 5{ending}"]
       expect tab.texts(css(".perch:has(.owed) .tag")) == ["Fig"]
       expect tab.is_visible("Repay Fig") == (phase == :sharing and owing.food(you) > 0)
-      warnings = if night < 5 or phase == :dusk { 0 } else { tab.count(css(".choice")) }
-      expect tab.texts(css(".choice .due")) == List<Text>.filled(warnings, breaks_promise)
+      warnings: List<Text> = match (night, phase) {
+        (5, :sharing) => [warning_on_begging, breaks_promise]
+        (5, :supper) => [breaks_promise]
+        else => []
+      }
+
+      expect tab.texts(css(".choice .due")) == warnings
+      if not warnings.is_empty() {
+        expect tab.count(css(".choice:not(:has(#time-outcome))")) == warnings.size
+      }
     }
   }
 
@@ -154,7 +163,10 @@ test "the next dusk, and no later one, says that a promise lapsed" {
 test "a supper that will kill you doesn't warn that it breaks your promise" {
   tab = open_script(Script(1_000_000_899).until(3, :supper).then(:ask(cacao)).until(6, :supper))
   expect tab.texts(css(".debt p")) == ["You owe Cacao a portion by night 6, which is tonight."]
-  expect tab.texts(css(".outcome")) == ["A third empty night will kill you."]
+  expect tab.texts(css(".outcome")) == [
+    "You can ask just once. Cacao will agree unless it saw you catch something.",
+    "A third empty night will kill you.",
+  ]
 }
 
 // Plays one borrower's season after another, until a move leads to a moment like this.
@@ -189,7 +201,7 @@ test "on the due night, you're warned off feasting or giving your last portion a
   expect tab.texts(css("#modest-outcome .due, #feast-outcome .due")) == [breaks_promise; 2]
   story.load(tab, due.game.seed, due.moves)
   tab.click(css(".tag", text: "Mora"))
-  expect tab.texts(css(".due")) == [breaks_promise; 2]
+  expect tab.texts(css(".due")) == [breaks_promise, warning_on_begging]
   tab.click("Give Mora a portion")
   last_portion = "Give your last portion to anyone but Fig, and you'll break your promise."
   expect tab.texts(css(".due")) == [last_portion, breaks_promise, last_portion]

@@ -113,7 +113,7 @@ fn choose_by_keyboard(tab: BrowserTab, control: Str, window: BoundingBox) {
   tab.press("enter")
 }
 
-test "in each layout, you can borrow and repay by touch or by keyboard" {
+test "in each layout, you can borrow, repay and ask for time by touch or by keyboard" {
   set_time_limit(120s)
   ((width, height), by_touch) = (each((1366, 800), (360, 740), (568, 320)), each(true, false))
   tab = open_script(unfed())
@@ -124,6 +124,7 @@ test "in each layout, you can borrow and repay by touch or by keyboard" {
     (unfed(), "Ask Nettle", css(".refusal")),
     (unfed(), "Ask Fig", css(".debt")),
     (unfed().then(:ask(fig)).until(3, :sharing), "Repay Fig", css(".kept")),
+    (unfed().then(:ask(fig)).until(5, :supper), "Ask Fig for one more night", css(".reply")),
   ] {
     story.load(tab, played.game.seed, played.moves)
     wait(1s)
@@ -141,7 +142,10 @@ test "held sideways, the list of lenders, the warnings and the list of loans can
   tab = open_script(unfed())
   window = turn_sideways(tab, width, height)
   owing = unfed().then(:ask(fig))
-  for played in [unfed(), owing.until(5, :sharing), owing.until(6, :dusk), owing.until(7, :over)] {
+  for played in [
+    unfed(), owing.until(5, :sharing), owing.until(5, :supper), owing.until(6, :dusk),
+    owing.until(7, :over),
+  ] {
     story.load(tab, played.game.seed, played.moves)
     wait(200ms)
     parts = css(".turn :is(button, .debt, .promise-news, .loans li)")

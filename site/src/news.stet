@@ -2,7 +2,7 @@
 import ./cast
 import ./rules/bats { Bat, you }
 import ./rules/dealings { Verdict }
-import ./rules/mind { Answer }
+import ./rules/mind { Answer, Patience }
 import ./rules/roost { Roost }
 
 pub fn after_sharing(home: Roost) -> List<Text> {
@@ -42,6 +42,11 @@ pub table refusal(answer: Answer) -> Str? {
   :saw_your_catch    => "I saw your catch."
   :distrusts_you     => "I don't trust you."
   :has_none_to_spare => "I have none to spare."
+}
+
+pub table reply(patience: Patience) -> Str {
+  :waits     => "One more night, then."
+  :wont_wait => "Not for a liar."
 }
 
 pub fn at_dusk(home: Roost) -> Text? {

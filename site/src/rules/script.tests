@@ -22,18 +22,20 @@ pub fn Script.then(take self, move: Move) -> Script {
   self
 }
 
+pub fn Script.usual_move(self) -> Move {
+  match @game.phase {
+    :dusk => :hunt(:pasture)
+    :sharing => if @food(you) == 0 { :beg } else { :settle }
+    :supper => :sup(:modest)
+    :over => panic("the season never gets there")
+  }
+}
+
 // Nights are numbered from 1 here, as they are on the page.
 pub fn Script.until(self, night: Int, phase: Phase) -> Script {
   var script = copy self
   while script.game.night() + 1 != night or script.game.phase != phase {
-    move: Move = match script.game.phase {
-      :dusk => :hunt(:pasture)
-      :sharing => if script.food(you) == 0 { :beg } else { :settle }
-      :supper => :sup(:modest)
-      :over => panic("the season never gets there")
-    }
-
-    script = script.then(move)
+    script = script.then(script.usual_move())
   }
 
   script

@@ -48,7 +48,10 @@ pub data Cue { time: F64, sound: Sound }
 
 pub fn Cutscene.cues(self) -> List<Cue> {
   var cues = List<Cue>()
-  if @move is :hunt(_) | :beg | :ask(_) | :ask_for_time { cues.push(Cue { time: 0.0, sound: :squeak }) }
+  if @move is :hunt(_) | :beg | :ask(_) | :ask_for_time {
+    cues.push(Cue { time: 0.0, sound: :squeak })
+  }
+
   if @move is :hunt(_) and @after.roost.tonight.hunts[you] is some(hunt) {
     for index, face in hunt.roll {
       cues.push(Cue {

@@ -48,6 +48,11 @@ pub view Help(on.close) {
         "lender keeps your word, and it trusts you more. Break your word, and it trusts you far "
         "less, and everyone else a little less. If the lender starves first, the promise lapses."
       </Topic>
+      <Topic title="Ask for time">
+        "If you beg on the night that a promise is due, you can ask the lender for one more night, "
+        "once for each promise. It agrees unless it saw you catch something that night, whatever "
+        "its hearts or its food. Asking costs you nothing, and you still can't borrow while you owe."
+      </Topic>
       <section>
         <h3>"Weather"</h3>
         for weather in Weather.all {

@@ -74,6 +74,6 @@ view LastWord(now: Season) {
 view Beg(now: Season, title: Str) {
   <Choice id="beg" title={title} on.click={game.play(:beg)}>
     {advice.on_begging(now.roost.minds[you], now.roost.body(you))}
-    <DueWarning now={now}/>
+    <DueWarning now={now} is_plea={true}/>
   </Choice>
 }

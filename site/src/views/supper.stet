@@ -7,7 +7,7 @@ import ../rules/bats { you }
 import ../rules/body { supper }
 import ../rules/season { Season, night_count }
 import ./asking { Asking }
-import ./debt { DueWarning }
+import ./debt { AskForTime, DueWarning, LendersReply }
 import ./parts { Choice, Name }
 
 pub view Supper(now: Season) {
@@ -17,12 +17,14 @@ pub view Supper(now: Season) {
   if now.request is some(request) and news.refusal(request.answer) is some(words) {
     <p class="refusal"><Name bat={request.neighbor}/>" says: " <q>{words}</q></p>
   }
+  <LendersReply now={now}/>
   <div class="news">
     for line in news.after_sharing(now.roost) { <p>{line}</p> }
   </div>
   if now.request is none and now.roost.minds[you].about[you].tonight.is_unanswered() {
     <Asking now={now}/>
   }
+  <AskForTime now={now}/>
   <Choice id="modest" title={modest_title(@reserves.food)} on.click={game.play(:sup(:modest))}>
     {advice.on_supper(supper(@reserves.food, :modest), @reserves)}
     // A bat that starves breaks no promise.
