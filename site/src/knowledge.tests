@@ -89,7 +89,8 @@ test "each night, the panel has your own catch and food, your witnesses and ever
 
 fn at_every_move(check: fn(Season, Move)) {
   for seed in 0..200 {
-    for (_, moves) in [play_out(seed, Style.all[seed % 4]), play_borrower(seed)] {
+    borrowers = [false, true].map(it => play_borrower(seed, asks_for_time: it))
+    for (_, moves) in [play_out(seed, Style.all[seed % 4])] + borrowers {
       var game = Season(seed)
       for move in moves {
         check(game, move)

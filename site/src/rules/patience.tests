@@ -1,8 +1,10 @@
 // Asking your lender for one more night.
 import ./bats { Bat, you }
+import ./players { play_borrower }
 import ./promises { Fate }
 import ./recap
 import ./script { Script, fig, mora, nettle }
+import ./season { Season }
 
 fn Script.due(self) -> Int? { @game.roost.promise.map(it => it.due_night() + 1) }
 
@@ -80,4 +82,47 @@ test "a promise that's put off lapses if you both starve on its new night" {
   over =
     Script(1_000_003_077).borrow(8, mora).until(11, :supper).then(:ask_for_time).until(12, :over)
   expect over.game.roost.past[11].deaths.has(you) and over.fates() == [(:lapsed, 12)]
+}
+
+test "a lender goes by what it saw itself, and never by your roll, your store or the onlookers" {
+  set_time_limit(120s)
+  var answers = Set<(Text, Bool)>()
+
+  // Few borrowers beg on the due night with just a stored portion, but the last of these does.
+  for seed in List.filled_by(3000, at => at) + [3480] {
+    var game = Season(seed)
+    for move in play_borrower(seed, asks_for_time: true).1 {
+      game.play(move)
+      if move != :ask_for_time { continue }
+      (home, own) = (game.roost, game.roost.minds[you])
+      lender = home.promise?.lender else panic("no promise is open")
+      has_lied = home.tonight.pleas.any(it => it.bat == you and not it.is_honest)
+      circumstance = if home.tonight.hunts[you]?.portions() != 0 {
+        if own.witnesses().has(lender) {
+          "a catch that the lender saw"
+        } else if own.witnesses().is_empty() {
+          "a catch that nobody saw"
+        } else {
+          "a catch that only others saw"
+        }
+      } else if has_lied {
+        "no catch, but a portion in store"
+      } else if home.minds[lender].about[you].verdict() == :suspicious {
+        "no catch, and a suspicious plea"
+      } else {
+        "no catch"
+      }
+
+      _ = answers.add((circumstance, game.patience == :waits))
+    }
+  }
+
+  expect answers == Set<(Text, Bool)>.of([
+    ("a catch that the lender saw", false),
+    ("a catch that nobody saw", true),
+    ("a catch that only others saw", true),
+    ("no catch, but a portion in store", true),
+    ("no catch, and a suspicious plea", true),
+    ("no catch", true),
+  ])
 }

@@ -63,8 +63,8 @@ pub fn play_safe(seed: Int, appetite: Appetite, is_sociable: Bool = false) -> Li
 }
 
 // This player mostly asks someone when it can, and only sometimes repays. It now and then lies,
-// feasts or takes the risky dice.
-pub fn play_borrower(seed: Int) -> (Season, List<Move>) {
+// feasts or takes the risky dice. If it asks for time at all, it does so on most chances.
+pub fn play_borrower(seed: Int, asks_for_time: Bool = false) -> (Season, List<Move>) {
   var game = Season(seed), moves = List<Move>(), rng = random.new(-seed)
   while game.phase != :over {
     lenders = bats.others.filter(bat => game.allows(:ask(bat)))
@@ -72,6 +72,7 @@ pub fn play_borrower(seed: Int) -> (Season, List<Move>) {
     move: Move = match game.phase {
       :dusk => :hunt(if rng.chance(0.8) { :pasture } else { :forest })
       _ if not lenders.is_empty() and rng.chance(0.9) => :ask(lenders[rng.below(lenders.size)])
+      _ if asks_for_time and game.allows(:ask_for_time) and rng.chance(0.9) => :ask_for_time
       _ if game.allows(:give(owed)) and rng.chance(0.4) => :give(owed)
       _ if game.allows(:beg) and rng.chance(0.1) => :beg
       _ if game.allows(:sup(:feast)) and rng.chance(0.3) => :sup(:feast)

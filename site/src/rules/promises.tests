@@ -49,6 +49,16 @@ test "a promise is still owed if you starve on its due night" {
   expect loans(lent.until(6, :over)) == [(3, cacao, :still_owed)]
 }
 
+fn plain_due_night(promise: Promise) -> Int {
+  promise.night + if promise.is_put_off { 4 } else { 3 }
+}
+
+fn saw_your_catch(record: Night, watcher: Bat) -> Bool {
+  own = record.hunts[you] else return false
+  other = record.hunts[watcher] else return false
+  (own.ground, own.patch) == (other.ground, other.patch) and own.portions() > 0
+}
+
 // This reads a promise's fate off the finished record, and never looks at the roost's own account.
 fn plain_outcome(nights: [Night], promise: Promise) -> Outcome {
   for night in promise.night + 1..nights.size {
@@ -58,7 +68,7 @@ fn plain_outcome(nights: [Night], promise: Promise) -> Outcome {
     }
 
     if record.deaths.has(promise.lender) { return Outcome { promise, fate: :lapsed, night } }
-    if night == promise.night + 3 and not record.deaths.has(you) {
+    if night == plain_due_night(promise) and not record.deaths.has(you) {
       return Outcome { promise, fate: :broken, night }
     }
   }
@@ -68,6 +78,7 @@ fn plain_outcome(nights: [Night], promise: Promise) -> Outcome {
 
 test "each loan's promise ends once, as the record says, and before the next is made" {
   set_time_limit(120s)
+  asks_for_time = each(false, true)
 
   // For each promise, this has its fate, whether that came on the due night, and on the last one.
   var kinds = Set<(Fate, Bool, Bool)>()
@@ -76,11 +87,17 @@ test "each loan's promise ends once, as the record says, and before the next is 
   rare_seeds = [1_000_009_165, 1_000_033_008]
   for seed in List.filled_by(3000, at => least_new_seed + at) + rare_seeds {
     var game = Season(seed), made = List<Promise>()
-    for move in play_borrower(seed).1 {
+    for move in play_borrower(seed, asks_for_time: asks_for_time).1 {
       food = game.roost.body(you).food
       game.play(move)
       if move is :ask(lender) and game.roost.body(you).food > food {
         made.push(Promise { night: game.night(), lender })
+      }
+
+      if move == :ask_for_time {
+        edit promise = made[made.size - 1]
+        expect game.night() == promise.night + 3
+        promise.is_put_off = not saw_your_catch(game.roost.tonight, promise.lender)
       }
     }
 
@@ -89,7 +106,7 @@ test "each loan's promise ends once, as the record says, and before the next is 
     for at, outcome in outcomes {
       if at > 0 { expect outcomes[at - 1].night < outcome.promise.night }
       is_last = outcome.night == game.night()
-      _ = kinds.add((outcome.fate, outcome.night == outcome.promise.night + 3, is_last))
+      _ = kinds.add((outcome.fate, outcome.night == plain_due_night(outcome.promise), is_last))
     }
   }
 
@@ -99,13 +116,16 @@ test "each loan's promise ends once, as the record says, and before the next is 
 
 test "a refusal changes nothing that comes after it" {
   set_time_limit(120s)
-  var refusals = 0
+  asks_for_time = each(false, true)
+  var refusals = 0, refusals_of_time = 0
   for seed in 0..500 {
     var game = Season(seed), unasked = List<Move>()
-    for move in play_borrower(seed).1 {
+    for move in play_borrower(seed, asks_for_time: asks_for_time).1 {
       game.play(move)
       if move is :ask(_) and game.request?.answer != :lends {
         refusals += 1
+      } else if move == :ask_for_time and game.patience == :wont_wait {
+        refusals_of_time += 1
       } else {
         unasked.push(move)
       }
@@ -114,5 +134,5 @@ test "a refusal changes nothing that comes after it" {
     expect season.replay(seed, unasked) == game
   }
 
-  expect refusals >= 500
+  expect refusals >= 500 and (refusals_of_time > 0) == asks_for_time
 }

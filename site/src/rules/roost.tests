@@ -99,7 +99,7 @@ fn hunt_in_both(edit worlds: [Roost; 2], edit rng: Rng) {
 }
 
 // You make the same moves in both, so you give only what you could in either.
-fn share_in_both(edit worlds: [Roost; 2], edit rng: Rng, borrows: Bool) {
+fn share_in_both(edit worlds: [Roost; 2], edit rng: Rng, borrows: Bool, asks_for_time: Bool) {
   begs = rng.chance(0.4)
   for to in rng.sample(worlds[0].neighbors(), if begs { 0 } else { 3 }) {
     if worlds.any(it => it.body(you).food == 0) { break }
@@ -112,19 +112,23 @@ fn share_in_both(edit worlds: [Roost; 2], edit rng: Rng, borrows: Bool) {
     if borrows and bats.others.first_where(bat => world.can_ask(bat)) is some(neighbor) {
       _ = world.ask(neighbor)
     }
+
+    if asks_for_time and world.can_ask_for_time() { _ = world.ask_for_time() }
   }
 }
 
 test "the neighbors live the same season, whatever you roll out of their sight" {
-  borrows = each(false, true)
-  var gifts_while_rich = 0
+  (borrows, asks_for_time) = each((false, false), (true, false), (true, true))
+  var gifts_while_rich = 0, nights_put_off = 0
   for seed in 0..200 {
     var rng = random.new(seed)
     natures = List.filled_by(bat_count, _ => Nature.all[rng.below(5)])
     var worlds = [Roost(natures, [(0, 1), (2, 3), (4, 5)]); 2]
     while worlds.all(it => it.body(you).is_alive() and it.past.size < 18) {
       hunt_in_both(edit worlds, edit rng)
-      share_in_both(edit worlds, edit rng, borrows)
+      share_in_both(edit worlds, edit rng, borrows, asks_for_time)
+      expect worlds[0].promise == worlds[1].promise
+      nights_put_off += Int(worlds[0].promise?.is_put_off == true)
       gifts = worlds.map(world => world.tonight.gifts.map(gift => (gift.from, gift.to)))
       expect gifts[0] == gifts[1]
       if worlds[0].body(you).food > 12 { gifts_while_rich += gifts[0].count(it => it.1 == you) }
@@ -140,5 +144,5 @@ test "the neighbors live the same season, whatever you roll out of their sight" 
     }
   }
 
-  expect gifts_while_rich >= 50
+  expect gifts_while_rich >= 50 and (nights_put_off > 0) == asks_for_time
 }
