@@ -12,5 +12,10 @@ pub fn Promise.due_night(self) -> Int { @night + nights_to_repay + Int(@is_put_o
 // A promise is still owed if the season ends while it's open.
 pub type Fate = kept | lapsed | broken | still_owed
 
+// The claims' own count of the nights that you have to repay in.
+pub spec fn Promise.term(self) -> Int {
+  if @is_put_off { 4 } else { 3 }
+}
+
 // How a promise ended, and on which night.
 pub data Outcome { promise: Promise, fate: Fate, night: Int }

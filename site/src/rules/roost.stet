@@ -31,7 +31,8 @@ pub type Roost {
   claim every at, gift in @tonight.gifts {
     @larder.bodies[gift.from].is_alive() and @tonight.is_true_gift(at, @larder.bodies[gift.to])
   }
-  // You're only ever blamed for a promise after three whole nights of giving its lender nothing.
+  // You're only ever blamed for a promise after three whole nights of giving its lender nothing, or
+  // four if it was put off.
   claim every ended in @outcomes { ended.fate != :broken or was_neglected(ended.promise, @past) }
   claim if @promise is some(open) { is_unpaid(open, @past, @tonight) }
   // Everyone knows who has died.
@@ -45,7 +46,8 @@ pub type Roost {
   }
 
 spec fn was_neglected(promise: Promise, past: [Night]) -> Bool {
-  promise.night + 3 < past.size and every number in promise.night + 1..promise.night + 4 {
+  due = promise.night + promise.term()
+  due < past.size and every number in promise.night + 1..due + 1 {
     not past[number].has_gift(you, promise.lender)
   }
 }
@@ -372,8 +374,27 @@ pub fn Roost.can_ask_for_time(self) -> Bool {
     and @tonight.pleas.any(plea => plea.bat == you)
 }
 
+// A lender's answer comes from its own mind alone. If it waits, the promise is put off by one night
+// for the first time, and nothing else changes either way.
+pub spec fn Roost.has_asked_for_time(self, before: Roost, patience: Patience) -> Bool {
+  promise = before.promise else return false
+  patience == before.minds[promise.lender].choose_patience()
+    and not promise.is_put_off
+    and @promise == Promise { ..promise, is_put_off: patience == :waits }
+    and @outcomes == before.outcomes
+    and (@larder, @minds) == (before.larder, before.minds)
+    and (@tonight, @past) == (before.tonight, before.past)
+}
+
 pub fn Roost.ask_for_time(edit self) -> Patience {
   proved require @can_ask_for_time()
+  claim @has_asked_for_time(old self, result)
+  claim if result == :wont_wait { identical(self, old self) }
+
+  // Bad luck is never refused, and no answer gives away a roll that the lender didn't see.
+  spec lender = (old @promise)?.lender else you
+  claim (result == :waits)
+    == (hunt.rolled(@tonight.hunts[you]) == 0 or not hunt.saw(@tonight.hunts, lender, you))
 
   promise = @promise else panic("no promise is open")
   patience = @minds[promise.lender].choose_patience()
@@ -407,14 +428,14 @@ pub spec fn Roost.has_slept(self, before: Roost, your_appetite: Appetite) -> Boo
     and every bat: Bat { storers.has(bat) == (@body(bat).food > 0) }
 }
 
-// A promise lapses if its lender has starved. Otherwise it breaks if this was the third night after
-// the loan, unless you've starved.
+// A promise lapses if its lender has starved. Otherwise it breaks if this was the last night of its
+// term, unless you've starved.
 pub spec fn Roost.has_judged_promise(self, before: Roost) -> Bool {
   promise = before.promise else return @has_same_promises(before)
   number = before.past.size
   if not @body(promise.lender).is_alive() {
     @has_ended_promise(before, :lapsed, number)
-  } else if number == promise.night + 3 and @body(you).is_alive() {
+  } else if number == promise.night + promise.term() and @body(you).is_alive() {
     @has_ended_promise(before, :broken, number)
   } else {
     @has_same_promises(before)

@@ -45,12 +45,22 @@ pub type Season {
   claim if @phase == :sharing { @roost.tonight.gifts.all(gift => gift.from == you) }
   // A loan may warm the onlookers to its lender, but it comes too late for any more gifts.
   claim if @phase == :supper and @request?.answer != :lends { @roost.has_no_offers() }
-  claim @phase == :supper or @request is none
+  claim @phase == :supper or (@request is none and @patience is none)
   // An open promise is to a living neighbor, and while the season lasts it's never overdue.
   claim if @roost.promise is some(open) {
     open.lender != you
       and @roost.body(open.lender).is_alive()
-      and (@phase == :over or @roost.past.size <= open.night + 3)
+      and (@phase == :over or @roost.past.size <= open.night + open.term())
+  }
+  // A lender only answers on the night that its promise first fell due, and nothing else puts it
+  // off.
+  claim if @roost.promise is some(open) and open.is_put_off {
+    @patience == :waits or @roost.past.size > open.night + 3
+  }
+  claim if @patience is some(patience) {
+    @roost.promise is some(open)
+      and @roost.past.size == open.night + 3
+      and open.is_put_off == (patience == :waits)
   }
   // The record has each of your hunts and suppers, and they account for how you are now.
   claim diary.is_true(@seed, @forecast, @roost.past)
@@ -149,6 +159,17 @@ pub fn Season.allows(self, move: Move) -> Bool {
         and not @roost.tonight.has_plea_from(neighbor))
   }
 
+  // Once you've begged on the third night after a loan, you may ask for time, unless you have
+  // already.
+  claim if move == :ask_for_time {
+    result
+      == (@phase == :supper
+        and @patience is none
+        and @roost.tonight.has_plea_from(you)
+        and @roost.promise is some(open)
+        and @roost.past.size == open.night + 3)
+  }
+
   // The game never leaves you without a move.
   claim if move is :hunt(_) { result == (@phase == :dusk) }
   claim if move == :settle { result == (@phase == :sharing) }
@@ -206,12 +227,13 @@ spec fn has_asked(now: Season, before: Season, neighbor: Bat) -> Bool {
     }
 }
 
-// A promise is only made by asking, and only ends with a gift to its lender or with a night.
+// A promise is only made or put off by asking, and only ends with a gift to its lender or with a
+// night.
 spec fn has_tracked_promise(now: Roost, before: Roost, move: Move) -> Bool {
   match move {
     :give(to) if before.promise?.lender == to => now.has_ended_promise(before, :kept, now.past.size)
     :sup(_) => now.has_judged_promise(before)
-    :ask(_) => now.outcomes == before.outcomes
+    :ask(_) | :ask_for_time => now.outcomes == before.outcomes
     else => now.has_same_promises(before)
   }
 }
@@ -225,7 +247,7 @@ pub fn Season.play(edit self, move: Move) {
     @roost.has_heard_each_plea() and every bat: Bat { has_hunted(self, old self, ground, bat) }
   }
 
-  spec is_sharing = move is :give(_) | :beg | :settle | :ask(_)
+  spec is_sharing = move is :give(_) | :beg | :settle | :ask(_) | :ask_for_time
   claim if is_sharing {
     food_held(@roost.larder.bodies) == food_held(old @roost.larder.bodies)
   }
@@ -246,6 +268,10 @@ pub fn Season.play(edit self, move: Move) {
   }
 
   claim if is_allowed and move is :ask(neighbor) { has_asked(self, old self, neighbor) }
+  claim if is_allowed and move == :ask_for_time {
+    @patience is some(patience) and @roost.has_asked_for_time(old @roost, patience)
+  }
+
   claim if is_allowed and move is :sup(appetite) { @roost.has_slept(old @roost, appetite) }
   claim if is_allowed { has_tracked_promise(@roost, old @roost, move) }
   claim if is_allowed { is_in_turn(old @phase, move, @phase) }
