@@ -86,13 +86,17 @@ What's proved holds for every seed and every run of moves.
 
 **Each loan moves one portion and opens one promise, which ends exactly once.**
 - Proved: You can ask just when "Borrowing a supper" says. The answer is the first of its five that fits, and comes from that neighbor's own mind and body alone. A loan is one gift on record, with none after it that night, and never costs its lender a second empty night in a row. A refusal leaves all the food, the minds and the record as they were, and is forgotten after supper.
-- Proved: Only a loan opens a promise, and you never have two open. It's kept, lapses or breaks just as that section says, and how it ended never changes. It only breaks after three whole nights on which you gave the lender nothing. Its end changes each neighbor's trust by just the amounts given there. The ending's list has each promise that ended, and then any that's open as still owed.
+- Proved: Only a loan opens a promise, and you never have two open. It's kept, lapses or breaks just as that section says, by its new night if it has one, and how it ended never changes. It only breaks after three whole nights on which you gave the lender nothing, or four if it was put off. Its end changes each neighbor's trust by just the amounts given there. The ending's list has each promise that ended, and then any that's open as still owed.
 - Only tested: That a season in which you never ask plays out as it did before there were loans, by the 2,000 saves below.
 
+**A promise is put off once at most, by one night.**
+- Proved: You can ask for time just when "Asking for one more night" says, and nothing else puts a promise off. The lender agrees just if you caught nothing or it didn't see your hunt. Asking leaves all the food, the minds and the record as they were. A refusal leaves the promise as it was too, and is forgotten after supper.
+- Only tested: That a season in which you never ask for time plays out as it did before you could, by the first 3,000 saves below.
+
 **Nobody learns your true roll unless it saw you hunt.**
-- Proved: A bat knows a catch just if it hunted in the same patch. Take two seasons in which a bat has the same nature and bonds, and has seen the same catches, pleas, gifts and deaths, and the same promises kept, broken and lapsed. Its whole mind is the same in both, whatever was rolled out of its sight.
+- Proved: A bat knows a catch just if it hunted in the same patch. Take two seasons in which a bat has the same nature and bonds, and has seen the same catches, pleas, gifts and deaths, and the same promises put off, kept, broken and lapsed. Its whole mind is the same in both, whatever was rolled out of its sight.
 - Only tested: That a bat's patch doesn't depend on its roll. That the neighbors' whole season, gift for gift, is the same if only your unseen rolls differ.
-- Not hidden: What anyone could guess from public acts, or you from the answer when you ask for a loan. Your gifts show that you had food, and a neighbor that sets off for the forest probably has some in store.
+- Not hidden: What anyone could guess from public acts, or you from the answer when you ask for a loan or for time. Your gifts show that you had food, and a neighbor that sets off for the forest probably has some in store.
 
 **The ending shows which friendships kept you alive.**
 - Proved: The record marks a plea as honest just if the bat had no food. It marks a gift as a supper if its receiver had nothing at that moment, or as a life if that came after two empty nights. The ending keeps that mark unless the receiver gave food later that night, and calls no other gift a life. It calls another gift a supper only if its receiver stored food that night.
@@ -102,11 +106,11 @@ What's proved holds for every seed and every run of moves.
 
 **A saved season comes back just as it was played.**
 - It has the same weather, neighbors, rolls, pleas, gifts and deaths. A save holds only a seed and your moves, so a change to the deal, the dice or a neighbor's choices has to leave the seeds that are already in use as they are.
-- Only tested: 2,000 saves, half with older seeds and half with new ones, are compared with digests of how they first played out, and so are 1,000 in which you ask for loans. Two more are loaded into the page from their stored text.
+- Only tested: 2,000 saves, half with older seeds and half with new ones, are compared with digests of how they first played out, and so are 1,000 in which you ask for loans, and 1,000 in which you ask for time as well. Two more are loaded into the page from their stored text.
 
 **Where the proofs stop.** They cover rules/ and the making of the web in scene/web.stet, speak of calls that return, and take it that a roll of the dice always does. season.stet and roost.stet are also proved to trip none of their own guards. Any other guard that's left, such as one on a sum, is checked at run time.
 
-Saving and taking back a gift are only tested, and so is all that the page shows. The news, the advice on pleas and the bats' faces are compared with what you could have seen, over 400 seasons, half of them a borrower's, and the panel is read back through two. All 56 threads are measured against the portraits in both layouts, and each phase is tried on four phones held sideways, in Chromium. Borrowing and repaying are tried by touch and by keyboard in all three layouts. The balance is only tested too. The tests play 200 seasons in each style. Over 5,000 each, simple players who never borrow survived 45% by keeping to themselves, 47% by begging every night, 56% by begging honestly, and 80% by sharing as well. The tests check which sounds are cued, but nobody has listened to them.
+Saving and taking back a gift are only tested, and so is all that the page shows. The news, the advice on pleas and the bats' faces are compared with what you could have seen, over 600 seasons, of which 400 are a borrower's, and the panel is read back through two. All 56 threads are measured against the portraits in both layouts, and each phase is tried on four phones held sideways, in Chromium. Borrowing, repaying and asking for time are tried by touch and by keyboard in all three layouts. The balance is only tested too. The tests play 200 seasons in each style. Over 5,000 each, simple players who never borrow survived 45% by keeping to themselves, 47% by begging every night, 56% by begging honestly, and 80% by sharing as well. The tests check which sounds are cued, but nobody has listened to them.
 
 ## The code
 
