@@ -69,38 +69,39 @@ The promise then ends in one of the same four ways, by its new night. The panel,
 
 ## The rules that it keeps
 
-What's proved holds for every seed and every run of moves.
+What's proved holds for every seed and every run of moves. A bat's *mind* is its nature and all that it remembers, and its *reserves* are its food and its hunger. The *record* is the game's true account of each night, from which the ending is made.
 
 **Food moves in whole portions, and sharing never creates or loses any.**
 - Proved: Each living bat rolls the dice that it has the strength for, on the ground that it chose, and is credited with just what it rolled. In sharing, each bat's food changes by just the gifts on record, one portion each. Supper eats and stores what "How to play" says. Every portion caught is held, eaten or spoiled. In every weather the safe die has fewer blank faces, and the risky die pays more on average.
 - Only tested: That the dice are fair, that each bat has its own luck each night, and that the forecast tells you nothing of it.
-- One exception: In a saved season whose seed is under a billion, the forecast hints at your first roll. Those keep their luck so that they still replay, and no new season gets such a seed.
+- One exception: In a saved season whose seed is under a billion, the forecast can give away your first roll. Those keep their luck so that they still replay, and no new season gets such a seed.
 
 **Three empty nights are fatal.**
-- Proved: A night is one hunt, one round of sharing and one supper for each living bat. A bat dies at supper exactly when it has no food and has had two empty nights in a row. The dead don't hunt, beg, give or get fed. The season ends just when you starve or finish night 18, and until then you have a move. While sharing, you may give what you hold to any living neighbor, or beg if you haven't given. A move that's refused changes nothing.
+- Proved: A night is one hunt, one round of sharing and one supper for each living bat. A bat dies at supper exactly when it has no food and has had two empty nights in a row. The dead don't hunt, beg, give or get fed. The season ends just when you starve or finish night 18, and until then you have a move. While sharing, you may give what you hold to any living neighbor, or beg if you haven't given. A move that the rules don't allow changes nothing.
 
 **Each bat decides whom to feed from its own reserves and remembered dealings.**
-- Proved: A neighbor's ground, plea and offers come from its own mind and body alone. Each of the neighbors' gifts, other than a loan, is the most eager offer at that moment, and sharing goes on until no offer is left. Their sharing takes nothing from you, and never costs a hungry bat its supper. No neighbor feeds a bat that has been fed that night, or a beggar whom it saw catch something.
-- Proved: Each bat's counts of favors, presents, kindnesses, debts, lies, doubts, snubs and kept and broken promises are exactly those that it has seen earned. Other things being equal, more favors, presents, kindnesses or kept promises never make it less eager to feed a bat, and more lies, doubts, snubs or broken promises never make it more eager.
-- Only tested: How much each memory but a promise weighs, and so when a bat makes an offer at all, against a plain model. So are which ground each nature picks, when the scrounger dares to lie, and how natures and old friends are dealt.
+- Proved: A neighbor decides where to hunt, whether to beg and whom to feed from its own mind and reserves alone. Loans aside, the neighbor who's most eager to give goes first, and sharing goes on until none wants to give. Their sharing takes nothing from you, and a neighbor that went hungry last night never gives away its last portion. No neighbor feeds a bat that has been fed that night, or a beggar whom it saw catch something.
+- Proved: A bat remembers each good or bad deed that it saw, once, and no others. The good deeds are feeding it, feeding another beggar and keeping a promise to it. The bad ones are lying, begging suspiciously often, keeping plenty while it begged in vain, and breaking a promise. It also counts the portions that it has given. Other things being equal, a good deed never makes it less eager to feed a bat, and a bad one never makes it more eager.
+- Only tested: How much trust each deed wins or loses, apart from promises, and how much trust it takes to be fed, against a plain model. So it isn't proved that a neighbor ever feeds you, or that the trust behind a loan is the right amount. Also only tested are which ground each nature picks, when the scrounger dares to lie, and how natures and old friends are dealt.
 
 **Each loan moves one portion and opens one promise, which ends exactly once.**
-- Proved: You can ask just when "Borrowing a supper" says. The answer is the first of its five that fits, and comes from that neighbor's own mind and body alone. A loan is one gift on record, with none after it that night, and never costs its lender a second empty night in a row. A refusal leaves all the food, the minds and the record as they were, and is forgotten after supper.
+- Proved: You can ask just when "Borrowing a supper" says. The answer is the first of its five that fits, and comes from that neighbor's own mind and reserves alone. A loan is one gift on record, with none after it that night. A lender that went hungry last night keeps a portion for its own supper. A refusal leaves all the food, the minds and the record as they were, and is forgotten after supper.
 - Proved: Only a loan opens a promise, and you never have two open. It's kept, lapses or breaks just as that section says, by its new night if it has one, and how it ended never changes. It only breaks after three whole nights on which you gave the lender nothing, or four if it was put off. Its end changes each neighbor's trust by just the amounts given there. The ending's list has each promise that ended, and then any that's open as still owed.
 - Only tested: That a season in which you never ask plays out as it did before there were loans, by the 2,000 saves below.
+- Not ruled out: A loan can cost its lender its life. One that lends its only portion sleeps hungry, and may starve two nights later because of it.
 
 **A promise is put off once at most, by one night.**
 - Proved: You can ask for time just when "Asking for one more night" says, and nothing else puts a promise off. The lender agrees just if you caught nothing or it didn't see your hunt. Asking leaves all the food, the minds and the record as they were. A refusal leaves the promise as it was too, and is forgotten after supper.
 - Only tested: That a season in which you never ask for time plays out as it did before you could, by the first 3,000 saves below.
 
 **Nobody learns your true roll unless it saw you hunt.**
-- Proved: A bat knows a catch just if it hunted in the same patch. Take two seasons in which a bat has the same nature and bonds, and has seen the same catches, pleas, gifts and deaths, and the same promises put off, kept, broken and lapsed. Its whole mind is the same in both, whatever was rolled out of its sight.
+- Proved: A bat knows another's catch just if they hunted in the same patch of the same ground. A roll that it didn't see leaves no trace in its mind, which depends only on its nature, whom it knew before the season, the catches that it saw, and the pleas, gifts, deaths and promises that everyone knows of.
 - Only tested: That a bat's patch doesn't depend on its roll. That the neighbors' whole season, gift for gift, is the same if only your unseen rolls differ.
-- Not hidden: What anyone could guess from public acts, or you from the answer when you ask for a loan or for time. Your gifts show that you had food, and a neighbor that sets off for the forest probably has some in store.
+- Not hidden: What can be guessed from what a bat does. Your gifts show that you had food, a neighbor that sets off for the forest probably has some in store, and the answer when you ask for a loan can tell you what a neighbor holds.
 
 **The ending shows which friendships kept you alive.**
-- Proved: The record marks a plea as honest just if the bat had no food. It marks a gift as a supper if its receiver had nothing at that moment, or as a life if that came after two empty nights. The ending keeps that mark unless the receiver gave food later that night, and calls no other gift a life. It calls another gift a supper only if its receiver stored food that night.
-- Proved: Each night on which you got a gift that the ending marks as a supper or a life is listed once among your rescues, with its true giver and that mark, and no other night is. The web has one thread from each giver to each bat it fed, with just their gifts as beads, and marks just the bats that starved as dead. The counts of gifts and lies match the record.
+- Proved: The record marks a plea as honest just if the bat had no food. If a bat got a gift while it had nothing, and gave nothing away later that night, the ending says that the gift spared it an empty night, or saved its life if it had had two in a row. No gift saves a life unless its receiver had nothing after two empty nights. A gift to a bat that had food can only spare a night if that bat stored food that night.
+- Proved: The ending counts each night on which you got a gift that spared you or saved your life, once and with its true giver, and counts no other. The web has one thread from each giver to each bat it fed, with one bead for each of those portions, and marks just the bats that starved as dead. The counts of gifts and lies match the record.
 - Proved: If no food passed to or from you all season, the hermit's fate is yours, to the night.
 - Only tested: Which gifts were passed on, and which were stored and lived on later, against a model that follows each portion. So are the hermit's suppers and fate in a season when you gave or were fed, against a plain model, and the words, table and picture that are made from all of this.
 
@@ -108,7 +109,7 @@ What's proved holds for every seed and every run of moves.
 - It has the same weather, neighbors, rolls, pleas, gifts and deaths. A save holds only a seed and your moves, so a change to the deal, the dice or a neighbor's choices has to leave the seeds that are already in use as they are.
 - Only tested: 2,000 saves, half with older seeds and half with new ones, are compared with digests of how they first played out, and so are 1,000 in which you ask for loans, and 1,000 in which you ask for time as well. Two more are loaded into the page from their stored text.
 
-**Where the proofs stop.** They cover rules/ and the making of the web in scene/web.stet, speak of calls that return, and take it that a roll of the dice always does. season.stet and roost.stet are also proved to trip none of their own guards. Any other guard that's left, such as one on a sum, is checked at run time.
+**Where the proofs stop.** They cover rules/ and the making of the web in scene/web.stet. They say what a move does if it finishes, and assume that a roll of the dice always finishes. season.stet and roost.stet are also proved to trip none of their own guards. Any other guard that's left, such as one on a sum, is checked at run time.
 
 Saving and taking back a gift are only tested, and so is all that the page shows. The news, the advice on pleas and the bats' faces are compared with what you could have seen, over 600 seasons, of which 400 are a borrower's, and the panel is read back through two. All 56 threads are measured against the portraits in both layouts, and each phase is tried on four phones held sideways, in Chromium. Borrowing, repaying and asking for time are tried by touch and by keyboard in all three layouts. The balance is only tested too. The tests play 200 seasons in each style. Over 5,000 each, simple players who never borrow survived 45% by keeping to themselves, 47% by begging every night, 56% by begging honestly, and 80% by sharing as well. The tests check which sounds are cued, but nobody has listened to them.
 
