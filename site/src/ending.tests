@@ -1,11 +1,13 @@
 import json
 import test_tabs { BrowserTab, css, wait }
 import ./cast
-import ./rules/bats { you }
+import ./rules/bats { Bat, you }
 import ./rules/body { Appetite }
 import ./rules/night { Worth }
 import ./rules/players { Style, play_out, play_safe }
 import ./rules/recap
+import ./rules/script { cacao, fig, pico }
+import ./rules/season
 import ./scene/layout { Layout }
 import ./scene/point { Point }
 import ./scene/web
@@ -260,6 +262,55 @@ test "each bead on your threads is painted as what it was worth" {
   }
 
   expect Worth.all.all(worth => painted.count(it => it == worth) >= 3)
+}
+
+fn open_feaster(seed: Int) -> BrowserTab {
+  tab = open_save(seed, play_safe(seed, :feast, is_sociable: true))
+  wait(200ms)
+  tab
+}
+
+// Each bead of one thread, as the night of its gift and what it's painted as.
+fn feasters_beads(tab: BrowserTab, seed: Int, from: Bat, to: Bat) -> List<(Int, Worth)> {
+  past = season.replay(seed, play_safe(seed, :feast, is_sociable: true)).roost.past
+  thread = web.weave(past, :wide, you).threads.first_where(it => it.from == from and it.to == to)
+    else panic("no gifts")
+  var beads = List<(Int, Worth)>()
+  for number, record in past {
+    for _ in record.gifts.filter(it => it.from == from and it.to == to) {
+      beads.push((number + 1, worth_painted_at(tab, thread.bead_place(beads.size), :wide)))
+    }
+  }
+
+  beads
+}
+
+test "a gift that you store after a feast, and then live on, spared you an empty night" {
+  // On night 7 you catch 2, Cacao gives you a third, and you feast. On night 8 you catch nothing.
+  seed = 1_000_002_831
+  tab = open_feaster(seed)
+  expect tab.texts(css(".thanks")) == ["Cacao spared you 1 empty night."]
+  expect feasters_beads(tab, seed, cacao, you) == [(7, :supper)]
+
+  // This was the second portion of a feast.
+  expect feasters_beads(tab, seed, pico, you) == [(5, :extra)]
+}
+
+test "of two gifts that could outlast a feast, the older is stored" {
+  // On nights 4 and 5 you catch 2, Fig gives you one more, and you feast. On night 6 you catch
+  // nothing.
+  seed = 1_000_002_709
+  tab = open_feaster(seed)
+  expect tab.texts(css(".thanks")) == ["Fig spared you 2 empty nights."]
+  expect feasters_beads(tab, seed, fig, you) == [(4, :supper), (5, :extra), (12, :supper)]
+}
+
+test "a gift that a neighbor stores after a feast is credited too" {
+  // On night 1 Fig catches 2, you give it a third, and it feasts. On night 2 it catches nothing,
+  // and eats your portion before Luna's.
+  seed = 1_000_000_124
+  expect feasters_beads(open_feaster(seed), seed, you, fig)
+    == [(1, :supper), (3, :extra), (8, :supper)]
 }
 
 test "on a phone, the gifts that pass a bat by don't touch its portrait" {
