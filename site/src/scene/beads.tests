@@ -7,10 +7,10 @@ import ../rules/dice { Face }
 import ../rules/hunt { Hunt, Hunts }
 import ../rules/mind { Nature }
 import ../rules/night { Night, Worth }
-import ../rules/players { Style, next_move, play_borrower }
+import ../rules/players { Style, next_move, play_borrower, play_safe }
 import ../rules/recap { Rescue }
 import ../rules/roost { Roost }
-import ../rules/season { Season }
+import ../rules/season { Season, least_new_seed }
 import ./web
 
 const darling: Bat = 1
@@ -77,40 +77,50 @@ test "the web never says that a bat was spared a night on which it went hungry" 
 // The night of a gift, and its place among that night's gifts.
 type Label = (Int, Int)
 
-// This model labels each portion that's given, and follows it until it's eaten or spoiled. A bat
-// eats its own food first, and passes on what it was given first.
+// This model labels each portion that's given, and follows it until it's eaten or spoiled. A bat's
+// portions stand in line: its own, which have no label, and then its gifts, oldest first. It eats
+// from the front, stores the next in line, and gives from the back.
 type Pantry {
-  caught: [Int; bat_count] = [0; bat_count],
-  given: [List<Label>; bat_count] = [List<Label>(); bat_count],
+  lines: [List<Label?>; bat_count] = [List<Label?>(); bat_count],
   hunger: [Int; bat_count] = [0; bat_count],
   lived_on: Map<Label, Worth> = Map(),
+  outlasted_a_feast: Set<Label> = Set(),
+  // These count the rarer fates, so that a test can tell that it has met them.
   from_store: Int = 0,
+  from_store_after_a_feast: Int = 0,
+  from_store_as_a_second_portion: Int = 0,
 }
 
 fn Pantry.follow_last_night(edit self, home: Roost) {
   number = home.past.size - 1
   for bat in bats.all {
-    @caught[bat] += home.past[number].hunts[bat]?.portions() else 0
+    for _ in 0..(home.past[number].hunts[bat]?.portions() else 0) { @lines[bat].insert(0, none) }
   }
 
   for at, gift in home.past[number].gifts {
-    if @given[gift.from].pop() is none { @caught[gift.from] -= 1 }
-    @given[gift.to].push((number, at))
+    expect @lines[gift.from].pop() is not none
+    @lines[gift.to].push((number, at))
   }
 
   for bat in bats.all {
-    if @caught[bat] > 0 {
-      @caught[bat] -= 1
-    } else if not @given[bat].is_empty() {
-      label = @given[bat].remove(0)
+    (line, own) = (replace(edit @lines[bat], []), home.body(bat))
+    if line.first() is some(some(label)) {
       @lived_on[label] = if @hunger[bat] == 2 { :life } else { :supper }
       @from_store += Int(label.0 < number)
+      @from_store_after_a_feast += Int(@outlasted_a_feast.has(label))
     }
 
-    @caught[bat] = min(@caught[bat], home.body(bat).food)
-    @given[bat].truncate(home.body(bat).food - @caught[bat])
-    @hunger[bat] = home.body(bat).empty_nights
-    expect @caught[bat] + @given[bat].size == home.body(bat).food
+    if own.has_feasted and line[1] is some(label) {
+      @from_store_as_a_second_portion += Int(label.0 < number)
+    }
+
+    if line.get(if own.has_feasted { 2 } else { 1 }) is some(next) {
+      @lines[bat].push(next)
+      if own.has_feasted and next is some(label) { _ = @outlasted_a_feast.add(label) }
+    }
+
+    @hunger[bat] = own.empty_nights
+    expect @lines[bat].size == own.food
   }
 }
 
@@ -130,7 +140,7 @@ fn Pantry.check_ending(self, nights: [Night]) {
   expect recap.rescues(nights) == rescues
 }
 
-test "a gift spared a night just if a bat ate it with none of its own food left" {
+test "a gift spared a night just if it was the first portion that a bat ate at some supper" {
   set_time_limit(120s)
   var pantry = Pantry {}, from_store = 0
   at_every_dawn(home => {
@@ -169,4 +179,22 @@ test "the ending credits a loan or a repayment as it does any other gift" {
 
     pantry.check_ending(game.roost.past)
   }
+}
+
+test "if you feast whenever you can, the ending still credits just the gifts that were lived on" {
+  set_time_limit(120s)
+  var outlasted = 0, feasted_on = 0
+  for seed in least_new_seed..least_new_seed + 1000 {
+    var game = Season(seed), pantry = Pantry {}
+    for move in play_safe(seed, :feast, is_sociable: true) {
+      game.play(move)
+      if move is :sup(_) { pantry.follow_last_night(game.roost) }
+    }
+
+    pantry.check_ending(game.roost.past)
+    outlasted += pantry.from_store_after_a_feast
+    feasted_on += pantry.from_store_as_a_second_portion
+  }
+
+  expect outlasted >= 100 and feasted_on >= 20
 }
