@@ -64,7 +64,9 @@ The promise then ends in one of the same four ways, by its new night. The panel,
 - A loan on one of the last three nights is due after the season ends, so it can't be broken. Nor can one that's put off on night 18. If you and your lender starve on the same night, the promise lapses.
 - On the due night, begging, finishing your sharing and each supper that you'd survive all warn you. So does a note beside the button to repay, when you're down to your last portion.
 - If you catch nothing and beg with a portion in store, your hunt still failed, so your lender gives you one more night. It does so even if it finds your plea suspicious.
-- A gift spared an empty night if the bat ate it with none of its own food left, that night or later from its store. A bat is taken to eat its own food first, and to pass on gifts first.
+- Every bat eats its own food first and then its gifts, oldest first, and stores the next in line. A feast eats the first two. A bat that gives passes on its newest gift first.
+- A gift spared an empty night just if it was the first portion that its bat ate at some supper, that night or later from its store. So a feast's second portion never did, but a gift that was stored after a feast may have.
+- Only a gift on a third empty night is said to save your life. **An earlier gift may have kept you alive too,** since without it a later empty night could have been your third. The ending only says that such a gift spared you an empty night.
 - The ending's hermit hunts where you did, with your luck and no neighbors. When it comes to supper with just as many portions as you came with, it eats as you did. On other nights it feasts just when it holds three or more.
 
 ## The rules that it keeps

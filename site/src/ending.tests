@@ -302,7 +302,8 @@ test "of two gifts that could outlast a feast, the older is stored" {
   seed = 1_000_002_709
   tab = open_feaster(seed)
   expect tab.texts(css(".thanks")) == ["Fig spared you 2 empty nights."]
-  expect feasters_beads(tab, seed, fig, you) == [(4, :supper), (5, :extra), (12, :supper)]
+  expect feasters_beads(tab, seed, fig, you)
+    == [(4, :supper), (5, :extra), (12, :supper), (13, :extra)]
 }
 
 test "a gift that a neighbor stores after a feast is credited too" {

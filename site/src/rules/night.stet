@@ -24,7 +24,8 @@ pub data Night {
   pleas: List<Plea> = [],
   gifts: List<Gift> = [],
   deaths: List<Bat> = [],
-  // These are the bats that kept a portion for the next night.
+  // These are the bats that ate two portions, and those that kept one for the next night.
+  feasters: List<Bat> = [],
   storers: List<Bat> = [],
   // This is how you came to supper, once all the gifts were made, and how you chose to eat.
   your_body: Body = Body {},

@@ -1,5 +1,6 @@
 // Looking back on a season: who fed whom, and what it meant.
 import ./bats { Bat, you }
+import ./body { feast_portions }
 import ./diary
 import ./hunt { Luck }
 import ./larder { Larder }
@@ -46,21 +47,28 @@ fn final_worth(nights: [Night], number: Size, at: Size) -> Worth {
   if passes_on(record.gifts[at + 1..], gift.to) { return :extra }
   if gift.worth != :extra { return gift.worth }
 
-  // A bat eats its own food first, so the store only goes to a gift that's second in line.
+  // A bat eats its own food first, and then its gifts, oldest first.
   had_store = number > 0 and nights[number - 1].storers.has(gift.to)
   ahead = Int(had_store) + catch_of(record, gift.to) + balance(record.gifts[..at], gift.to)
-  is_stored = ahead == 1 and record.storers.has(gift.to)
-  if is_stored and lives_on_store(nights[number + 1..], gift.to) { :supper } else { :extra }
+  if not is_stored(record, gift.to, ahead) { return :extra }
+  if lives_on_store(nights[number + 1..], gift.to) { :supper } else { :extra }
 }
 
-// Whether a stored portion lasts until a night on which its bat catches nothing.
+// Whether a bat stores the portion that has this many ahead of it, which it does with the first
+// that it doesn't eat.
+fn is_stored(record: Night, bat: Bat, ahead: Int) -> Bool {
+  eaten = if record.feasters.has(bat) { feast_portions } else { 1 }
+  ahead == eaten and record.storers.has(bat)
+}
+
+// Whether a stored gift lasts until a night on which its bat catches nothing, and so eats it first.
 fn lives_on_store(later: [Night], bat: Bat) -> Bool {
   for record in later {
     if passes_on(record.gifts, bat) { return false }
     if catch_of(record, bat) == 0 { return true }
 
-    // With a second portion of its own, the bat could fill its store without this one.
-    if catch_of(record, bat) > 1 or not record.storers.has(bat) { return false }
+    // It's older than any other gift, so only the night's catch is ahead of it.
+    if not is_stored(record, bat, catch_of(record, bat)) { return false }
   }
 
   false

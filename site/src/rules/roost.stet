@@ -420,11 +420,13 @@ spec fn all_have_supped(
 // The night goes on record just as it happened.
 pub spec fn Roost.has_slept(self, before: Roost, your_appetite: Appetite) -> Bool {
   record = @past.last() else return false
-  (deaths, storers, your_body) = (record.deaths, record.storers, before.body(you))
+  (deaths, feasters, storers) = (record.deaths, record.feasters, record.storers)
+  your_body = before.body(you)
+  ended = Night { ..before.tonight, deaths, feasters, storers, your_body, your_appetite }
   @tonight == Night {}
-    and @past
-      == before.past + [Night { ..before.tonight, deaths, storers, your_body, your_appetite }]
+    and @past == before.past + [ended]
     and all_have_supped(@larder, before.larder, your_appetite, deaths)
+    and every bat: Bat { feasters.has(bat) == @body(bat).has_feasted }
     and every bat: Bat { storers.has(bat) == (@body(bat).food > 0) }
 }
 
@@ -461,6 +463,7 @@ fn Roost.end_night(edit self, your_appetite: Appetite) {
   @tonight.your_body = @body(you)
   @tonight.your_appetite = your_appetite
   @tonight.deaths = serve_supper(edit @larder, your_appetite)
+  @tonight.feasters = bats.all.filter(bat => @larder.bodies[bat].has_feasted)
   @tonight.storers = bats.all.filter(bat => @larder.bodies[bat].food > 0)
   for edit sleeper in @minds { sleeper.sleep(@tonight.deaths) }
   prove every watcher: Bat {
