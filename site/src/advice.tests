@@ -1,5 +1,9 @@
 import test_tabs { BrowserTab, css }
+import ./rules/bats { you }
+import ./rules/body { Appetite }
+import ./rules/dice { Weather }
 import ./rules/script { Script }
+import ./rules/season { least_new_seed }
 import ./story { open_script }
 
 with test_tabs
@@ -32,4 +36,68 @@ test "the other warnings give two dice, one die or death" {
     (1_000_000_003, 18, "A third empty night will kill you."),
   )
   expect_warning(open_script(Script(seed).until(night, :sharing)), warning)
+}
+
+// Finds a night for each case of your food, your hunger and the next night's weather, if it has
+// one.
+fn nights_of_each_kind(food: Int) -> List<Script> {
+  var found = Map<(Int, Weather?), Script>()
+  for seed in least_new_seed..least_new_seed + 300 {
+    var played = Script(seed)
+    while played.game.phase != :over {
+      next = played.then(played.usual_move())
+      if played.game.phase == :sharing and played.food(you) == food and next.food(you) == food {
+        tomorrow = played.game.forecast.get(played.game.night() + 1)
+        found[(played.game.roost.body(you).empty_nights, tomorrow)] = played
+      }
+
+      played = next
+    }
+  }
+
+  found.values()
+}
+
+// This counts the dice that you really roll after this supper, if you ever roll again.
+fn dice_rolled_after(supper: Script, appetite: Appetite) -> Int? {
+  dusk = supper.then(:sup(appetite))
+  if dusk.game.phase == :over { return none }
+  dusk.then(:hunt(:pasture)).game.roost.tonight.hunts[you]?.roll.size
+}
+
+fn dice_named_in(warning: Str) -> Int? {
+  if warning.contains("one die") { 1 } else if warning.contains("two dice") { 2 } else { none }
+}
+
+test "whatever your hunger and the forecast, the warning before an empty night comes true" {
+  set_time_limit(120s)
+  (tab, nights) = (story.open_at(1, :dusk), nights_of_each_kind(0))
+  expect nights.size == 3 * (Weather.all.size + 1)
+  for sharing in nights {
+    supper = sharing.then(:beg)
+    dawn = supper.then(:sup(:modest)).game
+    for (played, choice) in [(sharing, "#settle-outcome"), (supper, "#modest-outcome")] {
+      story.load(tab, played.game.seed, played.moves)
+      warning = tab.texts(css(choice))[0]
+      expect dice_named_in(warning) == dice_rolled_after(supper, :modest)
+      expect warning.contains("will kill you") == not dawn.roost.body(you).is_alive()
+      expect warning.contains("last night")
+        == (dawn.phase == :over and dawn.roost.body(you).is_alive())
+      expect not warning.contains("storm") or dawn.weather() == :storm
+    }
+  }
+}
+
+test "whatever the forecast, a feast promises an extra die just when you then roll one" {
+  set_time_limit(120s)
+  tab = story.open_at(1, :dusk)
+  nights = nights_of_each_kind(2).filter(it => it.game.roost.body(you).empty_nights == 0)
+  expect nights.size == Weather.all.size + 1
+  for sharing in nights {
+    supper = sharing.then(:settle)
+    story.load(tab, supper.game.seed, supper.moves)
+    gains_one = dice_rolled_after(supper, :modest) is some(count)
+      and dice_rolled_after(supper, :feast) == count + 1
+    expect tab.has_text(css("#feast-outcome"), "an extra die") == gains_one
+  }
 }
