@@ -12,6 +12,8 @@ A dice game about sharing bad luck. You're the newcomer in a roost of eight vamp
 2. **Back at the roost,** feed the neighbors who beg, keep to yourself, or beg, hungry or not. Pick a bat to see what it remembers about you.
 3. **At supper,** eat one portion, or feast on two for an extra die. You can store one more, and the rest spoils.
 
+If you have no supper, you're warned of how many dice an empty night will leave you, counting tomorrow's storm, or that it will kill you. On night 18, a first or second empty night costs nothing, and the warning says so.
+
 If you beg and nobody comes, you can ask for a loan, as the next section says.
 
 When the season ends, a web of gifts opens on your threads to show who kept you alive, and each thread and bead keeps clear of the other six bats' portraits. A table unmasks each neighbor's nature, and a key below it says what the five natures mean. From your first move until then, "New season" asks before it starts over. "How to play" on the page has the weather and the keys. The game is saved in the browser after each move, and sound is off until you turn it on.

@@ -1,4 +1,5 @@
-// What the page tells you before each choice. It's all worked out from your own mind and body.
+// What the page tells you before each choice. It's all worked out from your own mind and body, and
+// the forecast.
 import ./cast
 import ./rules/bats { Bat }
 import ./rules/body { Body, Supper }
@@ -75,9 +76,9 @@ pub fn on_begging(own: Mind, reserves: Body) -> Text {
   "{truth} You've begged so often that any who didn't see will hold it against you."
 }
 
-pub fn on_settling(own: Mind, reserves: Body) -> Text {
+pub fn on_settling(own: Mind, reserves: Body, tomorrow: Weather?) -> Text {
   if reserves.food == 0 {
-    return "You have no supper. {on_empty_night(reserves.empty_nights)}"
+    return "You have no supper. {on_empty_night(reserves.empty_nights, tomorrow)}"
   }
 
   var outcome = "Take {portions(reserves.food)} to supper."
@@ -119,14 +120,17 @@ pub fn on_giving_elsewhere(lender: Bat) -> Text {
   "Give your last portion to anyone but {cast.name(lender)}, and you'll break your promise."
 }
 
-pub fn on_supper(meal: Supper, reserves: Body) -> Text {
-  if meal.eaten == 0 { return on_empty_night(reserves.empty_nights) }
+pub fn on_supper(meal: Supper, reserves: Body, tomorrow: Weather?) -> Text {
+  if meal.eaten == 0 { return on_empty_night(reserves.empty_nights, tomorrow) }
   plan = "Eat {meal.eaten}, store {if meal.stored == 0 { "none" } else { "{meal.stored}" }}"
   if meal.spoiled == 0 { "{plan}." } else { "{plan}, and let {meal.spoiled} spoil." }
 }
 
-table on_empty_night(empty_nights: Int) -> Str {
-  0    => "An empty night will leave you with two dice."
-  1    => "A second empty night will leave you with one die."
-  else => "A third empty night will kill you."
+// A storm never takes your last die, so it makes no difference after a second empty night.
+table on_empty_night(empty_nights: Int, tomorrow: Weather?) -> Str {
+  0 or 1 | none         => "It's the last night, and going hungry won't kill you."
+  0      | some(:storm) => "An empty night will leave you with one die in tomorrow's storm."
+  0      | _            => "An empty night will leave you with two dice."
+  1      | _            => "A second empty night will leave you with one die."
+  _      | _            => "A third empty night will kill you."
 }

@@ -122,6 +122,9 @@ pub fn Season.night(self) -> Int {
 
 pub fn Season.weather(self) -> Weather { @forecast[@night()] }
 
+// This is none on the last night.
+pub fn Season.weather_tomorrow(self) -> Weather? { @forecast.get(@night() + 1) }
+
 pub fn Season.ground_of(self, neighbor: Bat) -> Ground {
   @roost.minds[neighbor].choose_ground(@roost.body(neighbor))
 }

@@ -65,7 +65,7 @@ view LastWord(now: Season) {
     title={if now.allows(:beg) { "Keep to yourself" } else { "Done sharing" }}
     on.click={game.play(:settle)}
   >
-    {advice.on_settling(now.roost.minds[you], @reserves)}
+    {advice.on_settling(now.roost.minds[you], @reserves, now.weather_tomorrow())}
     <DueWarning now={now}/>
   </Choice>
   if now.allows(:beg) and @reserves.food > 0 { <Beg now={now} title="Pretend to be hungry"/> }

@@ -26,13 +26,13 @@ pub view Supper(now: Season) {
   }
   <AskForTime now={now}/>
   <Choice id="modest" title={modest_title(@reserves.food)} on.click={game.play(:sup(:modest))}>
-    {advice.on_supper(supper(@reserves.food, :modest), @reserves)}
+    {advice.on_supper(supper(@reserves.food, :modest), @reserves, now.weather_tomorrow())}
     // A bat that starves breaks no promise.
     if @reserves.food > 0 or @reserves.condition() != :starving { <DueWarning now={now}/> }
   </Choice>
   if now.allows(:sup(:feast)) {
     <Choice id="feast" title="Feast" on.click={game.play(:sup(:feast))}>
-      {advice.on_supper(supper(@reserves.food, :feast), @reserves)}
+      {advice.on_supper(supper(@reserves.food, :feast), @reserves, now.weather_tomorrow())}
       if now.night() + 1 < night_count { " You'll roll an extra die tomorrow." }
       <DueWarning now={now}/>
     </Choice>
