@@ -37,3 +37,23 @@ test "a season with an older seed comes back in the middle of a night" {
   expect tab.texts(css(".reserves dd, .turn h2, .news p"))
     == ["4", "0 of 3", "Nobody came", "Indigo fed Mora."]
 }
+
+const notice =
+  "Your saved season couldn't be read, so this is a new one. " + "Your first move will replace it."
+
+const with_unknown_move = `{"seed":1000000009,"moves":[{"hunt":"pasture"},"dance"]}`
+
+test "a save that can't be read is reported, and left as it was until your first move" {
+  text = each(with_unknown_move, "hello")
+  tab = open_stored(text)
+  expect tab.is_visible(notice)
+  tab.reload()
+  expect tab.is_visible(notice) and tab.stored(:local, "season") == text
+
+  tab.click("Safe dice: the pasture")
+  expect not tab.is_visible(notice)
+  tab.click("Skip")
+  landed = tab.screen()
+  tab.reload()
+  expect not tab.is_visible(notice) and tab.screen() == landed
+}
