@@ -96,8 +96,10 @@ test "a whole season can be played through" {
 test "every phase fits a phone" {
   set_time_limit(120s)
   tab = open_at(18, each(Phase.all))
-  tab.resize(360, 740)
-  expect not tab.overflows_horizontally(css("html"))
+  for width in [360, 359, 340, 320] {
+    tab.resize(width, 740)
+    expect not tab.overflows_horizontally(css("html"))
+  }
 }
 
 test "a damaged save, or one with moves out of turn, still gives a game" {
