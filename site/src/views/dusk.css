@@ -19,3 +19,8 @@
 
 :global(.sideways) .faces { flex-wrap: wrap; gap: 0.2rem; }
 :global(.sideways) .face { width: 1.65rem; height: 1.65rem; padding: 0.2rem; font-size: 0.6rem; }
+
+@media (width < 360px) {
+  .faces { gap: 0.2rem; }
+  .face { width: 1.65rem; height: 1.65rem; padding: 0.2rem; font-size: 0.6rem; }
+}
