@@ -18,6 +18,8 @@ If you beg and nobody comes, you can ask for a loan, as the next section says.
 
 When the season ends, a web of gifts opens on your threads to show who kept you alive, and each thread and bead keeps clear of the other six bats' portraits. A table unmasks each neighbor's nature, and a key below it says what the five natures mean. From your first move until then, "New season" asks before it starts over. "How to play" on the page has the weather and the keys. The game is saved in the browser after each move, and sound is off until you turn it on.
 
+If the saved season can't be read, the page starts a new one, and says so at the top of the window until you move or start another season. Until then, the save is left as it was. A tab that already has a season on the screen just goes on with it.
+
 On a phone held sideways, which is any window under 500 pixels tall and at least 560 wide, the page doesn't scroll. The cave is on the left, and the panel scrolls beside it, with your food and empty nights pinned at its top. As on an upright phone, you pick a bat to give it a present.
 
 ## Borrowing a supper

@@ -35,6 +35,19 @@ main {
 
 .masthead .tools { display: flex; }
 
+/* This stays in the window, since a reload may bring the page back scrolled down. */
+.unreadable {
+  position: sticky;
+  top: 0;
+  z-index: 1;
+  margin: 0 0 0.5rem;
+  padding: 0.35rem 0.75rem;
+  border: 1px solid var(--blood);
+  border-radius: 10px;
+  background: #4a1a30;
+  line-height: 1.3;
+}
+
 .board {
   display: grid;
   grid-template-columns: minmax(0, 1fr) 23rem;
@@ -73,6 +86,9 @@ main.sideways {
   height: 100dvh;
   padding: 0.5rem;
 }
+
+main.sideways:has(.unreadable) { grid-template-rows: auto auto minmax(0, 1fr); }
+.sideways .unreadable { margin: 0; font-size: 0.85rem; }
 
 .sideways .board { display: contents; }
 .sideways .masthead { flex-wrap: nowrap; gap: 0.25rem; margin: 0; }

@@ -39,6 +39,11 @@ view Page() {
     on.keydown={if @listener.press(event, commands.all) is some(chosen) { run(chosen) }}
   >
     <Masthead on.help={@shows_help = true}/>
+    if game.is_stand_in {
+      <p class="unreadable" role="alert">
+        "Your saved season couldn't be read, so this is a new one. Your first move will replace it."
+      </p>
+    }
     <div class="board">
       <Stage/>
       <div id="column" class="column">

@@ -16,6 +16,10 @@ live save = storage.slot("season", Save { seed: @first_seed }, on.outside_change
 
 pub live now = replay(@save.value.seed, @save.value.moves)
 
+// A new season stands in for a save that can't be read, which is left alone until you move. A page
+// that already has a season goes on with it, whatever the storage holds.
+pub live is_stand_in = @save.is_unreadable and @save.found is none
+
 // A season isn't over for you until its ending is on the screen.
 pub live is_under_way = not @save.value.moves.is_empty() and @shown.phase != :over
 

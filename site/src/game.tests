@@ -60,7 +60,7 @@ test "a save that can't be read is reported, and left as it was until your first
 
 test "whatever is stored, the page either opens that season or says that it couldn't" {
   set_time_limit(120s)
-  tab = open_tab("/")
+  tab = open_stored(unfinished)
   var damaged: List<Text> = ["null", "[]", `{"moves":[]}`, `{"seed":"255"}`, `{"seed":1e99}`]
   for move in [`{"give":8}`, `{"hunt":"cave"}`, "7"] {
     damaged.push(unfinished.replace(`"beg"`, move))
@@ -76,6 +76,10 @@ test "whatever is stored, the page either opens that season or says that it coul
   ]
   for at, text in damaged {
     tab.store(:local, "season", text)
+
+    // The season that's on the screen isn't a new one, so there's nothing to say until a reload.
+    expect not tab.is_visible(notice) and tab.is_visible("Night 2 of 18")
+    tab.reload()
     expect tab.is_visible(notice) and tab.is_visible("Night 1 of 18")
     expect tab.stored(:local, "season") == text
     tab.store(:local, "season", readable[at % readable.size])

@@ -15,4 +15,4 @@ canvas { display: block; width: 100%; }
   .stage { position: sticky; top: 0.5rem; }
 }
 
-:global(.sideways) .stage { position: relative; top: 0; grid-row: 1 / 3; grid-column: 1; align-self: center; }
+:global(.sideways) .stage { position: relative; top: 0; grid-row: 1 / -1; grid-column: 1; align-self: center; }
