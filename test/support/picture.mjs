@@ -2,11 +2,19 @@
 import assert from "node:assert"
 import { inflateSync } from "node:zlib"
 
+function nearest(target, values) {
+  return values.reduce((best, it) => (Math.abs(target - it) < Math.abs(target - best) ? it : best))
+}
+
 // A row is stored as its difference from a guess, which PNG makes in one of five ways.
 function guess(filter, left, above, corner) {
-  if (filter < 4) return [0, left, above, (left + above) >> 1][filter]
-  const gap = value => Math.abs(left + above - corner - value)
-  return [left, above, corner].reduce((best, next) => (gap(next) < gap(best) ? next : best))
+  switch (filter) {
+    case 0: return 0
+    case 1: return left
+    case 2: return above
+    case 3: return (left + above) >> 1
+    default: return nearest(left + above - corner, [left, above, corner])
+  }
 }
 
 export function decodePng(png) {
