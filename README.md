@@ -3,7 +3,7 @@
 A dice game about sharing bad luck. You're the newcomer in a roost of eight vampire bats, with 18 nights to live through. It's a web page drawn on a 2D canvas, and written in Stet, whose pages are experimental.
 
     stet run --watch    # serves the page, and prints its address
-    stet test           # needs Node 22.15 or later, and Chromium
+    stet test --scripts # needs Node 22.15 or later, and Chromium
     stet prove
 
 ## How to play
@@ -21,6 +21,8 @@ When the season ends, a web of gifts opens on your threads to show who kept you 
 If the saved season can't be read, the page starts a new one, and says so at the top of the window until you move or start another season. Until then, the save is left as it was. A tab that already has a season on the screen just goes on with it.
 
 On a phone held sideways, which is any window under 500 pixels tall and at least 560 wide, the page doesn't scroll. The cave is on the left, and the panel scrolls beside it, with your food and empty nights pinned at its top. As on an upright phone, you pick a bat to give it a present.
+
+With forced colors on, the words take your theme's colors, dark or light. The canvas, the dice's faces, the drops of food, the hearts in the cave and the web's key keep their own, and tonight is highlighted in the forecast.
 
 ## Borrowing a supper
 
@@ -121,12 +123,14 @@ Saving and taking back a gift are only tested, and so is all that the page shows
 
 ## The code
 
-It's all in site/src.
+The page is all in site/src.
 
 - rules/ is the game, with no vars or views. Start at season.stet. A season is replayed from its seed and your moves, and saves.tests checks that it still comes back as it was played.
 - rules/memory.stet says what each bat ought to remember, and rules/diary.stet what the record has to say about you. They're only for the proofs, so keep them apart from the code that they check. The lemmas are in rules/proofs/.
 - scene/ turns a season into a frame of plain data, and paint/ draws that on the canvas.
 - game.stet, playback.stet and hindsight.stet hold the page's state. advice.stet, news.stet and standing.stet have its words, and views/ has its markup.
 - Most page tests share the season in story.tests, and those of loans write theirs out with rules/script.tests. knowledge.tests follows many others, and scene/beads.tests has the model of what came of each gift.
+
+test/high_contrast.mjs, at the top of the project, is a Node script, since Stet's page tests can't turn forced colors on.
 
 The page uses Stet's look, icons, dialog, tooltips, shortcuts and data table. A neighbor's history is a panel and not a hover card, since it has to stay open while you choose, and work by touch. The key to the natures is plain text and not tooltips, so that it needs no pointer. The bats that you can ask are buttons and not a menu, so that their hearts and catches are in sight while you choose, and the ending's loans are sentences and not a table.

@@ -30,3 +30,8 @@ li[aria-current="true"] { background: var(--gold); color: #241629; }
 .narrow .past { display: none; }
 
 :global(.sideways) .calendar { flex: 1; order: 0; font-size: 0.85rem; }
+
+@media (forced-colors: active) {
+  .past { opacity: 0.5; }
+  li[aria-current="true"] { forced-color-adjust: none; background: Highlight; color: HighlightText; }
+}

@@ -24,3 +24,8 @@
   .faces { gap: 0.2rem; }
   .face { width: 1.65rem; height: 1.65rem; padding: 0.2rem; font-size: 0.6rem; }
 }
+
+/* A die keeps its colors, and the outline sets it off from any theme's background. */
+@media (forced-colors: active) {
+  .face { forced-color-adjust: none; outline: 1px solid CanvasText; }
+}

@@ -49,3 +49,11 @@ i { width: 1em; height: 1em; border: 2px solid; border-radius: 50%; }
   hgroup { top: 1cqw; }
   hgroup h2 { font-size: 12px; }
 }
+
+/* The web keeps its colors in any theme, so its portraits and its key have to keep theirs. */
+@media (forced-colors: active) {
+  .knot { forced-color-adjust: none; border: 0; background: none; }
+  .knot span { forced-color-adjust: auto; }
+  label { background: Canvas; }
+  ul { forced-color-adjust: none; padding: 0.2em 0.5em; background: #151029; color: white; }
+}

@@ -35,3 +35,7 @@
 .cracked { color: #9fc4ff; }
 
 :global(.sideways) .choice { gap: 0; padding: 0.3rem 0.75rem; }
+
+@media (forced-colors: active) {
+  .drops { forced-color-adjust: none; }
+}

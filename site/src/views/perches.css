@@ -86,3 +86,12 @@ button.tag:is(:hover, [aria-pressed="true"]) { background: #ffffff14; }
 }
 
 @keyframes pop { from { scale: 0.4; opacity: 0; } }
+
+/* The cave is dark in any theme, so only the words over it take the theme's colors. */
+@media (forced-colors: active) {
+  button.tag { forced-color-adjust: none; border-color: transparent; }
+  button.tag[aria-pressed="true"] { border-color: white; }
+  button.tag :global(b) { forced-color-adjust: auto; }
+  button.tag :global(.hearts) { padding: 0.1em; border-radius: 0.3em; background: #0d0a18; color: white; }
+  .give { background: ButtonFace; }
+}
