@@ -1,10 +1,10 @@
 import json
-import test_tabs { BrowserTab, css, wait }
+import test_tabs { BrowserTab, TestColor, css, wait }
 import ./cast
 import ./rules/bats { Bat, you }
 import ./rules/body { Appetite }
 import ./rules/night { Worth }
-import ./rules/players { Style, play_out, play_safe }
+import ./rules/players { Style, play_devoted, play_out, play_safe }
 import ./rules/recap
 import ./rules/script { cacao, fig, pico }
 import ./rules/season
@@ -236,10 +236,14 @@ test "the ending's words and figures match the record of other seasons too" {
   expect tab.texts(css(".ledger")) == ["The roost caught {caught} portions: {fates}"]
 }
 
+fn pixel_at(tab: BrowserTab, at: Point, stage: Layout) -> TestColor {
+  scale = tab.bounding_box(css("canvas")).width / stage.width
+  tab.color_at(css("canvas"), at.x * scale, at.y * scale)
+}
+
 // A star is pale, a supper is red and an extra is dark, though a star's glow tints those beside it.
 fn worth_painted_at(tab: BrowserTab, at: Point, stage: Layout) -> Worth {
-  scale = tab.bounding_box(css("canvas")).width / stage.width
-  pixel = tab.color_at(css("canvas"), at.x * scale, at.y * scale)
+  pixel = pixel_at(tab, at, stage)
   if pixel.r < 200 { :extra } else if pixel.g < 200 { :supper } else { :life }
 }
 
@@ -332,5 +336,38 @@ test "on a phone, the gifts that pass a bat by don't touch its portrait" {
     at = thread.bead_place(index) * (canvas.width / 520.0)
     expect (at.x - middle.x).hypot(at.y - middle.y) > portrait.width / 2.0 + 5.0
     expect worth_painted_at(tab, thread.bead_place(index), :narrow) == worth
+  }
+}
+
+// A red bead can be picked out if it's red all over, and no other red one reaches it.
+fn count_red_beads(tab: BrowserTab, thread: web.Thread, stage: Layout) -> Int {
+  var counted = List<Point>()
+  for index, worth in thread.beads {
+    if worth != :supper { continue }
+    at = thread.bead_place(index)
+    is_whole = [(0.0, 0.0), (4.0, 0.0), (-4.0, 0.0), (0.0, 4.0), (0.0, -4.0)].all(((x, y)) => {
+      pixel = pixel_at(tab, at + Point(x, y) * stage.bat_scale, stage)
+      pixel.r > 200 and pixel.g < 130
+    })
+
+    is_apart = counted.all(it => (it.x - at.x).hypot(it.y - at.y) >= 17.0 * stage.bat_scale)
+    if is_whole and is_apart { counted.push(at) }
+  }
+
+  counted.size
+}
+
+test "on a crowded thread, you can count the beads that spared a night" {
+  set_time_limit(120s)
+  (width, height, stage) = each((1280, 800, Layout.wide), (390, 800, :narrow), (844, 390, :narrow))
+  (game, moves) = play_devoted(1_000_002_098, fig)
+  tab = open_save(game.seed, moves)
+  tab.resize(width, height)
+  wait(200ms)
+  threads = web.weave(game.roost.past, stage, you).threads
+  for (from, to, portions, red) in [(you, fig, 65, 4), (fig, you, 15, 3)] {
+    thread = threads.first_where(it => it.from == from and it.to == to) else panic("no gifts")
+    expect thread.beads.size == portions and thread.beads.count(it => it == :supper) == red
+    expect count_red_beads(tab, thread, stage) == red
   }
 }

@@ -85,3 +85,21 @@ pub fn play_borrower(seed: Int, asks_for_time: Bool = false) -> (Season, List<Mo
 
   (game, moves)
 }
+
+// This player takes the risky dice just when it has food in store, and gives one friend all but one
+// portion. It never feasts, and begs when it holds nothing.
+pub fn play_devoted(seed: Int, friend: Bat) -> (Season, List<Move>) {
+  var game = Season(seed), moves = List<Move>()
+  while game.phase != :over {
+    move: Move = match game.phase {
+      :supper => :sup(:modest)
+      _ if game.roost.body(you).food > 1 and game.allows(:give(friend)) => :give(friend)
+      else => next_move(game, :taker)
+    }
+
+    game.play(move)
+    moves.push(move)
+  }
+
+  (game, moves)
+}
