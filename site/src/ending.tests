@@ -357,6 +357,24 @@ fn count_red_beads(tab: BrowserTab, thread: web.Thread, stage: Layout) -> Int {
   counted.size
 }
 
+test "on the most crowded threads, nothing is painted over a red bead or a star" {
+  set_time_limit(120s)
+  (seed, suppers, lives) = each((1_000_005_268, 10, 0), (1_000_003_304, 5, 2))
+  (game, moves) = play_devoted(seed, 1 + seed % 7)
+  tab = open_save(seed, moves)
+  tab.resize(844, 390)
+  wait(200ms)
+  threads = web.weave(game.roost.past, :narrow, you).threads
+  thread = threads.max_by(it => it.beads.size) else panic("no gifts")
+  expect count_red_beads(tab, thread, :narrow) == suppers
+  expect thread.beads.count(it => it == :life) == lives
+  for index, worth in thread.beads {
+    if worth == :life {
+      expect worth_painted_at(tab, thread.bead_place(index), :narrow) == :life
+    }
+  }
+}
+
 test "on a crowded thread, you can count the beads that spared a night" {
   set_time_limit(120s)
   (width, height, stage) = each((1280, 800, Layout.wide), (390, 800, :narrow), (844, 390, :narrow))
