@@ -16,7 +16,7 @@ If you have no supper, you're warned of how many dice an empty night will leave 
 
 If you beg and nobody comes, you can ask for a loan, as the next section says.
 
-When the season ends, a web of gifts opens on your threads to show who kept you alive, and each thread and bead keeps clear of the other six bats' portraits. A table unmasks each neighbor's nature, and a key below it says what the five natures mean. From your first move until then, "New season" asks before it starts over. "How to play" on the page has the weather and the keys. The game is saved in the browser after each move, and sound is off until you turn it on.
+When the season ends, a web of gifts opens on your threads to show who kept you alive, and each thread and bead keeps clear of the other six bats' portraits. On a lit thread, each bead that spared a night or saved a life has a place of its own, and the hollow ones crowd together to make room. If there's still none, it hangs beside its thread, and the beads may shrink. A table unmasks each neighbor's nature, and a key below it says what the five natures mean. From your first move until then, "New season" asks before it starts over. "How to play" on the page has the weather and the keys. The game is saved in the browser after each move, and sound is off until you turn it on.
 
 If the saved season can't be read, the page starts a new one, and says so at the top of the window until you move or start another season. Until then, the save is left as it was. A tab that already has a season on the screen just goes on with it.
 
@@ -127,7 +127,7 @@ The page is all in site/src.
 
 - rules/ is the game, with no vars or views. Start at season.stet. A season is replayed from its seed and your moves, and saves.tests checks that it still comes back as it was played.
 - rules/memory.stet says what each bat ought to remember, and rules/diary.stet what the record has to say about you. They're only for the proofs, so keep them apart from the code that they check. The lemmas are in rules/proofs/.
-- scene/ turns a season into a frame of plain data, and paint/ draws that on the canvas.
+- scene/ turns a season into a frame of plain data, and paint/ draws that on the canvas. scene/stringing.stet places the beads, and keeps them from under the page's words, whose room is given in scene/layout.stet.
 - game.stet, playback.stet and hindsight.stet hold the page's state. advice.stet, news.stet and standing.stet have its words, and views/ has its markup.
 - Most page tests share the season in story.tests, and those of loans write theirs out with rules/script.tests. knowledge.tests follows many others, and scene/beads.tests has the model of what came of each gift.
 

@@ -365,7 +365,7 @@ test "on the most crowded threads, nothing is painted over a red bead or a star"
   tab.resize(844, 390)
   wait(200ms)
   threads = web.weave(game.roost.past, :narrow, you).threads
-  thread = threads.max_by(it => it.beads.size) else panic("no gifts")
+  thread = threads.max_by(it => it.beads.count(worth => worth != :extra)) else panic("no gifts")
   expect count_red_beads(tab, thread, :narrow) == suppers
   expect thread.beads.count(it => it == :life) == lives
   for index, worth in thread.beads {

@@ -4,11 +4,12 @@ import ../cast
 import ../rules/night { Worth }
 import ../scene/layout { Layout }
 import ../scene/point { Point }
+import ../scene/stringing { Place, bead_radius, knot_radius, star_radius }
 import ../scene/web { Knot, Thread, Web }
 import ./bat
 import ./pen { Pen, disc, glow, line, placed, shape }
 
-const knot_radius = 42.0
+const dimmed_scale = 0.7
 const dark = "#151029"
 
 pub fn paint(pen: Pen, gifts: Web, stage: Layout, clock: F64) {
@@ -27,6 +28,10 @@ pub fn paint(pen: Pen, gifts: Web, stage: Layout, clock: F64) {
       if knot.bat == gifts.focus { glow(pen, 0.0, 0.0, 95.0, "255 225 170", 0.4) }
       portrait(pen, knot, clock)
     })
+  }
+
+  for thread in gifts.threads {
+    if gifts.is_lit(thread) { paint_beads_that_mattered(pen, thread) }
   }
 }
 
@@ -49,7 +54,7 @@ fn silk(pen: Pen, knots: [Knot], stage: Layout) {
 
 fn paint_thread(pen: Pen, thread: Thread, scale: F64, is_lit: Bool) {
   color = cast.character(thread.from).fur
-  weight = if is_lit { scale } else { 0.7 * scale }
+  weight = if is_lit { scale } else { dimmed_scale * scale }
   (from, bend, to) = (thread.path.from, thread.path.bend, thread.path.to)
   width = weight * min(1.6 + 0.9 * F64(thread.beads.size), 7.0)
   line(pen, "M{from.x} {from.y} Q{bend.x} {bend.y} {to.x} {to.y}", width, color)
@@ -63,18 +68,39 @@ fn paint_thread(pen: Pen, thread: Thread, scale: F64, is_lit: Bool) {
   })
 
   for index, worth in thread.beads {
-    at = thread.bead_place(index)
-    placed(pen, at.x, at.y, weight, () => bead(pen, worth, color))
+    Place { at, stalk, radius } = thread.places[index]
+    size = if is_lit { radius } else { dimmed_scale * radius }
+    if at != stalk {
+      line(pen, "M{stalk.x} {stalk.y} L{at.x} {at.y}", 2.5 * weight, color)
+    }
+
+    if worth == :life {
+      glow(pen, at.x, at.y, 44.0 * size / star_radius, "255 220 130", 0.7)
+    }
+
+    if worth == :extra or not is_lit { bead(pen, worth, at, size, color) }
   }
 }
 
-fn bead(pen: Pen, worth: Worth, color: Str) {
+// These go last, so that nothing is painted over them.
+fn paint_beads_that_mattered(pen: Pen, thread: Thread) {
+  color = cast.character(thread.from).fur
+  for index, worth in thread.beads {
+    place = thread.places[index]
+    if worth != :extra { bead(pen, worth, place.at, place.radius, color) }
+  }
+}
+
+fn bead(pen: Pen, worth: Worth, at: Point, radius: F64, color: Str) {
   if worth == :life {
-    glow(pen, 0.0, 0.0, 44.0, "255 220 130", 0.7)
-    shape(pen, "M0 -21 Q3 -3 21 0 Q3 3 0 21 Q-3 3 -21 0 Q-3 -3 0 -21", "#fff3c4")
+    placed(pen, at.x, at.y, radius / star_radius, () => {
+      shape(pen, "M0 -21 Q3 -3 21 0 Q3 3 0 21 Q-3 3 -21 0 Q-3 -3 0 -21", "#fff3c4")
+    })
   } else {
-    disc(pen, 0.0, 0.0, 8.5, color)
-    disc(pen, 0.0, 0.0, 6.5, if worth == :supper { "#f0485e" } else { dark })
+    placed(pen, at.x, at.y, radius / bead_radius, () => {
+      disc(pen, 0.0, 0.0, bead_radius, color)
+      disc(pen, 0.0, 0.0, 6.5, if worth == :supper { "#f0485e" } else { dark })
+    })
   }
 }
 

@@ -1,3 +1,4 @@
+import random
 import test_tabs { css, wait }
 import ../rules/bats { Bat }
 import ../rules/night { Gift, Night }
@@ -39,7 +40,10 @@ fn marks_of(woven: Web, stage: Layout) -> List<Mark> {
   for thread in woven.threads.filter(it => woven.is_lit(it)) {
     for index, worth in thread.beads {
       if worth == :extra { continue }
-      radius = stage.bat_scale * (if worth == :life { star_reach } else { 8.5 })
+
+      // It may shrink to fit, but it's still 5 pixels across on the smallest phone.
+      radius = thread.places[index].radius
+      expect radius >= stage.bat_scale * (if worth == :life { 9.0 } else { 6.0 })
       marks.push(Mark { thread, at: thread.bead_place(index), radius })
     }
   }
@@ -49,8 +53,10 @@ fn marks_of(woven: Web, stage: Layout) -> List<Mark> {
 
 fn gap(one: Point, other: Point) -> F64 { (one.x - other.x).hypot(one.y - other.y) }
 
+// This leaves out the thread's ends, which the portraits hide.
 fn gap_to_thread(at: Point, thread: Thread) -> F64 {
-  List.filled_by(51, step => gap(at, thread.path.at(F64(step) / 50.0))).min() else panic("no steps")
+  List.filled_by(41, step => gap(at, thread.path.at(F64(5 + step) / 50.0))).min()
+    else panic("no steps")
 }
 
 fn expect_countable(woven: Web, stage: Layout) {
@@ -107,6 +113,20 @@ test "each bead that mattered has a place of its own, on any thread and however 
   }
 }
 
+test "each bead that mattered has a place of its own on the shortest threads, in any order" {
+  set_time_limit(120s)
+  var rng = random.new(1)
+  for _ in 0..3000 {
+    (from, lives) = (bats.all[rng.below(8)], rng.below(7))
+    var beads = List.filled(lives, Worth.life)
+      + List.filled(rng.below(19 - 3 * lives), Worth.supper)
+      + List.filled(1 + rng.below([1, 5, 80][rng.below(3)]), Worth.extra)
+    rng.shuffle(edit beads)
+    to = bats.all[(from + [1, 7][rng.below(2)]) % 8]
+    expect_countable(weave_pair(beads, from, to, :narrow), :narrow)
+  }
+}
+
 test "each bead that mattered has a place of its own, whichever bat you pick in a real season" {
   set_time_limit(120s)
   stage = each(Layout.all)
@@ -137,7 +157,7 @@ test "in each layout, no words lie over a bead that mattered" with test_tabs {
     wait(200ms)
     canvas = tab.bounding_box(css("canvas"))
     scale = stage.width / canvas.width
-    for box in tab.bounding_boxes(css(".knot b, hgroup > *, .web-key > *")) {
+    for box in tab.bounding_boxes(css(".knot b, hgroup :is(h2, span), .web-key > *")) {
       from = Point(box.x - canvas.x, box.y - canvas.y) * scale
       to = from + Point(box.width, box.height) * scale
       covered = marks.first_where(((at, radius)) => {

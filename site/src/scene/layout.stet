@@ -2,7 +2,7 @@
 import math { tau }
 import ../rules/bats { Bat, bat_count }
 import ../rules/dice { Ground }
-import ./point { Point }
+import ./point { Area, Point }
 
 // A wide stage has one row of bats, and a narrow one has two.
 pub table Layout | width: F64 | height: F64 | bat_scale: F64 {
@@ -42,4 +42,26 @@ pub fn Layout.die_place(self, index: Int, count: Int) -> Point {
 pub fn Layout.knot(self, bat: Bat) -> Point {
   angle = tau * (0.25 + F64(bat) / F64(bat_count))
   Point(@width * (0.5 + 0.37 * angle.cos()), @height * (0.5 + 0.36 * angle.sin()))
+}
+
+pub fn Layout.has_name_above(self, bat: Bat) -> Bool { @knot(bat).y < 0.4 * @height }
+
+// Where the page's words lie over the web, on the smallest screens, where they take the most room.
+pub fn Layout.words(self) -> List<Area> {
+  (half_width, near, far) = if self == :wide { (34.0, 46.0, 73.0) } else { (38.0, 37.0, 67.0) }
+  names = bats.all.map(bat => {
+    (top, bottom) = if @has_name_above(bat) { (-far, -near) } else { (near, far) }
+    Area(@knot(bat) + Point(-half_width, top), @knot(bat) + Point(half_width, bottom))
+  })
+
+  // The title is in one corner, and a wide stage has the slider and the key in two more. On a narrow
+  // one, the hint under the title takes either one long line or two short ones.
+  names + match self {
+    :wide => [
+      Area(Point(0.0, 0.0), Point(255.0, 75.0)),
+      Area(Point(0.0, 595.0), Point(275.0, @height)),
+      Area(Point(700.0, 595.0), Point(@width, @height)),
+    ]
+    :narrow => [Area(Point(0.0, 0.0), Point(200.0, 60.0)), Area(Point(0.0, 0.0), Point(188.0, 81.0))]
+  }
 }

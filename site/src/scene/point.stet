@@ -5,6 +5,16 @@ pub Point is vector
 
 pub fn Point.new(x: F64, y: F64) -> Point { Point { x, y } }
 
+pub fn Point.distance_to(self, other: Point) -> F64 { (other.x - @x).hypot(other.y - @y) }
+
+pub data Area { top_left: Point, bottom_right: Point }
+
+pub fn Area.new(top_left: Point, bottom_right: Point) -> Area { Area { top_left, bottom_right } }
+
+pub fn Area.nearest_to(self, at: Point) -> Point {
+  Point(at.x.clamp(@top_left.x, @bottom_right.x), at.y.clamp(@top_left.y, @bottom_right.y))
+}
+
 // A number from 0 to 1 that looks random, and is the same on every frame.
 pub fn scatter(index: Int, salt: F64) -> F64 {
   ((F64(index) * 12.9898 + salt * 78.233).sin() * 43758.5453).floor_mod(1.0)

@@ -5,9 +5,10 @@ import ../rules/night { Night, Worth }
 import ../rules/recap
 import ./layout { Layout }
 import ./point { Curve, Point }
+import ./stringing { Place, Strand, Stringer }
 
 pub data Knot { bat: Bat, at: Point, is_alive: Bool }
-pub data Thread { from: Bat, to: Bat, path: Curve, beads: List<Worth> }
+pub data Thread { from: Bat, to: Bat, path: Curve, beads: List<Worth>, places: List<Place> }
 
 // The threads that touch the focus are lit, and the rest are dimmed.
 pub data Web { knots: List<Knot>, threads: List<Thread>, focus: Bat }
@@ -42,7 +43,7 @@ pub fn weave(nights: [Night], stage: Layout, focus: Bat) -> Web {
   }
 
   marked = recap.in_hindsight(nights)
-  var threads = List<Thread>()
+  var threads = List<Thread>(), stringer = Stringer(stage)
   for from in 0..bat_count {
     for to in 0..bat_count {
       invariant every a: Bat {
@@ -54,7 +55,9 @@ pub fn weave(nights: [Night], stage: Layout, focus: Bat) -> Web {
 
       beads = recap.gifts_between(marked, from, to)
       if beads.is_empty() { continue }
-      threads.push(Thread { from, to, path: bowed(stage, from, to), beads })
+      path = bowed(stage, from, to)
+      places = stringer.string(Strand { from, to, path, beads }, from == focus or to == focus)
+      threads.push(Thread { from, to, path, beads, places })
     }
   }
 
@@ -76,10 +79,4 @@ fn bowed(stage: Layout, from: Bat, to: Bat) -> Curve {
 
 pub fn Web.is_lit(self, thread: Thread) -> Bool { thread.from == @focus or thread.to == @focus }
 
-fn Thread.length(self) -> F64 { (@path.to.x - @path.from.x).hypot(@path.to.y - @path.from.y) }
-
-// The beads gather at the middle, and crowd together if there are many.
-pub fn Thread.bead_place(self, index: Int) -> Point {
-  step = min(22.0 / @length(), 0.42 / F64(@beads.size))
-  @path.at(0.47 + step * (F64(index) - F64(@beads.size - 1) / 2.0))
-}
+pub fn Thread.bead_place(self, index: Int) -> Point { @places[index].at }

@@ -7,13 +7,13 @@ import ../rules/bats { you }
 import ./parts { Name }
 
 pub view Knots() {
-  <hgroup><h2>"The web of gifts"</h2><p>"Pick a bat to light its threads."</p></hgroup>
+  <hgroup><h2>"The web of gifts"</h2><p><span>"Pick a bat to light its threads."</span></p></hgroup>
   for bat in bats.all {
     at = device.stage.knot(bat)
     <button
       type="button"
       class="plain knot {device.stage.name}"
-      class.upper={at.y < 0.4 * device.stage.height}
+      class.upper={device.stage.has_name_above(bat)}
       style.left="{100.0 * at.x / device.stage.width}%"
       style.top="{100.0 * at.y / device.stage.height}%"
       aria-label={
