@@ -54,14 +54,17 @@ pub fn Layout.words(self) -> List<Area> {
     Area(@knot(bat) + Point(-half_width, top), @knot(bat) + Point(half_width, bottom))
   })
 
-  // The title is in one corner, and a wide stage has the slider and the key in two more. On a narrow
-  // one, the hint under the title takes either one long line or two short ones.
+  // The title is in one corner, and a wide stage has the slider and the key in two more. On a
+  // narrow one, the hint under the title takes either one long line or two short ones.
   names + match self {
     :wide => [
       Area(Point(0.0, 0.0), Point(255.0, 75.0)),
       Area(Point(0.0, 595.0), Point(275.0, @height)),
       Area(Point(700.0, 595.0), Point(@width, @height)),
     ]
-    :narrow => [Area(Point(0.0, 0.0), Point(200.0, 60.0)), Area(Point(0.0, 0.0), Point(188.0, 81.0))]
+    :narrow => [
+      Area(Point(0.0, 0.0), Point(200.0, 60.0)),
+      Area(Point(0.0, 0.0), Point(188.0, 81.0)),
+    ]
   }
 }

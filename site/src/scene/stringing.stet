@@ -15,10 +15,10 @@ const portrait_margin = 29.0
 
 // A thread takes the first of these that leaves room for all its beads. Each has the radius of a
 // star and of a round bead, and how far to the side of the thread they may hang.
-table Fit | star: F64 | bead: F64 | reach: F64 {
-  roomy | star_radius | bead_radius | 9.0
-  crowded | 12.0 | bead_radius | 30.0
-  packed | 9.0 | 6.0 | 60.0
+table Fit | star: F64   | bead: F64   | reach: F64 {
+  roomy   | star_radius | bead_radius | 9.0
+  crowded | 12.0        | bead_radius | 30.0
+  packed  | 9.0         | 6.0         | 60.0
 }
 
 // These are shares of a thread's length. The room is what lies between a portrait and the arrowhead
