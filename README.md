@@ -108,18 +108,21 @@ What's proved holds for every seed and every run of moves. A bat's *mind* is its
 - Not hidden: What can be guessed from what a bat does. Your gifts show that you had food, a neighbor that sets off for the forest probably has some in store, and the answer when you ask for a loan can tell you what a neighbor holds.
 
 **The ending shows which friendships kept you alive.**
-- Proved: The record marks a plea as honest just if the bat had no food. If a bat got a gift while it had nothing, and gave nothing away later that night, the ending says that the gift spared it an empty night, or saved its life if it had had two in a row. No gift saves a life unless its receiver had nothing after two empty nights. A gift to a bat that had food can only spare a night if that bat stored food that night.
+- Proved: The record marks a plea as honest just if the bat had no food. If a bat got a gift while it had nothing, and gave nothing away later that night, the ending says that the gift spared it an empty night, or saved its life if it had had two in a row. No gift saves a life unless its receiver had nothing after two empty nights. A gift to a bat that had food can only spare a night if that bat stored food that night, and caught nothing on a later one. The record says just who feasted and who stored.
 - Proved: The ending counts each night on which you got a gift that spared you or saved your life, once and with its true giver, and counts no other. The web has one thread from each giver to each bat it fed, with one bead for each of those portions, and marks just the bats that starved as dead. The counts of gifts and lies match the record.
 - Proved: If no food passed to or from you all season, the hermit's fate is yours, to the night.
-- Only tested: Which gifts were passed on, and which were stored and lived on later, against a model that follows each portion. So are the hermit's suppers and fate in a season when you gave or were fed, against a plain model, and the words, table and picture that are made from all of this.
+- Only tested: That a gift is credited just if it was the first portion that its bat ate at some supper, against a model that follows each portion as it's passed on, stored or feasted on. So are the hermit's suppers and fate in a season when you gave or were fed, against a plain model, and the words, table and picture that are made from all of this.
+
+**A warning's number of dice is the number that you then roll.**
+- Only tested: Both warnings are read from the page and then played out, for each count of empty nights before each kind of weather, and on the last night. So is a feast's extra die.
 
 **A saved season comes back just as it was played.**
 - It has the same weather, neighbors, rolls, pleas, gifts and deaths. A save holds only a seed and your moves, so a change to the deal, the dice or a neighbor's choices has to leave the seeds that are already in use as they are.
-- Only tested: 2,000 saves, half with older seeds and half with new ones, are compared with digests of how they first played out, and so are 1,000 in which you ask for loans, and 1,000 in which you ask for time as well. Two more are loaded into the page from their stored text.
+- Only tested: 2,000 saves, half with older seeds and half with new ones, are compared with digests of how they first played out, and so are 1,000 in which you ask for loans, and 1,000 in which you ask for time as well. Two more are loaded into the page from their stored text, and some twenty damaged ones get the notice.
 
 **Where the proofs stop.** They cover rules/ and the making of the web in scene/web.stet. They say what a move does if it finishes, and assume that a roll of the dice always finishes. season.stet and roost.stet are also proved to trip none of their own guards. Any other guard that's left, such as one on a sum, is checked at run time.
 
-Saving and taking back a gift are only tested, and so is all that the page shows. The news, the advice on pleas and the bats' faces are compared with what you could have seen, over 600 seasons, of which 400 are a borrower's, and the panel is read back through two. All 56 threads are measured against the portraits in both layouts, and each phase is tried on four phones held sideways, in Chromium. Borrowing, repaying and asking for time are tried by touch and by keyboard in all three layouts. The balance is only tested too. The tests play 200 seasons in each style. Over 5,000 each, simple players who never borrow survived 45% by keeping to themselves, 47% by begging every night, 56% by begging honestly, and 80% by sharing as well. The tests check which sounds are cued, but nobody has listened to them.
+Saving and taking back a gift are only tested, and so is all that the page shows. The news, the advice on pleas and the bats' faces are compared with what you could have seen, over 600 seasons, of which 400 are a borrower's, and the panel is read back through two. All 56 threads are measured against the portraits in both layouts, and filled with as many red beads and stars as a season allows, none of which may touch another, a portrait or any words. Forced colors are tried in Chromium's own dark and light themes, by measuring screenshots. Each phase is tried on four phones held sideways, in Chromium. Borrowing, repaying and asking for time are tried by touch and by keyboard in all three layouts. The balance is only tested too. The tests play 200 seasons in each style. Over 5,000 each, simple players who never borrow survived 45% by keeping to themselves, 47% by begging every night, 56% by begging honestly, and 80% by sharing as well. The tests check which sounds are cued, but nobody has listened to them.
 
 ## The code
 

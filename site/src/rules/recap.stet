@@ -39,8 +39,11 @@ fn final_worth(nights: [Night], number: Size, at: Size) -> Worth {
   claim if given.worth != :extra and not gave_later { result == given.worth }
   claim if result == :life { given.worth == :life }
 
-  // An extra can only come to matter by way of the store.
-  claim if given.worth == :extra and result != :extra { nights[number].storers.has(given.to) }
+  // An extra can only come to matter by way of the store, and of a later hunt that failed.
+  claim if given.worth == :extra and result != :extra {
+    nights[number].storers.has(given.to)
+      and nights[number + 1..].any(it => hunt.rolled(it.hunts[given.to]) == 0)
+  }
 
   record = nights[number]
   gift = record.gifts[at]
