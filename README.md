@@ -114,7 +114,7 @@ What's proved holds for every seed and every run of moves. A bat's *mind* is its
 - Only tested: That a gift is credited just if it was the first portion that its bat ate at some supper, against a model that follows each portion as it's passed on, stored or feasted on. So are the hermit's suppers and fate in a season when you gave or were fed, against a plain model, and the words, table and picture that are made from all of this.
 
 **A warning's number of dice is the number that you then roll.**
-- Only tested: Both warnings are read from the page and then played out, for each count of empty nights before each kind of weather, and on the last night. So is a feast's extra die.
+- Only tested: The warning before an empty night is read from the page, while sharing and at supper, and then played out, for each count of empty nights before each kind of weather, and on the last night. So is a feast's extra die.
 
 **A saved season comes back just as it was played.**
 - It has the same weather, neighbors, rolls, pleas, gifts and deaths. A save holds only a seed and your moves, so a change to the deal, the dice or a neighbor's choices has to leave the seeds that are already in use as they are.
