@@ -6,6 +6,10 @@ A dice game about sharing bad luck. You're the newcomer in a roost of eight vamp
     stet test --scripts # needs Node 22.15 or later, and Chromium
     stet prove
 
+To open a given seed, run this in the browser's console on the game's page. It replaces your saved season.
+
+    localStorage.setItem("season", '{"seed":255,"moves":[]}'); location.reload()
+
 ## How to play
 
 1. **At dusk,** roll the safe dice or the risky ones. Only the bats who hunt beside you see your roll.
@@ -16,7 +20,7 @@ If you have no supper, you're warned of how many dice an empty night will leave 
 
 If you beg and nobody comes, you can ask for a loan, as the next section says.
 
-When the season ends, a web of gifts opens on your threads to show who kept you alive, and each thread and bead keeps clear of the other six bats' portraits. On a lit thread, each bead that spared a night or saved a life has a place of its own, and the hollow ones crowd together to make room. If there's still none, it hangs beside its thread, and the beads may shrink. A table unmasks each neighbor's nature, and a key below it says what the five natures mean. From your first move until then, "New season" asks before it starts over. "How to play" on the page has the weather and the keys. The game is saved in the browser after each move, and sound is off until you turn it on.
+When the season ends, a web of gifts opens on your threads to show who kept you alive, and each thread and bead keeps clear of the other six bats' portraits. On a lit thread, each bead that spared a night or saved a life has a place of its own, and the hollow ones crowd together to make room. If there's still none, it hangs beside its thread, and the beads may shrink. The beads leave a fixed room for the web's words, so a much wider font may put a name over a bead. A table unmasks each neighbor's nature, and a key below it says what the five natures mean. From your first move until then, "New season" asks before it starts over. "How to play" on the page has the weather and the keys. The game is saved in the browser after each move, and sound is off until you turn it on.
 
 If the saved season can't be read, the page starts a new one, and says so at the top of the window until you move or start another season. Until then, the save is left as it was. A tab that already has a season on the screen just goes on with it.
 
