@@ -2,7 +2,7 @@ import test_tabs { BrowserTab, css }
 import ./rules/bats { you }
 import ./rules/body { Appetite }
 import ./rules/dice { Weather }
-import ./rules/script { Script }
+import ./rules/script { Script, usual_move }
 import ./rules/season { least_new_seed }
 import ./story { open_script }
 
@@ -45,7 +45,7 @@ fn nights_of_each_kind(food: Int) -> List<Script> {
   for seed in least_new_seed..least_new_seed + 300 {
     var played = Script(seed)
     while played.game.phase != :over {
-      next = played.then(played.usual_move())
+      next = played.then(usual_move(played.game))
       if played.game.phase == :sharing and played.food(you) == food and next.food(you) == food {
         tomorrow = played.game.forecast.get(played.game.night() + 1)
         found[(played.game.roost.body(you).empty_nights, tomorrow)] = played
@@ -77,7 +77,7 @@ test "whatever your hunger and the forecast, the warning before an empty night c
     supper = sharing.then(:beg)
     dawn = supper.then(:sup(:modest)).game
     for (played, choice) in [(sharing, "#settle-outcome"), (supper, "#modest-outcome")] {
-      story.load(tab, played.game.seed, played.moves)
+      story.load(tab, played)
       warning = tab.texts(css(choice))[0]
       expect dice_named_in(warning) == dice_rolled_after(supper, :modest)
       expect warning.contains("will kill you") == not dawn.roost.body(you).is_alive()
@@ -95,7 +95,7 @@ test "whatever the forecast, a feast promises an extra die just when you then ro
   expect nights.size == Weather.all.size + 1
   for sharing in nights {
     supper = sharing.then(:settle)
-    story.load(tab, supper.game.seed, supper.moves)
+    story.load(tab, supper)
     gains_one = dice_rolled_after(supper, :modest) is some(count)
       and dice_rolled_after(supper, :feast) == count + 1
     expect tab.has_text(css("#feast-outcome"), "an extra die") == gains_one

@@ -49,7 +49,7 @@ test "\"New season\" asks first from your first move until the ending is on the 
   (night, style) = each((1, Style.sharer), (15, Style.loner), (18, Style.sharer))
   tab = open_at(night, :dusk, style: style, is_still: false)
   tab.set_frame_rate(1)
-  var played = story.season_at(night, :dusk, style: style)
+  var played = story.until(night, :dusk, style: style).game
   while played.night() + 1 == night and played.phase != :over {
     move = next_move(played, style)
     played.play(move)
@@ -86,7 +86,7 @@ table key_for(move: Move) -> Str {
 test "a whole season can be played through" {
   set_time_limit(120s)
   tab = open_at(1, :dusk)
-  for move in story.moves_until(18, :over) {
+  for move in story.until(18, :over).moves {
     if move == :give(2) { tab.click("Feed Mora") } else { tab.press(key_for(move)) }
   }
 

@@ -5,7 +5,7 @@ import ./rules/players
 import ./rules/promises { Promise }
 import ./rules/script { Script, cacao, fig, indigo, luna, pico }
 import ./rules/season { Move, Phase }
-import ./story { open_save, open_script }
+import ./story { open_script }
 
 with test_tabs
 
@@ -68,7 +68,7 @@ test "you can't ask while you owe, and a broken promise gets you refused" {
   owing = owing_fig()
   tab = open_script(owing.until(5, :supper))
   expect tab.texts(css(".asking")) == ["You can't ask for a loan while you owe Fig."]
-  story.load(tab, owing.game.seed, owing.until(6, :supper).moves)
+  story.load(tab, owing.until(6, :supper))
   tab.click("Ask Luna")
   expect tab.texts(css(".refusal q")) == ["I don't trust you."]
 }
@@ -101,7 +101,7 @@ test "the panel and the cave show whom you owe in every phase, and only the due 
   for night in 3..=5 {
     for phase in [Phase.dusk, :sharing, :supper] {
       owing = owing_fig().until(night, phase)
-      story.load(tab, owing.game.seed, owing.moves)
+      story.load(tab, owing)
       ending = if night == 5 { ", which is tonight." } else { "." }
       expect tab.texts(css(".debt p")) == ["You owe Fig a portion by night 5{ending}"]
       expect tab.texts(css(".perch:has(.owed) .tag")) == ["Fig"]
@@ -156,7 +156,7 @@ test "the next dusk, and no later one, says that a promise lapsed" {
   tab = open_script(dusk)
   expect tab.texts(css(".promise-news"))
     == ["Your promise to Pico has lapsed, and nobody holds it against you."]
-  story.load(tab, dusk.game.seed, dusk.until(11, :dusk).moves)
+  story.load(tab, dusk.until(11, :dusk))
   expect tab.is_visible("Night 11 of 18") and tab.count(css(".promise-news")) == 0
 }
 
@@ -173,7 +173,7 @@ test "a supper that will kill you doesn't warn that it breaks your promise" {
 fn first_moment(is_wanted: fn(Script, Move) -> Bool) -> Script {
   for seed in 0..5000 {
     var played = Script(seed)
-    for move in players.play_borrower(seed).1 {
+    for move in players.play_borrower(seed).moves {
       played = played.then(move)
       if is_wanted(played, move) { return played }
     }
@@ -199,7 +199,7 @@ test "on the due night, you're warned off feasting or giving your last portion a
 
   tab = open_script(due.then(:settle))
   expect tab.texts(css("#modest-outcome .due, #feast-outcome .due")) == [breaks_promise; 2]
-  story.load(tab, due.game.seed, due.moves)
+  story.load(tab, due)
   tab.click(css(".tag", text: "Mora"))
   expect tab.texts(css(".due")) == [breaks_promise, warning_on_begging]
   tab.click("Give Mora a portion")
@@ -220,7 +220,7 @@ test "a neighbor's history has the promises kept to it, broken to it and broken 
     "It fed you ×1",
     "It answered your plea ×1",
   ]
-  story.load(tab, 1_000_000_153, owing_fig().until(6, :dusk).moves)
+  story.load(tab, owing_fig().until(6, :dusk))
   expect tab.texts(css("#neighbor li"))[..2] == ["It fed you ×1", "You broke a promise to it ×1"]
   tab.click(css(".tag", text: "Indigo"))
   expect tab.texts(css("#neighbor li"))[..2]
@@ -241,7 +241,7 @@ test "a loan can save your life, and still be owed when you starve" {
   dying = Script(1_000_000_899).until(3, :supper)
   tab = open_script(dying.until(3, :over))
   expect tab.is_visible("You starved on night 3") and tab.count(css(".loans")) == 0
-  story.load(tab, dying.game.seed, dying.then(:ask(cacao)).until(6, :over).moves)
+  story.load(tab, dying.then(:ask(cacao)).until(6, :over))
   expect tab.texts(css(".turn :is(h2, p, li)")) == [
     "You starved on night 6",
     "Cacao spared you 1 empty night. On night 3, Cacao saved your life.",
@@ -251,7 +251,7 @@ test "a loan can save your life, and still be owed when you starve" {
 }
 
 test "the ending lists each of several loans, in order" {
-  tab = open_save(1_000_001_182, players.play_borrower(1_000_001_182).1)
+  tab = open_script(players.play_borrower(1_000_001_182))
   expect tab.texts(css(".loans li")) == [
     "Indigo's loan of night 2: promise kept.",
     "Cacao's loan of night 11: promise lapsed, since Cacao starved.",

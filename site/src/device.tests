@@ -64,7 +64,7 @@ test "on any phone held sideways, every screen fits, and only the panel scrolls"
 
   // Six neighbors beg on night 15, and night 8's supper has two choices.
   for (night, phase) in [(1, Phase.dusk), (8, :supper), (15, :sharing), (17, :dusk), (18, :over)] {
-    story.load(tab, story.seed, story.moves_until(night, phase))
+    story.load(tab, story.until(night, phase))
     wait(200ms)
     expect tab.bounding_boxes(css(".turn h2")).all(box => is_within(box, window))
     controls = css(".column :is(button, input, .natures dd, .ledger)")
@@ -126,7 +126,7 @@ test "in each layout, you can borrow, repay and ask for time by touch or by keyb
     (unfed().then(:ask(fig)).until(3, :sharing), "Repay Fig", css(".kept")),
     (unfed().then(:ask(fig)).until(5, :supper), "Ask Fig for one more night", css(".reply")),
   ] {
-    story.load(tab, played.game.seed, played.moves)
+    story.load(tab, played)
     wait(1s)
     expect not tab.overflows_horizontally(css("html, .column"))
     if by_touch { tab.tap(control) } else { choose_by_keyboard(tab, control, window) }
@@ -146,7 +146,7 @@ test "held sideways, the list of lenders, the warnings and the list of loans can
     unfed(), owing.until(5, :sharing), owing.until(5, :supper), owing.until(6, :dusk),
     owing.until(7, :over),
   ] {
-    story.load(tab, played.game.seed, played.moves)
+    story.load(tab, played)
     wait(200ms)
     parts = css(".turn :is(button, .debt, .promise-news, .loans li)")
     for index in 0..tab.count(parts) { expect can_reach(tab, parts, index, window) }

@@ -6,12 +6,11 @@ import ./rules/body { Appetite }
 import ./rules/night { Worth }
 import ./rules/players { Style, play_devoted, play_out, play_safe }
 import ./rules/recap
-import ./rules/script { cacao, fig, pico }
-import ./rules/season
+import ./rules/script { Script, cacao, fig, pico }
 import ./scene/layout { Layout }
 import ./scene/point { Point }
 import ./scene/web
-import ./story { color_on_stage, open_at, open_save }
+import ./story { color_on_stage, open_at, open_script }
 
 with test_tabs
 
@@ -52,17 +51,17 @@ test "the web opens on your threads, though you were looking at a neighbor" {
 test "a pick in the roost never reaches the web, nor one in the web the roost" {
   set_time_limit(120s)
   tab = open_at(18, :supper)
-  (before, finished) = (story.moves_until(18, :supper), story.moves_until(18, :over))
+  (before, finished) = (story.until(18, :supper), story.until(18, :over))
   for bat in bats.all {
     if bat != you { tab.click(css(".tag", text: cast.name(bat))) }
     history = tab.texts(css("#neighbor h3"))
 
     // These arrive as another tab's moves, so none of this tab's handlers can tidy up.
-    story.load(tab, story.seed, finished)
+    story.load(tab, finished)
     expect tab.texts(css(".knot[aria-pressed=true]")) == ["You"]
     tab.click(css(".knot", text: cast.name(bat)))
     expect tab.texts(css(".knot[aria-pressed=true]")) == [cast.name(bat)]
-    story.load(tab, story.seed, before)
+    story.load(tab, before)
     expect tab.texts(css("#neighbor h3")) == history
   }
 }
@@ -92,7 +91,7 @@ test "the ending names the friends who kept you alive, and unmasks the scrounger
 
 test "a present that you stored, and then had to live on, spared you an empty night" {
   // You store Luna's present on night 13, and catch nothing on night 14.
-  tab = open_save(18, play_out(18, :sharer).1)
+  tab = open_script(play_out(18, :sharer))
   expect tab.texts(css(".thanks")) == ["Luna spared you 1 empty night."]
 }
 
@@ -116,7 +115,7 @@ const hermit_would_have = "A hermit who hunted where you did, with your luck, wo
 test "a loner's hermit starves on the same night, whether it feasted early or never" {
   (seed, appetite, night) =
     each((1_000_000_022, Appetite.feast, 4), (1_000_000_009, Appetite.modest, 17))
-  expect open_save(seed, play_safe(seed, appetite)).texts(css(".turn h2, .turn p")) == [
+  expect open_script(play_safe(seed, appetite)).texts(css(".turn h2, .turn p")) == [
     "You starved on night {night}",
     "No neighbor ever spared you an empty night.",
     "{hermit_would_have} starved on night {night}.",
@@ -124,7 +123,7 @@ test "a loner's hermit starves on the same night, whether it feasted early or ne
 }
 
 test "a hermit who feasts as you did starves without the friends who fed you" {
-  tab = open_save(1_000_000_000, play_safe(1_000_000_000, :feast, is_sociable: true))
+  tab = open_script(play_safe(1_000_000_000, :feast, is_sociable: true))
   expect tab.texts(css(".turn h2, .turn p")) == [
     "You saw the season out",
     "Nettle and Indigo spared you 2 empty nights.",
@@ -133,7 +132,7 @@ test "a hermit who feasts as you did starves without the friends who fed you" {
 }
 
 test "the hermit of a loner who sees the season out lives through its last night" {
-  tab = open_save(1_000_000_011, play_safe(1_000_000_011, :feast))
+  tab = open_script(play_safe(1_000_000_011, :feast))
   expect tab.is_visible("You saw the season out")
   expect tab.texts(css(".hermit")) == ["{hermit_would_have} lived through night 18."]
 }
@@ -145,12 +144,13 @@ test "the ending gives the hermit's true fate, whether it died before you, with 
   // For each season, this has whether you lived, whether the hermit did, and if it died first.
   var kinds = Set<(Bool, Bool, Bool)>()
   for seed in 0..600 {
-    (game, moves) = play_out(seed, Style.all[seed % 4])
+    played = play_out(seed, Style.all[seed % 4])
+    game = played.game
     (death, nights) = (recap.night_a_hermit_starves(game), game.roost.past.size)
     kind = (game.roost.body(you).is_alive(), death is none, (death else nights) + 1 < nights)
     if kinds.has(kind) { continue }
     _ = kinds.add(kind)
-    story.load(tab, seed, moves)
+    story.load(tab, played)
     fate = if death is some(it) {
       "starved on night {it + 1}"
     } else {
@@ -197,8 +197,8 @@ test "the ending's words and figures match the record of other seasons too" {
     (900, Style.sharer, 2, "You starved on night 15"),
     (35, Style.liar, 0, "You starved on night 18"),
   )
-  (game, moves) = play_out(seed, style)
-  (home, tab) = (game.roost, open_save(seed, moves))
+  played = play_out(seed, style)
+  (home, tab) = (played.game.roost, open_script(played))
   gifts = recap.in_hindsight(home.past).flat_map(it => it.gifts)
   meals = gifts.filter(it => it.to == you and it.worth != :extra)
   expect meals.count(it => it.worth == :life) == lives
@@ -251,10 +251,10 @@ test "each bead on your threads is painted as what it was worth" {
   set_time_limit(120s)
   var painted = List<Worth>()
   for seed in [story.seed, 1271, 18] {
-    (game, moves) = play_out(seed, :sharer)
-    tab = open_save(seed, moves)
+    played = play_out(seed, :sharer)
+    tab = open_script(played)
     wait(200ms)
-    gifts = web.weave(game.roost.past, :wide, you)
+    gifts = web.weave(played.game.roost.past, :wide, you)
     for thread in gifts.threads.filter(it => it.to == you or it.from == you) {
       for index, worth in thread.beads {
         expect worth_painted_at(tab, thread.bead_place(index), :wide) == worth
@@ -268,15 +268,17 @@ test "each bead on your threads is painted as what it was worth" {
   expect Worth.all.all(worth => painted.count(it => it == worth) >= 3)
 }
 
-fn open_feaster(seed: Int) -> BrowserTab {
-  tab = open_save(seed, play_safe(seed, :feast, is_sociable: true))
+fn feaster(seed: Int) -> Script { play_safe(seed, :feast, is_sociable: true) }
+
+fn open_web(played: Script) -> BrowserTab {
+  tab = open_script(played)
   wait(200ms)
   tab
 }
 
 // Each bead of one thread, as the night of its gift and what it's painted as.
-fn feasters_beads(tab: BrowserTab, seed: Int, from: Bat, to: Bat) -> List<(Int, Worth)> {
-  past = season.replay(seed, play_safe(seed, :feast, is_sociable: true)).roost.past
+fn painted_beads(tab: BrowserTab, played: Script, from: Bat, to: Bat) -> List<(Int, Worth)> {
+  past = played.game.roost.past
   thread = web.weave(past, :wide, you).threads.first_where(it => it.from == from and it.to == to)
     else panic("no gifts")
   var beads = List<(Int, Worth)>()
@@ -291,30 +293,30 @@ fn feasters_beads(tab: BrowserTab, seed: Int, from: Bat, to: Bat) -> List<(Int, 
 
 test "a gift that you store after a feast, and then live on, spared you an empty night" {
   // On night 7 you catch 2, Cacao gives you a third, and you feast. On night 8 you catch nothing.
-  seed = 1_000_002_831
-  tab = open_feaster(seed)
+  played = feaster(1_000_002_831)
+  tab = open_web(played)
   expect tab.texts(css(".thanks")) == ["Cacao spared you 1 empty night."]
-  expect feasters_beads(tab, seed, cacao, you) == [(7, :supper)]
+  expect painted_beads(tab, played, cacao, you) == [(7, :supper)]
 
   // This was the second portion of a feast.
-  expect feasters_beads(tab, seed, pico, you) == [(5, :extra)]
+  expect painted_beads(tab, played, pico, you) == [(5, :extra)]
 }
 
 test "of two gifts that could outlast a feast, the older is stored" {
   // On nights 4 and 5 you catch 2, Fig gives you one more, and you feast. On night 6 you catch
   // nothing.
-  seed = 1_000_002_709
-  tab = open_feaster(seed)
+  played = feaster(1_000_002_709)
+  tab = open_web(played)
   expect tab.texts(css(".thanks")) == ["Fig spared you 2 empty nights."]
-  expect feasters_beads(tab, seed, fig, you)
+  expect painted_beads(tab, played, fig, you)
     == [(4, :supper), (5, :extra), (12, :supper), (13, :extra)]
 }
 
 test "a gift that a neighbor stores after a feast is credited too" {
   // On night 1 Fig catches 2, you give it a third, and it feasts. On night 2 it catches nothing,
   // and eats your portion before Luna's.
-  seed = 1_000_000_124
-  expect feasters_beads(open_feaster(seed), seed, you, fig)
+  played = feaster(1_000_000_124)
+  expect painted_beads(open_web(played), played, you, fig)
     == [(1, :supper), (3, :extra), (8, :supper)]
 }
 
@@ -328,7 +330,7 @@ test "on a phone, the gifts that pass a bat by don't touch its portrait" {
   portrait = tab.bounding_box("Light the threads of {cast.name(between)}")
   middle = Point(portrait.x - canvas.x, portrait.y - canvas.y) + Point(0.5, 0.5) * portrait.width
 
-  gifts = web.weave(story.season_at(18, :over).roost.past, :narrow, from)
+  gifts = web.weave(story.until(18, :over).game.roost.past, :narrow, from)
   thread = gifts.threads.first_where(it => it.from == from and it.to == to) else panic("no gifts")
   expect thread.beads.size == 4
   for index, worth in thread.beads {
@@ -360,11 +362,11 @@ fn count_red_beads(tab: BrowserTab, thread: web.Thread, stage: Layout) -> Int {
 test "on the most crowded threads, nothing is painted over a red bead or a star" {
   set_time_limit(120s)
   (seed, suppers, lives) = each((1_000_005_268, 10, 0), (1_000_003_304, 5, 2))
-  (game, moves) = play_devoted(seed, 1 + seed % 7)
-  tab = open_save(seed, moves)
+  played = play_devoted(seed, 1 + seed % 7)
+  tab = open_script(played)
   tab.resize(844, 390)
   wait(200ms)
-  threads = web.weave(game.roost.past, :narrow, you).threads
+  threads = web.weave(played.game.roost.past, :narrow, you).threads
   thread = threads.max_by(it => it.beads.count(worth => worth != :extra)) else panic("no gifts")
   expect count_red_beads(tab, thread, :narrow) == suppers
   expect thread.beads.count(it => it == :life) == lives
@@ -378,11 +380,11 @@ test "on the most crowded threads, nothing is painted over a red bead or a star"
 test "on a crowded thread, you can count the beads that spared a night" {
   set_time_limit(120s)
   (width, height, stage) = each((1280, 800, Layout.wide), (390, 800, :narrow), (844, 390, :narrow))
-  (game, moves) = play_devoted(1_000_002_098, fig)
-  tab = open_save(game.seed, moves)
+  played = play_devoted(1_000_002_098, fig)
+  tab = open_script(played)
   tab.resize(width, height)
   wait(200ms)
-  threads = web.weave(game.roost.past, stage, you).threads
+  threads = web.weave(played.game.roost.past, stage, you).threads
   for (from, to, portions, red) in [(you, fig, 65, 4), (fig, you, 15, 3)] {
     thread = threads.first_where(it => it.from == from and it.to == to) else panic("no gifts")
     expect thread.beads.size == portions and thread.beads.count(it => it == :supper) == red

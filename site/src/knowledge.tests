@@ -6,6 +6,7 @@ import ./news
 import ./rules/bats { Bat, you }
 import ./rules/night { Night }
 import ./rules/players { Style, play_borrower, play_out }
+import ./rules/script { Script }
 import ./rules/season { Move, Season, replay }
 import ./scene/cutscene { Cutscene }
 import ./scene/picture { Mood }
@@ -41,7 +42,7 @@ test "two first nights that look the same to you read the same, whatever the oth
   set_time_limit(120s)
   whole: List<Move> = [:hunt(:forest), :beg]
   moves: List<Move> = whole[..each(1, 2)]
-  tab = story.open_save(0, moves)
+  tab = story.open_script(Script.replay(0, moves))
   var first_seeds = Map<Text, Int>(), pairs = 0, seed = 0
   while pairs < 8 {
     seed += 1
@@ -51,7 +52,7 @@ test "two first nights that look the same to you read the same, whatever the oth
     // In each pair, some plea is a lie in just one of the two.
     if replay(twin, moves).roost.tonight.pleas == record.pleas { continue }
     screens = [seed, twin].map(luck => {
-      story.load(tab, luck, moves)
+      story.load(tab, Script.replay(luck, moves))
       (tab.screen(), tab.count(css(".board *")))
     })
 
@@ -64,11 +65,12 @@ test "each night, the panel has your own catch and food, your witnesses and ever
     with test_tabs {
   set_time_limit(120s)
   (seed, style) = each((1271, Style.sharer), (35, Style.liar))
-  (moves, tab) = (play_out(seed, style).1, story.open_save(seed, []))
+  (moves, tab) = (play_out(seed, style).moves, story.open_script(Script(seed)))
   for at, move in moves {
     if move is not :hunt(_) { continue }
-    story.load(tab, seed, moves[..at + 1])
-    home = replay(seed, moves[..at + 1]).roost
+    played = Script.replay(seed, moves[..at + 1])
+    story.load(tab, played)
+    home = played.game.roost
     (record, own) = (home.tonight, home.body(you))
     expect tab.texts(css(".turn h2"))
       == ["You caught {advice.portions(seen_catch(record, you) else -1)}"]
@@ -90,9 +92,9 @@ test "each night, the panel has your own catch and food, your witnesses and ever
 fn at_every_move(check: fn(Season, Move)) {
   for seed in 0..200 {
     borrowers = [false, true].map(it => play_borrower(seed, asks_for_time: it))
-    for (_, moves) in [play_out(seed, Style.all[seed % 4])] + borrowers {
+    for played in [play_out(seed, Style.all[seed % 4])] + borrowers {
       var game = Season(seed)
-      for move in moves {
+      for move in played.moves {
         check(game, move)
         game.play(move)
       }

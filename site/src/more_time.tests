@@ -59,9 +59,7 @@ test "you can repay on the new night, and taking it back leaves the promise due 
   expect tab.texts(css(".debt p")) == ["You kept your promise to Mora."]
   tab.click("Take it back")
   expect tab.texts(css(".debt p")) == ["You owe Mora a portion by night 5, which is tonight."]
-  var played = repaying.then(:give(mora))
-  while played.game.phase != :over { played = played.then(played.usual_move()) }
-  story.load(tab, played.game.seed, played.moves)
+  story.load(tab, repaying.then(:give(mora)).finish())
   expect tab.texts(css(".loans li")) == ["Mora's loan of night 1: promise kept."]
 }
 

@@ -4,25 +4,13 @@ import json
 import test_tabs { BrowserTab, css, open_blank_tab }
 import ./rules/players { Style, next_move }
 import ./rules/script { Script }
-import ./rules/season { Move, Phase, Season }
+import ./rules/season { Phase }
 
 pub const seed = 255
 
 // Nights are numbered from 1 here, as they are on the page.
-pub fn moves_until(night: Int, phase: Phase, style: Style = :sharer) -> List<Move> {
-  var game = Season(seed), moves = List<Move>()
-  while game.night() + 1 != night or game.phase != phase {
-    if game.phase == :over { panic("the season never gets there") }
-    move = next_move(game, style)
-    game.play(move)
-    moves.push(move)
-  }
-
-  moves
-}
-
-pub fn season_at(night: Int, phase: Phase, style: Style = :sharer) -> Season {
-  season.replay(seed, moves_until(night, phase, style: style))
+pub fn until(night: Int, phase: Phase, style: Style = :sharer) -> Script {
+  Script(seed).play_to(night, phase, game => next_move(game, style))
 }
 
 pub fn open_at(
@@ -31,25 +19,23 @@ pub fn open_at(
   style: Style = :sharer,
   is_still: Bool = true,
 ) -> BrowserTab {
-  open_save(seed, moves_until(night, phase, style: style), is_still: is_still)
+  open_script(until(night, phase, style: style), is_still: is_still)
 }
 
-pub fn open_save(luck: Int, moves: List<Move>, is_still: Bool = true) -> BrowserTab {
+pub fn open_script(played: Script, is_still: Bool = true) -> BrowserTab {
   tab = open_blank_tab()
   tab.resize(1366, 800)
   tab.set_reduced_motion(is_still)
   tab.visit("/")
   tab.set_frame_rate(10)
-  load(tab, luck, moves)
+  load(tab, played)
   tab
 }
 
-pub fn open_script(played: Script, is_still: Bool = true) -> BrowserTab {
-  open_save(played.game.seed, played.moves, is_still: is_still)
-}
-
-pub fn load(tab: BrowserTab, luck: Int, moves: List<Move>) {
-  tab.store(:local, "season", "\{\"seed\":{luck},\"moves\":{json.encode(moves)}}")
+// The page takes this for a save that another tab has made.
+pub fn load(tab: BrowserTab, played: Script) {
+  save = "\{\"seed\":{played.game.seed},\"moves\":{json.encode(played.moves)}}"
+  tab.store(:local, "season", save)
 }
 
 // The position is in the wide stage's units.

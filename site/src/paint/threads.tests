@@ -131,7 +131,7 @@ test "each bead that mattered has a place of its own, whichever bat you pick in 
   set_time_limit(120s)
   stage = each(Layout.all)
   for seed in least_new_seed..least_new_seed + 200 {
-    past = play_devoted(seed, 1 + seed % 7).0.roost.past
+    past = play_devoted(seed, 1 + seed % 7).game.roost.past
     for focus in bats.all { expect_countable(web.weave(past, stage, focus), stage) }
   }
 }

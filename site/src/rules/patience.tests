@@ -91,7 +91,7 @@ test "a lender goes by what it saw itself, and never by your roll, your store or
   // Few borrowers beg on the due night with just a stored portion, but the last of these does.
   for seed in List.filled_by(3000, at => at) + [3480] {
     var game = Season(seed)
-    for move in play_borrower(seed, asks_for_time: true).1 {
+    for move in play_borrower(seed, asks_for_time: true).moves {
       game.play(move)
       if move != :ask_for_time { continue }
       (home, own) = (game.roost, game.roost.minds[you])

@@ -87,7 +87,7 @@ test "each loan's promise ends once, as the record says, and before the next is 
   rare_seeds = [1_000_009_165, 1_000_033_008]
   for seed in List.filled_by(3000, at => least_new_seed + at) + rare_seeds {
     var game = Season(seed), made = List<Promise>()
-    for move in play_borrower(seed, asks_for_time: asks_for_time).1 {
+    for move in play_borrower(seed, asks_for_time: asks_for_time).moves {
       food = game.roost.body(you).food
       game.play(move)
       if move is :ask(lender) and game.roost.body(you).food > food {
@@ -120,7 +120,7 @@ test "a refusal changes nothing that comes after it" {
   var refusals = 0, refusals_of_time = 0
   for seed in 0..500 {
     var game = Season(seed), unasked = List<Move>()
-    for move in play_borrower(seed, asks_for_time: asks_for_time).1 {
+    for move in play_borrower(seed, asks_for_time: asks_for_time).moves {
       game.play(move)
       if move is :ask(_) and game.request?.answer != :lends {
         refusals += 1

@@ -1,10 +1,10 @@
-import random
 import ../story
-import ./players { Style, next_move, play_borrower, play_out }
-import ./season { Move, least_new_seed }
+import ./players { Style, play_borrower, play_on_a_whim, play_out }
+import ./script { Script }
+import ./season { least_new_seed }
 
 test "the story's gifts, lies and rescues are all counted" {
-  nights = story.season_at(18, :over).roost.past
+  nights = story.until(18, :over).game.roost.past
   expect gifts_between(nights, you, 2) == [:supper, :supper, :extra, :extra]
   expect gifts_between(nights, 7, you) == [:life] and gifts_between(nights, you, 7).is_empty()
   expect bats.all.map(bat => false_pleas(nights, bat)) == [0, 0, 5, 0, 0, 0, 0, 0]
@@ -15,32 +15,15 @@ test "the story's gifts, lies and rescues are all counted" {
 }
 
 test "a hermit meets the same fate as a loner whom nobody fed" (seed: Int) {
-  game = play_out(seed, :loner).0
+  game = play_out(seed, :loner).game
   expect night_a_hermit_starves(game) == game.roost.past.find_where(it => it.deaths.has(you))
-}
-
-// The grounds and the suppers are drawn at random, and the style only says when to give or beg.
-fn play_on_a_whim(seed: Int, style: Style) -> (Season, List<Move>) {
-  var game = Season(seed), moves = List<Move>(), rng = random.new(-seed)
-  while game.phase != :over {
-    move: Move = match game.phase {
-      :dusk => :hunt(if rng.chance(0.7) { :pasture } else { :forest })
-      :supper => :sup(if game.allows(:sup(:feast)) and rng.chance(0.5) { :feast } else { :modest })
-      else => next_move(game, style)
-    }
-
-    game.play(move)
-    moves.push(move)
-  }
-
-  (game, moves)
 }
 
 test "if no food passed to or from you, the hermit's fate is yours, however you hunted and ate" {
   set_time_limit(120s)
   var fates = Set<Int?>()
   for seed in least_new_seed - 1000..least_new_seed + 1000 {
-    game = play_on_a_whim(seed, Style.all[seed % 4]).0
+    game = play_on_a_whim(seed, Style.all[seed % 4]).game
     if game.roost.past.flat_map(it => it.gifts).any(it => it.from == you or it.to == you) {
       continue
     }
@@ -55,9 +38,9 @@ test "if no food passed to or from you, the hermit's fate is yours, however you 
 }
 
 // Notes each rescue as it happens, from your reserves and your own memory, and not from the record.
-fn rescues_as_lived(seed: Int, moves: [Move]) -> List<Rescue> {
-  var game = Season(seed), lived = List<Rescue>()
-  for move in moves {
+fn rescues_as_lived(played: Script) -> List<Rescue> {
+  var game = Season(played.game.seed), lived = List<Rescue>()
+  for move in played.moves {
     before = copy game.roost
     game.play(move)
     if move is not :beg | :settle or before.body(you).food > 0 { continue }
@@ -78,11 +61,11 @@ test "a rescue saved your life just if you'd have died that night without it" {
   var most_lives = 0
   for seed in 0..400 {
     for style in [Style.sharer, :taker] {
-      (game, moves) = play_out(seed, style)
-      lived = rescues_as_lived(seed, moves)
+      played = play_out(seed, style)
+      lived = rescues_as_lived(played)
 
       // A gift that came while you had food may be a rescue too, which beads.tests checks.
-      past = game.roost.past
+      past = played.game.roost.past
       had_food = List.filled_by(past.size, number => {
         past[number].gifts.any(it => it.to == you and it.worth == :extra)
       })
@@ -97,11 +80,11 @@ test "a rescue saved your life just if you'd have died that night without it" {
 }
 
 // This watches your suppers as you play them, and doesn't read them from the record.
-fn plain_hermit(seed: Int, moves: [Move]) -> Int? {
-  var game = Season(seed), food = 0, strength = 3
-  for move in moves {
+fn plain_hermit(played: Script) -> Int? {
+  var game = Season(played.game.seed), food = 0, strength = 3
+  for move in played.moves {
     if move is :hunt(ground) {
-      luck = Luck { seed, night: game.night(), bat: you }
+      luck = Luck { seed: game.seed, night: game.night(), bat: you }
       food += hunt.fly(luck, ground, game.weather(), strength).portions()
     }
 
@@ -122,8 +105,8 @@ test "a hermit lives on its own dice alone, and eats as you did just when it has
   set_time_limit(120s)
   for seed in 0..2000 {
     style = Style.all[seed % 4]
-    for (game, moves) in [play_out(seed, style), play_on_a_whim(seed, style), play_borrower(seed)] {
-      expect night_a_hermit_starves(game) == plain_hermit(seed, moves)
+    for played in [play_out(seed, style), play_on_a_whim(seed, style), play_borrower(seed)] {
+      expect night_a_hermit_starves(played.game) == plain_hermit(played)
     }
   }
 }

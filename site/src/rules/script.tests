@@ -1,5 +1,5 @@
-// Seasons that are written out a move at a time. Between those moves, you roll the safe dice, never
-// feast, give and ask nothing, and beg just when you hold nothing.
+// A Script is how every test holds a played season. You can write one out a move at a time, or have
+// one of the players in players.tests play it.
 import ./bats { Bat, you }
 import ./season { Move, Phase, Season }
 
@@ -15,6 +15,11 @@ pub data Script { game: Season, moves: List<Move> = [] }
 
 pub fn Script.new(seed: Int) -> Script { Script { game: Season(seed) } }
 
+// The game ignores any of these moves that it doesn't allow, as it does in a save.
+pub fn Script.replay(seed: Int, moves: [Move]) -> Script {
+  Script { game: season.replay(seed, moves), moves }
+}
+
 pub fn Script.then(take self, move: Move) -> Script {
   if not @game.allows(move) { panic("the move isn't allowed") }
   @game.play(move)
@@ -22,24 +27,40 @@ pub fn Script.then(take self, move: Move) -> Script {
   self
 }
 
-pub fn Script.usual_move(self) -> Move {
-  match @game.phase {
-    :dusk => :hunt(:pasture)
-    :sharing => if @food(you) == 0 { :beg } else { :settle }
-    :supper => :sup(:modest)
-    :over => panic("the season never gets there")
-  }
-}
-
-// Nights are numbered from 1 here, as they are on the page.
-pub fn Script.until(self, night: Int, phase: Phase) -> Script {
+fn Script.play_until(self, is_done: fn(Season) -> Bool, choose: fn(Season) -> Move) -> Script {
   var script = copy self
-  while script.game.night() + 1 != night or script.game.phase != phase {
-    script = script.then(script.usual_move())
+  while not is_done(script.game) {
+    if script.game.phase == :over { panic("the season never gets there") }
+    move = choose(script.game)
+    script = script.then(move)
   }
 
   script
 }
+
+// Nights are numbered from 1 here, as they are on the page.
+pub fn Script.play_to(self, night: Int, phase: Phase, choose: fn(Season) -> Move) -> Script {
+  @play_until(game => game.night() + 1 == night and game.phase == phase, choose)
+}
+
+pub fn Script.play_to_end(self, choose: fn(Season) -> Move) -> Script {
+  @play_until(game => game.phase == :over, choose)
+}
+
+// You roll the safe dice, never feast, give and ask nothing, and beg just when you hold nothing.
+pub fn usual_move(game: Season) -> Move {
+  match game.phase {
+    :dusk => :hunt(:pasture)
+    :sharing => if game.roost.body(you).food == 0 { :beg } else { :settle }
+    :supper => :sup(:modest)
+    :over => panic("the season is over")
+  }
+}
+
+// These two make the usual moves.
+pub fn Script.until(self, night: Int, phase: Phase) -> Script { @play_to(night, phase, usual_move) }
+
+pub fn Script.finish(self) -> Script { @play_to_end(usual_move) }
 
 pub fn Script.food(self, bat: Bat) -> Int { @game.roost.body(bat).food }
 

@@ -1,7 +1,7 @@
 import ./players { Style, next_move, play_out }
 
 fn survivors_of_200(style: Style) -> Int {
-  List.filled_by(200, seed => play_out(seed, style).0).count(it => it.roost.body(you).is_alive())
+  List.filled_by(200, seed => play_out(seed, style).game).count(it => it.roost.body(you).is_alive())
 }
 
 test "sharing is the best way to survive, and lying every night is no better than honesty" {
@@ -12,9 +12,9 @@ test "sharing is the best way to survive, and lying every night is no better tha
 }
 
 test "a season replays from its seed and its moves" (seed: Int, style: Style) {
-  (game, moves) = play_out(seed, style)
-  expect game.forecast.size == night_count
-  expect replay(seed, moves) == game
+  played = play_out(seed, style)
+  expect played.game.forecast.size == night_count
+  expect replay(seed, played.moves) == played.game
 }
 
 // This works out a bat's season from the record alone, without the larder.
@@ -66,7 +66,7 @@ test "you can't plead hunger once the roost has watched you give" {
 }
 
 test "nothing happens after the season is over" (move: Move) {
-  expect not play_out(1, :sharer).0.allows(move)
+  expect not play_out(1, :sharer).game.allows(move)
 }
 
 test "a long save replays just as it was played, refused moves and all" (seed: Int) {

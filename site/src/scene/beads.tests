@@ -172,7 +172,7 @@ test "the ending credits a loan or a repayment as it does any other gift" {
   set_time_limit(120s)
   for seed in 0..600 {
     var game = Season(seed), pantry = Pantry {}
-    for move in play_borrower(seed).1 {
+    for move in play_borrower(seed).moves {
       game.play(move)
       if move is :sup(_) { pantry.follow_last_night(game.roost) }
     }
@@ -186,7 +186,7 @@ test "if you feast whenever you can, the ending still credits just the gifts tha
   var outlasted = 0, feasted_on = 0
   for seed in least_new_seed..least_new_seed + 1000 {
     var game = Season(seed), pantry = Pantry {}
-    for move in play_safe(seed, :feast, is_sociable: true) {
+    for move in play_safe(seed, :feast, is_sociable: true).moves {
       game.play(move)
       if move is :sup(_) { pantry.follow_last_night(game.roost) }
     }

@@ -1,9 +1,9 @@
 import ../rules/script { Script, fig, nettle }
 import ../rules/season { Phase }
-import ../story { season_at }
+import ../story
 
 fn cutscene_at(night: Int, phase: Phase, move: Move) -> Cutscene {
-  before = season_at(night, phase)
+  before = story.until(night, phase).game
   var after = before
   after.play(move)
   Cutscene { move, before, after }

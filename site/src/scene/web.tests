@@ -2,7 +2,7 @@ import ../rules/players { Style, play_out }
 import ../story
 
 test "after five nights of the story, the web has just the gifts made so far" {
-  web = weave(story.season_at(18, :over).roost.past[..5], :wide, 0)
+  web = weave(story.until(18, :over).game.roost.past[..5], :wide, 0)
   expect web.threads.map(it => (it.from, it.to, it.beads.size))
     == [(0, 2, 2), (1, 7, 1), (2, 0, 1), (3, 5, 1), (7, 1, 1), (7, 2, 1)]
   expect web.threads.count(it => web.is_lit(it)) == 2 and web.knots.all(it => it.is_alive)
@@ -13,7 +13,7 @@ test "every gift is one bead, on a thread from its giver to its receiver" (
   style: Style,
   stage: Layout,
 ) {
-  roost = play_out(seed, style).0.roost
+  roost = play_out(seed, style).game.roost
   web = weave(roost.past, stage, 0)
   expect web.threads.sum(it => it.beads.size) == roost.past.sum(it => it.gifts.size)
   expect web.knots.filter(it => it.is_alive).map(it => it.bat) == roost.living()
@@ -26,7 +26,7 @@ test "every gift is one bead, on a thread from its giver to its receiver" (
 test "a supper that its receiver passed on didn't spare it an empty night" {
   // On night 13, Cacao gives Pico a present. Pico passes it to Mora, who is dying, and sleeps
   // hungry.
-  nights = play_out(10132, :loner).0.roost.past[..13]
+  nights = play_out(10132, :loner).game.roost.past[..13]
   expect nights[12].gifts[3..].map(it => (it.from, it.to)) == [(5, 3), (3, 2)]
   threads = weave(nights, :wide, 0).threads
   expect threads.first_where(it => it.from == 5 and it.to == 3)?.beads.last() == :extra
