@@ -2,16 +2,15 @@ import json
 import test_tabs { css, open_tab, wait }
 import ./rules/players { Style, next_move }
 import ./rules/season { Move, Phase, least_new_seed }
-import ./story { open_at }
+import ./scene/point { Point }
+import ./story { color_on_stage, hex, open_at }
 
 with test_tabs
 
 test "the canvas shows you, in gold, hanging in the middle of the roost" {
   tab = open_tab("/")
   wait(100ms)
-  scale = tab.bounding_box(css("canvas")).width / 960.0
-  fur = tab.color_at(css("canvas"), 536.0 * scale, 183.0 * scale)
-  expect (fur.r, fur.g, fur.b) == (0xf4, 0xc4, 0x69)
+  expect hex(color_on_stage(tab, Point(536.0, 183.0))) == "#f4c469"
 }
 
 test "the keys do nothing to the game while the rules are open" {

@@ -1,6 +1,7 @@
 import test_tabs { css, wait }
 import ./advice
 import ./rules/bats { you }
+import ./rules/figs_loan { breaks_promise, owing_fig, unfed }
 import ./rules/players
 import ./rules/promises { Promise }
 import ./rules/script { Script, cacao, fig, indigo, luna, pico }
@@ -8,11 +9,6 @@ import ./rules/season { Move, Phase }
 import ./story { open_script }
 
 with test_tabs
-
-// Nobody comes on night 2, when Fig holds 2 and Nettle has just fed Indigo.
-fn unfed() -> Script { Script(1_000_000_153).until(2, :supper) }
-
-fn owing_fig() -> Script { unfed().then(:ask(fig)) }
 
 test "when nobody comes, the panel has the terms, whom you can ask, and the catches that you saw" {
   tab = open_script(unfed())
@@ -89,7 +85,6 @@ test "the terms say when a promise would be due after the season's end" {
     == "You owe Fig a portion by night 19, after the season ends."
 }
 
-const breaks_promise = "This breaks your promise to Fig, if you both see dawn."
 const warning_on_begging = breaks_promise + " But you can then ask for more time."
 
 test "the panel and the cave show whom you owe in every phase, and only the due night warns" {

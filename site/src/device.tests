@@ -1,5 +1,5 @@
 import test_tabs { BoundingBox, BrowserTab, becomes_true, css, wait }
-import ./rules/script { Script, fig }
+import ./rules/figs_loan { owing_fig, unfed }
 import ./rules/season { Phase }
 import ./story { open_at, open_script }
 
@@ -101,8 +101,6 @@ test "held sideways, the keyboard can scroll the panel to what the natures mean"
   expect becomes_true(30s, () => is_within(tab.bounding_box(css(".natures")), window))
 }
 
-fn unfed() -> Script { Script(1_000_000_153).until(2, :supper) }
-
 // Presses Tab until the control has the focus and is on the screen, and then Enter.
 fn choose_by_keyboard(tab: BrowserTab, control: Str, window: BoundingBox) {
   for _ in 0..40 {
@@ -123,8 +121,8 @@ test "in each layout, you can borrow, repay and ask for time by touch or by keyb
   for (played, control, outcome) in [
     (unfed(), "Ask Nettle", css(".refusal")),
     (unfed(), "Ask Fig", css(".debt")),
-    (unfed().then(:ask(fig)).until(3, :sharing), "Repay Fig", css(".kept")),
-    (unfed().then(:ask(fig)).until(5, :supper), "Ask Fig for one more night", css(".reply")),
+    (owing_fig().until(3, :sharing), "Repay Fig", css(".kept")),
+    (owing_fig().until(5, :supper), "Ask Fig for one more night", css(".reply")),
   ] {
     story.load(tab, played)
     wait(1s)
@@ -141,7 +139,7 @@ test "held sideways, the list of lenders, the warnings and the list of loans can
   (width, height) = each((844, 390), (568, 320))
   tab = open_script(unfed())
   window = turn_sideways(tab, width, height)
-  owing = unfed().then(:ask(fig))
+  owing = owing_fig()
   for played in [
     unfed(), owing.until(5, :sharing), owing.until(5, :supper), owing.until(6, :dusk),
     owing.until(7, :over),

@@ -1,5 +1,5 @@
 import json
-import test_tabs { BrowserTab, TestColor, css, wait }
+import test_tabs { BrowserTab, css, wait }
 import ./cast
 import ./rules/bats { Bat, you }
 import ./rules/body { Appetite }
@@ -10,25 +10,24 @@ import ./rules/script { Script, cacao, fig, pico }
 import ./scene/layout { Layout }
 import ./scene/point { Point }
 import ./scene/web
-import ./story { color_on_stage, open_at, open_script }
+import ./story { color_on_stage, hex, open_at, open_script }
 
 with test_tabs
 
 // This is where the bead sits on the thread from Indigo, at (731, 528), to you, at (480, 602).
-const bead_x = 607.0
-const bead_y = 542.0
+const indigos_gift = Point(607.0, 542.0)
 const star = "#fff3c4"
 
 test "the gift that saved you is a star, from the night that it was given" {
   tab = open_at(18, :over)
   wait(200ms)
-  expect color_on_stage(tab, bead_x, bead_y) == star
+  expect hex(color_on_stage(tab, indigos_gift)) == star
   tab.type("Nights shown", "16")
   wait(200ms)
-  expect color_on_stage(tab, bead_x, bead_y) != star
+  expect hex(color_on_stage(tab, indigos_gift)) != star
   tab.type("Nights shown", "17")
   wait(200ms)
-  expect color_on_stage(tab, bead_x, bead_y) == star
+  expect hex(color_on_stage(tab, indigos_gift)) == star
 }
 
 test "picking a bat lights its threads, and dims the rest" {
@@ -36,7 +35,7 @@ test "picking a bat lights its threads, and dims the rest" {
   for (name, is_lit) in [("Pico", false), ("Indigo", true)] {
     tab.click("Light the threads of {name}")
     wait(200ms)
-    expect (color_on_stage(tab, bead_x, bead_y) == star) == is_lit
+    expect (hex(color_on_stage(tab, indigos_gift)) == star) == is_lit
   }
 }
 
@@ -45,7 +44,7 @@ test "the web opens on your threads, though you were looking at a neighbor" {
   tab.click(css(".tag", text: "Pico"))
   tab.click("Sleep hungry")
   wait(200ms)
-  expect color_on_stage(tab, bead_x, bead_y) == star
+  expect hex(color_on_stage(tab, indigos_gift)) == star
 }
 
 test "a pick in the roost never reaches the web, nor one in the web the roost" {
@@ -236,14 +235,9 @@ test "the ending's words and figures match the record of other seasons too" {
   expect tab.texts(css(".ledger")) == ["The roost caught {caught} portions: {fates}"]
 }
 
-fn pixel_at(tab: BrowserTab, at: Point, stage: Layout) -> TestColor {
-  scale = tab.bounding_box(css("canvas")).width / stage.width
-  tab.color_at(css("canvas"), at.x * scale, at.y * scale)
-}
-
 // A star is pale, a supper is red and an extra is dark, though a star's glow tints those beside it.
 fn worth_painted_at(tab: BrowserTab, at: Point, stage: Layout) -> Worth {
-  pixel = pixel_at(tab, at, stage)
+  pixel = color_on_stage(tab, at, stage: stage)
   if pixel.r < 200 { :extra } else if pixel.g < 200 { :supper } else { :life }
 }
 
@@ -348,7 +342,7 @@ fn count_red_beads(tab: BrowserTab, thread: web.Thread, stage: Layout) -> Int {
     if worth != :supper { continue }
     at = thread.bead_place(index)
     is_whole = [(0.0, 0.0), (4.0, 0.0), (-4.0, 0.0), (0.0, 4.0), (0.0, -4.0)].all(((x, y)) => {
-      pixel = pixel_at(tab, at + Point(x, y) * stage.bat_scale, stage)
+      pixel = color_on_stage(tab, at + Point(x, y) * stage.bat_scale, stage: stage)
       pixel.r > 200 and pixel.g < 130
     })
 

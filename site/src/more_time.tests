@@ -1,5 +1,6 @@
 // Asking your lender for one more night, as the page shows it.
 import test_tabs { BrowserTab, css, wait }
+import ./rules/figs_loan { breaks_promise, owing_fig }
 import ./rules/script { Script, fig, mora, nettle }
 import ./story { open_script }
 
@@ -7,15 +8,11 @@ with test_tabs
 
 const ask_fig = "Ask Fig for one more night"
 const ask_mora = "Ask Mora for one more night"
-const breaks_promise = "This breaks your promise to Fig, if you both see dawn."
-
-// Fig's loan is due on night 5. You catch nothing then, in fog, and nothing on night 6.
-fn unlucky() -> Script { Script(1_000_000_153).borrow(2, fig).until(5, :sharing) }
 
 fn choices(tab: BrowserTab) -> List<Text> { tab.texts(css(".choice strong")) }
 
 test "your lender gives you one more night, even after a reload, and then the promise breaks" {
-  tab = open_script(unlucky())
+  tab = open_script(owing_fig().until(5, :sharing))
   expect tab.texts(css("#beg-outcome .due, #settle-outcome .due"))
     == ["{breaks_promise} But you can then ask for more time.", breaks_promise]
   tab.click("Beg for supper")
@@ -44,7 +41,7 @@ test "your lender gives you one more night, even after a reload, and then the pr
 
 test "there's no button if you keep to yourself, or before the due night" {
   played = each(
-    unlucky().then(:settle),
+    owing_fig().until(5, :sharing).then(:settle),
     Script(1_000_000_775).borrow(1, mora).until(3, :sharing).then(:beg),
   )
   tab = open_script(played)
@@ -101,7 +98,7 @@ test "the ending says that a promise lapsed on its new night" {
 }
 
 test "the lender's answer waits for the cutscene, and a double click does no more" {
-  tab = open_script(unlucky().then(:beg), is_still: false)
+  tab = open_script(owing_fig().until(5, :supper), is_still: false)
   tab.double_click(ask_fig)
   expect tab.texts(css(".debt p, .turn h2, .reply"))
     == ["You owe Fig a portion by night 5, which is tonight.", "You turn to your lender…"]
@@ -111,7 +108,7 @@ test "the lender's answer waits for the cutscene, and a double click does no mor
 }
 
 test "the rules explain asking for time" {
-  tab = open_script(unlucky())
+  tab = open_script(owing_fig().until(5, :sharing))
   tab.click("How to play")
   expect tab.is_visible("Ask for time") and tab.has_text(css(".help"), "once for each promise")
 }

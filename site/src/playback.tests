@@ -1,5 +1,6 @@
 import test_tabs { css, open_tab, wait }
-import ./story { open_at }
+import ./scene/point { Point }
+import ./story { color_on_stage, hex, open_at }
 
 with test_tabs
 
@@ -39,7 +40,7 @@ test "a move in another tab ends this one's cutscene" {
 test "the canvas shows a drop on two of the three dice" {
   tab = open_at(1, :sharing)
   wait(200ms)
-  middles = [396.0, 480.0, 564.0].map(x => story.color_on_stage(tab, x, 648.0))
+  middles = [396.0, 480.0, 564.0].map(x => hex(color_on_stage(tab, Point(x, 648.0))))
   expect middles.sorted() == ["#c72a45", "#c72a45", "#f3ead6"]
 }
 

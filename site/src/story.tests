@@ -1,10 +1,12 @@
 // The page tests share one season, whose nights were worked through by hand. In it, Mora is the
 // scrounger. A sharer survives, saved by Indigo on night 17, and a loner starves on night 15.
 import json
-import test_tabs { BrowserTab, css, open_blank_tab }
+import test_tabs { BrowserTab, TestColor, css, open_blank_tab }
 import ./rules/players { Style, next_move }
 import ./rules/script { Script }
 import ./rules/season { Phase }
+import ./scene/layout { Layout }
+import ./scene/point { Point }
 
 pub const seed = 255
 
@@ -38,9 +40,10 @@ pub fn load(tab: BrowserTab, played: Script) {
   tab.store(:local, "season", save)
 }
 
-// The position is in the wide stage's units.
-pub fn color_on_stage(tab: BrowserTab, x: F64, y: F64) -> Text {
-  scale = tab.bounding_box(css("canvas")).width / 960.0
-  pixel = tab.color_at(css("canvas"), x * scale, y * scale)
-  "#{pixel.r.hex(2)}{pixel.g.hex(2)}{pixel.b.hex(2)}"
+// The position is in the stage's own units.
+pub fn color_on_stage(tab: BrowserTab, at: Point, stage: Layout = :wide) -> TestColor {
+  scale = tab.bounding_box(css("canvas")).width / stage.width
+  tab.color_at(css("canvas"), at.x * scale, at.y * scale)
 }
+
+pub fn hex(color: TestColor) -> Text { "#{color.r.hex(2)}{color.g.hex(2)}{color.b.hex(2)}" }

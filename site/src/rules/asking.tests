@@ -1,4 +1,5 @@
 import ./bats { Bat, you }
+import ./figs_loan
 import ./mind { Answer }
 import ./night { Gift }
 import ./script { Script, fig, indigo, luna, mora, nettle, pico }
@@ -8,7 +9,7 @@ fn answer(asker: Script, neighbor: Bat) -> Answer? {
 }
 
 test "you can ask once, and after a refusal the season goes as if you hadn't" {
-  unfed = Script(1_000_000_153).until(2, :supper)
+  unfed = figs_loan.unfed()
   expect unfed.askable() == [fig, mora, pico, luna, nettle]
   expect unfed.game.roost.tonight.gifts.any(it => it.from == nettle and it.to == indigo)
   expect answer(unfed, nettle) == :has_none_to_spare
@@ -18,12 +19,12 @@ test "you can ask once, and after a refusal the season goes as if you hadn't" {
 }
 
 test "you can't ask before you've begged, or if you kept to yourself" {
-  home = Script(1_000_000_153).until(2, :sharing)
+  home = figs_loan.first_dusk().until(2, :sharing)
   expect home.askable().is_empty() and home.then(:settle).askable().is_empty()
 }
 
 test "a loan is a gift that answers your plea, and is due in three nights" {
-  unfed = Script(1_000_000_153).until(2, :supper)
+  unfed = figs_loan.unfed()
   lent = unfed.then(:ask(fig))
   expect (unfed.food(fig), lent.food(fig), lent.food(you), lent.trust(fig)) == (2, 1, 1, -1)
   home = lent.game.roost

@@ -1,5 +1,6 @@
 // Asking your lender for one more night.
 import ./bats { Bat, you }
+import ./figs_loan { owing_fig }
 import ./players { play_borrower }
 import ./promises { Fate }
 import ./recap
@@ -20,7 +21,7 @@ fn Script.catch_seen_by(self, bat: Bat) -> Int? {
 fn Script.fates(self) -> List<(Fate, Int)> { recap.loans(@game).map(it => (it.fate, it.night + 1)) }
 
 test "a lender waits one night after a failed hunt, and no longer" {
-  unfed = Script(1_000_000_153).borrow(2, fig).until(5, :supper)
+  unfed = owing_fig().until(5, :supper)
   expect unfed.game.weather() == :fog and unfed.food(you) == 0 and unfed.due() == 5
   put_off = unfed.then(:ask_for_time)
   expect put_off.game.patience == :waits and put_off.due() == 6 and not put_off.can_ask_for_time()
@@ -35,7 +36,7 @@ test "a lender waits one night after a failed hunt, and no longer" {
 }
 
 test "you have to beg before you can ask for time, and a plea alone puts nothing off" {
-  home = Script(1_000_000_153).borrow(2, fig).until(5, :sharing)
+  home = owing_fig().until(5, :sharing)
   (silent, begged) = (home.then(:settle), home.then(:beg))
   expect not home.can_ask_for_time() and not silent.can_ask_for_time()
   for played in [silent, begged] { expect played.until(6, :dusk).fates() == [(:broken, 5)] }

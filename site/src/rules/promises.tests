@@ -1,4 +1,5 @@
 import ./bats { you }
+import ./figs_loan { owing_fig }
 import ./night { Night }
 import ./players { play_borrower }
 import ./recap
@@ -9,8 +10,6 @@ import ./season { Move, Season, least_new_seed }
 fn loans(played: Script) -> List<(Int, Bat, Fate)> {
   recap.loans(played.game).map(it => (it.promise.night + 1, it.promise.lender, it.fate))
 }
-
-fn owing_fig() -> Script { Script(1_000_000_153).until(2, :supper).then(:ask(fig)) }
 
 test "the first portion that you give the lender keeps your promise, and it feeds you later" {
   owing = owing_fig().until(3, :sharing)

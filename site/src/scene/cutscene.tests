@@ -1,4 +1,5 @@
-import ../rules/script { Script, fig, nettle }
+import ../rules/figs_loan
+import ../rules/script { fig, nettle }
 import ../rules/season { Phase }
 import ../story
 
@@ -52,7 +53,7 @@ test "there's a sound for each die, gift and death" {
 
 test "a loan flies from its lender to you, and nothing flies after a refusal" {
   (neighbor, lends) = each((fig, true), (nettle, false))
-  before = Script(1_000_000_153).until(2, :supper).game
+  before = figs_loan.unfed().game
   var after = before
   after.play(:ask(neighbor))
   scene = Cutscene { move: :ask(neighbor), before, after }
