@@ -3,10 +3,11 @@ import test_tabs { BrowserTab, css, wait }
 import ./cast
 import ./rules/bats { Bat, you }
 import ./rules/body { Appetite }
+import ./rules/figs_loan { owing_fig }
 import ./rules/night { Worth }
-import ./rules/players { Style, play_devoted, play_out, play_safe }
+import ./rules/players { Style, play_borrower, play_devoted, play_out, play_safe }
 import ./rules/recap
-import ./rules/script { Script, cacao, fig, pico }
+import ./rules/script { Script, cacao, fig, luna, mora, pico }
 import ./scene/layout { Layout }
 import ./scene/point { Point }
 import ./scene/web
@@ -160,6 +161,44 @@ test "the ending gives the hermit's true fate, whether it died before you, with 
   }
 
   expect kinds.size == 6
+}
+
+test "the ending thanks a lender whose promise you broke, and lists its loan" {
+  tab = open_script(owing_fig().until(6, :supper).then(:ask(luna)).until(7, :over))
+  expect tab.texts(css(".turn h2, .thanks, .loans li")) == [
+    "You starved on night 7",
+    "Fig spared you 1 empty night.",
+    "Fig's loan of night 2: promise broken.",
+  ]
+  expect tab.texts(css(".roll-call td"))[1..3] == ["1", "0"]
+}
+
+test "a loan can save your life, and still be owed when you starve" {
+  dying = Script(1_000_000_899).until(3, :supper)
+  tab = open_script(dying.until(3, :over))
+  expect tab.is_visible("You starved on night 3") and tab.count(css(".loans")) == 0
+  story.load(tab, dying.then(:ask(cacao)).until(6, :over))
+  expect tab.texts(css(".turn :is(h2, p, li)")) == [
+    "You starved on night 6",
+    "Cacao spared you 1 empty night. On night 3, Cacao saved your life.",
+    "A hermit who hunted where you did, with your luck, would have starved on night 3.",
+    "Cacao's loan of night 3: still owed, and due by night 6.",
+  ]
+}
+
+test "the ending lists each of several loans, in order" {
+  tab = open_script(play_borrower(1_000_001_182))
+  expect tab.texts(css(".loans li")) == [
+    "Indigo's loan of night 2: promise kept.",
+    "Cacao's loan of night 11: promise lapsed, since Cacao starved.",
+    "Mora's loan of night 14: promise broken.",
+  ]
+}
+
+test "the ending says that a promise lapsed on its new night" {
+  put_off = Script(1_000_003_077).borrow(8, mora).until(11, :supper).then(:ask_for_time)
+  expect open_script(put_off.until(12, :over)).texts(css(".turn h2, .loans li"))
+    == ["You starved on night 12", "Mora's loan of night 8: promise lapsed, since Mora starved."]
 }
 
 test "the ledger's figures add up" {

@@ -88,3 +88,16 @@ pub fn play_devoted(seed: Int, friend: Bat) -> Script {
     else => next_move(game, :taker)
   })
 }
+
+// Plays one borrower's season after another, until a move leads to a moment like this.
+pub fn first_moment(is_wanted: fn(Script, Move) -> Bool) -> Script {
+  for seed in 0..5000 {
+    var played = Script(seed)
+    for move in play_borrower(seed).moves {
+      played = played.then(move)
+      if is_wanted(played, move) { return played }
+    }
+  }
+
+  panic("no season gets there")
+}

@@ -1,8 +1,11 @@
+// When you can ask for a loan, what each neighbor answers, and what a loan or a refusal changes.
 import ./bats { Bat, you }
 import ./figs_loan
 import ./mind { Answer }
 import ./night { Gift }
+import ./players { play_borrower }
 import ./script { Script, fig, indigo, luna, mora, nettle, pico }
+import ./season { Move, Season }
 
 fn answer(asker: Script, neighbor: Bat) -> Answer? {
   asker.then(:ask(neighbor)).game.request?.answer
@@ -60,4 +63,27 @@ test "a friend who went hungry last night keeps its last portion" {
   expect (unfed.trust(luna), unfed.food(luna), unfed.game.roost.body(luna).empty_nights)
     == (5, 1, 1)
   expect answer(unfed, luna) == :has_none_to_spare
+}
+
+test "a refusal, of a loan or of time, changes nothing that comes after it" {
+  set_time_limit(120s)
+  asks_for_time = each(false, true)
+  var refusals = 0, refusals_of_time = 0
+  for seed in 0..500 {
+    var game = Season(seed), unasked = List<Move>()
+    for move in play_borrower(seed, asks_for_time: asks_for_time).moves {
+      game.play(move)
+      if move is :ask(_) and game.request?.answer != :lends {
+        refusals += 1
+      } else if move == :ask_for_time and game.patience == :wont_wait {
+        refusals_of_time += 1
+      } else {
+        unasked.push(move)
+      }
+    }
+
+    expect season.replay(seed, unasked) == game
+  }
+
+  expect refusals >= 500 and (refusals_of_time > 0) == asks_for_time
 }

@@ -1,4 +1,4 @@
-// Asking your lender for one more night.
+// When you can ask your lender for one more night, what it answers, and what that changes.
 import ./bats { Bat, you }
 import ./figs_loan { owing_fig }
 import ./players { play_borrower }

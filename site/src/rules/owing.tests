@@ -1,10 +1,12 @@
-import ./bats { you }
+// How a promise ends, and what that does to the roost's trust.
+import ./bats { Bat, you }
 import ./figs_loan { owing_fig }
 import ./night { Night }
 import ./players { play_borrower }
+import ./promises { Fate, Outcome, Promise }
 import ./recap
 import ./script { Script, cacao, fig, luna, pico }
-import ./season { Move, Season, least_new_seed }
+import ./season { Season, least_new_seed }
 
 // Each loan's night, as the page numbers it, with its lender and its fate.
 fn loans(played: Script) -> List<(Int, Bat, Fate)> {
@@ -111,27 +113,4 @@ test "each loan's promise ends once, as the record says, and before the next is 
 
   // A promise only breaks on its due night, and is only left owed on the last one.
   expect kinds.size == 4 + 4 + 2 + 2
-}
-
-test "a refusal changes nothing that comes after it" {
-  set_time_limit(120s)
-  asks_for_time = each(false, true)
-  var refusals = 0, refusals_of_time = 0
-  for seed in 0..500 {
-    var game = Season(seed), unasked = List<Move>()
-    for move in play_borrower(seed, asks_for_time: asks_for_time).moves {
-      game.play(move)
-      if move is :ask(_) and game.request?.answer != :lends {
-        refusals += 1
-      } else if move == :ask_for_time and game.patience == :wont_wait {
-        refusals_of_time += 1
-      } else {
-        unasked.push(move)
-      }
-    }
-
-    expect season.replay(seed, unasked) == game
-  }
-
-  expect refusals >= 500 and (refusals_of_time > 0) == asks_for_time
 }

@@ -91,12 +91,6 @@ test "the panel and the ending go by the new night, even if it's after the seaso
     == ["You saw the season out", "Nettle's loan of night 15: still owed, and due by night 19."]
 }
 
-test "the ending says that a promise lapsed on its new night" {
-  put_off = Script(1_000_003_077).borrow(8, mora).until(11, :supper).then(:ask_for_time)
-  expect open_script(put_off.until(12, :over)).texts(css(".turn h2, .loans li"))
-    == ["You starved on night 12", "Mora's loan of night 8: promise lapsed, since Mora starved."]
-}
-
 test "the lender's answer waits for the cutscene, and a double click does no more" {
   tab = open_script(owing_fig().until(5, :supper), is_still: false)
   tab.double_click(ask_fig)
