@@ -1,81 +1,16 @@
+// What the ending says, and its buttons. hindsight.tests and paint/threads.tests have its web.
 import json
-import test_tabs { BrowserTab, css, wait }
+import test_tabs { css }
 import ./cast
-import ./rules/bats { Bat, you }
+import ./rules/bats { you }
 import ./rules/body { Appetite }
 import ./rules/figs_loan { owing_fig }
-import ./rules/night { Worth }
-import ./rules/players { Style, play_borrower, play_devoted, play_out, play_safe }
+import ./rules/players { Style, play_borrower, play_feaster, play_out, play_safe }
 import ./rules/recap
-import ./rules/script { Script, cacao, fig, luna, mora, pico }
-import ./scene/layout { Layout }
-import ./scene/point { Point }
-import ./scene/web
-import ./story { color_on_stage, hex, open_at, open_script }
+import ./rules/script { Script, cacao, luna, mora }
+import ./story { open_at, open_script }
 
 with test_tabs
-
-// This is where the bead sits on the thread from Indigo, at (731, 528), to you, at (480, 602).
-const indigos_gift = Point(607.0, 542.0)
-const star = "#fff3c4"
-
-test "the gift that saved you is a star, from the night that it was given" {
-  tab = open_at(18, :over)
-  wait(200ms)
-  expect hex(color_on_stage(tab, indigos_gift)) == star
-  tab.type("Nights shown", "16")
-  wait(200ms)
-  expect hex(color_on_stage(tab, indigos_gift)) != star
-  tab.type("Nights shown", "17")
-  wait(200ms)
-  expect hex(color_on_stage(tab, indigos_gift)) == star
-}
-
-test "picking a bat lights its threads, and dims the rest" {
-  tab = open_at(18, :over)
-  for (name, is_lit) in [("Pico", false), ("Indigo", true)] {
-    tab.click("Light the threads of {name}")
-    wait(200ms)
-    expect (hex(color_on_stage(tab, indigos_gift)) == star) == is_lit
-  }
-}
-
-test "the web opens on your threads, though you were looking at a neighbor" {
-  tab = open_at(18, :supper)
-  tab.click(css(".tag", text: "Pico"))
-  tab.click("Sleep hungry")
-  wait(200ms)
-  expect hex(color_on_stage(tab, indigos_gift)) == star
-}
-
-test "a pick in the roost never reaches the web, nor one in the web the roost" {
-  set_time_limit(120s)
-  tab = open_at(18, :supper)
-  (before, finished) = (story.until(18, :supper), story.until(18, :over))
-  for bat in bats.all {
-    if bat != you { tab.click(css(".tag", text: cast.name(bat))) }
-    history = tab.texts(css("#neighbor h3"))
-
-    // These arrive as another tab's moves, so none of this tab's handlers can tidy up.
-    story.load(tab, finished)
-    expect tab.texts(css(".knot[aria-pressed=true]")) == ["You"]
-    tab.click(css(".knot", text: cast.name(bat)))
-    expect tab.texts(css(".knot[aria-pressed=true]")) == [cast.name(bat)]
-    story.load(tab, before)
-    expect tab.texts(css("#neighbor h3")) == history
-  }
-}
-
-test "the web weaves itself after the last supper, until you move the slider" {
-  tab = open_at(18, :supper, is_still: false)
-  tab.click("Sleep hungry")
-  tab.click("Skip")
-  wait(1s)
-  expect tab.is_visible("Gifts up to night 5")
-  tab.type("Nights shown", "2")
-  wait(1s)
-  expect tab.is_visible("Gifts up to night 2")
-}
 
 test "the ending names the friends who kept you alive, and unmasks the scrounger" {
   tab = open_at(18, :over)
@@ -93,6 +28,15 @@ test "a present that you stored, and then had to live on, spared you an empty ni
   // You store Luna's present on night 13, and catch nothing on night 14.
   tab = open_script(play_out(18, :sharer))
   expect tab.texts(css(".thanks")) == ["Luna spared you 1 empty night."]
+}
+
+// paint/threads.tests says what happens in these seasons.
+test "a gift that you store after a feast, and then live on, spared you an empty night" {
+  (seed, thanks) = each(
+    (1_000_002_831, "Cacao spared you 1 empty night."),
+    (1_000_002_709, "Fig spared you 2 empty nights."),
+  )
+  expect open_script(play_feaster(seed)).texts(css(".thanks")) == [thanks]
 }
 
 // mind.tests checks that the bats behave as these words say.
@@ -123,7 +67,7 @@ test "a loner's hermit starves on the same night, whether it feasted early or ne
 }
 
 test "a hermit who feasts as you did starves without the friends who fed you" {
-  tab = open_script(play_safe(1_000_000_000, :feast, is_sociable: true))
+  tab = open_script(play_feaster(1_000_000_000))
   expect tab.texts(css(".turn h2, .turn p")) == [
     "You saw the season out",
     "Nettle and Indigo spared you 2 empty nights.",
@@ -272,155 +216,4 @@ test "the ending's words and figures match the record of other seasons too" {
   spoiled = caught - home.larder.eaten - stored
   fates = "{home.larder.eaten} eaten, {spoiled} spoiled and {stored} still in store."
   expect tab.texts(css(".ledger")) == ["The roost caught {caught} portions: {fates}"]
-}
-
-// A star is pale, a supper is red and an extra is dark, though a star's glow tints those beside it.
-fn worth_painted_at(tab: BrowserTab, at: Point, stage: Layout) -> Worth {
-  pixel = color_on_stage(tab, at, stage: stage)
-  if pixel.r < 200 { :extra } else if pixel.g < 200 { :supper } else { :life }
-}
-
-test "each bead on your threads is painted as what it was worth" {
-  set_time_limit(120s)
-  var painted = List<Worth>()
-  for seed in [story.seed, 1271, 18] {
-    played = play_out(seed, :sharer)
-    tab = open_script(played)
-    wait(200ms)
-    gifts = web.weave(played.game.roost.past, :wide, you)
-    for thread in gifts.threads.filter(it => it.to == you or it.from == you) {
-      for index, worth in thread.beads {
-        expect worth_painted_at(tab, thread.bead_place(index), :wide) == worth
-        painted.push(worth)
-      }
-    }
-
-    tab.close()
-  }
-
-  expect Worth.all.all(worth => painted.count(it => it == worth) >= 3)
-}
-
-fn feaster(seed: Int) -> Script { play_safe(seed, :feast, is_sociable: true) }
-
-fn open_web(played: Script) -> BrowserTab {
-  tab = open_script(played)
-  wait(200ms)
-  tab
-}
-
-// Each bead of one thread, as the night of its gift and what it's painted as.
-fn painted_beads(tab: BrowserTab, played: Script, from: Bat, to: Bat) -> List<(Int, Worth)> {
-  past = played.game.roost.past
-  thread = web.weave(past, :wide, you).threads.first_where(it => it.from == from and it.to == to)
-    else panic("no gifts")
-  var beads = List<(Int, Worth)>()
-  for number, record in past {
-    for _ in record.gifts.filter(it => it.from == from and it.to == to) {
-      beads.push((number + 1, worth_painted_at(tab, thread.bead_place(beads.size), :wide)))
-    }
-  }
-
-  beads
-}
-
-test "a gift that you store after a feast, and then live on, spared you an empty night" {
-  // On night 7 you catch 2, Cacao gives you a third, and you feast. On night 8 you catch nothing.
-  played = feaster(1_000_002_831)
-  tab = open_web(played)
-  expect tab.texts(css(".thanks")) == ["Cacao spared you 1 empty night."]
-  expect painted_beads(tab, played, cacao, you) == [(7, :supper)]
-
-  // This was the second portion of a feast.
-  expect painted_beads(tab, played, pico, you) == [(5, :extra)]
-}
-
-test "of two gifts that could outlast a feast, the older is stored" {
-  // On nights 4 and 5 you catch 2, Fig gives you one more, and you feast. On night 6 you catch
-  // nothing.
-  played = feaster(1_000_002_709)
-  tab = open_web(played)
-  expect tab.texts(css(".thanks")) == ["Fig spared you 2 empty nights."]
-  expect painted_beads(tab, played, fig, you)
-    == [(4, :supper), (5, :extra), (12, :supper), (13, :extra)]
-}
-
-test "a gift that a neighbor stores after a feast is credited too" {
-  // On night 1 Fig catches 2, you give it a third, and it feasts. On night 2 it catches nothing,
-  // and eats your portion before Luna's.
-  played = feaster(1_000_000_124)
-  expect painted_beads(open_web(played), played, you, fig)
-    == [(1, :supper), (3, :extra), (8, :supper)]
-}
-
-test "on a phone, the gifts that pass a bat by don't touch its portrait" {
-  (from, to, between) = each((2, you, 1), (5, 3, 4))
-  tab = open_at(18, :over)
-  tab.resize(390, 800)
-  tab.click("Light the threads of {cast.name(from)}")
-  wait(200ms)
-  canvas = tab.bounding_box(css("canvas"))
-  portrait = tab.bounding_box("Light the threads of {cast.name(between)}")
-  middle = Point(portrait.x - canvas.x, portrait.y - canvas.y) + Point(0.5, 0.5) * portrait.width
-
-  gifts = web.weave(story.until(18, :over).game.roost.past, :narrow, from)
-  thread = gifts.threads.first_where(it => it.from == from and it.to == to) else panic("no gifts")
-  expect thread.beads.size == 4
-  for index, worth in thread.beads {
-    // A bead is 10 pixels across here.
-    at = thread.bead_place(index) * (canvas.width / 520.0)
-    expect (at.x - middle.x).hypot(at.y - middle.y) > portrait.width / 2.0 + 5.0
-    expect worth_painted_at(tab, thread.bead_place(index), :narrow) == worth
-  }
-}
-
-// A red bead can be picked out if it's red all over, and no other red one reaches it.
-fn count_red_beads(tab: BrowserTab, thread: web.Thread, stage: Layout) -> Int {
-  var counted = List<Point>()
-  for index, worth in thread.beads {
-    if worth != :supper { continue }
-    at = thread.bead_place(index)
-    is_whole = [(0.0, 0.0), (4.0, 0.0), (-4.0, 0.0), (0.0, 4.0), (0.0, -4.0)].all(((x, y)) => {
-      pixel = color_on_stage(tab, at + Point(x, y) * stage.bat_scale, stage: stage)
-      pixel.r > 200 and pixel.g < 130
-    })
-
-    is_apart = counted.all(it => (it.x - at.x).hypot(it.y - at.y) >= 17.0 * stage.bat_scale)
-    if is_whole and is_apart { counted.push(at) }
-  }
-
-  counted.size
-}
-
-test "on the most crowded threads, nothing is painted over a red bead or a star" {
-  set_time_limit(120s)
-  (seed, suppers, lives) = each((1_000_005_268, 10, 0), (1_000_003_304, 5, 2))
-  played = play_devoted(seed, 1 + seed % 7)
-  tab = open_script(played)
-  tab.resize(844, 390)
-  wait(200ms)
-  threads = web.weave(played.game.roost.past, :narrow, you).threads
-  thread = threads.max_by(it => it.beads.count(worth => worth != :extra)) else panic("no gifts")
-  expect count_red_beads(tab, thread, :narrow) == suppers
-  expect thread.beads.count(it => it == :life) == lives
-  for index, worth in thread.beads {
-    if worth == :life {
-      expect worth_painted_at(tab, thread.bead_place(index), :narrow) == :life
-    }
-  }
-}
-
-test "on a crowded thread, you can count the beads that spared a night" {
-  set_time_limit(120s)
-  (width, height, stage) = each((1280, 800, Layout.wide), (390, 800, :narrow), (844, 390, :narrow))
-  played = play_devoted(1_000_002_098, fig)
-  tab = open_script(played)
-  tab.resize(width, height)
-  wait(200ms)
-  threads = web.weave(played.game.roost.past, stage, you).threads
-  for (from, to, portions, red) in [(you, fig, 65, 4), (fig, you, 15, 3)] {
-    thread = threads.first_where(it => it.from == from and it.to == to) else panic("no gifts")
-    expect thread.beads.size == portions and thread.beads.count(it => it == :supper) == red
-    expect count_red_beads(tab, thread, stage) == red
-  }
 }

@@ -1,170 +1,155 @@
-import random
-import test_tabs { css, wait }
-import ../rules/bats { Bat }
-import ../rules/night { Gift, Night }
-import ../rules/players { play_devoted }
-import ../rules/season { least_new_seed }
-import ../scene/web
-import ../story
+// How the beads look on the canvas. scene/stringing.tests checks where they go.
+import test_tabs { BrowserTab, css, wait }
+import ../rules/bats { Bat, you }
+import ../rules/players { play_devoted, play_feaster, play_out }
+import ../rules/script { Script, cacao, fig, pico }
+import ../story { color_on_stage, open_at, open_script }
 
-// A star is the widest thing that's drawn on a thread, and even that has to leave some daylight.
-const star_reach = 21.0
-const daylight = 8.0
+with test_tabs
 
-test "every thread and bead is clear of the other six portraits" {
-  stage = each(Layout.all)
-  for from in bats.all {
-    for to in bats.all.filter(it => it != from) {
-      for count in [1, 2, 5, 18, 100] {
-        gifts = List.filled(count, Gift { from, to, worth: :life })
-        woven = web.weave([Night { gifts }], stage, from)
-        [thread] = woven.threads else panic("one bat fed one other")
-        points = List.filled_by(201, step => thread.path.at(F64(step) / 200.0))
-          + List.filled_by(count, index => thread.bead_place(index))
-        for knot in woven.knots.filter(it => it.bat != from and it.bat != to) {
-          for at in points {
-            gap = (at.x - knot.at.x).hypot(at.y - knot.at.y) / stage.bat_scale - knot_radius
-            expect gap >= star_reach + daylight
-          }
-        }
-      }
-    }
-  }
+// A star is pale, a supper is red and an extra is dark, though a star's glow tints those beside it.
+fn worth_painted_at(tab: BrowserTab, at: Point, stage: Layout) -> Worth {
+  pixel = color_on_stage(tab, at, stage: stage)
+  if pixel.r < 200 { :extra } else if pixel.g < 200 { :supper } else { :life }
 }
 
-// This is a bead that spared a night or saved a life, on a lit thread.
-data Mark { thread: Thread, at: Point, radius: F64 }
-
-fn marks_of(woven: Web, stage: Layout) -> List<Mark> {
-  var marks = List<Mark>()
-  for thread in woven.threads.filter(it => woven.is_lit(it)) {
-    for index, worth in thread.beads {
-      if worth == :extra { continue }
-
-      // It may shrink to fit, but it's still 5 pixels across on the smallest phone.
-      radius = thread.places[index].radius
-      expect radius >= stage.bat_scale * (if worth == :life { 9.0 } else { 6.0 })
-      marks.push(Mark { thread, at: thread.bead_place(index), radius })
-    }
-  }
-
-  marks
-}
-
-fn gap(one: Point, other: Point) -> F64 { (one.x - other.x).hypot(one.y - other.y) }
-
-// This leaves out the thread's ends, which the portraits hide.
-fn gap_to_thread(at: Point, thread: Thread) -> F64 {
-  List.filled_by(41, step => gap(at, thread.path.at(F64(5 + step) / 50.0))).min()
-    else panic("no steps")
-}
-
-fn expect_countable(woven: Web, stage: Layout) {
-  marks = marks_of(woven, stage)
-  for index, mark in marks {
-    expect marks[..index].all(it => gap(it.at, mark.at) >= it.radius + mark.radius)
-    expect woven.knots.all(it => gap(it.at, mark.at) >= stage.bat_scale * knot_radius + mark.radius)
-    expect mark.radius <= mark.at.x <= stage.width - mark.radius
-    expect mark.radius <= mark.at.y <= stage.height - mark.radius
-
-    // It can't be taken for a gift that went the other way.
-    for back in woven.threads.filter(it => (it.to, it.from) == (mark.thread.from, mark.thread.to)) {
-      expect gap_to_thread(mark.at, mark.thread) < gap_to_thread(mark.at, back)
-    }
-  }
-}
-
-// A season has 18 suppers, and a life takes three of its nights. These are the most gifts that
-// could matter to one bat, with more or fewer that didn't before, after or among them.
-fn fullest_threads() -> List<List<Worth>> {
-  var threads = List<List<Worth>>()
-  for lives in 0..=6 {
-    (stars, reds) = (List.filled(lives, Worth.life), List.filled(18 - 3 * lives, Worth.supper))
-    crowd = List.filled(100, Worth.extra)
-    threads.push(stars + reds)
-    threads.push(reds + stars + crowd)
-    threads.push(crowd + stars + reds)
-    threads.push((reds + stars).flat_map(worth => crowd[..lives + 1] + [worth]))
-  }
-
-  threads
-}
-
-// The thread that comes back is crowded too.
-fn weave_pair(beads: [Worth], from: Bat, to: Bat, stage: Layout) -> Web {
-  back = List.filled_by(30, index => if index % 5 == 0 { Worth.supper } else { :extra })
-  there = Night { gifts: beads.map(worth => Gift { from, to, worth }) }
-  web.weave(
-    [there, Night { gifts: back.map(worth => Gift { from: to, to: from, worth }) }],
-    stage,
-    from,
-  )
-}
-
-test "each bead that mattered has a place of its own, on any thread and however many there are" {
+test "each bead on your threads is painted as what it was worth" {
   set_time_limit(120s)
-  (stage, from) = (each(Layout.all), each(bats.all))
-  for to in bats.all.filter(it => it != from) {
-    for beads in fullest_threads() {
-      woven = weave_pair(beads, from, to, stage)
-      expect woven.threads.any(it => it.from == from and it.beads == beads)
-      expect_countable(woven, stage)
-    }
-  }
-}
-
-test "each bead that mattered has a place of its own on the shortest threads, in any order" {
-  set_time_limit(120s)
-  var rng = random.new(1)
-  for _ in 0..3000 {
-    (from, lives) = (bats.all[rng.below(8)], rng.below(7))
-    var beads = List.filled(lives, Worth.life)
-      + List.filled(rng.below(19 - 3 * lives), Worth.supper)
-      + List.filled(1 + rng.below([1, 5, 80][rng.below(3)]), Worth.extra)
-    rng.shuffle(edit beads)
-    to = bats.all[(from + [1, 7][rng.below(2)]) % 8]
-    expect_countable(weave_pair(beads, from, to, :narrow), :narrow)
-  }
-}
-
-test "each bead that mattered has a place of its own, whichever bat you pick in a real season" {
-  set_time_limit(120s)
-  stage = each(Layout.all)
-  for seed in least_new_seed..least_new_seed + 200 {
-    past = play_devoted(seed, 1 + seed % 7).game.roost.past
-    for focus in bats.all { expect_countable(web.weave(past, stage, focus), stage) }
-  }
-}
-
-test "in each layout, no words lie over a bead that mattered" with test_tabs {
-  set_time_limit(120s)
-  (stage, sizes) = each(
-    (Layout.wide, [(1280, 800), (960, 700), (640, 800)]),
-    (Layout.narrow, [(390, 800), (844, 390), (568, 320)]),
-  )
-  var marks = List<(Point, F64)>()
-  for from in bats.all {
-    for to in bats.all.filter(it => it != from) {
-      for beads in fullest_threads() {
-        marks += marks_of(weave_pair(beads, from, to, stage), stage).map(it => (it.at, it.radius))
-      }
-    }
-  }
-
-  tab = story.open_at(18, :over)
-  for (width, height) in sizes {
-    tab.resize(width, height)
+  var painted = List<Worth>()
+  for seed in [story.seed, 1271, 18] {
+    played = play_out(seed, :sharer)
+    tab = open_script(played)
     wait(200ms)
-    canvas = tab.bounding_box(css("canvas"))
-    scale = stage.width / canvas.width
-    for box in tab.bounding_boxes(css(".knot b, hgroup :is(h2, span), .web-key > *")) {
-      from = Point(box.x - canvas.x, box.y - canvas.y) * scale
-      to = from + Point(box.width, box.height) * scale
-      covered = marks.first_where(((at, radius)) => {
-        gap(at, Point(at.x.clamp(from.x, to.x), at.y.clamp(from.y, to.y))) < radius
-      })
-
-      expect covered is none
+    gifts = web.weave(played.game.roost.past, :wide, you)
+    for thread in gifts.threads.filter(it => it.to == you or it.from == you) {
+      for index, worth in thread.beads {
+        expect worth_painted_at(tab, thread.bead_place(index), :wide) == worth
+        painted.push(worth)
+      }
     }
+
+    tab.close()
+  }
+
+  expect Worth.all.all(worth => painted.count(it => it == worth) >= 3)
+}
+
+fn open_web(played: Script) -> BrowserTab {
+  tab = open_script(played)
+  wait(200ms)
+  tab
+}
+
+// Each bead of one thread, as the night of its gift and what it's painted as.
+fn painted_beads(tab: BrowserTab, played: Script, from: Bat, to: Bat) -> List<(Int, Worth)> {
+  past = played.game.roost.past
+  thread = web.weave(past, :wide, you).threads.first_where(it => it.from == from and it.to == to)
+    else panic("no gifts")
+  var beads = List<(Int, Worth)>()
+  for number, record in past {
+    for _ in record.gifts.filter(it => it.from == from and it.to == to) {
+      beads.push((number + 1, worth_painted_at(tab, thread.bead_place(beads.size), :wide)))
+    }
+  }
+
+  beads
+}
+
+test "a gift that you store after a feast, and then live on, is a red bead" {
+  // On night 7 you catch 2, Cacao gives you a third, and you feast. On night 8 you catch nothing.
+  played = play_feaster(1_000_002_831)
+  tab = open_web(played)
+  expect painted_beads(tab, played, cacao, you) == [(7, :supper)]
+
+  // This was the second portion of a feast.
+  expect painted_beads(tab, played, pico, you) == [(5, :extra)]
+}
+
+test "of two gifts that could outlast a feast, the older is stored" {
+  // On nights 4 and 5 you catch 2, Fig gives you one more, and you feast. On night 6 you catch
+  // nothing.
+  played = play_feaster(1_000_002_709)
+  tab = open_web(played)
+  expect painted_beads(tab, played, fig, you)
+    == [(4, :supper), (5, :extra), (12, :supper), (13, :extra)]
+}
+
+test "a gift that a neighbor stores after a feast is credited too" {
+  // On night 1 Fig catches 2, you give it a third, and it feasts. On night 2 it catches nothing,
+  // and eats your portion before Luna's.
+  played = play_feaster(1_000_000_124)
+  expect painted_beads(open_web(played), played, you, fig)
+    == [(1, :supper), (3, :extra), (8, :supper)]
+}
+
+test "on a phone, the gifts that pass a bat by don't touch its portrait" {
+  (from, to, between) = each((2, you, 1), (5, 3, 4))
+  tab = open_at(18, :over)
+  tab.resize(390, 800)
+  tab.click("Light the threads of {cast.name(from)}")
+  wait(200ms)
+  canvas = tab.bounding_box(css("canvas"))
+  portrait = tab.bounding_box("Light the threads of {cast.name(between)}")
+  middle = Point(portrait.x - canvas.x, portrait.y - canvas.y) + Point(0.5, 0.5) * portrait.width
+
+  gifts = web.weave(story.until(18, :over).game.roost.past, :narrow, from)
+  thread = gifts.threads.first_where(it => it.from == from and it.to == to) else panic("no gifts")
+  expect thread.beads.size == 4
+  for index, worth in thread.beads {
+    // A bead is 10 pixels across here.
+    at = thread.bead_place(index) * (canvas.width / 520.0)
+    expect (at.x - middle.x).hypot(at.y - middle.y) > portrait.width / 2.0 + 5.0
+    expect worth_painted_at(tab, thread.bead_place(index), :narrow) == worth
+  }
+}
+
+// A red bead can be picked out if it's red all over, and no other red one reaches it.
+fn count_red_beads(tab: BrowserTab, thread: Thread, stage: Layout) -> Int {
+  var counted = List<Point>()
+  for index, worth in thread.beads {
+    if worth != :supper { continue }
+    at = thread.bead_place(index)
+    is_whole = [(0.0, 0.0), (4.0, 0.0), (-4.0, 0.0), (0.0, 4.0), (0.0, -4.0)].all(((x, y)) => {
+      pixel = color_on_stage(tab, at + Point(x, y) * stage.bat_scale, stage: stage)
+      pixel.r > 200 and pixel.g < 130
+    })
+
+    is_apart = counted.all(it => (it.x - at.x).hypot(it.y - at.y) >= 17.0 * stage.bat_scale)
+    if is_whole and is_apart { counted.push(at) }
+  }
+
+  counted.size
+}
+
+test "on the most crowded threads, nothing is painted over a red bead or a star" {
+  set_time_limit(120s)
+  (seed, suppers, lives) = each((1_000_005_268, 10, 0), (1_000_003_304, 5, 2))
+  played = play_devoted(seed, 1 + seed % 7)
+  tab = open_script(played)
+  tab.resize(844, 390)
+  wait(200ms)
+  threads = web.weave(played.game.roost.past, :narrow, you).threads
+  thread = threads.max_by(it => it.beads.count(worth => worth != :extra)) else panic("no gifts")
+  expect count_red_beads(tab, thread, :narrow) == suppers
+  expect thread.beads.count(it => it == :life) == lives
+  for index, worth in thread.beads {
+    if worth == :life {
+      expect worth_painted_at(tab, thread.bead_place(index), :narrow) == :life
+    }
+  }
+}
+
+test "on a crowded thread, you can count the beads that spared a night" {
+  set_time_limit(120s)
+  (width, height, stage) = each((1280, 800, Layout.wide), (390, 800, :narrow), (844, 390, :narrow))
+  played = play_devoted(1_000_002_098, fig)
+  tab = open_script(played)
+  tab.resize(width, height)
+  wait(200ms)
+  threads = web.weave(played.game.roost.past, stage, you).threads
+  for (from, to, portions, red) in [(you, fig, 65, 4), (fig, you, 15, 3)] {
+    thread = threads.first_where(it => it.from == from and it.to == to) else panic("no gifts")
+    expect thread.beads.size == portions and thread.beads.count(it => it == :supper) == red
+    expect count_red_beads(tab, thread, stage) == red
   }
 }

@@ -60,6 +60,9 @@ pub fn play_safe(seed: Int, appetite: Appetite, is_sociable: Bool = false) -> Sc
   })
 }
 
+// This is the sociable one of those, who feasts whenever it can.
+pub fn play_feaster(seed: Int) -> Script { play_safe(seed, :feast, is_sociable: true) }
+
 // This player mostly asks someone when it can, and only sometimes repays. It now and then lies,
 // feasts or takes the risky dice. If it asks for time at all, it does so on most chances.
 pub fn play_borrower(seed: Int, asks_for_time: Bool = false) -> Script {

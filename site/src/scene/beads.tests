@@ -7,7 +7,7 @@ import ../rules/dice { Face }
 import ../rules/hunt { Hunt, Hunts }
 import ../rules/mind { Nature }
 import ../rules/night { Night, Worth }
-import ../rules/players { Style, next_move, play_borrower, play_safe }
+import ../rules/players { Style, next_move, play_borrower, play_feaster }
 import ../rules/recap { Rescue }
 import ../rules/roost { Roost }
 import ../rules/season { Season, least_new_seed }
@@ -186,7 +186,7 @@ test "if you feast whenever you can, the ending still credits just the gifts tha
   var outlasted = 0, feasted_on = 0
   for seed in least_new_seed..least_new_seed + 1000 {
     var game = Season(seed), pantry = Pantry {}
-    for move in play_safe(seed, :feast, is_sociable: true).moves {
+    for move in play_feaster(seed).moves {
       game.play(move)
       if move is :sup(_) { pantry.follow_last_night(game.roost) }
     }
