@@ -46,6 +46,17 @@ test "you hear a refusal, and can't ask again or take it back, even by reloading
   }
 }
 
+test "a refusal is gone by the next night, when you can ask the same neighbor again" {
+  tab = open_script(Script(1_000_000_016).until(1, :supper))
+  tab.click("Ask Pico")
+  expect tab.texts(css(".refusal b, .refusal q")) == ["Pico", "I have none to spare."]
+  for choice in ["Sleep hungry", "Safe dice: the pasture", "Beg for supper"] { tab.click(choice) }
+  expect tab.texts(css(".turn h2, .refusal")) == ["Nobody came"]
+  tab.click("Ask Pico")
+  expect tab.texts(css(".debt p, .turn h2"))
+    == ["You owe Pico a portion by night 5.", "Pico lent you a portion"]
+}
+
 test "a witness tells a liar why it won't lend, and a bat who didn't see lends enough to feast" {
   tab = open_script(Script(1_000_000_005).until(1, :sharing))
   tab.click("Pretend to be hungry")
@@ -82,6 +93,18 @@ test "the terms say when a promise would be due after the season's end" {
   expect advice.on_owing(Promise { night: 14, lender: fig }, 16).ends_with("by night 18.")
   expect advice.on_owing(Promise { night: 15, lender: fig }, 17)
     == "You owe Fig a portion by night 19, after the season ends."
+}
+
+test "a loan on the last night can save your life, and is still owed" {
+  tab = open_script(Script(1_000_000_003).until(18, :supper))
+  expect tab.texts(css(".asking p"))[0].ends_with("by night 21, which is after the season ends.")
+  tab.click("Ask Mora")
+  tab.click("Eat and sleep")
+  expect tab.texts(css(".turn h2, .thanks, .loans li")) == [
+    "You saw the season out",
+    "Mora spared you 1 empty night. On night 18, Mora saved your life.",
+    "Mora's loan of night 18: still owed, and due by night 21.",
+  ]
 }
 
 test "you're told when there's nobody to ask" {

@@ -1,5 +1,6 @@
 // Asking your lender for one more night, as the page shows it.
 import test_tabs { BrowserTab, css, wait }
+import ./rules/bats { you }
 import ./rules/figs_loan { breaks_promise, owing_fig }
 import ./rules/script { Script, fig, mora, nettle }
 import ./story { open_script }
@@ -58,6 +59,36 @@ test "you can repay on the new night, and taking it back leaves the promise due 
   expect tab.texts(css(".debt p")) == ["You owe Mora a portion by night 5, which is tonight."]
   story.load(tab, repaying.then(:give(mora)).finish())
   expect tab.texts(css(".loans li")) == ["Mora's loan of night 1: promise kept."]
+}
+
+test "a second promise to the same lender can have one more night too" {
+  repaid = Script(1_000_002_207)
+    .borrow(1, fig)
+    .until(4, :supper)
+    .then(:ask_for_time)
+    .until(5, :sharing)
+    .then(:give(fig))
+  expect repaid.food(you) == 0
+  again = repaid.then(:settle).borrow(6, fig)
+  tab = open_script(again)
+  expect tab.texts(css(".debt p")) == ["You owe Fig a portion by night 9."]
+  due = again.until(9, :supper)
+  story.load(tab, due)
+  tab.click(ask_fig)
+  expect tab.texts(css(".reply b, .reply q")) == ["Fig", "One more night, then."]
+  story.load(tab, due.then(:ask_for_time).until(11, :dusk))
+  expect tab.has_text(css(".promise-news"), "You broke your promise to Fig")
+  story.load(tab, due.then(:ask_for_time).finish())
+  expect tab.texts(css(".turn h2, .loans li")) == [
+    "You starved on night 15",
+    "Fig's loan of night 1: promise kept.",
+    "Fig's loan of night 6: promise broken.",
+  ]
+}
+
+test "asking for time doesn't take away the reason that you can't ask for a loan" {
+  tab = open_script(owing_fig().until(5, :supper).then(:ask_for_time))
+  expect tab.texts(css(".asking")) == ["You can't ask for a loan while you owe Fig."]
 }
 
 test "a liar who's refused is still warned, and can't ask again, even by reloading" {

@@ -130,6 +130,16 @@ test "a loan can save your life, and still be owed when you starve" {
   ]
 }
 
+test "a loan that you lied for, stored and then lived on spared you an empty night" {
+  lent = Script(1_000_000_005).until(1, :sharing).then(:beg).then(:ask(luna))
+  expect open_script(lent.finish()).texts(css(".turn :is(h2, p, li)")) == [
+    "You starved on night 5",
+    "Luna spared you 1 empty night.",
+    "{hermit_would_have} starved on night 4.",
+    "Luna's loan of night 1: promise broken.",
+  ]
+}
+
 test "the ending lists each of several loans, in order" {
   tab = open_script(play_borrower(1_000_001_182))
   expect tab.texts(css(".loans li")) == [

@@ -3,7 +3,7 @@ import test_tabs { css, wait }
 import ./rules/bats { you }
 import ./rules/figs_loan { breaks_promise, owing_fig, unfed }
 import ./rules/players { first_moment }
-import ./rules/script { Script, cacao, fig, pico }
+import ./rules/script { Script, cacao, fig, luna, pico }
 import ./rules/season { Phase }
 import ./story { open_script }
 
@@ -59,6 +59,17 @@ test "repaying keeps your promise, and taking the gift back reopens it" {
   tab.click("Done sharing")
   tab.click("Eat and store")
   expect tab.is_visible("Night 4 of 18") and tab.count(css(".debt, .promise-news")) == 0
+}
+
+test "feeding your lender when it begs both answers its plea and keeps your promise" {
+  tab = open_script(Script(1_000_000_004).borrow(1, luna).until(2, :sharing))
+  expect tab.is_visible("You caught 2 portions") and tab.is_visible("Luna doubts you")
+  tab.click("Feed Luna")
+  expect tab.texts(css(".debt p")) == ["You kept your promise to Luna."]
+  expect tab.is_visible("Fig is warming to you")
+  tab.click("Luna counts you as a friend")
+  expect tab.texts(css("#neighbor div:first-of-type li"))
+    == ["You answered its plea ×1", "You kept a promise to it ×1", "It fed you ×1"]
 }
 
 test "what you owe stays on the panel while a move plays out, and its end isn't given away" {

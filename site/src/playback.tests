@@ -1,6 +1,7 @@
 import test_tabs { css, open_tab, wait }
+import ./rules/script { Script }
 import ./scene/point { Point }
-import ./story { color_on_stage, hex, open_at }
+import ./story { color_on_stage, hex, open_at, open_script }
 
 with test_tabs
 
@@ -18,6 +19,21 @@ test "skipping or reloading gives the same roll" {
   tab.click("Safe dice: the pasture")
   if each(true, false) { tab.click("Skip") } else { tab.reload() }
   expect tab.is_visible("You caught 2 portions")
+}
+
+test "a key does nothing while a move plays out, or if its move isn't allowed, and Escape skips" {
+  tab = open_script(Script(1_000_000_375), is_still: false)
+  for (key, heading) in [
+    ("s", "Out over the pasture…"),
+    ("d", "Out over the pasture…"),
+    ("escape", "You caught 1 portion"),
+    ("d", "The roost settles…"),
+    ("escape", "Suppertime"),
+    ("f", "Suppertime"),
+  ] {
+    tab.press(key)
+    expect tab.texts(css(".turn h2")) == [heading]
+  }
 }
 
 test "a gift can be taken back while it's in the air" {

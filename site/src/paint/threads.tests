@@ -1,7 +1,8 @@
 // How the beads look on the canvas. scene/stringing.tests checks where they go.
 import test_tabs { BrowserTab, css, wait }
 import ../rules/bats { Bat, you }
-import ../rules/players { play_devoted, play_feaster, play_out }
+import ../rules/night { Night }
+import ../rules/players { play_devoted, play_feaster, play_out, play_safe }
 import ../rules/script { Script, cacao, fig, pico }
 import ../story { color_on_stage, open_at, open_script }
 
@@ -41,8 +42,7 @@ fn open_web(played: Script) -> BrowserTab {
 }
 
 // Each bead of one thread, as the night of its gift and what it's painted as.
-fn painted_beads(tab: BrowserTab, played: Script, from: Bat, to: Bat) -> List<(Int, Worth)> {
-  past = played.game.roost.past
+fn painted_beads(tab: BrowserTab, past: [Night], from: Bat, to: Bat) -> List<(Int, Worth)> {
   thread = web.weave(past, :wide, you).threads.first_where(it => it.from == from and it.to == to)
     else panic("no gifts")
   var beads = List<(Int, Worth)>()
@@ -58,19 +58,40 @@ fn painted_beads(tab: BrowserTab, played: Script, from: Bat, to: Bat) -> List<(I
 test "a gift that you store after a feast, and then live on, is a red bead" {
   // On night 7 you catch 2, Cacao gives you a third, and you feast. On night 8 you catch nothing.
   played = play_feaster(1_000_002_831)
-  tab = open_web(played)
-  expect painted_beads(tab, played, cacao, you) == [(7, :supper)]
+  (tab, past) = (open_web(played), played.game.roost.past)
+  expect painted_beads(tab, past, cacao, you) == [(7, :supper)]
 
   // This was the second portion of a feast.
-  expect painted_beads(tab, played, pico, you) == [(5, :extra)]
+  expect painted_beads(tab, past, pico, you) == [(5, :extra)]
+}
+
+test "a stored gift is hollow until the slider reaches the night that you lived on it" {
+  played = play_feaster(1_000_002_831)
+  (tab, past) = (open_web(played), played.game.roost.past)
+  for (night, painted) in [(7, Worth.extra), (8, :supper)] {
+    tab.type("Nights shown", "{night}")
+    wait(200ms)
+    expect painted_beads(tab, past[..night], cacao, you) == [(7, painted)]
+    expect tab.texts(css(".thanks")) == ["Cacao spared you 1 empty night."]
+  }
+}
+
+test "a stored present that you pass on is hollow, and its bead is red on the next thread" {
+  // On night 2 you store Cacao's present. On night 3 you catch 1, and feed Pico.
+  played = play_safe(1_000_000_171, :modest, is_sociable: true)
+  (tab, past) = (open_web(played), played.game.roost.past)
+  expect painted_beads(tab, past, cacao, you) == [(2, :extra)]
+  expect painted_beads(tab, past, you, pico) == [(3, :supper)]
+  expect tab.texts(css(".thanks"))
+    == ["Mora, Luna and Indigo spared you 3 empty nights. On night 15, Luna saved your life."]
 }
 
 test "of two gifts that could outlast a feast, the older is stored" {
   // On nights 4 and 5 you catch 2, Fig gives you one more, and you feast. On night 6 you catch
   // nothing.
   played = play_feaster(1_000_002_709)
-  tab = open_web(played)
-  expect painted_beads(tab, played, fig, you)
+  (tab, past) = (open_web(played), played.game.roost.past)
+  expect painted_beads(tab, past, fig, you)
     == [(4, :supper), (5, :extra), (12, :supper), (13, :extra)]
 }
 
@@ -78,7 +99,7 @@ test "a gift that a neighbor stores after a feast is credited too" {
   // On night 1 Fig catches 2, you give it a third, and it feasts. On night 2 it catches nothing,
   // and eats your portion before Luna's.
   played = play_feaster(1_000_000_124)
-  expect painted_beads(open_web(played), played, you, fig)
+  expect painted_beads(open_web(played), played.game.roost.past, you, fig)
     == [(1, :supper), (3, :extra), (8, :supper)]
 }
 
