@@ -20,7 +20,7 @@ view Page() {
 
   // Where the column scrolls inside itself, each new choice starts at its top.
   task rewind_column {
-    restart on game.shown.phase, game.shown.request, game.shown.patience
+    restart on game.shown.phase, game.shown.request
 
     Window.scroll("column", 0, 0)
   }

@@ -37,7 +37,7 @@ test "you hear a refusal, and can't ask again or take it back, even by reloading
   news = tab.texts(css(".news p"))
   tab.click("Ask Nettle")
   for _ in 0..2 {
-    expect tab.texts(css(".turn h2, .refusal b, .refusal q"))
+    expect tab.texts(css(".turn h2, .reply b, .reply q"))
       == ["Nobody came", "Nettle", "I have none to spare."]
     expect tab.texts(css(".news p")) == news
     expect tab.texts(css(".turn button strong")) == ["Sleep hungry"]
@@ -49,9 +49,9 @@ test "you hear a refusal, and can't ask again or take it back, even by reloading
 test "a refusal is gone by the next night, when you can ask the same neighbor again" {
   tab = open_script(Script(1_000_000_016).until(1, :supper))
   tab.click("Ask Pico")
-  expect tab.texts(css(".refusal b, .refusal q")) == ["Pico", "I have none to spare."]
+  expect tab.texts(css(".reply b, .reply q")) == ["Pico", "I have none to spare."]
   for choice in ["Sleep hungry", "Safe dice: the pasture", "Beg for supper"] { tab.click(choice) }
-  expect tab.texts(css(".turn h2, .refusal")) == ["Nobody came"]
+  expect tab.texts(css(".turn h2, .reply")) == ["Nobody came"]
   tab.click("Ask Pico")
   expect tab.texts(css(".debt p, .turn h2"))
     == ["You owe Pico a portion by night 5.", "Pico lent you a portion"]
@@ -62,11 +62,11 @@ test "a witness tells a liar why it won't lend, and a bat who didn't see lends e
   tab.click("Pretend to be hungry")
   if each(true, false) {
     tab.click("Ask Indigo")
-    expect tab.texts(css(".refusal q")) == ["I saw your catch."] and not tab.is_visible("Feast")
+    expect tab.texts(css(".reply q")) == ["I saw your catch."] and not tab.is_visible("Feast")
   } else {
     tab.click("Ask Luna")
     expect tab.texts(css(".reserves dd, .turn h2")) == ["2", "0 of 3", "Luna lent you a portion"]
-    expect tab.is_visible("Feast") and tab.count(css(".refusal, .asking")) == 0
+    expect tab.is_visible("Feast") and tab.count(css(".reply, .asking")) == 0
   }
 }
 
@@ -76,7 +76,7 @@ test "you can't ask while you owe, and a broken promise gets you refused" {
   expect tab.texts(css(".asking")) == ["You can't ask for a loan while you owe Fig."]
   story.load(tab, owing.until(6, :supper))
   tab.click("Ask Luna")
-  expect tab.texts(css(".refusal q")) == ["I don't trust you."]
+  expect tab.texts(css(".reply q")) == ["I don't trust you."]
 }
 
 test "the answer waits for the cutscene, and a double click asks once" {

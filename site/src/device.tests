@@ -119,7 +119,7 @@ test "in each layout, you can borrow, repay and ask for time by touch or by keyb
   wait(200ms)
   window = BoundingBox { x: 0.0, y: 0.0, width: F64(width), height: F64(height) }
   for (played, control, outcome) in [
-    (unfed(), "Ask Nettle", css(".refusal")),
+    (unfed(), "Ask Nettle", css(".reply")),
     (unfed(), "Ask Fig", css(".debt")),
     (owing_fig().until(3, :sharing), "Repay Fig", css(".kept")),
     (owing_fig().until(5, :supper), "Ask Fig for one more night", css(".reply")),

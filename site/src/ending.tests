@@ -150,8 +150,8 @@ test "the ending lists each of several loans, in order" {
 }
 
 test "the ending says that a promise lapsed on its new night" {
-  put_off = Script(1_000_003_077).borrow(8, mora).until(11, :supper).then(:ask_for_time)
-  expect open_script(put_off.until(12, :over)).texts(css(".turn h2, .loans li"))
+  granted = Script(1_000_003_077).borrow(8, mora).until(11, :supper).then(:ask_for_time)
+  expect open_script(granted.until(12, :over)).texts(css(".turn h2, .loans li"))
     == ["You starved on night 12", "Mora's loan of night 8: promise lapsed, since Mora starved."]
 }
 

@@ -2,7 +2,7 @@
 import ./cast
 import ./rules/bats { Bat, you }
 import ./rules/dealings { Verdict }
-import ./rules/mind { Answer, Patience }
+import ./rules/promises { Answer }
 import ./rules/roost { Roost }
 
 pub fn after_sharing(home: Roost) -> List<Text> {
@@ -37,16 +37,14 @@ fn report(edit lines: List<Text>, group: [Bat], deed: Str) {
   if not group.is_empty() { lines.push("{cast.names(group)} {deed}") }
 }
 
-pub table refusal(answer: Answer) -> Str? {
-  :lends             => none
-  :saw_your_catch    => "I saw your catch."
-  :distrusts_you     => "I don't trust you."
-  :has_none_to_spare => "I have none to spare."
-}
-
-pub table reply(patience: Patience) -> Str {
-  :waits     => "One more night, then."
-  :wont_wait => "Not for a liar."
+// A bat that lends says nothing, since the headline tells of the loan.
+pub table reply(answer: Answer) -> Str? {
+  :loan(:lends)             => none
+  :loan(:saw_your_catch)    => "I saw your catch."
+  :loan(:distrusts_you)     => "I don't trust you."
+  :loan(:has_none_to_spare) => "I have none to spare."
+  :time(:waits)             => "One more night, then."
+  :time(:wont_wait)         => "Not for a liar."
 }
 
 pub fn at_dusk(home: Roost) -> Text? {

@@ -1,14 +1,14 @@
 // When you can ask for a loan, what each neighbor answers, and what a loan or a refusal changes.
 import ./bats { Bat, you }
 import ./figs_loan
-import ./mind { Answer }
 import ./night { Gift }
 import ./players { play_borrower }
+import ./promises { LoanAnswer }
 import ./script { Script, fig, indigo, luna, mora, nettle, pico }
 import ./season { Move, Season }
 
-fn answer(asker: Script, neighbor: Bat) -> Answer? {
-  asker.then(:ask(neighbor)).game.request?.answer
+fn answer(asker: Script, neighbor: Bat) -> LoanAnswer? {
+  if asker.then(:ask(neighbor)).game.request?.answer is some(:loan(said)) { said } else { none }
 }
 
 test "you can ask once, and after a refusal the season goes as if you hadn't" {
@@ -73,9 +73,9 @@ test "a refusal, of a loan or of time, changes nothing that comes after it" {
     var game = Season(seed), unasked = List<Move>()
     for move in play_borrower(seed, asks_for_time: asks_for_time).moves {
       game.play(move)
-      if move is :ask(_) and game.request?.answer != :lends {
+      if move is :ask(_) and game.request?.answer != :loan(:lends) {
         refusals += 1
-      } else if move == :ask_for_time and game.patience == :wont_wait {
+      } else if move == :ask_for_time and game.request?.answer == :time(:wont_wait) {
         refusals_of_time += 1
       } else {
         unasked.push(move)

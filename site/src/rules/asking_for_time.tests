@@ -23,26 +23,28 @@ fn Script.fates(self) -> List<(Fate, Int)> { recap.loans(@game).map(it => (it.fa
 test "a lender waits one night after a failed hunt, and no longer" {
   unfed = owing_fig().until(5, :supper)
   expect unfed.game.weather() == :fog and unfed.food(you) == 0 and unfed.due() == 5
-  put_off = unfed.then(:ask_for_time)
-  expect put_off.game.patience == :waits and put_off.due() == 6 and not put_off.can_ask_for_time()
-  expect put_off.game.roost.minds == unfed.game.roost.minds
-  expect put_off.game.roost.larder == unfed.game.roost.larder and put_off.askable().is_empty()
-  expect put_off.until(6, :dusk).trust(fig) == -1
-  again = put_off.until(6, :supper)
+  granted = unfed.then(:ask_for_time)
+  expect granted.game.request?.answer == :time(:waits)
+    and granted.due() == 6
+    and not granted.can_ask_for_time()
+  expect granted.game.roost.minds == unfed.game.roost.minds
+  expect granted.game.roost.larder == unfed.game.roost.larder and granted.askable().is_empty()
+  expect granted.until(6, :dusk).trust(fig) == -1
+  again = granted.until(6, :supper)
   expect again.game.roost.minds[you].about[you].tonight.is_unanswered()
   expect not again.can_ask_for_time() and again.askable().is_empty()
   dusk = again.until(7, :dusk)
   expect dusk.fates() == [(:broken, 6)] and dusk.trusts() == [-7, -2, -2, -2, -2, -2, -4]
 }
 
-test "you have to beg before you can ask for time, and a plea alone puts nothing off" {
+test "you have to beg before you can ask for time, and a plea alone gets you none" {
   home = owing_fig().until(5, :sharing)
   (silent, begged) = (home.then(:settle), home.then(:beg))
   expect not home.can_ask_for_time() and not silent.can_ask_for_time()
   for played in [silent, begged] { expect played.until(6, :dusk).fates() == [(:broken, 5)] }
 }
 
-test "a promise that's put off can be kept on its new night" {
+test "a promise with more time can be kept on its new night" {
   unlucky = Script(1_000_000_296).borrow(1, mora).until(4, :supper)
   expect unlucky.catch_seen_by(mora) == 0
   owing = unlucky.then(:ask_for_time).until(5, :sharing)
@@ -55,7 +57,7 @@ test "a lender who saw your catch won't wait, and the season goes as if you hadn
   liar = Script(1_000_000_003).borrow(1, fig).until(4, :sharing).then(:beg)
   expect liar.catch_seen_by(fig) == 2
   refused = liar.then(:ask_for_time)
-  expect refused.game.patience == :wont_wait and not refused.can_ask_for_time()
+  expect refused.game.request?.answer == :time(:wont_wait) and not refused.can_ask_for_time()
   dusk = refused.until(5, :dusk)
   expect dusk.fates() == [(:broken, 4)] and dusk.trusts() == [-13, -2, -2, -2, -2, -2, -2]
   expect dusk.game == liar.until(5, :dusk).game
@@ -67,11 +69,11 @@ test "you can ask only on the due night, even if you were fed and your lender be
   fed = early.until(4, :supper)
   expect fed.game.roost.tonight.pleas.any(it => it.bat == mora)
   expect fed.game.roost.tonight.gifts.any(it => it.from == fig and it.to == you)
-  put_off = fed.then(:ask_for_time)
-  expect put_off.due() == 5 and (fed.food(you), put_off.food(you)) == (1, 1)
+  granted = fed.then(:ask_for_time)
+  expect granted.due() == 5 and (fed.food(you), granted.food(you)) == (1, 1)
 }
 
-test "a promise that's put off on the last night is still owed" {
+test "a promise that gets more time on the last night is still owed" {
   last = Script(1_000_000_013).borrow(15, nettle).until(18, :supper)
   expect last.until(18, :over).fates() == [(:broken, 18)]
   over = last.then(:ask_for_time).until(18, :over)
@@ -79,7 +81,7 @@ test "a promise that's put off on the last night is still owed" {
   expect over.fates() == [(:still_owed, 18)] and over.due() == 19
 }
 
-test "a promise that's put off lapses if you both starve on its new night" {
+test "a promise with more time lapses if you both starve on its new night" {
   over =
     Script(1_000_003_077).borrow(8, mora).until(11, :supper).then(:ask_for_time).until(12, :over)
   expect over.game.roost.past[11].deaths.has(you) and over.fates() == [(:lapsed, 12)]
@@ -114,7 +116,7 @@ test "a lender goes by what it saw itself, and never by your roll, your store or
         "no catch"
       }
 
-      _ = answers.add((circumstance, game.patience == :waits))
+      _ = answers.add((circumstance, game.request?.answer == :time(:waits)))
     }
   }
 

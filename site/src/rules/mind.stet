@@ -4,7 +4,7 @@ import ./bats { Bat, bat_count, you }
 import ./body { Appetite, Body, fatal_empty_nights, feast_portions, store_limit }
 import ./dealings { Conduct, Dealings, Verdict }
 import ./dice { Ground }
-import ./promises { Fate }
+import ./promises { Fate, LoanAnswer, TimeAnswer }
 
 // Warmth is added to the trust that a bat has in any beggar.
 pub table Nature | warmth: Int {
@@ -249,13 +249,11 @@ pub proof fn virtue_never_hurts(
   }
 }
 
-pub type Answer = lends | saw_your_catch | distrusts_you | has_none_to_spare
-
 // This is the trust at which a bat counts you as a friend.
 const friendship = 5
 
 // What a bat says when you ask it for a loan.
-pub fn Mind.choose_answer(self, own: Body) -> Answer {
+pub fn Mind.choose_loan_answer(self, own: Body) -> LoanAnswer {
   spec saw_catch = (@about[you].tonight.seen_catch else 0) > 0
   spec trust = @about[you].trust()
   spec can_spare = own.food >= 2 or (own.food == 1 and trust >= 5 and own.empty_nights == 0)
@@ -263,7 +261,8 @@ pub fn Mind.choose_answer(self, own: Body) -> Answer {
   claim (result == :distrusts_you) == (not saw_catch and trust < 0)
   claim (result == :lends) == (not saw_catch and trust >= 0 and can_spare)
 
-  // A loan never costs a bat a second empty night in a row.
+  // A bat that went hungry last night keeps tonight's supper. This says nothing of later nights. A
+  // bat that lends its only portion sleeps hungry, and may starve two nights later because of it.
   claim if result == :lends { own.food > Int(own.empty_nights > 0) }
 
   opinion = @about[you]
@@ -273,11 +272,9 @@ pub fn Mind.choose_answer(self, own: Body) -> Answer {
   if own.food > 1 or (own.food == 1 and would_go_without) { :lends } else { :has_none_to_spare }
 }
 
-pub type Patience = waits | wont_wait
-
 // What your lender says when you ask for one more night. It can't tell a catch that it didn't see
 // from bad luck, so that gets the benefit of the doubt.
-pub fn Mind.choose_patience(self) -> Patience {
+pub fn Mind.choose_time_answer(self) -> TimeAnswer {
   claim (result == :wont_wait) == ((@about[you].tonight.seen_catch else 0) > 0)
 
   if @about[you].verdict() == :lie { :wont_wait } else { :waits }

@@ -188,7 +188,7 @@ test "between equal friends, a bat feeds the next one round from its own perch" 
 }
 
 test "a bat that's asked for a loan gives the first answer that fits" {
-  (seen_catch, trust, food, empty_nights, answer) = each<(Size?, Int, Size, Int, Answer)>(
+  (seen_catch, trust, food, empty_nights, answer) = each<(Size?, Int, Size, Int, LoanAnswer)>(
     (1, 5, 9, 0, :saw_your_catch),
     (1, -1, 0, 0, :saw_your_catch),
     (0, -1, 9, 0, :distrusts_you),
@@ -201,6 +201,7 @@ test "a bat that's asked for a loan gives the first answer that fits" {
   )
   opinion = Dealings { favors: 1, debts: 5 - trust, tonight: Conduct { begged: true, seen_catch } }
   for nature in Nature.all {
-    expect mind_with([opinion], nature: nature).choose_answer(Body { food, empty_nights }) == answer
+    expect mind_with([opinion], nature: nature).choose_loan_answer(Body { food, empty_nights })
+      == answer
   }
 }

@@ -32,7 +32,7 @@ test "a promise breaks when its due night ends, and the whole roost trusts you l
   expect bats.others.map(bat => dusk.trust(bat)) == [-7, -2, -2, -2, -2, -2, -4]
   unfed = dusk.until(6, :supper)
   refused = unfed.then(:ask(luna))
-  expect unfed.food(luna) == 2 and refused.game.request?.answer == :distrusts_you
+  expect unfed.food(luna) == 2 and refused.game.request?.answer == :loan(:distrusts_you)
   expect loans(refused.until(7, :over)) == [(2, fig, :broken)]
 }
 
@@ -51,7 +51,7 @@ test "a promise is still owed if you starve on its due night" {
 }
 
 fn plain_due_night(promise: Promise) -> Int {
-  promise.night + if promise.is_put_off { 4 } else { 3 }
+  promise.night + if promise.has_more_time { 4 } else { 3 }
 }
 
 fn saw_your_catch(record: Night, watcher: Bat) -> Bool {
@@ -98,7 +98,7 @@ test "each loan's promise ends once, as the record says, and before the next is 
       if move == :ask_for_time {
         edit promise = made[made.size - 1]
         expect game.night() == promise.night + 3
-        promise.is_put_off = not saw_your_catch(game.roost.tonight, promise.lender)
+        promise.has_more_time = not saw_your_catch(game.roost.tonight, promise.lender)
       }
     }
 

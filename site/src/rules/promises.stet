@@ -1,20 +1,27 @@
-// What you owe after a loan. Only you ever borrow.
+// What you can ask of a neighbor, and what you owe after a loan. Only you ever borrow.
 import ./bats { Bat }
+
+pub type LoanAnswer = lends | saw_your_catch | distrusts_you | has_none_to_spare
+pub type TimeAnswer = waits | wont_wait
+pub type Answer = loan(LoanAnswer) | time(TimeAnswer)
+
+// Whom you asked for a loan or for time, and what it said.
+pub data Request { neighbor: Bat, answer: Answer }
 
 pub const nights_to_repay = 3
 
-// Nights count from 0.
-pub data Promise { night: Size, lender: Bat, is_put_off: Bool = false }
+// Nights count from 0. A promise has more time once its lender has agreed to wait one more night.
+pub data Promise { night: Size, lender: Bat, has_more_time: Bool = false }
 
 // The last night on which you can repay. It may be after the season's end.
-pub fn Promise.due_night(self) -> Int { @night + nights_to_repay + Int(@is_put_off) }
+pub fn Promise.due_night(self) -> Int { @night + nights_to_repay + Int(@has_more_time) }
 
 // A promise is still owed if the season ends while it's open.
 pub type Fate = kept | lapsed | broken | still_owed
 
 // The claims' own count of the nights that you have to repay in.
 pub spec fn Promise.term(self) -> Int {
-  if @is_put_off { 4 } else { 3 }
+  if @has_more_time { 4 } else { 3 }
 }
 
 // How a promise ended, and on which night.

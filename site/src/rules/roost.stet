@@ -6,9 +6,9 @@ import ./body { Appetite, Body, has_gained, has_supped }
 import ./hunt { Hunts }
 import ./larder { Larder, food_held }
 import ./memory
-import ./mind { Answer, Mind, Nature, Offer, Patience, choose_appetite }
+import ./mind { Mind, Nature, Offer, choose_appetite }
 import ./night { Gift, Night, Plea, net_gain }
-import ./promises { Fate, Outcome, Promise }
+import ./promises { Fate, LoanAnswer, Outcome, Promise, Request }
 
 part proofs/roost
 
@@ -32,7 +32,7 @@ pub type Roost {
     @larder.bodies[gift.from].is_alive() and @tonight.is_true_gift(at, @larder.bodies[gift.to])
   }
   // You're only ever blamed for a promise after three whole nights of giving its lender nothing, or
-  // four if it was put off.
+  // four if it got more time.
   claim every ended in @outcomes { ended.fate != :broken or was_neglected(ended.promise, @past) }
   claim if @promise is some(open) { is_unpaid(open, @past, @tonight) }
   // Everyone knows who has died.
@@ -268,7 +268,7 @@ fn Roost.hand_over(edit self, from: Bat, to: Bat) {
   proved require @larder.can_pass(from, to)
   proved require from == you
     or @is_next_gift(from, to)
-    or (to == you and @answer_of(from) == :lends)
+    or (to == you and @loan_answer_of(from) == :lends)
   proved require from != you or @promise?.lender != to
   claim @has_handed_over(old self, from, to) and @has_same_promises(old self)
 
@@ -334,7 +334,7 @@ fn Roost.most_eager_offer(self) -> (Bat, Offer)? {
   best
 }
 
-pub fn Roost.can_ask(self, neighbor: Bat) -> Bool {
+pub fn Roost.can_ask_for_loan(self, neighbor: Bat) -> Bool {
   @promise is none
     and @tonight.pleas.any(plea => plea.bat == you)
     and @tonight.gifts.all(gift => gift.to != you)
@@ -343,63 +343,70 @@ pub fn Roost.can_ask(self, neighbor: Bat) -> Bool {
 }
 
 // A neighbor's answer comes from its own mind and body alone.
-pub spec fn Roost.answer_of(self, neighbor: Bat) -> Answer {
-  @minds[neighbor].choose_answer(@larder.bodies[neighbor])
+spec fn Roost.loan_answer_of(self, neighbor: Bat) -> LoanAnswer {
+  @minds[neighbor].choose_loan_answer(@larder.bodies[neighbor])
 }
 
-pub fn Roost.ask(edit self, neighbor: Bat) -> Answer {
-  proved require @can_ask(neighbor)
-  claim result == (old self).answer_of(neighbor)
-  claim if result == :lends {
-    @has_handed_over(old self, neighbor, you)
-      and @promise == Promise { night: @past.size, lender: neighbor }
-      and @outcomes == old @outcomes
-  } else {
-    identical(self, old self)
-  }
+// A loan moves one portion and opens one promise, and a refusal leaves the roost as it was.
+pub spec fn Roost.has_asked_for_loan(self, before: Roost, neighbor: Bat, request: Request) -> Bool {
+  answer = before.loan_answer_of(neighbor)
+  request == Request { neighbor, answer: :loan(answer) }
+    and if answer == :lends {
+      @has_handed_over(before, neighbor, you)
+        and @promise == Promise { night: before.past.size, lender: neighbor }
+        and @outcomes == before.outcomes
+    } else {
+      identical(self, before)
+    }
+}
 
-  answer = @minds[neighbor].choose_answer(@body(neighbor))
+pub fn Roost.ask_for_loan(edit self, neighbor: Bat) -> Request {
+  proved require @can_ask_for_loan(neighbor)
+  claim @has_asked_for_loan(old self, neighbor, result)
+
+  answer = @minds[neighbor].choose_loan_answer(@body(neighbor))
   if answer == :lends {
     @hand_over(neighbor, you)
     @promise = Promise { night: @past.size, lender: neighbor }
   }
 
-  answer
+  Request { neighbor, answer: :loan(answer) }
 }
 
 pub fn Roost.can_ask_for_time(self) -> Bool {
   promise = @promise else return false
-  not promise.is_put_off
+  not promise.has_more_time
     and promise.due_night() == @past.size
     and @tonight.pleas.any(plea => plea.bat == you)
 }
 
-// A lender's answer comes from its own mind alone. If it waits, the promise is put off by one night
-// for the first time, and nothing else changes either way.
-pub spec fn Roost.has_asked_for_time(self, before: Roost, patience: Patience) -> Bool {
+// A lender's answer comes from its own mind alone. If it waits, the promise gets one more night for
+// the first time, and nothing else changes either way.
+pub spec fn Roost.has_asked_for_time(self, before: Roost, request: Request) -> Bool {
   promise = before.promise else return false
-  patience == before.minds[promise.lender].choose_patience()
-    and not promise.is_put_off
-    and @promise == Promise { ..promise, is_put_off: patience == :waits }
+  answer = before.minds[promise.lender].choose_time_answer()
+  request == Request { neighbor: promise.lender, answer: :time(answer) }
+    and not promise.has_more_time
+    and @promise == Promise { ..promise, has_more_time: answer == :waits }
     and @outcomes == before.outcomes
     and (@larder, @minds) == (before.larder, before.minds)
     and (@tonight, @past) == (before.tonight, before.past)
 }
 
-pub fn Roost.ask_for_time(edit self) -> Patience {
+pub fn Roost.ask_for_time(edit self) -> Request {
   proved require @can_ask_for_time()
   claim @has_asked_for_time(old self, result)
-  claim if result == :wont_wait { identical(self, old self) }
+  claim if result.answer == :time(:wont_wait) { identical(self, old self) }
 
   // Bad luck is never refused, and no answer gives away a roll that the lender didn't see.
   spec lender = (old @promise)?.lender else you
-  claim (result == :waits)
+  claim (result.answer == :time(:waits))
     == (hunt.rolled(@tonight.hunts[you]) == 0 or not hunt.saw(@tonight.hunts, lender, you))
 
   promise = @promise else panic("no promise is open")
-  patience = @minds[promise.lender].choose_patience()
-  if patience == :waits { @promise = Promise { ..promise, is_put_off: true } }
-  patience
+  answer = @minds[promise.lender].choose_time_answer()
+  if answer == :waits { @promise = Promise { ..promise, has_more_time: true } }
+  Request { neighbor: promise.lender, answer: :time(answer) }
 }
 
 // Each living bat has had one supper, and the dead are as they were.

@@ -109,8 +109,8 @@ fn share_in_both(edit worlds: [Roost; 2], edit rng: Rng, borrows: Bool, asks_for
   for edit world in worlds {
     if begs { world.beg(you) }
     world.share()
-    if borrows and bats.others.first_where(bat => world.can_ask(bat)) is some(neighbor) {
-      _ = world.ask(neighbor)
+    if borrows and bats.others.first_where(bat => world.can_ask_for_loan(bat)) is some(neighbor) {
+      _ = world.ask_for_loan(neighbor)
     }
 
     if asks_for_time and world.can_ask_for_time() { _ = world.ask_for_time() }
@@ -119,7 +119,7 @@ fn share_in_both(edit worlds: [Roost; 2], edit rng: Rng, borrows: Bool, asks_for
 
 test "the neighbors live the same season, whatever you roll out of their sight" {
   (borrows, asks_for_time) = each((false, false), (true, false), (true, true))
-  var gifts_while_rich = 0, nights_put_off = 0
+  var gifts_while_rich = 0, nights_with_more_time = 0
   for seed in 0..200 {
     var rng = random.new(seed)
     natures = List.filled_by(bat_count, _ => Nature.all[rng.below(5)])
@@ -128,7 +128,7 @@ test "the neighbors live the same season, whatever you roll out of their sight" 
       hunt_in_both(edit worlds, edit rng)
       share_in_both(edit worlds, edit rng, borrows, asks_for_time)
       expect worlds[0].promise == worlds[1].promise
-      nights_put_off += Int(worlds[0].promise?.is_put_off == true)
+      nights_with_more_time += Int(worlds[0].promise?.has_more_time == true)
       gifts = worlds.map(world => world.tonight.gifts.map(gift => (gift.from, gift.to)))
       expect gifts[0] == gifts[1]
       if worlds[0].body(you).food > 12 { gifts_while_rich += gifts[0].count(it => it.1 == you) }
@@ -144,5 +144,5 @@ test "the neighbors live the same season, whatever you roll out of their sight" 
     }
   }
 
-  expect gifts_while_rich >= 50 and (nights_put_off > 0) == asks_for_time
+  expect gifts_while_rich >= 50 and (nights_with_more_time > 0) == asks_for_time
 }

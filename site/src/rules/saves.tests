@@ -93,9 +93,9 @@ test "a saved season comes back with the same loans, and their promises end the 
   expect codec.hex(seasons.digest()[..8]) == "561fa9e1255a8f1e"
 }
 
-test "a saved season comes back with the same promises put off, and they end the same way" {
+test "a saved season comes back with the same promises given time, and they end the same way" {
   set_time_limit(120s)
-  var seasons = Sha256(), put_off = 0
+  var seasons = Sha256(), given_time = 0
   for seed in 999_999_500..1_000_000_500 {
     var moves = List<Move>()
     for move in saved_moves_with_loans(seed) {
@@ -107,10 +107,10 @@ test "a saved season comes back with the same promises put off, and they end the
     seasons.add(chronicle(game))
     for loan in recap.loans(game) {
       seasons.add("Due on {loan.promise.due_night()}: {loan.fate.name} on {loan.night}. ")
-      put_off += Int(loan.promise.is_put_off)
+      given_time += Int(loan.promise.has_more_time)
     }
   }
 
-  expect put_off >= 100
+  expect given_time >= 100
   expect codec.hex(seasons.digest()[..8]) == "4b4e53c72671e8c7"
 }

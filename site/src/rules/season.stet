@@ -9,9 +9,9 @@ import ./diary
 import ./dice { Ground, Weather }
 import ./hunt { Hunts, Luck }
 import ./larder { food_held }
-import ./mind { Answer, Nature, Patience }
+import ./mind { Nature }
 import ./night { Gift, Night, Plea }
-import ./promises { Promise }
+import ./promises { Request }
 import ./roost { Roost }
 
 pub const night_count = 18
@@ -24,17 +24,13 @@ pub type Phase = dusk | sharing | supper | over
 pub type Move = hunt(Ground) | give(Bat) | beg | settle | sup(Appetite) | ask(Bat) | ask_for_time
 pub Move is Json
 
-pub data Request { neighbor: Bat, answer: Answer }
-
 pub type Season {
   pub readonly seed: Int,
   pub readonly forecast: List<Weather>,
   pub readonly roost: Roost,
   pub readonly phase: Phase = :dusk,
-  // This is tonight's request for a loan. It's kept out of the roost, which never hears a refusal.
+  // This is what you asked for tonight. It's kept out of the roost, which never hears a refusal.
   pub readonly request: Request? = none,
-  // This is your lender's answer, if you asked for more time tonight.
-  pub readonly patience: Patience? = none,
 }
   // The season ends when you starve or after its last night, and at no other time.
   claim (@phase == :over) == (not @roost.body(you).is_alive() or @roost.past.size == 18)
@@ -44,23 +40,28 @@ pub type Season {
   // Your gifts come before anyone else's, and by supper the neighbors have made all of theirs.
   claim if @phase == :sharing { @roost.tonight.gifts.all(gift => gift.from == you) }
   // A loan may warm the onlookers to its lender, but it comes too late for any more gifts.
-  claim if @phase == :supper and @request?.answer != :lends { @roost.has_no_offers() }
-  claim @phase == :supper or (@request is none and @patience is none)
+  claim if @phase == :supper and @request?.answer != :loan(:lends) { @roost.has_no_offers() }
+  claim @phase == :supper or @request is none
   // An open promise is to a living neighbor, and while the season lasts it's never overdue.
   claim if @roost.promise is some(open) {
     open.lender != you
       and @roost.body(open.lender).is_alive()
       and (@phase == :over or @roost.past.size <= open.night + open.term())
   }
-  // A lender only answers on the night that its promise first fell due, and nothing else puts it
-  // off.
-  claim if @roost.promise is some(open) and open.is_put_off {
-    @patience == :waits or @roost.past.size > open.night + 3
+  // A lender only answers on the night that its promise first fell due, and nothing else gives it
+  // more time.
+  claim if @roost.promise is some(open) and open.has_more_time {
+    @request?.answer == :time(:waits) or @roost.past.size > open.night + 3
   }
-  claim if @patience is some(patience) {
+  claim if @request is some(request) and request.answer is :time(answer) {
     @roost.promise is some(open)
+      and open.lender == request.neighbor
       and @roost.past.size == open.night + 3
-      and open.is_put_off == (patience == :waits)
+      and open.has_more_time == (answer == :waits)
+  }
+  // Nothing is due on a night when you ask for a loan, so a night needs room for just one request.
+  claim if @request?.answer is some(:loan(_)) and @roost.promise is some(open) {
+    open.night == @roost.past.size
   }
   // The record has each of your hunts and suppers, and they account for how you are now.
   claim diary.is_true(@seed, @forecast, @roost.past)
@@ -153,7 +154,7 @@ pub fn Season.allows(self, move: Move) -> Bool {
   claim if move is :ask(neighbor) {
     result
       == (@phase == :supper
-        and @request is none
+        and @request?.answer is not some(:loan(_))
         and @roost.promise is none
         and @roost.tonight.has_plea_from(you)
         and not @roost.tonight.has_gift_to(you)
@@ -167,7 +168,7 @@ pub fn Season.allows(self, move: Move) -> Bool {
   claim if move == :ask_for_time {
     result
       == (@phase == :supper
-        and @patience is none
+        and @request?.answer is not some(:time(_))
         and @roost.tonight.has_plea_from(you)
         and @roost.promise is some(open)
         and @roost.past.size == open.night + 3)
@@ -185,8 +186,8 @@ pub fn Season.allows(self, move: Move) -> Bool {
     :give(to) => @phase == :sharing and @roost.larder.can_pass(you, to)
     :beg => @phase == :sharing and @roost.tonight.gifts.is_empty()
     :settle => @phase == :sharing
-    :ask(neighbor) => @phase == :supper and @request is none and @roost.can_ask(neighbor)
-    :ask_for_time => @phase == :supper and @patience is none and @roost.can_ask_for_time()
+    :ask(neighbor) => @phase == :supper and @request is none and @roost.can_ask_for_loan(neighbor)
+    :ask_for_time => @phase == :supper and @request is none and @roost.can_ask_for_time()
     :sup(:modest) => @phase == :supper
     :sup(:feast) => @phase == :supper and @roost.body(you).food >= body.feast_portions
   }
@@ -218,20 +219,8 @@ spec fn has_hunted(now: Season, dusk: Season, your_ground: Ground, bat: Bat) -> 
     }
 }
 
-// A loan moves one portion and opens one promise, and a refusal leaves the roost as it was.
-spec fn has_asked(now: Season, before: Season, neighbor: Bat) -> Bool {
-  answer = before.roost.answer_of(neighbor)
-  now.request == Request { neighbor, answer }
-    and if answer == :lends {
-      now.roost.has_handed_over(before.roost, neighbor, you)
-        and now.roost.promise == Promise { night: before.roost.past.size, lender: neighbor }
-    } else {
-      identical(now.roost, before.roost)
-    }
-}
-
-// A promise is only made or put off by asking, and only ends with a gift to its lender or with a
-// night.
+// A promise is only made or given more time by asking, and only ends with a gift to its lender or
+// with a night.
 spec fn has_tracked_promise(now: Roost, before: Roost, move: Move) -> Bool {
   match move {
     :give(to) if before.promise?.lender == to => now.has_ended_promise(before, :kept, now.past.size)
@@ -270,9 +259,12 @@ pub fn Season.play(edit self, move: Move) {
     @roost.tonight.pleas == old @roost.tonight.pleas + if move == :beg { [plea] } else { [] }
   }
 
-  claim if is_allowed and move is :ask(neighbor) { has_asked(self, old self, neighbor) }
+  claim if is_allowed and move is :ask(neighbor) {
+    @request is some(request) and @roost.has_asked_for_loan(old @roost, neighbor, request)
+  }
+
   claim if is_allowed and move == :ask_for_time {
-    @patience is some(patience) and @roost.has_asked_for_time(old @roost, patience)
+    @request is some(request) and @roost.has_asked_for_time(old @roost, request)
   }
 
   claim if is_allowed and move is :sup(appetite) { @roost.has_slept(old @roost, appetite) }
@@ -288,11 +280,10 @@ pub fn Season.play(edit self, move: Move) {
       @roost.share()
       @phase = :supper
     }
-    :ask(neighbor) => @request = Request { neighbor, answer: @roost.ask(neighbor) }
-    :ask_for_time => @patience = @roost.ask_for_time()
+    :ask(neighbor) => @request = @roost.ask_for_loan(neighbor)
+    :ask_for_time => @request = @roost.ask_for_time()
     :sup(appetite) => {
       @request = none
-      @patience = none
       @roost.sleep(appetite)
       goes_on = @roost.body(you).is_alive() and @roost.past.size < night_count
       @phase = if goes_on { :dusk } else { :over }

@@ -1,13 +1,31 @@
-// Whom you can ask for a loan, once your plea has gone unanswered.
+// What you can ask for once you've begged, which is a loan or more time, and the reply.
 import ../advice
 import ../cast
 import ../game
+import ../news
 import ../rules/bats { Bat, you }
+import ../rules/promises { Request }
 import ../rules/season { Season }
 import ../standing
-import ./parts { Hearts, Name }
+import ./parts { Choice, Hearts, Name }
+
+pub view Reply(request: Request) {
+  if news.reply(request.answer) is some(words) {
+    <p class="reply">
+      <Name bat={request.neighbor}/>" says: " <q>{words}</q>
+      if request.answer == :time(:waits) { " The whole roost hears." }
+    </p>
+  }
+}
 
 pub view Asking(now: Season) {
+  live is_unfed = now.roost.minds[you].about[you].tonight.is_unanswered()
+
+  if @is_unfed and now.request?.answer is not some(:loan(_)) { <AskForLoan now={now}/> }
+  <AskForTime now={now}/>
+}
+
+view AskForLoan(now: Season) {
   live askable = bats.others.filter(bat => now.allows(:ask(bat)))
 
   <div class="asking">
@@ -43,4 +61,16 @@ view Ask(now: Season, bat: Bat) {
       <small id="ask-{bat}-catch">"You saw it catch {portions}."</small>
     }
   </button>
+}
+
+view AskForTime(now: Season) {
+  if now.allows(:ask_for_time) and now.due_tonight() is some(lender) {
+    <Choice
+      id="time"
+      title="Ask {cast.name(lender)} for one more night"
+      on.click={game.play(:ask_for_time)}
+    >
+      {advice.on_asking_for_time(lender)}
+    </Choice>
+  }
 }

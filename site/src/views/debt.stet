@@ -1,12 +1,10 @@
-// Your open promise, and the warnings and the request for time on the night that it's due.
+// Your open promise, and the warnings on the night that it's due.
 import ../advice
 import ../cast
 import ../game
-import ../news
 import ../playback
 import ../rules/bats { you }
 import ../rules/season { Season }
-import ./parts { Choice, Name }
 
 pub view Debt(now: Season) {
   if now.roost.promise is some(promise) {
@@ -29,7 +27,7 @@ pub view DueWarning(now: Season, is_plea: Bool = false) {
   if now.due_tonight() is some(lender) {
     <span class="due">
       {advice.on_not_repaying(lender)}
-      if is_plea and now.roost.promise?.is_put_off == false {
+      if is_plea and now.roost.promise?.has_more_time == false {
         " But you can then ask for more time."
       }
     </span>
@@ -39,26 +37,5 @@ pub view DueWarning(now: Season, is_plea: Bool = false) {
 pub view LastPortionWarning(now: Season) {
   if now.due_tonight() is some(lender) and now.roost.body(you).food == 1 {
     <small class="due">{advice.on_giving_elsewhere(lender)}</small>
-  }
-}
-
-pub view AskForTime(now: Season) {
-  if now.allows(:ask_for_time) and now.due_tonight() is some(lender) {
-    <Choice
-      id="time"
-      title="Ask {cast.name(lender)} for one more night"
-      on.click={game.play(:ask_for_time)}
-    >
-      {advice.on_asking_for_time(lender)}
-    </Choice>
-  }
-}
-
-pub view LendersReply(now: Season) {
-  if now.patience is some(patience) and now.roost.promise is some(promise) {
-    <p class="reply">
-      <Name bat={promise.lender}/>" says: " <q>{news.reply(patience)}</q>
-      if patience == :waits { " The whole roost hears." }
-    </p>
   }
 }

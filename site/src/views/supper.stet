@@ -6,25 +6,19 @@ import ../news
 import ../rules/bats { you }
 import ../rules/body { supper }
 import ../rules/season { Season, night_count }
-import ./asking { Asking }
-import ./debt { AskForTime, DueWarning, LendersReply }
-import ./parts { Choice, Name }
+import ./asking { Asking, Reply }
+import ./debt { DueWarning }
+import ./parts { Choice }
 
 pub view Supper(now: Season) {
   live reserves = now.roost.body(you)
 
   <h2>{headline(now)}</h2>
-  if now.request is some(request) and news.refusal(request.answer) is some(words) {
-    <p class="refusal"><Name bat={request.neighbor}/>" says: " <q>{words}</q></p>
-  }
-  <LendersReply now={now}/>
+  if now.request is some(request) { <Reply request={request}/> }
   <div class="news">
     for line in news.after_sharing(now.roost) { <p>{line}</p> }
   </div>
-  if now.request is none and now.roost.minds[you].about[you].tonight.is_unanswered() {
-    <Asking now={now}/>
-  }
-  <AskForTime now={now}/>
+  <Asking now={now}/>
   <Choice id="modest" title={modest_title(@reserves.food)} on.click={game.play(:sup(:modest))}>
     {advice.on_supper(supper(@reserves.food, :modest), @reserves, now.weather_tomorrow())}
     // A bat that starves breaks no promise.
@@ -40,7 +34,7 @@ pub view Supper(now: Season) {
 }
 
 fn headline(now: Season) -> Text {
-  if now.request is some(request) and request.answer == :lends {
+  if now.request is some(request) and request.answer == :loan(:lends) {
     return "{cast.name(request.neighbor)} lent you a portion"
   }
 
