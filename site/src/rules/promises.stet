@@ -1,4 +1,5 @@
 // What you can ask of a neighbor, and what you owe after a loan. Only you ever borrow.
+// These are just the terms, which a mind may know. lending.stet carries them out.
 import ./bats { Bat }
 
 pub type LoanAnswer = lends | saw_your_catch | distrusts_you | has_none_to_spare

@@ -1,4 +1,5 @@
 // The eight bats together. This carries out their choices, and tells each mind what it could see.
+// Loans and their promises are in lending.stet.
 must only panic explicitly
 
 import ./bats { Bat, bat_count, you }
@@ -10,7 +11,7 @@ import ./mind { Mind, Nature, Offer, choose_appetite }
 import ./night { Gift, Night, Plea, net_gain }
 import ./promises { Fate, LoanAnswer, Outcome, Promise, Request }
 
-part proofs/roost
+part lending, proofs/roost
 
 pub type Roost {
   pub readonly larder: Larder,
@@ -44,21 +45,6 @@ pub type Roost {
   claim every method {
     every bat: Bat { memory.began_alike(@minds[bat], (old @minds)[bat]) }
   }
-
-spec fn was_neglected(promise: Promise, past: [Night]) -> Bool {
-  due = promise.night + promise.term()
-  due < past.size and every number in promise.night + 1..due + 1 {
-    not past[number].has_gift(you, promise.lender)
-  }
-}
-
-spec fn is_unpaid(promise: Promise, past: [Night], tonight: Night) -> Bool {
-  (promise.night == past.size or not tonight.has_gift(you, promise.lender))
-    and promise.night <= past.size
-    and every number in promise.night + 1..past.size {
-      not past[number].has_gift(you, promise.lender)
-    }
-}
 
 // Take any two seasons, at any moment. If a bat saw the same hunts, pleas, gifts and deaths in
 // both, and the same promises end, its whole mind is the same in both, whatever was rolled out of
@@ -103,16 +89,6 @@ pub fn Roost.body(self, bat: Bat) -> Body { @larder.bodies[bat] }
 pub fn Roost.living(self) -> List<Bat> { bats.all.filter(bat => @body(bat).is_alive()) }
 
 pub fn Roost.neighbors(self) -> List<Bat> { @living().filter(bat => bat != you) }
-
-pub spec fn Roost.has_same_promises(self, before: Roost) -> Bool {
-  @promise == before.promise and @outcomes == before.outcomes
-}
-
-// The promise that was open has ended, and the earlier ones are as they were.
-pub spec fn Roost.has_ended_promise(self, before: Roost, fate: Fate, number: Int) -> Bool {
-  promise = before.promise else return false
-  @promise is none and @outcomes == before.outcomes + [Outcome { promise, fate, night: number }]
-}
 
 // A neighbor's plea comes from its own mind and body alone.
 spec fn Roost.wants_to_beg(self, bat: Bat) -> Bool {
@@ -240,28 +216,10 @@ pub fn Roost.give(edit self, from: Bat, to: Bat) {
   // No caller can make a neighbor give what it didn't offer.
   proved require from == you or @is_next_gift(from, to)
   claim @has_handed_over(old self, from, to)
-  claim if from == you and (old @promise)?.lender == to {
-    @has_ended_promise(old self, :kept, @past.size)
-  } else {
-    @has_same_promises(old self)
-  }
+  claim if from == you { @has_kept_any_promise(old self, to) } else { @has_same_promises(old self) }
 
-  if from == you and @promise?.lender == to { @end_promise(:kept, @past.size) }
+  if from == you { @keep_any_promise(to) }
   @hand_over(from, to)
-}
-
-fn Roost.end_promise(edit self, fate: Fate, number: Int) {
-  proved require @promise is some(open) and (fate != :broken or was_neglected(open, @past))
-  claim @has_ended_promise(old self, fate, number)
-  claim @larder == old @larder and @tonight == old @tonight and @past == old @past
-
-  promise = @promise.take() else panic("no promise is open")
-  ended = Outcome { promise, fate, night: number }
-  @outcomes.push(ended)
-  for edit listener in @minds { listener.notice_fate(promise.lender, fate) }
-  prove every watcher: Bat { memory.remembers(@minds[watcher], @past, @tonight) } by {
-    memory.after_promise(@minds[watcher], (old @minds)[watcher], @past, @tonight, ended)
-  }
 }
 
 fn Roost.hand_over(edit self, from: Bat, to: Bat) {
@@ -334,81 +292,6 @@ fn Roost.most_eager_offer(self) -> (Bat, Offer)? {
   best
 }
 
-pub fn Roost.can_ask_for_loan(self, neighbor: Bat) -> Bool {
-  @promise is none
-    and @tonight.pleas.any(plea => plea.bat == you)
-    and @tonight.gifts.all(gift => gift.to != you)
-    and @body(neighbor).is_alive()
-    and @tonight.pleas.all(plea => plea.bat != neighbor)
-}
-
-// A neighbor's answer comes from its own mind and body alone.
-spec fn Roost.loan_answer_of(self, neighbor: Bat) -> LoanAnswer {
-  @minds[neighbor].choose_loan_answer(@larder.bodies[neighbor])
-}
-
-// A loan moves one portion and opens one promise, and a refusal leaves the roost as it was.
-pub spec fn Roost.has_asked_for_loan(self, before: Roost, neighbor: Bat, request: Request) -> Bool {
-  answer = before.loan_answer_of(neighbor)
-  request == Request { neighbor, answer: :loan(answer) }
-    and if answer == :lends {
-      @has_handed_over(before, neighbor, you)
-        and @promise == Promise { night: before.past.size, lender: neighbor }
-        and @outcomes == before.outcomes
-    } else {
-      identical(self, before)
-    }
-}
-
-pub fn Roost.ask_for_loan(edit self, neighbor: Bat) -> Request {
-  proved require @can_ask_for_loan(neighbor)
-  claim @has_asked_for_loan(old self, neighbor, result)
-
-  answer = @minds[neighbor].choose_loan_answer(@body(neighbor))
-  if answer == :lends {
-    @hand_over(neighbor, you)
-    @promise = Promise { night: @past.size, lender: neighbor }
-  }
-
-  Request { neighbor, answer: :loan(answer) }
-}
-
-pub fn Roost.can_ask_for_time(self) -> Bool {
-  promise = @promise else return false
-  not promise.has_more_time
-    and promise.due_night() == @past.size
-    and @tonight.pleas.any(plea => plea.bat == you)
-}
-
-// A lender's answer comes from its own mind alone. If it waits, the promise gets one more night for
-// the first time, and nothing else changes either way.
-pub spec fn Roost.has_asked_for_time(self, before: Roost, request: Request) -> Bool {
-  promise = before.promise else return false
-  answer = before.minds[promise.lender].choose_time_answer()
-  request == Request { neighbor: promise.lender, answer: :time(answer) }
-    and not promise.has_more_time
-    and @promise == Promise { ..promise, has_more_time: answer == :waits }
-    and @outcomes == before.outcomes
-    and (@larder, @minds) == (before.larder, before.minds)
-    and (@tonight, @past) == (before.tonight, before.past)
-}
-
-pub fn Roost.ask_for_time(edit self) -> Request {
-  proved require @can_ask_for_time()
-  claim @has_asked_for_time(old self, result)
-  claim if result.answer == :time(:wont_wait) { identical(self, old self) }
-
-  // Bad luck is never refused, and no answer gives away a roll that the lender didn't see.
-  spec lender = (old @promise)?.lender else you
-  claim (result.answer == :time(:waits))
-    == (hunt.rolled(@tonight.hunts[you]) == 0 or not hunt.saw(@tonight.hunts, lender, you))
-
-  promise = @promise else panic("no promise is open")
-  answer = @minds[promise.lender].choose_time_answer()
-  if answer == :waits { @promise = Promise { ..promise, has_more_time: true } }
-  Request { neighbor: promise.lender, answer: :time(answer) }
-}
-
 // Each living bat has had one supper, and the dead are as they were.
 spec fn all_have_supped(
   now: Larder,
@@ -437,31 +320,11 @@ pub spec fn Roost.has_slept(self, before: Roost, your_appetite: Appetite) -> Boo
     and every bat: Bat { storers.has(bat) == (@body(bat).food > 0) }
 }
 
-// A promise lapses if its lender has starved. Otherwise it breaks if this was the last night of its
-// term, unless you've starved.
-pub spec fn Roost.has_judged_promise(self, before: Roost) -> Bool {
-  promise = before.promise else return @has_same_promises(before)
-  number = before.past.size
-  if not @body(promise.lender).is_alive() {
-    @has_ended_promise(before, :lapsed, number)
-  } else if number == promise.night + promise.term() and @body(you).is_alive() {
-    @has_ended_promise(before, :broken, number)
-  } else {
-    @has_same_promises(before)
-  }
-}
-
 pub fn Roost.sleep(edit self, your_appetite: Appetite) {
   claim @has_slept(old self, your_appetite) and @has_judged_promise(old self)
 
   @end_night(your_appetite)
-  promise = @promise else return
-  number = @past.size - 1
-  if not @body(promise.lender).is_alive() {
-    @end_promise(:lapsed, number)
-  } else if number == promise.due_night() and @body(you).is_alive() {
-    @end_promise(:broken, number)
-  }
+  @judge_promise()
 }
 
 fn Roost.end_night(edit self, your_appetite: Appetite) {
