@@ -1,9 +1,31 @@
 // What has just happened in the roost, in sentences.
 import ./cast
 import ./rules/bats { Bat, you }
-import ./rules/dealings { Verdict }
-import ./rules/promises { Answer }
+import ./rules/dealings { Dealings, Verdict }
+import ./rules/promises { Answer, Request }
 import ./rules/roost { Roost }
+
+// What a bat says in the cave. You're calling while your own plea plays out, before it's on record.
+pub fn speech(heard: Dealings, is_calling: Bool) -> Text? {
+  if heard.tonight.was_given_food { return "Thank you!" }
+  if not heard.tonight.begged and not is_calling { return none }
+  match heard.nights_unanswered() {
+    0 => "I'm hungry"
+    1 => "Still hungry"
+    else => "I'm dying!"
+  }
+}
+
+// The heading at supper.
+pub fn headline(home: Roost, request: Request?) -> Text {
+  if request is some(asked) and asked.answer == :loan(:lends) {
+    return "{cast.name(asked.neighbor)} lent you a portion"
+  }
+
+  givers = home.tonight.gifts.filter(gift => gift.to == you).map(gift => gift.from)
+  if not givers.is_empty() { return "{cast.names(givers)} fed you" }
+  if home.minds[you].about[you].tonight.begged { "Nobody came" } else { "Suppertime" }
+}
 
 pub fn after_sharing(home: Roost) -> List<Text> {
   var lines = List<Text>()
@@ -47,9 +69,20 @@ pub table reply(answer: Answer) -> Str? {
   :time(:wont_wait)         => "Not for a liar."
 }
 
+pub fn who_hears(answer: Answer) -> Str? {
+  if answer == :time(:waits) { "The whole roost hears." } else { none }
+}
+
 pub fn at_dusk(home: Roost) -> Text? {
   deaths = try home.past.last()?.deaths
   if deaths.is_empty() { none } else { "{cast.names(deaths)} starved in the night." }
+}
+
+// This stays on the panel for the rest of the night on which you repay.
+pub fn on_kept_promise(home: Roost) -> Text? {
+  outcome = try home.outcomes.last()
+  if outcome.fate != :kept or outcome.night != home.past.size { return none }
+  "You kept your promise to {cast.name(outcome.promise.lender)}."
 }
 
 // What you're told at dusk, if a promise broke or lapsed the night before.

@@ -13,7 +13,7 @@ pub view Reply(request: Request) {
   if news.reply(request.answer) is some(words) {
     <p class="reply">
       <Name bat={request.neighbor}/>" says: " <q>{words}</q>
-      if request.answer == :time(:waits) { " The whole roost hears." }
+      if news.who_hears(request.answer) is some(line) { " {line}" }
     </p>
   }
 }

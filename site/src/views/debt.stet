@@ -2,6 +2,7 @@
 import ../advice
 import ../cast
 import ../game
+import ../news
 import ../playback
 import ../rules/bats { you }
 import ../rules/season { Season }
@@ -17,8 +18,8 @@ pub view Debt(now: Season) {
         <LastPortionWarning now={now}/>
       }
     </div>
-  } else if now.roost.outcomes.last() is some(it) and it.fate == :kept and it.night == now.night() {
-    <div class="debt kept"><p>"You kept your promise to {cast.name(it.promise.lender)}."</p></div>
+  } else if news.on_kept_promise(now.roost) is some(line) {
+    <div class="debt kept"><p>{line}</p></div>
   }
 }
 

@@ -2,6 +2,7 @@
 import ../cast
 import ../device
 import ../game
+import ../news
 import ../playback
 import ../rules/bats { Bat, you }
 import ../rules/season { Season }
@@ -28,7 +29,10 @@ pub view Perches(now: Season) {
           "Owed" <Drops count={1}/>
         </span>
       }
-      if speech(now, bat) is some(words) { <span class="speech" key={words}>{words}</span> }
+      is_calling = bat == you and playback.awaited?.move == :beg
+      if news.speech(now.roost.minds[you].about[bat], is_calling) is some(words) {
+        <span class="speech" key={words}>{words}</span>
+      }
       if now.allows(:give(bat)) and device.stage == :wide {
         <button
           type="button"
@@ -58,16 +62,4 @@ view NeighborTag(now: Season, bat: Bat) {
     <Name bat={bat}/>
     if @is_alive { <Hearts attitude={@attitude}/> }
   </button>
-}
-
-fn speech(now: Season, bat: Bat) -> Text? {
-  heard = now.roost.minds[you].about[bat]
-  if heard.tonight.was_given_food { return "Thank you!" }
-  is_calling = bat == you and playback.awaited?.move == :beg
-  if not heard.tonight.begged and not is_calling { return none }
-  match heard.nights_unanswered() {
-    0 => "I'm hungry"
-    1 => "Still hungry"
-    else => "I'm dying!"
-  }
 }

@@ -2,6 +2,7 @@
 import fields
 import extra/data_table
 import ../cast
+import ../epilogue
 import ../rules/bats { Bat, you }
 import ../rules/mind { Nature }
 import ../rules/recap
@@ -21,19 +22,6 @@ fn row_for(home: Roost, bat: Bat) -> Row {
   }
 }
 
-fn epitaph(home: Roost, bat: Bat) -> Text {
-  nature = home.minds[bat].nature.name
-  if home.body(bat).is_alive() { nature } else { "{nature}, starved" }
-}
-
-table meaning(nature: Nature) -> Str {
-  :softhearted => "The quickest to feed a beggar."
-  :fair        => "Neither quick nor slow to feed a beggar."
-  :gambler     => "Rolls the risky dice unless it went hungry last night."
-  :wary        => "Never rolls the risky dice, and is a little slow to feed a beggar."
-  :scrounger   => "May beg with food in hand, and is the slowest to feed a beggar."
-}
-
 pub view RollCall(home: Roost) {
   live columns = [
     data_table.column("name", "Bat"),
@@ -43,24 +31,22 @@ pub view RollCall(home: Roost) {
   ]
   live rows = bats.others.map(bat => row_for(home, bat))
   live table = data_table.table(@rows, row => row.name, @columns, default_sort: "-got")
-  live stored = home.larder.bodies.sum(it => Int(it.food))
 
   <section class="sheet roll-call">
     <data_table.Table table={@table} label="Your neighbors" cards={false}>
       view cell(row, field) {
         if field == "name" {
-          <Name bat={row.bat}/>" "<small>{epitaph(home, row.bat)}</small>
+          <Name bat={row.bat}/>" "<small>{epilogue.epitaph(home, row.bat)}</small>
         } else {
           {@table.cell_text(row, field)}
         }
       }
     </data_table.Table>
     <dl class="natures">
-      for nature in Nature.all { <dt>{nature.name}</dt><dd>{meaning(nature)}</dd> }
+      for nature in Nature.all {
+        <dt>{nature.name}</dt><dd>{epilogue.meaning(nature)}</dd>
+      }
     </dl>
-    <small class="ledger">
-      "The roost caught {home.larder.caught} portions: {home.larder.eaten} eaten, "
-      "{home.larder.spoiled} spoiled and {@stored} still in store."
-    </small>
+    <small class="ledger">{epilogue.ledger(home.larder)}</small>
   </section>
 }

@@ -1,6 +1,5 @@
 // What the neighbors gave you, and the choice between eating and storing.
 import ../advice
-import ../cast
 import ../game
 import ../news
 import ../rules/bats { you }
@@ -13,7 +12,7 @@ import ./parts { Choice }
 pub view Supper(now: Season) {
   live reserves = now.roost.body(you)
 
-  <h2>{headline(now)}</h2>
+  <h2>{news.headline(now.roost, now.request)}</h2>
   if now.request is some(request) { <Reply request={request}/> }
   <div class="news">
     for line in news.after_sharing(now.roost) { <p>{line}</p> }
@@ -31,16 +30,6 @@ pub view Supper(now: Season) {
       <DueWarning now={now}/>
     </Choice>
   }
-}
-
-fn headline(now: Season) -> Text {
-  if now.request is some(request) and request.answer == :loan(:lends) {
-    return "{cast.name(request.neighbor)} lent you a portion"
-  }
-
-  givers = now.roost.tonight.gifts.filter(gift => gift.to == you).map(gift => gift.from)
-  if not givers.is_empty() { return "{cast.names(givers)} fed you" }
-  if now.roost.minds[you].about[you].tonight.begged { "Nobody came" } else { "Suppertime" }
 }
 
 table modest_title(food: Int) -> Str {
