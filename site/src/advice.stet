@@ -1,13 +1,13 @@
-// What the page tells you before each choice. It's all worked out from your own mind and body, and
-// the forecast.
+// What the page tells you before each choice. It's all worked out from your own mind and body,
+// your promise and the forecast.
 import ./cast
 import ./rules/bats { Bat }
-import ./rules/body { Body, Supper }
+import ./rules/body { Appetite, Body, feast_portions }
 import ./rules/dealings { recent_nights, too_many_pleas }
 import ./rules/dice { Weather }
 import ./rules/mind { Mind }
-import ./rules/promises { Promise, nights_to_repay }
-import ./rules/season { night_count }
+import ./rules/promises { Promise, first_due_night }
+import ./rules/season { Move, night_count }
 
 pub table weather_name(weather: Weather) -> Str {
   :balmy   => "Balmy"
@@ -56,6 +56,11 @@ table urgency(nights_unanswered: Int) -> Str {
   else => " If its pleas were all true, it would be dead by now."
 }
 
+pub fn on_no_pleas(reserves: Body) -> Text {
+  if reserves.food <= 1 { return "No neighbor is begging." }
+  "No neighbor is begging. A present still wins a little trust, so pick a bat if you can spare one."
+}
+
 // How a plea of yours would go down.
 pub fn on_begging(own: Mind, reserves: Body) -> Text {
   record = own.about[own.me]
@@ -94,10 +99,10 @@ pub fn on_settling(own: Mind, reserves: Body, tomorrow: Weather?) -> Text {
 
 // The terms of a loan that's made on this night, which counts from 0.
 pub fn on_borrowing(night: Int) -> Text {
-  due = night + 1 + nights_to_repay
+  due = first_due_night(night)
   terms = "You can ask just one neighbor. If it lends you a portion, you promise to repay it by "
-    + "night {due}"
-  if due > night_count { return "{terms}, which is after the season ends." }
+    + "night {due + 1}"
+  if due >= night_count { return "{terms}, which is after the season ends." }
   "{terms}. Break your word, and the whole roost will trust you less."
 }
 
@@ -107,23 +112,39 @@ pub fn on_owing(promise: Promise, night: Int) -> Text {
   if promise.due_night() < night_count { "{debt}." } else { "{debt}, after the season ends." }
 }
 
-// You can't tell whether your lender will starve, which would let you off.
-pub fn on_not_repaying(lender: Bat) -> Text {
-  "This breaks your promise to {cast.name(lender)}, if you both see dawn."
+// The warning on a choice that gives up the chance to repay, if a promise is due tonight.
+pub fn on_not_repaying(due: Promise?, reserves: Body, choice: Move) -> Text? {
+  promise = try due
+
+  // A bat that starves breaks no promise.
+  if choice is :sup(_) and reserves.food == 0 and reserves.condition() == :starving { return none }
+
+  // You can't tell whether your lender will starve, which would let you off.
+  warning = "This breaks your promise to {cast.name(promise.lender)}, if you both see dawn."
+  if choice != :beg or promise.has_more_time { return warning }
+  "{warning} But you can then ask for more time."
+}
+
+pub fn on_giving_elsewhere(due: Promise?, reserves: Body) -> Text? {
+  lender = try due?.lender
+  if reserves.food != 1 { return none }
+  "Give your last portion to anyone but {cast.name(lender)}, and you'll break your promise."
 }
 
 pub fn on_asking_for_time(lender: Bat) -> Text {
   "You can ask just once. {cast.name(lender)} will agree unless it saw you catch something."
 }
 
-pub fn on_giving_elsewhere(lender: Bat) -> Text {
-  "Give your last portion to anyone but {cast.name(lender)}, and you'll break your promise."
-}
-
-pub fn on_supper(meal: Supper, reserves: Body, tomorrow: Weather?) -> Text {
+pub fn on_supper(reserves: Body, appetite: Appetite, tomorrow: Weather?) -> Text {
+  meal = body.supper(reserves.food, appetite)
   if meal.eaten == 0 { return on_empty_night(reserves.empty_nights, tomorrow) }
-  plan = "Eat {meal.eaten}, store {if meal.stored == 0 { "none" } else { "{meal.stored}" }}"
-  if meal.spoiled == 0 { "{plan}." } else { "{plan}, and let {meal.spoiled} spoil." }
+  var plan = "Eat {meal.eaten}, store {if meal.stored == 0 { "none" } else { "{meal.stored}" }}"
+  plan.add(if meal.spoiled == 0 { "." } else { ", and let {meal.spoiled} spoil." })
+  if meal.eaten == feast_portions and tomorrow is not none {
+    plan.add(" You'll roll an extra die tomorrow.")
+  }
+
+  plan
 }
 
 // A storm never takes your last die, so it makes no difference after a second empty night.

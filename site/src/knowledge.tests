@@ -241,6 +241,6 @@ test "at dawn, you're told of a broken promise just if its lender holds a new on
     if wronged.is_empty() { return }
 
     // You were warned, too.
-    expect told.contains(cast.names(wronged)) and wronged == [game.due_tonight() else you]
+    expect told.contains(cast.names(wronged)) and wronged == [game.due_tonight()?.lender else you]
   })
 }

@@ -101,7 +101,7 @@ test "a supper that will kill you doesn't warn that it breaks your promise" {
 
 test "on the due night, you're warned off feasting or giving your last portion away" {
   due = first_moment((it, move) => {
-    move is :hunt(_) and it.game.due_tonight() == fig and it.food(you) == 2
+    move is :hunt(_) and it.game.due_tonight()?.lender == fig and it.food(you) == 2
   })
 
   tab = open_script(due.then(:settle))

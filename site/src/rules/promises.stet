@@ -9,13 +9,16 @@ pub type Answer = loan(LoanAnswer) | time(TimeAnswer)
 // Whom you asked for a loan or for time, and what it said.
 pub data Request { neighbor: Bat, answer: Answer }
 
-pub const nights_to_repay = 3
+const nights_to_repay = 3
+
+// The night on which a loan falls due, unless its lender then gives you more time.
+pub fn first_due_night(loan_night: Int) -> Int { loan_night + nights_to_repay }
 
 // Nights count from 0. A promise has more time once its lender has agreed to wait one more night.
 pub data Promise { night: Size, lender: Bat, has_more_time: Bool = false }
 
 // The last night on which you can repay. It may be after the season's end.
-pub fn Promise.due_night(self) -> Int { @night + nights_to_repay + Int(@has_more_time) }
+pub fn Promise.due_night(self) -> Int { first_due_night(@night) + Int(@has_more_time) }
 
 // A promise is still owed if the season ends while it's open.
 pub type Fate = kept | lapsed | broken | still_owed

@@ -11,7 +11,7 @@ import ./hunt { Hunts, Luck }
 import ./larder { food_held }
 import ./mind { Nature }
 import ./night { Gift, Night, Plea }
-import ./promises { Request }
+import ./promises { Promise, Request }
 import ./roost { Roost }
 
 pub const night_count = 18
@@ -130,10 +130,10 @@ pub fn Season.ground_of(self, neighbor: Bat) -> Ground {
   @roost.minds[neighbor].choose_ground(@roost.body(neighbor))
 }
 
-// The lender whose promise is due tonight, if it's still unpaid.
-pub fn Season.due_tonight(self) -> Bat? {
+// The promise that's due tonight, if it's still unpaid.
+pub fn Season.due_tonight(self) -> Promise? {
   promise = try @roost.promise
-  if promise.due_night() == @night() { promise.lender } else { none }
+  if promise.due_night() == @night() { promise } else { none }
 }
 
 pub fn Season.allows(self, move: Move) -> Bool {

@@ -64,7 +64,7 @@ view Ask(now: Season, bat: Bat) {
 }
 
 view AskForTime(now: Season) {
-  if now.allows(:ask_for_time) and now.due_tonight() is some(lender) {
+  if now.allows(:ask_for_time) and now.due_tonight()?.lender is some(lender) {
     <Choice
       id="time"
       title="Ask {cast.name(lender)} for one more night"

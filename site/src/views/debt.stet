@@ -5,7 +5,7 @@ import ../game
 import ../news
 import ../playback
 import ../rules/bats { you }
-import ../rules/season { Season }
+import ../rules/season { Move, Season }
 
 pub view Debt(now: Season) {
   if now.roost.promise is some(promise) {
@@ -24,19 +24,14 @@ pub view Debt(now: Season) {
 }
 
 // This goes in each choice that gives up the chance to repay.
-pub view DueWarning(now: Season, is_plea: Bool = false) {
-  if now.due_tonight() is some(lender) {
-    <span class="due">
-      {advice.on_not_repaying(lender)}
-      if is_plea and now.roost.promise?.has_more_time == false {
-        " But you can then ask for more time."
-      }
-    </span>
+pub view DueWarning(now: Season, choice: Move) {
+  if advice.on_not_repaying(now.due_tonight(), now.roost.body(you), choice) is some(warning) {
+    <span class="due">{warning}</span>
   }
 }
 
 pub view LastPortionWarning(now: Season) {
-  if now.due_tonight() is some(lender) and now.roost.body(you).food == 1 {
-    <small class="due">{advice.on_giving_elsewhere(lender)}</small>
+  if advice.on_giving_elsewhere(now.due_tonight(), now.roost.body(you)) is some(warning) {
+    <small class="due">{warning}</small>
   }
 }

@@ -43,7 +43,7 @@ pub view Neighbor(now: Season, bat: Bat) {
       memories={standing.of_neighbor(now.roost.minds[you].about[bat])}
     />
     if now.allows(:give(bat)) {
-      if now.due_tonight() != bat { <LastPortionWarning now={now}/> }
+      if now.due_tonight()?.lender != bat { <LastPortionWarning now={now}/> }
       <button type="button" class="feed" on.click={game.play(:give(bat))}>
         "Give {cast.name(bat)} a portion"
       </button>

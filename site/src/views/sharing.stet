@@ -9,18 +9,12 @@ import ./parts { Choice, Name }
 
 pub view Sharing(now: Season) {
   live own = now.roost.minds[you]
-  live reserves = now.roost.body(you)
   live beggars = now.roost.neighbors().filter(bat => @own.about[bat].tonight.begged)
 
   <h2>"You caught {advice.portions(@own.about[you].tonight.seen_catch else 0)}"</h2>
   <p class="witnesses">{advice.witnesses(@own)}</p>
   if @beggars.is_empty() {
-    <p>
-      "No neighbor is begging."
-      if @reserves.food > 1 {
-        " A present still wins a little trust, so pick a bat if you can spare one."
-      }
-    </p>
+    <p>{advice.on_no_pleas(now.roost.body(you))}</p>
   } else {
     <ul class="pleas">
       for bat in @beggars { <Plea now={now} bat={bat}/> }
@@ -66,7 +60,7 @@ view LastWord(now: Season) {
     on.click={game.play(:settle)}
   >
     {advice.on_settling(now.roost.minds[you], @reserves, now.weather_tomorrow())}
-    <DueWarning now={now}/>
+    <DueWarning now={now} choice={:settle}/>
   </Choice>
   if now.allows(:beg) and @reserves.food > 0 { <Beg now={now} title="Pretend to be hungry"/> }
 }
@@ -74,6 +68,6 @@ view LastWord(now: Season) {
 view Beg(now: Season, title: Str) {
   <Choice id="beg" title={title} on.click={game.play(:beg)}>
     {advice.on_begging(now.roost.minds[you], now.roost.body(you))}
-    <DueWarning now={now} is_plea={true}/>
+    <DueWarning now={now} choice={:beg}/>
   </Choice>
 }

@@ -3,8 +3,7 @@ import ../advice
 import ../game
 import ../news
 import ../rules/bats { you }
-import ../rules/body { supper }
-import ../rules/season { Season, night_count }
+import ../rules/season { Season }
 import ./asking { Asking, Reply }
 import ./debt { DueWarning }
 import ./parts { Choice }
@@ -19,15 +18,13 @@ pub view Supper(now: Season) {
   </div>
   <Asking now={now}/>
   <Choice id="modest" title={modest_title(@reserves.food)} on.click={game.play(:sup(:modest))}>
-    {advice.on_supper(supper(@reserves.food, :modest), @reserves, now.weather_tomorrow())}
-    // A bat that starves breaks no promise.
-    if @reserves.food > 0 or @reserves.condition() != :starving { <DueWarning now={now}/> }
+    {advice.on_supper(@reserves, :modest, now.weather_tomorrow())}
+    <DueWarning now={now} choice={:sup(:modest)}/>
   </Choice>
   if now.allows(:sup(:feast)) {
     <Choice id="feast" title="Feast" on.click={game.play(:sup(:feast))}>
-      {advice.on_supper(supper(@reserves.food, :feast), @reserves, now.weather_tomorrow())}
-      if now.night() + 1 < night_count { " You'll roll an extra die tomorrow." }
-      <DueWarning now={now}/>
+      {advice.on_supper(@reserves, :feast, now.weather_tomorrow())}
+      <DueWarning now={now} choice={:sup(:feast)}/>
     </Choice>
   }
 }
