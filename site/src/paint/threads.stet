@@ -1,11 +1,11 @@
 // The web of gifts, against the night sky.
 import browser
 import ../cast
-import ../rules/night { Worth }
 import ../scene/layout { Layout }
 import ../scene/point { Point }
-import ../scene/stringing { Place, bead_radius, knot_radius, star_radius }
-import ../scene/web { Knot, Thread, Web }
+import ../scene/stringing { bead_radius, knot_radius, star_radius }
+import ../scene/thread { Bead, Thread }
+import ../scene/web { Knot, Web }
 import ./bat
 import ./pen { Pen, disc, glow, line, placed, shape }
 
@@ -19,7 +19,7 @@ pub fn paint(pen: Pen, gifts: Web, stage: Layout, clock: F64) {
   for is_lit in [false, true] {
     pen.global_alpha = if is_lit { 1.0 } else { 0.45 }
     for thread in gifts.threads {
-      if gifts.is_lit(thread) == is_lit { paint_thread(pen, thread, stage.bat_scale, is_lit) }
+      if thread.is_lit == is_lit { paint_thread(pen, thread, stage.bat_scale) }
     }
   }
 
@@ -30,8 +30,11 @@ pub fn paint(pen: Pen, gifts: Web, stage: Layout, clock: F64) {
     })
   }
 
+  // These go last, so that nothing is painted over them.
   for thread in gifts.threads {
-    if gifts.is_lit(thread) { paint_beads_that_mattered(pen, thread) }
+    for bead in thread.beads {
+      if thread.stands_out(bead) { paint_bead(pen, thread, bead) }
+    }
   }
 }
 
@@ -52,9 +55,14 @@ fn silk(pen: Pen, knots: [Knot], stage: Layout) {
   line(pen, path, 1.0, "#ffffff0d")
 }
 
-fn paint_thread(pen: Pen, thread: Thread, scale: F64, is_lit: Bool) {
+// Everything on a dimmed thread is drawn smaller.
+fn as_drawn(thread: Thread, size: F64) -> F64 {
+  if thread.is_lit { size } else { dimmed_scale * size }
+}
+
+fn paint_thread(pen: Pen, thread: Thread, scale: F64) {
   color = cast.character(thread.from).fur
-  weight = if is_lit { scale } else { dimmed_scale * scale }
+  weight = as_drawn(thread, scale)
   (from, bend, to) = (thread.path.from, thread.path.bend, thread.path.to)
   width = weight * min(1.6 + 0.9 * F64(thread.beads.size), 7.0)
   line(pen, "M{from.x} {from.y} Q{bend.x} {bend.y} {to.x} {to.y}", width, color)
@@ -67,39 +75,30 @@ fn paint_thread(pen: Pen, thread: Thread, scale: F64, is_lit: Bool) {
     shape(pen, "M0 0 L-19 -9 L-14 0 L-19 9", color)
   })
 
-  for index, worth in thread.beads {
-    Place { at, stalk, radius } = thread.places[index]
-    size = if is_lit { radius } else { dimmed_scale * radius }
+  for bead in thread.beads {
+    (stalk, at) = (thread.path.at(bead.share), bead.at)
     if at != stalk {
       line(pen, "M{stalk.x} {stalk.y} L{at.x} {at.y}", 2.5 * weight, color)
     }
 
-    if worth == :life {
-      glow(pen, at.x, at.y, 44.0 * size / star_radius, "255 220 130", 0.7)
+    if bead.worth == :life {
+      glow(pen, at.x, at.y, 44.0 * as_drawn(thread, bead.radius) / star_radius, "255 220 130", 0.7)
     }
 
-    if worth == :extra or not is_lit { bead(pen, worth, at, size, color) }
+    if not thread.stands_out(bead) { paint_bead(pen, thread, bead) }
   }
 }
 
-// These go last, so that nothing is painted over them.
-fn paint_beads_that_mattered(pen: Pen, thread: Thread) {
-  color = cast.character(thread.from).fur
-  for index, worth in thread.beads {
-    place = thread.places[index]
-    if worth != :extra { bead(pen, worth, place.at, place.radius, color) }
-  }
-}
-
-fn bead(pen: Pen, worth: Worth, at: Point, radius: F64, color: Str) {
-  if worth == :life {
+fn paint_bead(pen: Pen, thread: Thread, bead: Bead) {
+  (at, radius) = (bead.at, as_drawn(thread, bead.radius))
+  if bead.worth == :life {
     placed(pen, at.x, at.y, radius / star_radius, () => {
       shape(pen, "M0 -21 Q3 -3 21 0 Q3 3 0 21 Q-3 3 -21 0 Q-3 -3 0 -21", "#fff3c4")
     })
   } else {
     placed(pen, at.x, at.y, radius / bead_radius, () => {
-      disc(pen, 0.0, 0.0, bead_radius, color)
-      disc(pen, 0.0, 0.0, 6.5, if worth == :supper { "#f0485e" } else { dark })
+      disc(pen, 0.0, 0.0, bead_radius, cast.character(thread.from).fur)
+      disc(pen, 0.0, 0.0, 6.5, if bead.worth == :supper { "#f0485e" } else { dark })
     })
   }
 }

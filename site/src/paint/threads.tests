@@ -1,7 +1,7 @@
 // How the beads look on the canvas. scene/stringing.tests checks where they go.
 import test_tabs { BrowserTab, css, wait }
 import ../rules/bats { Bat, you }
-import ../rules/night { Night }
+import ../rules/night { Night, Worth }
 import ../rules/players { play_devoted, play_feaster, play_out, play_safe }
 import ../rules/script { Script, cacao, fig, pico }
 import ../story { color_on_stage, open_at, open_script }
@@ -23,9 +23,9 @@ test "each bead on your threads is painted as what it was worth" {
     wait(200ms)
     gifts = web.weave(played.game.roost.past, :wide, you)
     for thread in gifts.threads.filter(it => it.to == you or it.from == you) {
-      for index, worth in thread.beads {
-        expect worth_painted_at(tab, thread.bead_place(index), :wide) == worth
-        painted.push(worth)
+      for bead in thread.beads {
+        expect worth_painted_at(tab, bead.at, :wide) == bead.worth
+        painted.push(bead.worth)
       }
     }
 
@@ -48,7 +48,7 @@ fn painted_beads(tab: BrowserTab, past: [Night], from: Bat, to: Bat) -> List<(In
   var beads = List<(Int, Worth)>()
   for number, record in past {
     for _ in record.gifts.filter(it => it.from == from and it.to == to) {
-      beads.push((number + 1, worth_painted_at(tab, thread.bead_place(beads.size), :wide)))
+      beads.push((number + 1, worth_painted_at(tab, thread.beads[beads.size].at, :wide)))
     }
   }
 
@@ -116,20 +116,20 @@ test "on a phone, the gifts that pass a bat by don't touch its portrait" {
   gifts = web.weave(story.until(18, :over).game.roost.past, :narrow, from)
   thread = gifts.threads.first_where(it => it.from == from and it.to == to) else panic("no gifts")
   expect thread.beads.size == 4
-  for index, worth in thread.beads {
+  for bead in thread.beads {
     // A bead is 10 pixels across here.
-    at = thread.bead_place(index) * (canvas.width / 520.0)
+    at = bead.at * (canvas.width / 520.0)
     expect (at.x - middle.x).hypot(at.y - middle.y) > portrait.width / 2.0 + 5.0
-    expect worth_painted_at(tab, thread.bead_place(index), :narrow) == worth
+    expect worth_painted_at(tab, bead.at, :narrow) == bead.worth
   }
 }
 
 // A red bead can be picked out if it's red all over, and no other red one reaches it.
 fn count_red_beads(tab: BrowserTab, thread: Thread, stage: Layout) -> Int {
   var counted = List<Point>()
-  for index, worth in thread.beads {
-    if worth != :supper { continue }
-    at = thread.bead_place(index)
+  for bead in thread.beads {
+    if bead.worth != :supper { continue }
+    at = bead.at
     is_whole = [(0.0, 0.0), (4.0, 0.0), (-4.0, 0.0), (0.0, 4.0), (0.0, -4.0)].all(((x, y)) => {
       pixel = color_on_stage(tab, at + Point(x, y) * stage.bat_scale, stage: stage)
       pixel.r > 200 and pixel.g < 130
@@ -150,13 +150,11 @@ test "on the most crowded threads, nothing is painted over a red bead or a star"
   tab.resize(844, 390)
   wait(200ms)
   threads = web.weave(played.game.roost.past, :narrow, you).threads
-  thread = threads.max_by(it => it.beads.count(worth => worth != :extra)) else panic("no gifts")
+  thread = threads.max_by(it => it.beads.count(bead => bead.worth != :extra)) else panic("no gifts")
   expect count_red_beads(tab, thread, :narrow) == suppers
-  expect thread.beads.count(it => it == :life) == lives
-  for index, worth in thread.beads {
-    if worth == :life {
-      expect worth_painted_at(tab, thread.bead_place(index), :narrow) == :life
-    }
+  expect thread.beads.count(it => it.worth == :life) == lives
+  for bead in thread.beads {
+    if bead.worth == :life { expect worth_painted_at(tab, bead.at, :narrow) == :life }
   }
 }
 
@@ -170,7 +168,7 @@ test "on a crowded thread, you can count the beads that spared a night" {
   threads = web.weave(played.game.roost.past, stage, you).threads
   for (from, to, portions, red) in [(you, fig, 65, 4), (fig, you, 15, 3)] {
     thread = threads.first_where(it => it.from == from and it.to == to) else panic("no gifts")
-    expect thread.beads.size == portions and thread.beads.count(it => it == :supper) == red
+    expect thread.beads.size == portions and thread.beads.count(it => it.worth == :supper) == red
     expect count_red_beads(tab, thread, stage) == red
   }
 }

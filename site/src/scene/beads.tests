@@ -57,7 +57,7 @@ fn at_every_dawn(check: fn(Roost)) {
 
 fn nights_spared(nights: [Night], bat: Bat) -> Int {
   threads = web.weave(nights, :wide, you).threads.filter(it => it.to == bat)
-  threads.sum(thread => thread.beads.count(worth => worth != :extra))
+  threads.sum(thread => thread.beads.count(it => it.worth != :extra))
 }
 
 test "the web never says that a bat was spared a night on which it went hungry" {
@@ -136,7 +136,8 @@ fn Pantry.check_ending(self, nights: [Night]) {
     }
   }
 
-  expect Map.of(web.weave(nights, :wide, you).threads, it => ((it.from, it.to), it.beads)) == beads
+  threads = web.weave(nights, :wide, you).threads
+  expect Map.of(threads, it => ((it.from, it.to), it.beads.map(bead => bead.worth))) == beads
   expect recap.rescues(nights) == rescues
 }
 

@@ -47,6 +47,7 @@ pub fn Layout.knot(self, bat: Bat) -> Point {
 pub fn Layout.has_name_above(self, bat: Bat) -> Bool { @knot(bat).y < 0.4 * @height }
 
 // Where the page's words lie over the web, on the smallest screens, where they take the most room.
+// These have to match views/knots.css, and they leave no room for a much wider font.
 pub fn Layout.words(self) -> List<Area> {
   (half_width, near, far) = if self == :wide { (34.0, 46.0, 73.0) } else { (38.0, 37.0, 67.0) }
   names = bats.all.map(bat => {

@@ -1,9 +1,10 @@
 // Where each bead goes on its thread. Hollow beads may crowd together, but on a lit thread, one
 // that spared a night or saved a life has a place of its own.
-import ../rules/bats { Bat }
+import ../rules/bats
 import ../rules/night { Worth }
 import ./layout { Layout }
-import ./point { Area, Curve, Point }
+import ./point { Area, Point }
+import ./thread { Bead, Thread }
 
 // These sizes are for a full-sized bat.
 pub const knot_radius = 42.0
@@ -27,8 +28,16 @@ const middle = 0.47
 const room = 0.5
 const least_hollow_room = 0.1
 
-// The stalk is a point on the thread. A bead that has no room there hangs beside it.
-pub data Place { at: Point, stalk: Point, radius: F64 }
+// Beads are this far apart from middle to middle, which lets a little thread show between them. If
+// they would then take more than a share of the thread, they close up. That share is less than the
+// room, so that some is left for the beads that mattered.
+const even_spacing = 22.0
+const even_room = 0.42
+
+// Two beads that mattered have to be the least gap apart. They're lined up with a wider one, so
+// that most are free where they are, and needn't be moved.
+const least_gap = 0.5
+const wanted_gap = 1.5
 
 // The ways that a bead may move, nearest first. x is along its thread and y is to its right. It
 // can't go far to the left, where the thread that comes back is.
@@ -43,100 +52,94 @@ fn list_nudges() -> List<Point> {
   all.sorted_by(it => it.x * it.x + it.y * it.y)
 }
 
-pub data Strand { from: Bat, to: Bat, path: Curve, beads: [Worth] }
-
-fn Strand.length(self) -> F64 { @path.from.distance_to(@path.to) }
-
 // This strings one thread after another, and remembers what the later ones have to keep clear of.
-pub type Stringer { stage: Layout, words: List<Area>, taken: List<Place> = [] }
+pub type Stringer { stage: Layout, words: List<Area>, taken: List<Bead> = [] }
 
 pub fn Stringer.new(stage: Layout) -> Stringer { Stringer { stage, words: stage.words() } }
 
-pub fn Stringer.string(edit self, strand: Strand, is_lit: Bool) -> List<Place> {
-  if is_lit {
-    for fit in Fit.all {
-      places = @set_apart(strand, fit) else continue
-      for index, place in places {
-        if strand.beads[index] != :extra { @taken.push(place) }
-      }
+// Makes the beads for a thread that has none yet.
+pub fn Stringer.string(edit self, thread: Thread, worths: [Worth]) -> List<Bead> {
+  claim result.map(it => it.worth) == worths
 
-      return places
+  if thread.is_lit {
+    for fit in Fit.all {
+      beads = @set_apart(thread, @line_up(thread, worths, fit), fit.reach) else continue
+      @taken += beads.filter(it => thread.stands_out(it))
+      return beads
     }
   }
 
   // A lit thread only gets here with more beads that mattered than a season can make.
-  @line_up(strand, :roomy).map(it => it.1)
+  @line_up(thread, worths, :roomy)
+}
+
+fn Stringer.radius(self, worth: Worth, fit: Fit) -> F64 {
+  @stage.bat_scale * (if worth == :life { fit.star } else { fit.bead })
 }
 
 // The beads gather at the middle, in order, and if there are many, the hollow ones are squeezed
-// first. Each place comes with how far along the thread it is.
-fn Stringer.line_up(self, strand: Strand, fit: Fit) -> List<(F64, Place)> {
-  radii = strand.beads.map(it => @stage.bat_scale * (if it == :life { fit.star } else { fit.bead }))
-  step = min(22.0 / strand.length(), 0.42 / F64(strand.beads.size))
-  wants = List.filled_by(radii.size, index => {
-    if strand.beads[index] == :extra { return step }
-    max(step, (2.0 * radii[index] + 1.5) / strand.length())
+// first. What each wants is a share of the thread's length.
+fn Stringer.line_up(self, thread: Thread, worths: [Worth], fit: Fit) -> List<Bead> {
+  claim result.map(it => it.worth) == worths
+
+  length = thread.length()
+  step = min(even_spacing / length, even_room / F64(worths.size))
+  wants = worths.map(worth => {
+    if worth == :extra { return step }
+    max(step, (2.0 * @radius(worth, fit) + wanted_gap) / length)
   })
 
-  hollow_want = step * F64(strand.beads.count(it => it == :extra))
+  hollow_want = step * F64(worths.count(it => it == :extra))
   other_want = wants.sum() - hollow_want
   hollow_room = min(hollow_want, max(room - other_want, least_hollow_room))
   other_room = min(other_want, room - hollow_room)
 
-  var edge = middle - (hollow_room + other_room) / 2.0, line = List<(F64, Place)>()
-  for index, worth in strand.beads {
+  var edge = middle - (hollow_room + other_room) / 2.0, beads = List<Bead>()
+  for index, worth in worths {
     squeeze = if worth == :extra { hollow_room / hollow_want } else { other_room / other_want }
     share = edge + wants[index] * squeeze / 2.0
-    at = strand.path.at(share)
-    line.push((share, Place { at, stalk: at, radius: radii[index] }))
+    beads.push(Bead { worth, radius: @radius(worth, fit), share, at: thread.path.at(share) })
     edge += wants[index] * squeeze
   }
 
-  line
+  beads
 }
 
 // Moves each bead that mattered to the nearest free place, if there's one for each.
-fn Stringer.set_apart(self, strand: Strand, fit: Fit) -> List<Place>? {
-  line = @line_up(strand, fit)
-  var places = line.map(it => it.1), taken = copy @taken
+fn Stringer.set_apart(self, thread: Thread, take beads: List<Bead>, reach: F64) -> List<Bead>? {
+  claim if result is some(moved) { moved.map(it => it.worth) == (old beads).map(it => it.worth) }
+
+  var taken = copy @taken
 
   // The stars go first, since the smaller beads can fit between them.
   for kind in [Worth.life, :supper] {
-    for index, (share, place) in line {
-      if strand.beads[index] != kind { continue }
-      places[index] = try @nearest_free(strand, share, place.radius, fit.reach, taken)
-      taken.push(places[index])
+    for edit bead in beads {
+      if bead.worth != kind { continue }
+      bead = try @nearest_free(thread, bead, reach, taken)
+      taken.push(bead)
     }
   }
 
-  places
+  beads
 }
 
-fn Stringer.nearest_free(
-  self,
-  strand: Strand,
-  wanted: F64,
-  radius: F64,
-  reach: F64,
-  taken: [Place],
-) -> Place? {
-  (path, length) = (strand.path, strand.length())
+fn Stringer.nearest_free(self, thread: Thread, bead: Bead, reach: F64, taken: [Bead]) -> Bead? {
+  (path, length) = (thread.path, thread.length())
   right = Point(path.from.y - path.to.y, path.to.x - path.from.x) / length
   for nudge in nudges {
-    share = wanted + nudge.x / length
+    share = bead.share + nudge.x / length
     if nudge.y.abs() > reach or (share - middle).abs() > room / 2.0 { continue }
-    stalk = path.at(share)
-    at = stalk + right * nudge.y
-    if taken.any(it => at.distance_to(it.at) < radius + it.radius + 0.5) { continue }
-    if @is_in_sight(strand, at, radius) { return Place { at, stalk, radius } }
+    at = path.at(share) + right * nudge.y
+    if taken.any(it => at.distance_to(it.at) < bead.radius + it.radius + least_gap) { continue }
+    if @is_in_sight(thread, at, bead.radius) { return Bead { ..bead, share, at } }
   }
 
   none
 }
 
-fn Stringer.is_in_sight(self, strand: Strand, at: Point, radius: F64) -> Bool {
+fn Stringer.is_in_sight(self, thread: Thread, at: Point, radius: F64) -> Bool {
   is_clear_of_portraits = bats.all.all(bat => {
-    is_own = bat == strand.from or bat == strand.to
+    is_own = bat == thread.from or bat == thread.to
     margin = if is_own { radius } else { portrait_margin * @stage.bat_scale }
     at.distance_to(@stage.knot(bat)) >= knot_radius * @stage.bat_scale + margin
   })

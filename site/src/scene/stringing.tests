@@ -1,11 +1,12 @@
 // Where the beads go on their threads. paint/threads.tests checks how they look.
 import random
 import test_tabs { css, wait }
+import ../rules/bats { Bat }
 import ../rules/night { Gift, Night }
 import ../rules/players { play_devoted }
 import ../rules/season { least_new_seed }
 import ../story
-import ./web { Thread, Web }
+import ./web { Web }
 
 // A star is the widest thing that's drawn on a thread, and even that has to leave some daylight.
 const star_reach = 21.0
@@ -19,8 +20,9 @@ test "every thread and bead is clear of the other six portraits" {
         gifts = List.filled(count, Gift { from, to, worth: :life })
         woven = web.weave([Night { gifts }], stage, from)
         [thread] = woven.threads else panic("one bat fed one other")
+        expect thread.beads.size == count
         points = List.filled_by(201, step => thread.path.at(F64(step) / 200.0))
-          + List.filled_by(count, index => thread.bead_place(index))
+          + thread.beads.map(it => it.at)
         for knot in woven.knots.filter(it => it.bat != from and it.bat != to) {
           for at in points {
             gap = (at.x - knot.at.x).hypot(at.y - knot.at.y) / stage.bat_scale - knot_radius
@@ -37,14 +39,13 @@ data Mark { thread: Thread, at: Point, radius: F64 }
 
 fn marks_of(woven: Web, stage: Layout) -> List<Mark> {
   var marks = List<Mark>()
-  for thread in woven.threads.filter(it => woven.is_lit(it)) {
-    for index, worth in thread.beads {
-      if worth == :extra { continue }
+  for thread in woven.threads.filter(it => it.from == woven.focus or it.to == woven.focus) {
+    for bead in thread.beads {
+      if bead.worth == :extra { continue }
 
       // It may shrink to fit, but it's still 5 pixels across on the smallest phone.
-      radius = thread.places[index].radius
-      expect radius >= stage.bat_scale * (if worth == :life { 9.0 } else { 6.0 })
-      marks.push(Mark { thread, at: thread.bead_place(index), radius })
+      expect bead.radius >= stage.bat_scale * (if bead.worth == :life { 9.0 } else { 6.0 })
+      marks.push(Mark { thread, at: bead.at, radius: bead.radius })
     }
   }
 
@@ -107,7 +108,7 @@ test "each bead that mattered has a place of its own, on any thread and however 
   for to in bats.all.filter(it => it != from) {
     for beads in fullest_threads() {
       woven = weave_pair(beads, from, to, stage)
-      expect woven.threads.any(it => it.from == from and it.beads == beads)
+      expect woven.threads.any(it => it.from == from and it.beads.map(bead => bead.worth) == beads)
       expect_countable(woven, stage)
     }
   }

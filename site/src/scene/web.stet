@@ -1,14 +1,14 @@
 // The web of gifts. It has a thread from each giver to each bat it fed, and a bead for each
 // portion.
 import ../rules/bats { Bat, bat_count }
-import ../rules/night { Night, Worth }
+import ../rules/night { Night }
 import ../rules/recap
 import ./layout { Layout }
 import ./point { Curve, Point }
-import ./stringing { Place, Strand, Stringer }
+import ./stringing { Stringer }
+import ./thread { Thread }
 
 pub data Knot { bat: Bat, at: Point, is_alive: Bool }
-pub data Thread { from: Bat, to: Bat, path: Curve, beads: List<Worth>, places: List<Place> }
 
 // The threads that touch the focus are lit, and the rest are dimmed.
 pub data Web { knots: List<Knot>, threads: List<Thread>, focus: Bat }
@@ -27,7 +27,8 @@ pub fn weave(nights: [Night], stage: Layout, focus: Bat) -> Web {
   // A thread's beads are just the gifts between its two bats, and no gift lacks a thread.
   claim every thread in result.threads {
     not thread.beads.is_empty()
-      and thread.beads == recap.portions_between(settled, thread.from, thread.to)
+      and thread.beads.map(it => it.worth)
+        == recap.portions_between(settled, thread.from, thread.to)
   }
 
   claim every from: Bat {
@@ -53,11 +54,10 @@ pub fn weave(nights: [Night], stage: Layout, focus: Bat) -> Web {
         }
       }
 
-      beads = recap.gifts_between(marked, from, to)
-      if beads.is_empty() { continue }
-      path = bowed(stage, from, to)
-      places = stringer.string(Strand { from, to, path, beads }, from == focus or to == focus)
-      threads.push(Thread { from, to, path, beads, places })
+      worths = recap.gifts_between(marked, from, to)
+      if worths.is_empty() { continue }
+      bare = Thread { from, to, path: bowed(stage, from, to), is_lit: from == focus or to == focus }
+      threads.push(Thread { ..bare, beads: stringer.string(bare, worths) })
     }
   }
 
@@ -76,7 +76,3 @@ fn bowed(stage: Layout, from: Bat, to: Bat) -> Curve {
   passes_others = 1 < (from - to).abs() < bat_count - 1
   Curve(start, end, if passes_others { bow + inward * 0.35 } else { bow })
 }
-
-pub fn Web.is_lit(self, thread: Thread) -> Bool { thread.from == @focus or thread.to == @focus }
-
-pub fn Thread.bead_place(self, index: Int) -> Point { @places[index].at }

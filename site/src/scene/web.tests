@@ -5,7 +5,7 @@ test "after five nights of the story, the web has just the gifts made so far" {
   web = weave(story.until(18, :over).game.roost.past[..5], :wide, 0)
   expect web.threads.map(it => (it.from, it.to, it.beads.size))
     == [(0, 2, 2), (1, 7, 1), (2, 0, 1), (3, 5, 1), (7, 1, 1), (7, 2, 1)]
-  expect web.threads.count(it => web.is_lit(it)) == 2 and web.knots.all(it => it.is_alive)
+  expect web.threads.count(it => it.is_lit) == 2 and web.knots.all(it => it.is_alive)
 }
 
 test "every gift is one bead, on a thread from its giver to its receiver" (
@@ -29,6 +29,6 @@ test "a supper that its receiver passed on didn't spare it an empty night" {
   nights = play_out(10132, :loner).game.roost.past[..13]
   expect nights[12].gifts[3..].map(it => (it.from, it.to)) == [(5, 3), (3, 2)]
   threads = weave(nights, :wide, 0).threads
-  expect threads.first_where(it => it.from == 5 and it.to == 3)?.beads.last() == :extra
-  expect threads.first_where(it => it.from == 3 and it.to == 2)?.beads.last() == :life
+  expect threads.first_where(it => it.from == 5 and it.to == 3)?.beads.last()?.worth == :extra
+  expect threads.first_where(it => it.from == 3 and it.to == 2)?.beads.last()?.worth == :life
 }

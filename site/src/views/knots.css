@@ -1,3 +1,6 @@
+/* The beads keep clear of the title, the names and the key by way of Layout.words, in
+   scene/layout.stet. If you move or resize any of those here, change that to match.
+   scene/stringing.tests measures the page, and fails if words lie over a bead. */
 hgroup { position: absolute; inset: 2cqw auto auto 2.4cqw; max-width: 36cqw; }
 hgroup h2 { margin: 0; font: 600 max(15px, 2.6cqw) var(--font-heading); }
 hgroup p { margin: 0; color: #cbc3e0; font-size: max(10px, 1.4cqw); line-height: 1.2; }
