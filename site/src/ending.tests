@@ -191,9 +191,9 @@ test "the ending's words and figures match the record of other seasons too" {
   )
   played = play_out(seed, style)
   (home, tab) = (played.game.roost, open_script(played))
-  gifts = recap.in_hindsight(home.past).flat_map(it => it.gifts)
-  meals = gifts.filter(it => it.to == you and it.worth != :extra)
-  expect meals.count(it => it.worth == :life) == lives
+  gifts = recap.in_hindsight(home.past).flat_map(it => it)
+  meals = gifts.filter(it => it.to == you and it.upshot.mattered)
+  expect meals.count(it => it.upshot == :saved_life) == lives
   expect tab.texts(css(".turn h2")) == [headline]
 
   friends = bats.others.filter(bat => meals.any(it => it.from == bat))

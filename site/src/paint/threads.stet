@@ -81,7 +81,7 @@ fn paint_thread(pen: Pen, thread: Thread, scale: F64) {
       line(pen, "M{stalk.x} {stalk.y} L{at.x} {at.y}", 2.5 * weight, color)
     }
 
-    if bead.worth == :life {
+    if bead.upshot == :saved_life {
       glow(pen, at.x, at.y, 44.0 * as_drawn(thread, bead.radius) / star_radius, "255 220 130", 0.7)
     }
 
@@ -91,14 +91,14 @@ fn paint_thread(pen: Pen, thread: Thread, scale: F64) {
 
 fn paint_bead(pen: Pen, thread: Thread, bead: Bead) {
   (at, radius) = (bead.at, as_drawn(thread, bead.radius))
-  if bead.worth == :life {
+  if bead.upshot == :saved_life {
     placed(pen, at.x, at.y, radius / star_radius, () => {
       shape(pen, "M0 -21 Q3 -3 21 0 Q3 3 0 21 Q-3 3 -21 0 Q-3 -3 0 -21", "#fff3c4")
     })
   } else {
     placed(pen, at.x, at.y, radius / bead_radius, () => {
       disc(pen, 0.0, 0.0, bead_radius, cast.character(thread.from).fur)
-      disc(pen, 0.0, 0.0, 6.5, if bead.worth == :supper { "#f0485e" } else { dark })
+      disc(pen, 0.0, 0.0, 6.5, if bead.upshot == :spared_night { "#f0485e" } else { dark })
     })
   }
 }

@@ -5,8 +5,8 @@ import ./hunt { Hunts }
 
 pub data Plea { bat: Bat, is_honest: Bool }
 
-// What a gift meant to the bat that got it, which its giver can only guess. The record has its
-// worth at the moment that it was given, and recap.in_hindsight has what came of it.
+// What a gift meant to the bat that got it, at the moment that it was given. Its giver can only
+// guess that. What came of it in the end is a recap.Upshot.
 pub type Worth = extra | supper | life
 
 pub data Gift { from: Bat, to: Bat, worth: Worth }

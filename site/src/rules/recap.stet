@@ -5,56 +5,68 @@ import ./diary
 import ./hunt { Luck }
 import ./larder { Larder }
 import ./mind { choose_appetite }
-import ./night { Gift, Night, Plea, Worth }
+import ./night { Gift, Night, Plea }
 import ./promises { Outcome }
 import ./season { Season }
 
-// The same nights, with each gift marked by what came of it.
-pub fn in_hindsight(nights: [Night]) -> List<Night> {
+// What came of a gift. One that was worth a supper may have been passed on, and one that was extra
+// may have been stored and lived on.
+pub table Upshot | mattered: Bool {
+  no_difference  | false
+  spared_night   | true
+  saved_life     | true
+}
+
+pub data TracedGift { from: Bat, to: Bat, upshot: Upshot }
+
+// One night's gifts, in the order that they were given.
+pub type TracedNight = List<TracedGift>
+
+// Follows each gift to the end of these nights.
+pub fn in_hindsight(nights: [Night]) -> List<TracedNight> {
   claim result.size == nights.size
   claim every number, record in nights {
-    identical(result[number], Night { ..record, gifts: result[number].gifts })
-      and result[number].gifts.size == record.gifts.size
-      and every at, gift in record.gifts {
-        result[number].gifts[at] == Gift { ..gift, worth: final_worth(nights, number, at) }
-      }
+    result[number].size == record.gifts.size and every at, gift in record.gifts {
+      result[number][at]
+        == TracedGift { from: gift.from, to: gift.to, upshot: upshot_of(nights, number, at) }
+    }
   }
 
   List.filled_by(nights.size, number => {
-    record = nights[number]
-    gifts = List.filled_by(record.gifts.size, at => {
-      Gift { ..record.gifts[at], worth: final_worth(nights, number, at) }
+    gifts = nights[number].gifts
+    List.filled_by(gifts.size, at => {
+      TracedGift { from: gifts[at].from, to: gifts[at].to, upshot: upshot_of(nights, number, at) }
     })
-
-    Night { ..record, gifts }
   })
 }
 
-fn final_worth(nights: [Night], number: Size, at: Size) -> Worth {
+fn upshot_of(nights: [Night], number: Size, at: Size) -> Upshot {
   require number < nights.size and at < nights[number].gifts.size
   spec given = nights[number].gifts[at]
   spec gave_later = nights[number].gifts[at + 1..].any(it => it.from == given.to)
 
   // A supper or a life is only taken away from a bat that went on to give, and no life is added.
-  claim if given.worth != :extra and not gave_later { result == given.worth }
-  claim if result == :life { given.worth == :life }
+  claim if given.worth == :supper and not gave_later { result == :spared_night }
+  claim if given.worth == :life and not gave_later { result == :saved_life }
+  claim if result == :saved_life { given.worth == :life }
 
   // An extra can only come to matter by way of the store, and of a later hunt that failed.
-  claim if given.worth == :extra and result != :extra {
+  claim if given.worth == :extra and result != :no_difference {
     nights[number].storers.has(given.to)
       and nights[number + 1..].any(it => hunt.rolled(it.hunts[given.to]) == 0)
   }
 
   record = nights[number]
   gift = record.gifts[at]
-  if passes_on(record.gifts[at + 1..], gift.to) { return :extra }
-  if gift.worth != :extra { return gift.worth }
+  if passes_on(record.gifts[at + 1..], gift.to) { return :no_difference }
+  if gift.worth == :life { return :saved_life }
+  if gift.worth == :supper { return :spared_night }
 
   // A bat eats its own food first, and then its gifts, oldest first.
   had_store = number > 0 and nights[number - 1].storers.has(gift.to)
   ahead = Int(had_store) + catch_of(record, gift.to) + balance(record.gifts[..at], gift.to)
-  if not is_stored(record, gift.to, ahead) { return :extra }
-  if lives_on_store(nights[number + 1..], gift.to) { :supper } else { :extra }
+  if not is_stored(record, gift.to, ahead) { return :no_difference }
+  if lives_on_store(nights[number + 1..], gift.to) { :spared_night } else { :no_difference }
 }
 
 // Whether a bat stores the portion that has this many ahead of it, which it does with the first
@@ -92,20 +104,26 @@ fn balance(gifts: [Gift], bat: Bat) -> Int {
   gifts.count(gift => gift.to == bat) - gifts.count(gift => gift.from == bat)
 }
 
-// Every portion that one bat gave to another, in order.
-pub spec fn portions_between(nights: [Night], from: Bat, to: Bat) -> [Worth] {
-  record = nights.last() else return []
+// What came of every portion that one bat gave to another, in order.
+pub spec fn portions_between(nights: [TracedNight], from: Bat, to: Bat) -> [Upshot] {
+  gifts = nights.last() else return []
   portions_between(nights[..nights.size - 1], from, to)
-    + record.gifts.filter(gift => gift.from == from and gift.to == to).map(gift => gift.worth)
+    + gifts.filter(gift => gift.from == from and gift.to == to).map(gift => gift.upshot)
 }
 
-pub fn gifts_between(nights: [Night], from: Bat, to: Bat) -> List<Worth> {
+pub fn upshots_between(nights: [TracedNight], from: Bat, to: Bat) -> List<Upshot> {
   claim result == portions_between(nights, from, to)
 
   nights
-    .flat_map(it => it.gifts)
+    .flat_map(gifts => gifts)
     .filter(gift => gift.from == from and gift.to == to)
-    .map(gift => gift.worth)
+    .map(gift => gift.upshot)
+}
+
+pub fn gift_count(nights: [Night], from: Bat, to: Bat) -> Int {
+  claim result == nights.flat_map(it => it.gifts).count(gift => (gift.from, gift.to) == (from, to))
+
+  nights.sum(it => it.gifts.count(gift => gift.from == from and gift.to == to))
 }
 
 pub fn false_pleas(nights: [Night], bat: Bat) -> Int {
@@ -118,18 +136,18 @@ pub fn false_pleas(nights: [Night], bat: Bat) -> Int {
 pub data Rescue { key night: Int, giver: Bat, saved_life: Bool }
 
 pub fn rescues(nights: [Night]) -> List<Rescue> {
-  spec settled = in_hindsight(nights)
+  spec traced = in_hindsight(nights)
 
   // Each rescue names a gift that you really got that night, and what it really did for you.
   claim every rescue in result {
-    worth: Worth = if rescue.saved_life { :life } else { :supper }
+    upshot: Upshot = if rescue.saved_life { :saved_life } else { :spared_night }
     0 <= rescue.night < nights.size
-      and settled[rescue.night].gifts.has(Gift { from: rescue.giver, to: you, worth })
+      and traced[rescue.night].has(TracedGift { from: rescue.giver, to: you, upshot })
   }
 
   // No night on which you were rescued is left out, or listed twice.
-  claim every number, record in settled {
-    if record.gifts.any(it => it.to == you and it.worth != :extra) {
+  claim every number, gifts in traced {
+    if gifts.any(it => it.to == you and it.upshot is :spared_night | :saved_life) {
       result.any(it => it.night == number)
     }
   }
@@ -137,9 +155,9 @@ pub fn rescues(nights: [Night]) -> List<Rescue> {
   claim every at in 1..result.size { result[at - 1].night < result[at].night }
 
   var found = List<Rescue>()
-  for number, record in in_hindsight(nights) {
-    gift = record.gifts.first_where(it => it.to == you and it.worth != :extra) else continue
-    found.push(Rescue { night: number, giver: gift.from, saved_life: gift.worth == :life })
+  for number, gifts in in_hindsight(nights) {
+    gift = gifts.first_where(it => it.to == you and it.upshot.mattered) else continue
+    found.push(Rescue { night: number, giver: gift.from, saved_life: gift.upshot == :saved_life })
   }
 
   found

@@ -1,12 +1,19 @@
 import ../story
+import ./night { Worth }
 import ./players { Style, play_borrower, play_on_a_whim, play_out }
 import ./script { Script }
 import ./season { least_new_seed }
 
+fn worths_between(nights: [Night], from: Bat, to: Bat) -> List<Worth> {
+  nights.flat_map(it => it.gifts).filter(it => it.from == from and it.to == to).map(it => it.worth)
+}
+
 test "the story's gifts, lies and rescues are all counted" {
   nights = story.until(18, :over).game.roost.past
-  expect gifts_between(nights, you, 2) == [:supper, :supper, :extra, :extra]
-  expect gifts_between(nights, 7, you) == [:life] and gifts_between(nights, you, 7).is_empty()
+  expect worths_between(nights, you, 2) == [:supper, :supper, :extra, :extra]
+  expect worths_between(nights, 7, you) == [:life]
+  expect [(you, 2), (7, you), (you, 7)].map(((from, to)) => gift_count(nights, from, to))
+    == [4, 1, 0]
   expect bats.all.map(bat => false_pleas(nights, bat)) == [0, 0, 5, 0, 0, 0, 0, 0]
 
   // You store Mora's presents of nights 12 and 13, and live on them on nights 13 and 14.

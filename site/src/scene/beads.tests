@@ -6,9 +6,9 @@ import ../rules/body { Appetite }
 import ../rules/dice { Face }
 import ../rules/hunt { Hunt, Hunts }
 import ../rules/mind { Nature }
-import ../rules/night { Night, Worth }
+import ../rules/night { Night }
 import ../rules/players { Style, next_move, play_borrower, play_feaster }
-import ../rules/recap { Rescue }
+import ../rules/recap { Rescue, Upshot }
 import ../rules/roost { Roost }
 import ../rules/season { Season, least_new_seed }
 import ./web
@@ -57,7 +57,7 @@ fn at_every_dawn(check: fn(Roost)) {
 
 fn nights_spared(nights: [Night], bat: Bat) -> Int {
   threads = web.weave(nights, :wide, you).threads.filter(it => it.to == bat)
-  threads.sum(thread => thread.beads.count(it => it.worth != :extra))
+  threads.sum(thread => thread.beads.count(it => it.upshot.mattered))
 }
 
 test "the web never says that a bat was spared a night on which it went hungry" {
@@ -83,7 +83,7 @@ type Label = (Int, Int)
 type Pantry {
   lines: [List<Label?>; bat_count] = [List<Label?>(); bat_count],
   hunger: [Int; bat_count] = [0; bat_count],
-  lived_on: Map<Label, Worth> = Map(),
+  lived_on: Map<Label, Upshot> = Map(),
   outlasted_a_feast: Set<Label> = Set(),
   // These count the rarer fates, so that a test can tell that it has met them.
   from_store: Int = 0,
@@ -105,7 +105,7 @@ fn Pantry.follow_last_night(edit self, home: Roost) {
   for bat in bats.all {
     (line, own) = (replace(edit @lines[bat], []), home.body(bat))
     if line.first() is some(some(label)) {
-      @lived_on[label] = if @hunger[bat] == 2 { :life } else { :supper }
+      @lived_on[label] = if @hunger[bat] == 2 { :saved_life } else { :spared_night }
       @from_store += Int(label.0 < number)
       @from_store_after_a_feast += Int(@outlasted_a_feast.has(label))
     }
@@ -125,19 +125,19 @@ fn Pantry.follow_last_night(edit self, home: Roost) {
 }
 
 fn Pantry.check_ending(self, nights: [Night]) {
-  var beads = Map<(Bat, Bat), List<Worth>>(), rescues = List<Rescue>()
+  var beads = Map<(Bat, Bat), List<Upshot>>(), rescues = List<Rescue>()
   for number, record in nights {
     for at, gift in record.gifts {
-      worth = @lived_on.get((number, at)) else :extra
-      beads.get_or_insert((gift.from, gift.to), []).push(worth)
-      if gift.to == you and worth != :extra {
-        rescues.push(Rescue { night: number, giver: gift.from, saved_life: worth == :life })
+      upshot = @lived_on.get((number, at)) else :no_difference
+      beads.get_or_insert((gift.from, gift.to), []).push(upshot)
+      if gift.to == you and @lived_on.has((number, at)) {
+        rescues.push(Rescue { night: number, giver: gift.from, saved_life: upshot == :saved_life })
       }
     }
   }
 
   threads = web.weave(nights, :wide, you).threads
-  expect Map.of(threads, it => ((it.from, it.to), it.beads.map(bead => bead.worth))) == beads
+  expect Map.of(threads, it => ((it.from, it.to), it.beads.map(bead => bead.upshot))) == beads
   expect recap.rescues(nights) == rescues
 }
 

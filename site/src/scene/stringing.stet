@@ -1,7 +1,7 @@
 // Where each bead goes on its thread. Hollow beads may crowd together, but on a lit thread, one
 // that spared a night or saved a life has a place of its own.
 import ../rules/bats
-import ../rules/night { Worth }
+import ../rules/recap { Upshot }
 import ./layout { Layout }
 import ./point { Area, Point }
 import ./thread { Bead, Thread }
@@ -58,47 +58,47 @@ pub type Stringer { stage: Layout, words: List<Area>, taken: List<Bead> = [] }
 pub fn Stringer.new(stage: Layout) -> Stringer { Stringer { stage, words: stage.words() } }
 
 // Makes the beads for a thread that has none yet.
-pub fn Stringer.string(edit self, thread: Thread, worths: [Worth]) -> List<Bead> {
-  claim result.map(it => it.worth) == worths
+pub fn Stringer.string(edit self, thread: Thread, upshots: [Upshot]) -> List<Bead> {
+  claim result.map(it => it.upshot) == upshots
 
   if thread.is_lit {
     for fit in Fit.all {
-      beads = @set_apart(thread, @line_up(thread, worths, fit), fit.reach) else continue
+      beads = @set_apart(thread, @line_up(thread, upshots, fit), fit.reach) else continue
       @taken += beads.filter(it => thread.stands_out(it))
       return beads
     }
   }
 
   // A lit thread only gets here with more beads that mattered than a season can make.
-  @line_up(thread, worths, :roomy)
+  @line_up(thread, upshots, :roomy)
 }
 
-fn Stringer.radius(self, worth: Worth, fit: Fit) -> F64 {
-  @stage.bat_scale * (if worth == :life { fit.star } else { fit.bead })
+fn Stringer.radius(self, upshot: Upshot, fit: Fit) -> F64 {
+  @stage.bat_scale * (if upshot == :saved_life { fit.star } else { fit.bead })
 }
 
 // The beads gather at the middle, in order, and if there are many, the hollow ones are squeezed
 // first. What each wants is a share of the thread's length.
-fn Stringer.line_up(self, thread: Thread, worths: [Worth], fit: Fit) -> List<Bead> {
-  claim result.map(it => it.worth) == worths
+fn Stringer.line_up(self, thread: Thread, upshots: [Upshot], fit: Fit) -> List<Bead> {
+  claim result.map(it => it.upshot) == upshots
 
   length = thread.length()
-  step = min(even_spacing / length, even_room / F64(worths.size))
-  wants = worths.map(worth => {
-    if worth == :extra { return step }
-    max(step, (2.0 * @radius(worth, fit) + wanted_gap) / length)
+  step = min(even_spacing / length, even_room / F64(upshots.size))
+  wants = upshots.map(upshot => {
+    if not upshot.mattered { return step }
+    max(step, (2.0 * @radius(upshot, fit) + wanted_gap) / length)
   })
 
-  hollow_want = step * F64(worths.count(it => it == :extra))
+  hollow_want = step * F64(upshots.count(it => not it.mattered))
   other_want = wants.sum() - hollow_want
   hollow_room = min(hollow_want, max(room - other_want, least_hollow_room))
   other_room = min(other_want, room - hollow_room)
 
   var edge = middle - (hollow_room + other_room) / 2.0, beads = List<Bead>()
-  for index, worth in worths {
-    squeeze = if worth == :extra { hollow_room / hollow_want } else { other_room / other_want }
+  for index, upshot in upshots {
+    squeeze = if upshot.mattered { other_room / other_want } else { hollow_room / hollow_want }
     share = edge + wants[index] * squeeze / 2.0
-    beads.push(Bead { worth, radius: @radius(worth, fit), share, at: thread.path.at(share) })
+    beads.push(Bead { upshot, radius: @radius(upshot, fit), share, at: thread.path.at(share) })
     edge += wants[index] * squeeze
   }
 
@@ -107,14 +107,16 @@ fn Stringer.line_up(self, thread: Thread, worths: [Worth], fit: Fit) -> List<Bea
 
 // Moves each bead that mattered to the nearest free place, if there's one for each.
 fn Stringer.set_apart(self, thread: Thread, take beads: List<Bead>, reach: F64) -> List<Bead>? {
-  claim if result is some(moved) { moved.map(it => it.worth) == (old beads).map(it => it.worth) }
+  claim if result is some(moved) {
+    moved.map(it => it.upshot) == (old beads).map(it => it.upshot)
+  }
 
   var taken = copy @taken
 
   // The stars go first, since the smaller beads can fit between them.
-  for kind in [Worth.life, :supper] {
+  for kind in [Upshot.saved_life, :spared_night] {
     for edit bead in beads {
-      if bead.worth != kind { continue }
+      if bead.upshot != kind { continue }
       bead = try @nearest_free(thread, bead, reach, taken)
       taken.push(bead)
     }

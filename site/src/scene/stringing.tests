@@ -2,7 +2,7 @@
 import random
 import test_tabs { css, wait }
 import ../rules/bats { Bat }
-import ../rules/night { Gift, Night }
+import ../rules/night { Gift, Night, Worth }
 import ../rules/players { play_devoted }
 import ../rules/season { least_new_seed }
 import ../story
@@ -12,12 +12,23 @@ import ./web { Web }
 const star_reach = 21.0
 const daylight = 8.0
 
+// Nothing is stored or passed on in these tests, so what comes of a gift is what it was worth.
+fn gift_for(upshot: Upshot, from: Bat, to: Bat) -> Gift {
+  worth: Worth = match upshot {
+    :no_difference => :extra
+    :spared_night => :supper
+    :saved_life => :life
+  }
+
+  Gift { from, to, worth }
+}
+
 test "every thread and bead is clear of the other six portraits" {
   stage = each(Layout.all)
   for from in bats.all {
     for to in bats.all.filter(it => it != from) {
       for count in [1, 2, 5, 18, 100] {
-        gifts = List.filled(count, Gift { from, to, worth: :life })
+        gifts = List.filled(count, gift_for(:saved_life, from, to))
         woven = web.weave([Night { gifts }], stage, from)
         [thread] = woven.threads else panic("one bat fed one other")
         expect thread.beads.size == count
@@ -41,10 +52,10 @@ fn marks_of(woven: Web, stage: Layout) -> List<Mark> {
   var marks = List<Mark>()
   for thread in woven.threads.filter(it => it.from == woven.focus or it.to == woven.focus) {
     for bead in thread.beads {
-      if bead.worth == :extra { continue }
+      if not bead.upshot.mattered { continue }
 
       // It may shrink to fit, but it's still 5 pixels across on the smallest phone.
-      expect bead.radius >= stage.bat_scale * (if bead.worth == :life { 9.0 } else { 6.0 })
+      expect bead.radius >= stage.bat_scale * (if bead.upshot == :saved_life { 9.0 } else { 6.0 })
       marks.push(Mark { thread, at: bead.at, radius: bead.radius })
     }
   }
@@ -77,29 +88,27 @@ fn expect_countable(woven: Web, stage: Layout) {
 
 // A season has 18 suppers, and a life takes three of its nights. These are the most gifts that
 // could matter to one bat, with more or fewer that didn't before, after or among them.
-fn fullest_threads() -> List<List<Worth>> {
-  var threads = List<List<Worth>>()
+fn fullest_threads() -> List<List<Upshot>> {
+  var threads = List<List<Upshot>>()
   for lives in 0..=6 {
-    (stars, reds) = (List.filled(lives, Worth.life), List.filled(18 - 3 * lives, Worth.supper))
-    crowd = List.filled(100, Worth.extra)
+    stars = List.filled(lives, Upshot.saved_life)
+    reds = List.filled(18 - 3 * lives, Upshot.spared_night)
+    crowd = List.filled(100, Upshot.no_difference)
     threads.push(stars + reds)
     threads.push(reds + stars + crowd)
     threads.push(crowd + stars + reds)
-    threads.push((reds + stars).flat_map(worth => crowd[..lives + 1] + [worth]))
+    threads.push((reds + stars).flat_map(upshot => crowd[..lives + 1] + [upshot]))
   }
 
   threads
 }
 
 // The thread that comes back is crowded too.
-fn weave_pair(beads: [Worth], from: Bat, to: Bat, stage: Layout) -> Web {
-  back = List.filled_by(30, index => if index % 5 == 0 { Worth.supper } else { :extra })
-  there = Night { gifts: beads.map(worth => Gift { from, to, worth }) }
-  web.weave(
-    [there, Night { gifts: back.map(worth => Gift { from: to, to: from, worth }) }],
-    stage,
-    from,
-  )
+fn weave_pair(beads: [Upshot], from: Bat, to: Bat, stage: Layout) -> Web {
+  back =
+    List.filled_by(30, index => if index % 5 == 0 { Upshot.spared_night } else { :no_difference })
+  there = Night { gifts: beads.map(upshot => gift_for(upshot, from, to)) }
+  web.weave([there, Night { gifts: back.map(upshot => gift_for(upshot, to, from)) }], stage, from)
 }
 
 test "each bead that mattered has a place of its own, on any thread and however many there are" {
@@ -108,7 +117,7 @@ test "each bead that mattered has a place of its own, on any thread and however 
   for to in bats.all.filter(it => it != from) {
     for beads in fullest_threads() {
       woven = weave_pair(beads, from, to, stage)
-      expect woven.threads.any(it => it.from == from and it.beads.map(bead => bead.worth) == beads)
+      expect woven.threads.any(it => it.from == from and it.beads.map(bead => bead.upshot) == beads)
       expect_countable(woven, stage)
     }
   }
@@ -119,9 +128,9 @@ test "each bead that mattered has a place of its own on the shortest threads, in
   var rng = random.new(1)
   for _ in 0..3000 {
     (from, lives) = (bats.all[rng.below(8)], rng.below(7))
-    var beads = List.filled(lives, Worth.life)
-      + List.filled(rng.below(19 - 3 * lives), Worth.supper)
-      + List.filled(1 + rng.below([1, 5, 80][rng.below(3)]), Worth.extra)
+    var beads = List.filled(lives, Upshot.saved_life)
+      + List.filled(rng.below(19 - 3 * lives), Upshot.spared_night)
+      + List.filled(1 + rng.below([1, 5, 80][rng.below(3)]), Upshot.no_difference)
     rng.shuffle(edit beads)
     to = bats.all[(from + [1, 7][rng.below(2)]) % 8]
     expect_countable(weave_pair(beads, from, to, :narrow), :narrow)

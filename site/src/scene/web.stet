@@ -2,7 +2,7 @@
 // portion.
 import ../rules/bats { Bat, bat_count }
 import ../rules/night { Night }
-import ../rules/recap
+import ../rules/recap { TracedNight }
 import ./layout { Layout }
 import ./point { Curve, Point }
 import ./stringing { Stringer }
@@ -17,7 +17,7 @@ spec fn thread_count(threads: [Thread], from: Bat, to: Bat) -> Int {
   threads.count(it => it.from == from and it.to == to)
 }
 
-spec fn has_fed(nights: [Night], from: Bat, to: Bat) -> Bool {
+spec fn has_fed(nights: [TracedNight], from: Bat, to: Bat) -> Bool {
   not recap.portions_between(nights, from, to).is_empty()
 }
 
@@ -27,7 +27,7 @@ pub fn weave(nights: [Night], stage: Layout, focus: Bat) -> Web {
   // A thread's beads are just the gifts between its two bats, and no gift lacks a thread.
   claim every thread in result.threads {
     not thread.beads.is_empty()
-      and thread.beads.map(it => it.worth)
+      and thread.beads.map(it => it.upshot)
         == recap.portions_between(settled, thread.from, thread.to)
   }
 
@@ -43,21 +43,21 @@ pub fn weave(nights: [Night], stage: Layout, focus: Bat) -> Web {
       and result.knots[bat].is_alive != nights.any(it => it.deaths.has(bat))
   }
 
-  marked = recap.in_hindsight(nights)
+  traced = recap.in_hindsight(nights)
   var threads = List<Thread>(), stringer = Stringer(stage)
   for from in 0..bat_count {
     for to in 0..bat_count {
       invariant every a: Bat {
         every b: Bat {
           is_done = a < from or (a == from and b < to)
-          thread_count(threads, a, b) == Int(is_done and has_fed(marked, a, b))
+          thread_count(threads, a, b) == Int(is_done and has_fed(traced, a, b))
         }
       }
 
-      worths = recap.gifts_between(marked, from, to)
-      if worths.is_empty() { continue }
+      upshots = recap.upshots_between(traced, from, to)
+      if upshots.is_empty() { continue }
       bare = Thread { from, to, path: bowed(stage, from, to), is_lit: from == focus or to == focus }
-      threads.push(Thread { ..bare, beads: stringer.string(bare, worths) })
+      threads.push(Thread { ..bare, beads: stringer.string(bare, upshots) })
     }
   }
 

@@ -29,6 +29,7 @@ test "a supper that its receiver passed on didn't spare it an empty night" {
   nights = play_out(10132, :loner).game.roost.past[..13]
   expect nights[12].gifts[3..].map(it => (it.from, it.to)) == [(5, 3), (3, 2)]
   threads = weave(nights, :wide, 0).threads
-  expect threads.first_where(it => it.from == 5 and it.to == 3)?.beads.last()?.worth == :extra
-  expect threads.first_where(it => it.from == 3 and it.to == 2)?.beads.last()?.worth == :life
+  expect threads.first_where(it => it.from == 5 and it.to == 3)?.beads.last()?.upshot
+    == :no_difference
+  expect threads.first_where(it => it.from == 3 and it.to == 2)?.beads.last()?.upshot == :saved_life
 }

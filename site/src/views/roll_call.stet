@@ -16,8 +16,8 @@ fn row_for(home: Roost, bat: Bat) -> Row {
   Row {
     bat,
     name: cast.name(bat),
-    got: recap.gifts_between(home.past, bat, you).size,
-    gave: recap.gifts_between(home.past, you, bat).size,
+    got: recap.gift_count(home.past, bat, you),
+    gave: recap.gift_count(home.past, you, bat),
     lies: recap.false_pleas(home.past, bat),
   }
 }
