@@ -20,10 +20,14 @@ pub fn Script.replay(seed: Int, moves: [Move]) -> Script {
   Script { game: season.replay(seed, moves), moves }
 }
 
-pub fn Script.then(take self, move: Move) -> Script {
+fn Script.play(edit self, move: Move) {
   if not @game.allows(move) { panic("the move isn't allowed") }
   @game.play(move)
   @moves.push(move)
+}
+
+pub fn Script.then(take self, move: Move) -> Script {
+  @play(move)
   self
 }
 
@@ -31,8 +35,7 @@ fn Script.play_until(self, is_done: fn(Season) -> Bool, choose: fn(Season) -> Mo
   var script = copy self
   while not is_done(script.game) {
     if script.game.phase == :over { panic("the season never gets there") }
-    move = choose(script.game)
-    script = script.then(move)
+    script.play(choose(script.game))
   }
 
   script
